@@ -1,0 +1,3 @@
+// Weighted Petri nets over your own types for places and transitions.
+
+pub module
