@@ -2,8 +2,117 @@
 
 pub module
 
-import ./src/marking
+import ./src/marking as markings
 
-pub type Count = marking.Count
-pub type Marking<Place: Key + Copy + Owned> = marking.Marking<Place>
-pub type Overflow<Place: Owned> = marking.Overflow<Place>
+pub type Count = markings.Count
+pub type Marking<Place: Key + Copy + Owned> = markings.Marking<Place>
+pub type Overflow<Place: Owned> = markings.Overflow<Place>
+
+// Why a transition wasn't added. `:overflow` names a place whose arcs add up to more than an Int.
+pub type BuildError<Place: Owned> = duplicate_transition | overflow(Place)
+
+BuildError<Place: Owned + Shown> is Shown {
+  fn text(self) -> Text {
+    match self {
+      :duplicate_transition => "the net already has that transition"
+      :overflow(place) => "the arcs at the place {place} weigh more than an Int can hold"
+    }
+  }
+}
+
+// What one transition consumes and produces.
+type Arcs<Place: Key + Copy + Owned> { inputs: Marking<Place>, outputs: Marking<Place> }
+
+// Places and transitions, joined by weighted arcs. The tokens are kept apart, in a Marking.
+pub type Net<Place: Key + Copy + Owned, Transition: Key + Copy + Owned> {
+  place_set: Set<Place>,
+  arcs: Map<Transition, Arcs<Place>>,
+}
+  // Every arc leads to one of the net's places.
+  claim every _, arcs in @arcs { arcs.stay_within(@place_set) }
+
+spec fn Arcs.stay_within(self, places: Set<Place>) -> Bool {
+  every place: Place {
+    places.has(place) or (@inputs.tokens(place) == 0 and @outputs.tokens(place) == 0)
+  }
+}
+
+// Makes a net with no places and no transitions.
+pub fn Net.new() -> Net<Place, Transition> { Net { place_set: Set(), arcs: Map() } }
+
+// Adds a place, unless the net has it. This is only needed for a place that has no arcs.
+pub fn Net.add_place(edit self, place: Place) {
+  claim every other: Place {
+    @has_place(other) == (other == place or (old self).has_place(other))
+  }
+
+  claim identical(@arcs, old @arcs)
+
+  @place_set.add(place)
+}
+
+// Adds a transition with an arc from each input and to each output, along with any of those places
+// that are new. Two arcs on the same side of one place add up. A failure changes nothing.
+pub fn Net.add_transition(
+  edit self,
+  transition: Transition,
+  inputs: [(Place, Count)],
+  outputs: [(Place, Count)],
+) fails BuildError<Place> {
+  claim if fails { identical(self, old self) }
+  claim if succeeds {
+    @has_transition(transition) and not (old self).has_transition(transition)
+  }
+
+  claim if succeeds {
+    every place: Place {
+      @consumes(transition, place) == markings.listed(inputs, place)
+        and @produces(transition, place) == markings.listed(outputs, place)
+    }
+  }
+
+  claim every other: Transition {
+    other == transition or identical(@arcs.get(other), (old @arcs).get(other))
+  }
+
+  if @has_transition(transition) { fail :duplicate_transition }
+  arcs = (Arcs { inputs: Marking.of(inputs), outputs: Marking.of(outputs) }) catch e {
+    fail :overflow(e.place)
+  }
+
+  add_places(edit @place_set, inputs)
+  add_places(edit @place_set, outputs)
+  @arcs[transition] = arcs
+}
+
+fn add_places<Place: Key + Copy + Owned>(edit places: Set<Place>, arcs: [(Place, Count)]) {
+  claim every place in old places { places.has(place) }
+  claim every place: Place { places.has(place) or markings.listed(arcs, place) == 0 }
+
+  for done, (place, _) in arcs {
+    invariant every each in old places { places.has(each) }
+    invariant every each: Place { places.has(each) or markings.listed(arcs[..done], each) == 0 }
+
+    places.add(place)
+  }
+}
+
+// Returns the places, in the order that they were first mentioned.
+pub fn Net.places(self) -> List<Place> { @place_set.keys() }
+
+// Returns the transitions, in the order that they were added.
+pub fn Net.transitions(self) -> List<Transition> { @arcs.keys() }
+
+pub fn Net.has_place(self, place: Place) -> Bool { @place_set.has(place) }
+
+pub fn Net.has_transition(self, transition: Transition) -> Bool { @arcs.has(transition) }
+
+// Returns the weight of the arc from a place to a transition, or 0 if there's no such arc.
+pub fn Net.consumes(self, transition: Transition, place: Place) -> Count {
+  if @arcs.get(transition) is some(arcs) { arcs.inputs.tokens(place) } else { 0 }
+}
+
+// Returns the weight of the arc from a transition to a place, or 0 if there's no such arc.
+pub fn Net.produces(self, transition: Transition, place: Place) -> Count {
+  if @arcs.get(transition) is some(arcs) { arcs.outputs.tokens(place) } else { 0 }
+}
