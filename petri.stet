@@ -2,6 +2,8 @@
 
 pub module
 
+part src/firing
+
 import ./src/marking as markings
 
 pub type Count = markings.Count

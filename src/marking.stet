@@ -55,6 +55,29 @@ pub fn Marking.covers(self, other: Marking<Place>) -> Bool {
   other.counts.all((place, count) => @tokens(place) >= count)
 }
 
+// Takes away the tokens of another marking, which this one covers.
+pub fn remove_all<Place: Key + Copy + Owned>(edit marking: Marking<Place>, other: Marking<Place>) {
+  proved require every place: Place { marking.tokens(place) >= other.tokens(place) }
+  claim every place: Place {
+    marking.tokens(place) == (old marking).tokens(place) - other.tokens(place)
+  }
+
+  for place, count in other.counts { marking.set(place, marking.tokens(place) - count) }
+}
+
+// Adds the tokens of another marking, which have to fit.
+pub fn add_all<Place: Key + Copy + Owned>(edit marking: Marking<Place>, other: Marking<Place>) {
+  proved require every place: Place {
+    marking.tokens(place) + other.tokens(place) <= Int.max_value()
+  }
+
+  claim every place: Place {
+    marking.tokens(place) == (old marking).tokens(place) + other.tokens(place)
+  }
+
+  for place, count in other.counts { marking.set(place, marking.tokens(place) + count) }
+}
+
 // The sum of the counts that a list gives for one place.
 pub spec fn listed<Place: Key + Copy + Owned>(tokens: [(Place, Count)], place: Place) -> Int {
   tokens.sum(pair => if pair.0 == place { pair.1 } else { 0 })

@@ -1,0 +1,26 @@
+// Laws about several calls. This file is only here for its proofs, and users can't import it.
+
+import ./petri { FireError, Marking, Net }
+
+// The package's claims describe sequences of firings by `can_run` and `tokens_after`. This shows
+// that those two describe what real calls of `fire` do.
+pub fn fire_all(net: Net<Text, Text>, edit marking: Marking<Text>, run: [Text])
+    fails FireError<Text> {
+  claim if succeeds { net.can_run(old marking, run) }
+  claim if succeeds {
+    every place: Text {
+      marking.tokens(place) == net.tokens_after(old marking, run, place)
+    }
+  }
+
+  claim if net.can_run(old marking, run) { succeeds or fails :overflow(_) }
+
+  for done, transition in run {
+    invariant net.can_run(old marking, run[..done])
+    invariant every place: Text {
+      marking.tokens(place) == net.tokens_after(old marking, run[..done], place)
+    }
+
+    net.fire(edit marking, transition)
+  }
+}

@@ -1,0 +1,46 @@
+// Small generated nets, and a plain model of firing that calls nothing of the package's.
+
+import petri { Count, Marking, Net }
+
+pub const place_count = 4
+
+pub type Few = Int where 0 <= it <= 3
+pub type Place = Int where 0 <= it < place_count
+
+// One transition. Listing arcs, and not a weight for every place, keeps most nets lively.
+pub data Action { inputs: [(Place, Few); 2], outputs: [(Place, Few); 2] }
+
+pub type Actions = List<Action> where it.size <= 5
+pub type Tokens = [Few; place_count]
+
+// The net has every place, and its transitions are the actions' positions.
+pub fn net_of(actions: [Action]) -> Net<Int, Int> {
+  var net = Net<Int, Int>.new()
+  for place in 0..place_count { net.add_place(place) }
+  for at, action in actions {
+    net.add_transition(at, widened(action.inputs), widened(action.outputs))
+  }
+
+  net
+}
+
+fn widened(arcs: [(Place, Few)]) -> List<(Int, Count)> {
+  arcs.map(((place, weight)) => (Int(place), Count(weight)))
+}
+
+pub fn state_of(tokens: Tokens) -> List<Int> { tokens.map(count => Int(count)) }
+
+pub fn marking_of(state: [Int]) -> Marking<Int> {
+  var marking = Marking<Int>.new()
+  for place, count in state { marking.set(place, count) }
+  marking
+}
+
+// Returns the state after an action, or none if it would overdraw a place.
+pub fn after(state: [Int], action: Action) -> List<Int>? {
+  var next = copy state
+  for (place, weight) in action.inputs { next[place] -= weight }
+  if next.any(count => count < 0) { return none }
+  for (place, weight) in action.outputs { next[place] += weight }
+  next
+}
