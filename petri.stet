@@ -2,8 +2,9 @@
 
 pub module
 
-part src/firing
+part src/firing, src/conserved
 
+import big
 import ./src/marking as markings
 
 pub type Count = markings.Count

@@ -1,6 +1,6 @@
 // Laws about several calls. This file is only here for its proofs, and users can't import it.
 
-import ./petri { FireError, Marking, Net }
+import ./petri { FireError, Marking, Net, Quantity }
 
 // The package's claims describe sequences of firings by `can_run` and `tokens_after`. This shows
 // that those two describe what real calls of `fire` do.
@@ -22,5 +22,24 @@ pub fn fire_all(net: Net<Text, Text>, edit marking: Marking<Text>, run: [Text])
     }
 
     net.fire(edit marking, transition)
+  }
+}
+
+// A quantity that the net conserves keeps its value through any attempts to fire, refused or not.
+pub fn try_all(
+  net: Net<Text, Text>,
+  edit marking: Marking<Text>,
+  attempts: [Text],
+  quantity: Quantity<Text>,
+) {
+  claim if net.conserves(quantity) { quantity.value_in(marking) == quantity.value_in(old marking) }
+
+  if not net.conserves(quantity) { return }
+  for transition in attempts {
+    invariant quantity.value_in(marking) == quantity.value_in(old marking)
+
+    spec earlier = marking
+    net.fire(edit marking, transition) catch _ { continue }
+    proof petri.firing_keeps_value(net, quantity, transition, earlier, marking)
   }
 }

@@ -1,0 +1,140 @@
+// Weighted totals of tokens, and which of them no firing can change.
+
+part of petri
+
+// A weighted total of tokens. A weight may be negative, and a place that's left out weighs 0.
+pub data Quantity<Place: Key + Copy + Owned> { weights: Map<Place, Int> }
+
+// A quantity's value in some marking doesn't fit in an Int.
+pub data TotalOverflow {}
+
+TotalOverflow is Shown {
+  fn text(self) -> Text { "the weighted total is too large for an Int" }
+}
+
+// Returns what one token in a place adds to the total.
+pub fn Quantity.weight(self, place: Place) -> Int { @weights.get(place) else 0 }
+
+// Returns the quantity's value in a marking. It fails only if that value doesn't fit in an Int.
+pub fn Quantity.total(self, marking: Marking<Place>) -> Int fails TotalOverflow {
+  claim succeeds == (Int.min_value() <= @value_in(marking) <= Int.max_value())
+  claim if succeeds { result == @value_in(marking) }
+
+  @exact_total(marking).to_int() else fail TotalOverflow {}
+}
+
+// This goes through the marking and not the weights, since a transition usually has few arcs.
+fn Quantity.exact_total(self, marking: Marking<Place>) -> big.Integer {
+  claim result.value() == @value_in(marking)
+
+  var total = big.Integer.from_int(0)
+  for at in 0..marking.counts.size {
+    invariant total.value()
+      == marking.counts.entry_list()[..at].sum(held => held.value * @weight(held.key))
+
+    if @weights.get(marking.counts.key_at(at)) is some(weight) {
+      total = total.add(big.Integer.from_int(weight).mul_int(marking.counts.value_at(at)))
+    }
+  }
+
+  proof either_order(self, marking)
+  total
+}
+
+// Returns whether every transition consumes as much of a quantity as it produces.
+pub fn Net.conserves(self, quantity: Quantity<Place>) -> Bool {
+  claim result == @balances(quantity)
+
+  for _, arcs in @arcs {
+    if quantity.exact_total(arcs.inputs).compare(quantity.exact_total(arcs.outputs)) != 0 {
+      return false
+    }
+  }
+
+  true
+}
+
+// The sum of each weight times its place's tokens.
+pub spec fn Quantity.value_in(self, marking: Marking<Place>) -> Int {
+  @weights.entry_list().sum(term => term.value * marking.tokens(term.key))
+}
+
+// Whether each transition's inputs are worth the same as its outputs.
+pub spec fn Net.balances(self, quantity: Quantity<Place>) -> Bool {
+  every _, arcs in @arcs {
+    quantity.value_in(arcs.inputs) == quantity.value_in(arcs.outputs)
+  }
+}
+
+// A total is the same whether it's added up over the weights or over the tokens.
+proof fn either_order<Place: Key + Copy + Owned>(
+  quantity: Quantity<Place>,
+  marking: Marking<Place>,
+) {
+  claim quantity.value_in(marking)
+    == marking.counts.entry_list().sum(held => held.value * quantity.weight(held.key))
+
+  terms = quantity.weights.entry_list()
+  holdings = marking.counts.entry_list()
+  prove every term in terms {
+    term.value * marking.tokens(term.key)
+      == holdings.sum(held => if held.key == term.key { term.value * held.value } else { 0 })
+  } by {
+    if marking.counts.position(term.key) is some(at) {
+      sum_differs_at(
+        holdings,
+        at,
+        held => if held.key == term.key { term.value * held.value } else { 0 },
+        _ => 0,
+      )
+    }
+  }
+
+  prove every held in holdings {
+    held.value * quantity.weight(held.key)
+      == terms.sum(term => if held.key == term.key { term.value * held.value } else { 0 })
+  } by {
+    if quantity.weights.position(held.key) is some(at) {
+      sum_differs_at(
+        terms,
+        at,
+        term => if held.key == term.key { term.value * held.value } else { 0 },
+        _ => 0,
+      )
+    }
+  }
+
+  sum_by_rows_or_columns(
+    terms,
+    holdings,
+    (term, held) => if held.key == term.key { term.value * held.value } else { 0 },
+    term => term.value * marking.tokens(term.key),
+    held => held.value * quantity.weight(held.key),
+  )
+}
+
+// A firing doesn't change the value of a quantity that the net conserves.
+pub proof fn firing_keeps_value<Place: Key + Copy + Owned, Transition: Key + Copy + Owned>(
+  net: Net<Place, Transition>,
+  quantity: Quantity<Place>,
+  transition: Transition,
+  earlier: Marking<Place>,
+  later: Marking<Place>,
+) {
+  require net.balances(quantity)
+  require every place: Place {
+    later.tokens(place) == earlier.tokens(place) + net.change(transition, place)
+  }
+
+  claim quantity.value_in(later) == quantity.value_in(earlier)
+
+  if net.arcs.get(transition) is some(arcs) {
+    prove every term in quantity.weights.entry_list() {
+      term.value * later.tokens(term.key) + term.value * arcs.inputs.tokens(term.key)
+        == term.value * earlier.tokens(term.key) + term.value * arcs.outputs.tokens(term.key)
+    }
+
+    prove quantity.value_in(later) + quantity.value_in(arcs.inputs)
+      == quantity.value_in(earlier) + quantity.value_in(arcs.outputs)
+  }
+}
