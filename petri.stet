@@ -5,6 +5,7 @@ pub module
 part src/firing, src/conserved
 
 import big
+import ./src/elimination
 import ./src/marking as markings
 
 pub type Count = markings.Count

@@ -54,6 +54,39 @@ pub fn Net.conserves(self, quantity: Quantity<Place>) -> Bool {
   true
 }
 
+// Returns a basis of the conserved quantities: none is a combination of the others, and every
+// conserved quantity is a combination of them, perhaps with fractions. Each has whole weights with
+// no common factor, in the order of `places`. It fails only if one of those doesn't fit in an Int.
+pub fn Net.conserved_quantities(self) -> List<Quantity<Place>> fails Overflow<Place> {
+  claim if succeeds {
+    every quantity in result { @balances(quantity) }
+  }
+
+  var rows = @places().map(place => elimination.Row.of_place(place))
+  for _, arcs in @arcs { elimination.balance(edit rows, arcs.inputs, arcs.outputs) }
+  quantities = rows.map(row => @quantity_of(row))
+
+  // The elimination isn't proved, so its answer is checked.
+  if not quantities.all(quantity => @conserves(quantity)) {
+    panic("elimination gave a quantity that isn't conserved")
+  }
+
+  quantities
+}
+
+fn Net.quantity_of(self, row: elimination.Row<Place>) -> Quantity<Place> fails Overflow<Place> {
+  var weights = Map<Place, Int>()
+  for place in row.weights.keys().sorted_by(each => @number_of(each)) {
+    weights[place] = row.weights[place].to_int() else fail Overflow { place }
+  }
+
+  Quantity { weights }
+}
+
+fn Net.number_of(self, place: Place) -> Int {
+  @place_set.position(place) else panic("a row only has the net's places")
+}
+
 // The sum of each weight times its place's tokens.
 pub spec fn Quantity.value_in(self, marking: Marking<Place>) -> Int {
   @weights.entry_list().sum(term => term.value * marking.tokens(term.key))

@@ -1,4 +1,5 @@
-import petri { Marking, Net, Quantity, TotalOverflow }
+import petri { Marking, Net, Overflow, Quantity, TotalOverflow }
+import ./samples { Actions, Tokens }
 
 fn quantity(weights: [(Text, Int)]) -> Quantity<Text> {
   Quantity { weights: Map.of_pairs(weights) }
@@ -30,4 +31,83 @@ test "totals that only agree in their low 64 bits aren't conserved" {
   var net = Net<Text, Text>.new()
   net.add_transition("vanish", [("a", 1 << 32)], [])
   expect not net.conserves(quantity([("a", 1 << 32)]))
+}
+
+test "an enzyme reaction conserves the enzyme and the substrate" {
+  var net = Net<Text, Text>.new()
+  net.add_transition("bind", [("E", 1), ("S", 1)], [("ES", 1)])
+  net.add_transition("unbind", [("ES", 1)], [("E", 1), ("S", 1)])
+  net.add_transition("convert", [("ES", 1)], [("E", 1), ("P", 1)])
+  found = net.conserved_quantities()
+  expect found == [quantity([("E", 1), ("ES", 1)]), quantity([("S", 1), ("ES", 1), ("P", 1)])]
+  expect found[1].weights.keys() == ["S", "ES", "P"]
+}
+
+test "a difference can be conserved when no sum is, and so is a place with no arcs" {
+  var net = Net<Text, Text>.new()
+  expect net.conserved_quantities().is_empty()
+  net.add_transition("make", [], [("left", 4), ("right", 6)])
+  net.add_place("spare")
+  expect net.conserved_quantities()
+    == [quantity([("left", -3), ("right", 2)]), quantity([("spare", 1)])]
+}
+
+// A token in each place is worth two in the next.
+fn halving_chain(links: Int) -> Net<Int, Int> {
+  var net = Net<Int, Int>.new()
+  for at in 0..links { net.add_transition(at, [(at, 1)], [(at + 1, 2)]) }
+  net
+}
+
+test "a weight that's too large is reported" {
+  expect halving_chain(62).conserved_quantities().map(each => each.weight(0)) == [1 << 62]
+  expect halving_chain(63).conserved_quantities() fails Overflow { place: 0 }
+}
+
+test "large numbers on the way to a small answer aren't an overflow" {
+  var net = halving_chain(200)
+  net.add_transition(200, [(200, 1)], [])
+  net.add_transition(201, [(-1, 1)], [(-2, 1)])
+  expect net.conserved_quantities() == [Quantity { weights: Map.of_pairs([(-1, 1), (-2, 1)]) }]
+}
+
+// The number of independent rows. The samples are small enough that nothing here overflows.
+fn rank(take rows: List<List<Int>>) -> Int {
+  var found = 0
+  for column in 0..samples.place_count {
+    pivot = rows.remove(rows.find_where(row => row[column] != 0) else continue)
+    rows = rows.map(
+      row => List.filled_by(row.size, at => row[at] * pivot[column] - pivot[at] * row[column])
+    )
+    found += 1
+  }
+
+  found
+}
+
+test "the quantities are independent, and none is missing" (actions: Actions) {
+  plenty = List.filled(samples.place_count, 10)
+  changes = actions
+    .filter_map(action => samples.after(plenty, action))
+    .map(state => state.map(count => count - 10))
+  found = samples.net_of(actions).conserved_quantities()
+  rows = found.map(each => List.filled_by(samples.place_count, place => each.weight(place)))
+  expect rank(rows) == found.size and found.size == samples.place_count - rank(changes)
+  for row in rows { expect row[0].gcd(row[1]).gcd(row[2]).gcd(row[3]) == 1 }
+}
+
+test "each quantity keeps its value as the model fires" (
+  actions: Actions,
+  tokens: Tokens,
+  picks: List<u8>,
+) {
+  if actions.is_empty() { return }
+  found = samples.net_of(actions).conserved_quantities()
+  var state = samples.state_of(tokens)
+  totals = found.map(each => each.total(samples.marking_of(state)))
+  for pick in picks {
+    state = samples.after(state, actions[Int(pick) % actions.size]) else continue
+    expect found.map(each => each.weights.map((place, weight) => weight * state[place]).sum())
+      == totals
+  }
 }
