@@ -4,8 +4,8 @@
 - Should a conserved quantity have only positive weights? The spec says "weighted token totals", so
   negative weights are allowed. That finds totals such as "opened minus closed", and lets a short
   list stand for every conserved quantity.
-- What is a unit of work? The spec leaves it open. Here it's one transition tried, or one
-  comparison of two states.
+- What is a unit of work? The spec leaves it open. Here it's about one place's count or one arc
+  being read, so that one budget allows about the same time on a large net as on a small one.
 
 ## Rules that must always hold
 1. No place ever holds a negative number of tokens, and a firing moves exactly what its arcs say.

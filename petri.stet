@@ -2,11 +2,14 @@
 
 pub module
 
-part src/firing, src/conserved
+part src/firing, src/conserved, src/analysis
 
 import big
+import ./src/budget { Budget, OutOfBudget }
 import ./src/elimination
+import ./src/karp_miller
 import ./src/marking as markings
+import ./src/states { Rule, State, covers, omega }
 
 pub type Count = markings.Count
 pub type Marking<Place: Key + Copy + Owned> = markings.Marking<Place>
