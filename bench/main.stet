@@ -1,0 +1,89 @@
+// Times the package on nets of several shapes.
+
+import petri { Marking, Net }
+import random
+
+const budget = 3_000_000_000
+
+data Case { name: Text, net: Net<Text, Text>, start: Marking<Text> }
+
+// One long path, on which no state covers another.
+fn splitting(count: Int) -> Case {
+  var net = Net<Text, Text>.new()
+  net.add_transition("split", [("H2O", 2)], [("H2", 2), ("O2", 1)])
+  Case { name: "splitting {count} molecules", net, start: Marking.of([("H2O", count)]) }
+}
+
+// Many states with few places.
+fn ring(size: Int, count: Int) -> Case {
+  var net = Net<Text, Text>.new()
+  for at in 0..size {
+    net.add_transition("{at}", [("{at}", 1)], [("{(at + 1) % size}", 1)])
+  }
+
+  Case { name: "{count} tokens in a ring of {size}", net, start: Marking.of([("0", count)]) }
+}
+
+// Many states with many places.
+fn philosophers(count: Int) -> Case {
+  var net = Net<Text, Text>.new(), start = Marking<Text>.new()
+  for at in 0..count {
+    (left, right) = ("fork {at}", "fork {(at + 1) % count}")
+    net.add_transition("reach {at}", [("thinks {at}", 1), (left, 1)], [("waits {at}", 1)])
+    net.add_transition("eat {at}", [("waits {at}", 1), (right, 1)], [("eats {at}", 1)])
+    net.add_transition("rest {at}", [("eats {at}", 1)], [("thinks {at}", 1), (left, 1), (right, 1)])
+    start.set("thinks {at}", 1)
+    start.set(left, 1)
+  }
+
+  Case { name: "{count} philosophers", net, start }
+}
+
+// Many omegas, which can be found in any order.
+fn pipeline(stages: Int) -> Case {
+  var net = Net<Text, Text>.new(), start = Marking<Text>.new()
+  net.add_transition("submit", [], [("queue 0", 1)])
+  for at in 0..stages {
+    net.add_transition("start {at}", [("queue {at}", 1), ("idle {at}", 1)], [("busy {at}", 1)])
+    net.add_transition("finish {at}", [("busy {at}", 1)], [("idle {at}", 1), ("queue {at + 1}", 1)])
+    start.set("idle {at}", 1)
+  }
+
+  Case { name: "a pipeline of {stages}", net, start }
+}
+
+// No structure, so that elimination meets large numbers.
+fn tangle(size: Int) -> Case {
+  var net = Net<Text, Text>.new(), rng = random.new(1)
+  for at in 0..size {
+    arcs = List.filled_by(6, _ => ("{rng.below(size)}", petri.Count(1 + rng.below(3))))
+    net.add_transition("{at}", arcs[..3], arcs[3..])
+  }
+
+  Case { name: "a tangle of {size}", net, start: Marking.new() }
+}
+
+fn time_analysis(case: Case) {
+  began = Clock.monotonic()
+  outcome = {
+    "{case.net.analyze(case.start, budget).unbounded_places().size} unbounded"
+  } catch e {
+    "{e}"
+  }
+
+  Console.print("{case.name}: {outcome} ({Clock.monotonic() - began})")
+}
+
+fn time_quantities(case: Case) {
+  began = Clock.monotonic()
+  outcome = { "{case.net.conserved_quantities().size} conserved" } catch e { "{e}" }
+  Console.print("{case.name}: {outcome} ({Clock.monotonic() - began})")
+}
+
+fn main() {
+  for case in [splitting(2_000_000), ring(5, 60), philosophers(13), pipeline(10), pipeline(100)] {
+    time_analysis(case)
+  }
+
+  for case in [ring(5000, 1), philosophers(1000), tangle(300)] { time_quantities(case) }
+}
