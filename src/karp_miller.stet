@@ -5,6 +5,7 @@
 // lose reachable markings.
 
 import ./budget { Budget, OutOfBudget }
+import ./state_index { StateIndex }
 import ./states { Rule, State, accelerate, covers, omega, overflowing_place }
 
 // The place with this number can get more tokens than an Int holds.
@@ -18,17 +19,18 @@ fn goes_first(a: Pending, b: Pending) -> Bool {
   a.omegas > b.omegas or (a.omegas == b.omegas and a.at < b.at)
 }
 
-type Search { found: List<State>, parents: List<Size?>, pending: Heap<Pending> }
+type Search { found: StateIndex, parents: List<Size?>, pending: Heap<Pending> }
 
 // Returns states that cover every reachable marking, and that cover nothing which a reachable
 // marking doesn't.
 pub fn explore(rules: [Rule], start: State, edit budget: Budget) -> List<State>
     fails OutOfBudget | Overflow {
-  var search = Search { found: [], parents: [], pending: Heap() }
-  search.add(start, none, edit budget)
+  budget.spend(start.size)
+  var search = Search { found: StateIndex.new(start), parents: [none], pending: Heap() }
+  search.pending.push(Pending { omegas: 0, at: 0 }, goes_first)
   while search.pending.pop(goes_first) is some(next) {
-    state = copy search.found[next.at]
-    if search.find_cover(state, next.at + 1, edit budget) is not none { continue }
+    state = copy search.found.states[next.at]
+    if search.found.find_cover(state, next.at + 1, edit budget) is not none { continue }
     for rule in rules {
       budget.spend(rule.inputs.counts.size)
       if rule.is_enabled(state) {
@@ -38,42 +40,24 @@ pub fn explore(rules: [Rule], start: State, edit budget: Budget) -> List<State>
     }
   }
 
-  search.found
+  search.found.states
 }
 
 // Records a successor of the state at `parent`, unless it adds nothing to what's been found.
 fn Search.visit(edit self, take state: State, parent: Size, edit budget: Budget)
     fails OutOfBudget | Overflow {
-  if @find_cover(state, 0, edit budget) is not none { return }
+  if @found.find_cover(state, 0, edit budget) is not none { return }
   var ancestor: Size? = parent
   while ancestor is some(at) {
     budget.spend(state.size)
-    if covers(state, @found[at]) { accelerate(edit state, @found[at]) }
+    if covers(state, @found.states[at]) { accelerate(edit state, @found.states[at]) }
     ancestor = @parents[at]
   }
 
   // This comes after acceleration, since a count that has become omega needn't fit.
   if overflowing_place(state) is some(place) { fail Overflow { place } }
-  @add(state, parent, edit budget)
-}
-
-fn Search.add(edit self, take state: State, parent: Size?, edit budget: Budget) fails OutOfBudget {
-  budget.spend(state.size)
-  @pending.push(
-    Pending { omegas: state.count(count => count == omega), at: @found.size },
-    goes_first,
-  )
+  omegas = state.count(count => count == omega)
+  @pending.push(Pending { omegas, at: @found.states.size }, goes_first)
   @parents.push(parent)
-  @found.push(state)
-}
-
-// Returns the position of a state that covers the target, ignoring those before `first`.
-fn Search.find_cover(self, target: [u64], first: Size, edit budget: Budget) -> Size?
-    fails OutOfBudget {
-  for at in first..@found.size {
-    budget.spend(target.size)
-    if covers(@found[at], target) { return at }
-  }
-
-  none
+  @found.add(state, edit budget)
 }
