@@ -39,7 +39,7 @@ fn philosophers(count: Int) -> Case {
   Case { name: "{count} philosophers", net, start }
 }
 
-// Many omegas, which can be found in any order.
+// Every queue is unbounded, and each stage doubles the states, so a long one uses up any budget.
 fn pipeline(stages: Int) -> Case {
   var net = Net<Text, Text>.new(), start = Marking<Text>.new()
   net.add_transition("submit", [], [("queue 0", 1)])
@@ -81,7 +81,7 @@ fn time_quantities(case: Case) {
 }
 
 fn main() {
-  for case in [splitting(2_000_000), ring(5, 60), philosophers(13), pipeline(10), pipeline(100)] {
+  for case in [splitting(2_000_000), ring(5, 60), philosophers(13), pipeline(16), pipeline(100)] {
     time_analysis(case)
   }
 
