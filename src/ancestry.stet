@@ -1,7 +1,7 @@
 // Which state each state was reached from, with shortcuts for searching a long line of ancestors.
 
 import ./budget { Budget, OutOfBudget }
-import ./states { State, accelerate, covers }
+import ./states { State, accelerate, covers, is_at_least }
 
 // A state's links. Its shortcut passes over `span` states, starting with itself, and `floor` has
 // their least counts. So a state that doesn't cover the floor covers none of them.
@@ -36,12 +36,16 @@ pub fn Ancestry.add(edit self, state: State, parent: Size) {
 pub fn Ancestry.accelerated(
   self,
   found: [State],
-  take successor: State,
+  successor: State,
   parent: Size,
   edit budget: Budget,
 ) -> State fails OutOfBudget {
-  var state = successor, ancestor: Size? = parent
+  claim if succeeds { is_at_least(result, successor) }
+
+  var state = copy successor, ancestor: Size? = parent
   while ancestor is some(at) {
+    invariant is_at_least(state, successor)
+
     budget.spend(state.size)
     links = @links[at]
     if covers(state, links.floor) {

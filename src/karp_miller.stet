@@ -6,8 +6,9 @@
 
 import ./ancestry { Ancestry }
 import ./budget { Budget, OutOfBudget }
+import ./closure
 import ./state_index { StateIndex }
-import ./states { Rule, State, omega, overflowing_place }
+import ./states { Rule, State, fits, is_at_least, omega, overflowing_place }
 
 // The place with this number can get more tokens than an Int holds.
 pub data Overflow { place: Int }
@@ -26,6 +27,12 @@ type Search { found: StateIndex, ancestry: Ancestry, pending: Heap<Pending> }
 // marking doesn't.
 pub fn explore(rules: [Rule], start: State, edit budget: Budget) -> List<State>
     fails OutOfBudget | Overflow {
+  proved require fits(start)
+  claim if succeeds { closure.misses_nothing(rules, start, result) }
+  claim if succeeds {
+    every state in result { state.size == start.size and fits(state) }
+  }
+
   budget.spend(start.size)
   var search = Search {
     found: StateIndex.new(start),
@@ -34,31 +41,121 @@ pub fn explore(rules: [Rule], start: State, edit budget: Budget) -> List<State>
   }
 
   search.pending.push(Pending { omegas: 0, at: 0 }, goes_first)
-  while search.pending.pop(goes_first) is some(next) {
-    state = copy search.found.states[next.at]
-    if search.found.find_cover(state, next.at + 1, edit budget) is not none { continue }
-    for rule in rules {
-      budget.spend(rule.inputs.counts.size)
-      if rule.is_enabled(state) {
-        budget.spend(state.size)
-        search.visit(rule.successor(state), next.at, edit budget)
-      }
-    }
+  prove search.is_pending(0)
+  while not search.pending.is_empty() {
+    invariant search.is_valid(start) and search.has_lost_nothing(rules)
+
+    search.settle_next(rules, proof_only(start), edit budget)
   }
 
+  proof closure.settled_misses_nothing(rules, start, search.found.states)
   search.found.states
 }
 
-// Records a successor of the state at `parent`, unless it adds nothing to what's been found.
-fn Search.visit(edit self, take successor: State, parent: Size, edit budget: Budget)
+// Expands the first pending state, or skips it if a later state covers it.
+fn Search.settle_next(edit self, rules: [Rule], start: ProofOnly<State>, edit budget: Budget)
     fails OutOfBudget | Overflow {
+  proved require @is_valid(start) and @has_lost_nothing(rules)
+  claim if succeeds { @is_valid(start) and @has_lost_nothing(rules) }
+
+  spec earlier = self
+  next = @pending.pop(goes_first) else panic("a state is pending")
+  prove every at in 0..@found.states.size {
+    if earlier.is_pending(at) { at == next.at or @is_pending(at) }
+  }
+
+  state = copy @found.states[next.at]
+  if @found.find_cover(state, next.at + 1, edit budget) is none {
+    @expand(rules, next.at, start, edit budget)
+  }
+
+  prove closure.is_settled(rules, @found.states, next.at) by {
+    unfold closure.is_settled(rules, @found.states, next.at)
+  }
+
+  prove every at in 0..earlier.found.states.size {
+    if closure.is_settled(rules, earlier.found.states, at) {
+      closure.is_settled(rules, @found.states, at)
+    }
+  } by {
+    closure.stays_settled(rules, earlier.found.states, @found.states, at)
+  }
+}
+
+// Visits each successor of the state at a position.
+fn Search.expand(edit self, rules: [Rule], at: Size, start: ProofOnly<State>, edit budget: Budget)
+    fails OutOfBudget | Overflow {
+  proved require @is_valid(start) and at < @found.states.size
+  claim if succeeds { @is_valid(start) and @extends(old self) }
+  claim if succeeds {
+    closure.is_expanded(rules, @found.states, (old @found.states)[at])
+  }
+
+  state = copy @found.states[at]
+  for done, rule in rules {
+    invariant @is_valid(start) and @extends(old self)
+    invariant every step in 0..done { closure.is_handled(@found.states, rules[step], state) }
+
+    budget.spend(rule.inputs.counts.size)
+    if rule.is_enabled(state) {
+      budget.spend(state.size)
+      spec earlier = @found.states
+      @visit(rule.successor(state), at, start, edit budget)
+      prove closure.is_handled(@found.states, rule, state)
+      prove every step in 0..done { closure.is_handled(@found.states, rules[step], state) } by {
+        closure.stays_handled(earlier, @found.states, rules[step], state)
+      }
+    }
+  }
+}
+
+// Records a successor of the state at `parent`, unless it adds nothing to what's been found.
+fn Search.visit(
+  edit self,
+  successor: State,
+  parent: Size,
+  start: ProofOnly<State>,
+  edit budget: Budget,
+) fails OutOfBudget | Overflow {
+  proved require @is_valid(start) and successor.size == start.size
+  claim if succeeds { @is_valid(start) and @extends(old self) }
+  claim if succeeds {
+    any cover in @found.states { is_at_least(cover, successor) }
+  }
+
   if @found.find_cover(successor, 0, edit budget) is not none { return }
   state = @ancestry.accelerated(@found.states, successor, parent, edit budget)
 
   // This comes after acceleration, since a count that has become omega needn't fit.
   if overflowing_place(state) is some(place) { fail Overflow { place } }
   omegas = state.count(count => count == omega)
-  @pending.push(Pending { omegas, at: @found.states.size }, goes_first)
+  at = @found.states.size
+  @pending.push(Pending { omegas, at }, goes_first)
   @ancestry.add(state, parent)
   @found.add(state, edit budget)
+  prove is_at_least(@found.states[at], successor)
+  prove @is_pending(at)
+}
+
+spec fn Search.is_valid(self, start: [u64]) -> Bool {
+  @found.states.size > 0
+    and @found.states[0] == start
+    and every state in @found.states { state.size == start.size and fits(state) }
+}
+
+spec fn Search.is_pending(self, at: Int) -> Bool {
+  any each in @pending.items() { each.at == at }
+}
+
+spec fn Search.has_lost_nothing(self, rules: [Rule]) -> Bool {
+  every at in 0..@found.states.size {
+    @is_pending(at) or closure.is_settled(rules, @found.states, at)
+  }
+}
+
+// Whether this search only differs from an earlier one by more states, which are all pending.
+spec fn Search.extends(self, earlier: Search) -> Bool {
+  earlier.found.states.is_prefix_of(@found.states) and every at in 0..@found.states.size {
+    if at >= earlier.found.states.size or earlier.is_pending(at) { @is_pending(at) }
+  }
 }

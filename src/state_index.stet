@@ -5,7 +5,7 @@
 // lookup pass over whole subtrees.
 
 import ./budget { Budget, OutOfBudget }
-import ./states { State, covers }
+import ./states { State, covers, is_at_least }
 
 // One bit of one place's count.
 type Split { bit: Int, place: Size }
@@ -18,12 +18,18 @@ type Fork { split: Split, sides: [Link; 2], ceiling: State }
 pub type StateIndex { pub readonly states: List<State>, forks: List<Fork>, root: Link }
 
 pub fn StateIndex.new(take first: State) -> StateIndex {
+  claim result.states == [first]
+
   StateIndex { states: [first], forks: [], root: :leaf(0) }
 }
 
 // Returns the position of a state that covers the target, ignoring those before `first`.
 pub fn StateIndex.find_cover(self, target: [u64], first: Size, edit budget: Budget) -> Size?
     fails OutOfBudget {
+  claim if succeeds and result is some(at) {
+    first <= at < @states.size and is_at_least(@states[at], target)
+  }
+
   // Most covered targets have been seen before, and this finds those with one comparison.
   nearest = @nearest(target, edit budget)
   budget.spend(target.size)
@@ -43,6 +49,8 @@ pub fn StateIndex.find_cover(self, target: [u64], first: Size, edit budget: Budg
 
 // Adds a state that differs from all the others.
 pub fn StateIndex.add(edit self, take state: State, edit budget: Budget) fails OutOfBudget {
+  claim if succeeds { @states == old @states + [state] }
+
   nearest = @nearest(state, edit budget)
   split = first_difference(@states[nearest], state) else panic("no state is added twice")
 
