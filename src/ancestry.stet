@@ -1,7 +1,8 @@
 // Which state each state was reached from, with shortcuts for searching a long line of ancestors.
 
 import ./budget { Budget, OutOfBudget }
-import ./states { State, accelerate, covers, is_at_least }
+import ./pumping { is_ancestor, is_genuine }
+import ./states { Rule, State, accelerate, covers, is_at_least }
 
 // A state's links. Its shortcut passes over `span` states, starting with itself, and `floor` has
 // their least counts. So a state that doesn't cover the floor covers none of them.
@@ -15,13 +16,29 @@ pub fn Ancestry.new(start: State) -> Ancestry {
 }
 
 // Records the parent of the next state.
-pub fn Ancestry.add(edit self, state: State, parent: Size) {
+pub fn Ancestry.add(
+  edit self,
+  state: State,
+  parent: Size,
+  rules: ProofOnly<List<Rule>>,
+  found: ProofOnly<List<State>>,
+) {
+  proved require @describes(rules, found)
+    and parent < found.size
+    and is_ancestor(rules, found[parent], state)
+  claim @describes(rules, found + [state])
+
   var links = Links { parent, shortcut: parent, span: 1, floor: state }
 
   // Joining two equal spans, as in a skew binary number, keeps any ancestor a few shortcuts away.
   near = @links[parent]
   if near.shortcut is some(at) and @links[at].span == near.span {
     far = @links[at]
+    proof pumping.ancestor_of_ancestor(rules, found[at], found[parent], state)
+    proof if far.shortcut is some(end) {
+      pumping.ancestor_of_ancestor(rules, found[end], found[at], state)
+    }
+
     links.shortcut = far.shortcut
     links.span = 1 + near.span + far.span
     for place, edit count in links.floor {
@@ -39,23 +56,57 @@ pub fn Ancestry.accelerated(
   successor: State,
   parent: Size,
   edit budget: Budget,
+  rules: ProofOnly<List<Rule>>,
 ) -> State fails OutOfBudget {
+  proved require @describes(rules, found) and parent < found.size
+  proved require is_genuine(rules, found[0], successor)
+    and is_ancestor(rules, found[parent], successor)
   claim if succeeds { is_at_least(result, successor) }
+  claim if succeeds {
+    is_genuine(rules, found[0], result) and is_ancestor(rules, found[parent], result)
+  }
 
   var state = copy successor, ancestor: Size? = parent
   while ancestor is some(at) {
     invariant is_at_least(state, successor)
+    invariant is_genuine(rules, found[0], state) and is_ancestor(rules, found[parent], state)
+    invariant is_link(rules, found, ancestor, state)
 
     budget.spend(state.size)
     links = @links[at]
     if covers(state, links.floor) {
       budget.spend(state.size)
-      if covers(state, found[at]) { accelerate(edit state, found[at]) }
+      if covers(state, found[at]) {
+        spec slower = state
+        accelerate(edit state, found[at])
+        proof {
+          pumping.acceleration_is_genuine(rules, found[0], found[at], slower, state)
+          pumping.stays_ancestor(rules, found[at], slower, state)
+          pumping.stays_ancestor(rules, found[parent], slower, state)
+        }
+      }
+
       ancestor = links.parent
     } else {
       ancestor = links.shortcut
     }
+
+    proof if ancestor is some(next) {
+      pumping.ancestor_of_ancestor(rules, found[next], found[at], state)
+    }
   }
 
   state
+}
+
+// Whether each state's links lead to states that it was really reached from.
+pub spec fn Ancestry.describes(self, rules: [Rule], found: [State]) -> Bool {
+  @links.size == found.size and every at, links in @links {
+    is_link(rules, found, links.parent, found[at])
+      and is_link(rules, found, links.shortcut, found[at])
+  }
+}
+
+spec fn is_link(rules: [Rule], found: [State], link: Size?, state: [u64]) -> Bool {
+  if link is some(at) { at < found.size and is_ancestor(rules, found[at], state) } else { true }
 }

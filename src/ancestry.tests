@@ -1,5 +1,7 @@
 import ./states { omega }
 
+// These states come from no net, so the arguments that only proofs read are left empty.
+
 type Level = Int where 0 <= it <= 5
 
 test "shortcuts miss no ancestor" (steps: List<([Level; 2], Bool)>, levels: [Level; 2]) {
@@ -8,7 +10,7 @@ test "shortcuts miss no ancestor" (steps: List<([Level; 2], Bool)>, levels: [Lev
     parent = Size(found.size - if is_sibling and found.size > 1 { 2 } else { 1 })
     found.push(counts.map(count => u64(count)))
     parents.push(parent)
-    ancestry.add(found[found.size - 1], parent)
+    ancestry.add(found[found.size - 1], parent, proof_only([]), proof_only([]))
   }
 
   successor = levels.map(count => u64(count))
@@ -19,7 +21,7 @@ test "shortcuts miss no ancestor" (steps: List<([Level; 2], Bool)>, levels: [Lev
       ancestor = parents[at]
     }
 
-    expect ancestry.accelerated(found, successor, parent, edit budget) == expected
+    expect ancestry.accelerated(found, successor, parent, edit budget, proof_only([])) == expected
   }
 }
 
@@ -27,9 +29,9 @@ test "one distant ancestor is found cheaply" {
   var found: List<State> = [[10_000, 0]], ancestry = Ancestry.new([10_000, 0])
   for moved in 1..=10_000 {
     found.push([u64(10_000 - moved), u64(moved)])
-    ancestry.add(found[moved], moved - 1)
+    ancestry.add(found[moved], moved - 1, proof_only([]), proof_only([]))
   }
 
   var budget = Budget { left: 300 }
-  expect ancestry.accelerated(found, [10_001, 0], 10_000, edit budget) == [omega, 0]
+  expect ancestry.accelerated(found, [10_001, 0], 10_000, edit budget, proof_only([])) == [omega, 0]
 }

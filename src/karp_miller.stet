@@ -7,6 +7,7 @@
 import ./ancestry { Ancestry }
 import ./budget { Budget, OutOfBudget }
 import ./closure
+import ./pumping { is_ancestor, is_genuine, overflows }
 import ./state_index { StateIndex }
 import ./states { Rule, State, fits, is_at_least, omega, overflowing_place }
 
@@ -27,11 +28,15 @@ type Search { found: StateIndex, ancestry: Ancestry, pending: Heap<Pending> }
 // marking doesn't.
 pub fn explore(rules: [Rule], start: State, edit budget: Budget) -> List<State>
     fails OutOfBudget | Overflow {
-  proved require fits(start)
+  proved require fits(start) and not start.has(omega)
   claim if succeeds { closure.misses_nothing(rules, start, result) }
   claim if succeeds {
-    every state in result { state.size == start.size and fits(state) }
+    result.size > 0 and every state in result {
+      state.size == start.size and fits(state) and is_genuine(rules, start, state)
+    }
   }
+
+  claim if fails Overflow(overflow) { overflows(rules, start, overflow.place) }
 
   budget.spend(start.size)
   var search = Search {
@@ -42,10 +47,11 @@ pub fn explore(rules: [Rule], start: State, edit budget: Budget) -> List<State>
 
   search.pending.push(Pending { omegas: 0, at: 0 }, goes_first)
   prove search.is_pending(0)
+  proof pumping.start_is_genuine(rules, start)
   while not search.pending.is_empty() {
-    invariant search.is_valid(start) and search.has_lost_nothing(rules)
+    invariant search.start() == start and search.is_valid(rules) and search.has_lost_nothing(rules)
 
-    search.settle_next(rules, proof_only(start), edit budget)
+    search.settle_next(rules, edit budget)
   }
 
   proof closure.settled_misses_nothing(rules, start, search.found.states)
@@ -53,10 +59,13 @@ pub fn explore(rules: [Rule], start: State, edit budget: Budget) -> List<State>
 }
 
 // Expands the first pending state, or skips it if a later state covers it.
-fn Search.settle_next(edit self, rules: [Rule], start: ProofOnly<State>, edit budget: Budget)
-    fails OutOfBudget | Overflow {
-  proved require @is_valid(start) and @has_lost_nothing(rules)
-  claim if succeeds { @is_valid(start) and @has_lost_nothing(rules) }
+fn Search.settle_next(edit self, rules: [Rule], edit budget: Budget) fails OutOfBudget | Overflow {
+  proved require @is_valid(rules) and @has_lost_nothing(rules)
+  claim if succeeds {
+    @is_valid(rules) and @has_lost_nothing(rules) and @start() == (old self).start()
+  }
+
+  claim if fails Overflow(overflow) { overflows(rules, (old self).start(), overflow.place) }
 
   spec earlier = self
   next = @pending.pop(goes_first) else panic("a state is pending")
@@ -66,7 +75,7 @@ fn Search.settle_next(edit self, rules: [Rule], start: ProofOnly<State>, edit bu
 
   state = copy @found.states[next.at]
   if @found.find_cover(state, next.at + 1, edit budget) is none {
-    @expand(rules, next.at, start, edit budget)
+    @expand(rules, next.at, edit budget)
   }
 
   prove closure.is_settled(rules, @found.states, next.at) by {
@@ -83,24 +92,28 @@ fn Search.settle_next(edit self, rules: [Rule], start: ProofOnly<State>, edit bu
 }
 
 // Visits each successor of the state at a position.
-fn Search.expand(edit self, rules: [Rule], at: Size, start: ProofOnly<State>, edit budget: Budget)
+fn Search.expand(edit self, rules: [Rule], at: Size, edit budget: Budget)
     fails OutOfBudget | Overflow {
-  proved require @is_valid(start) and at < @found.states.size
-  claim if succeeds { @is_valid(start) and @extends(old self) }
+  proved require @is_valid(rules) and at < @found.states.size
+  claim if succeeds { @is_valid(rules) and @extends(old self) }
   claim if succeeds {
     closure.is_expanded(rules, @found.states, (old @found.states)[at])
   }
 
+  claim if fails Overflow(overflow) { overflows(rules, (old self).start(), overflow.place) }
+
   state = copy @found.states[at]
   for done, rule in rules {
-    invariant @is_valid(start) and @extends(old self)
+    invariant @is_valid(rules) and @extends(old self)
     invariant every step in 0..done { closure.is_handled(@found.states, rules[step], state) }
 
     budget.spend(rule.inputs.counts.size)
     if rule.is_enabled(state) {
       budget.spend(state.size)
       spec earlier = @found.states
-      @visit(rule.successor(state), at, start, edit budget)
+      successor = rule.successor(state)
+      proof pumping.successor_is_genuine(rules, @start(), done, state, successor)
+      @visit(successor, at, edit budget, proof_only(rules))
       prove closure.is_handled(@found.states, rule, state)
       prove every step in 0..done { closure.is_handled(@found.states, rules[step], state) } by {
         closure.stays_handled(earlier, @found.states, rules[step], state)
@@ -114,33 +127,47 @@ fn Search.visit(
   edit self,
   successor: State,
   parent: Size,
-  start: ProofOnly<State>,
   edit budget: Budget,
+  rules: ProofOnly<List<Rule>>,
 ) fails OutOfBudget | Overflow {
-  proved require @is_valid(start) and successor.size == start.size
-  claim if succeeds { @is_valid(start) and @extends(old self) }
+  proved require @is_valid(rules)
+    and parent < @found.states.size
+    and successor.size == @start().size
+  proved require is_genuine(rules, @start(), successor)
+    and is_ancestor(rules, @found.states[parent], successor)
+  claim if succeeds { @is_valid(rules) and @extends(old self) }
   claim if succeeds {
     any cover in @found.states { is_at_least(cover, successor) }
   }
 
+  claim if fails Overflow(overflow) { overflows(rules, (old self).start(), overflow.place) }
+
   if @found.find_cover(successor, 0, edit budget) is not none { return }
-  state = @ancestry.accelerated(@found.states, successor, parent, edit budget)
+  state = @ancestry.accelerated(@found.states, successor, parent, edit budget, rules)
 
   // This comes after acceleration, since a count that has become omega needn't fit.
-  if overflowing_place(state) is some(place) { fail Overflow { place } }
+  if overflowing_place(state) is some(place) {
+    proof pumping.genuine_overflow(rules, @start(), state, place)
+    fail Overflow { place }
+  }
+
   omegas = state.count(count => count == omega)
   at = @found.states.size
   @pending.push(Pending { omegas, at }, goes_first)
-  @ancestry.add(state, parent)
+  @ancestry.add(state, parent, rules, proof_only(@found.states))
   @found.add(state, edit budget)
   prove is_at_least(@found.states[at], successor)
   prove @is_pending(at)
 }
 
-spec fn Search.is_valid(self, start: [u64]) -> Bool {
+spec fn Search.start(self) -> [u64] { @found.states.first() else [] }
+
+spec fn Search.is_valid(self, rules: [Rule]) -> Bool {
   @found.states.size > 0
-    and @found.states[0] == start
-    and every state in @found.states { state.size == start.size and fits(state) }
+    and @ancestry.describes(rules, @found.states)
+    and every state in @found.states {
+      state.size == @start().size and fits(state) and is_genuine(rules, @start(), state)
+    }
 }
 
 spec fn Search.is_pending(self, at: Int) -> Bool {

@@ -224,3 +224,22 @@ pub proof fn ancestor_of_ancestor(rules: [Rule], far: [u64], near: [u64], state:
     }
   }
 }
+
+// Whether some sequence of firings leaves more tokens in a place than an Int holds.
+pub spec fn overflows(rules: [Rule], start: [u64], place: Int) -> Bool {
+  opaque
+
+  0 <= place < start.size and any run: Run {
+    can_run(rules, start, run.steps)
+      and start[place] + effect(rules, run.steps, place) > Int.max_value()
+  }
+}
+
+pub proof fn genuine_overflow(rules: [Rule], start: [u64], state: [u64], place: Int) {
+  require is_genuine(rules, start, state)
+  require 0 <= place < state.size, Int.max_value() < state[place] < omega
+  claim overflows(rules, start, place)
+
+  genuine_is_attained(rules, start, state, 0)
+  unfold overflows(rules, start, place)
+}
