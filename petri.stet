@@ -2,13 +2,16 @@
 
 pub module
 
-part src/firing, src/conserved, src/analysis
+part src/firing, src/conserved, src/analysis, src/exactness
 
 import big
 import ./src/budget { Budget, OutOfBudget }
+import ./src/closure
 import ./src/elimination
 import ./src/karp_miller
 import ./src/marking as markings
+import ./src/pumping { Amount }
+import ./src/runs
 import ./src/states { Rule, State, covers, omega }
 
 pub type Count = markings.Count

@@ -40,15 +40,20 @@ pub type Analysis<Place: Key + Copy + Owned> { places: Set<Place>, states: List<
 // count or one arc being read, so the time and memory that it allows don't depend on the net.
 pub fn Net.analyze(self, start: Marking<Place>, budget: Int) -> Analysis<Place>
     fails AnalysisError<Place> {
+  claim if succeeds { @is_described_by(start, result.states) }
+
   if unknown_place(@place_set, start) is some(place) { fail :unknown_place(place) }
   var work = Budget { left: budget }
-  states = karp_miller.explore(@rules(), state_of(@place_set, start), edit work) catch e {
+  rules = @rules()
+  first = state_of(@place_set, start)
+  states = karp_miller.explore(rules, first, edit work) catch e {
     match e {
       OutOfBudget(_) => fail :out_of_budget(budget)
       karp_miller.Overflow(overflow) => fail :overflow(@place_set.key_at(overflow.place))
     }
   }
 
+  proof search_describes_net(self, start, rules, first, states)
   Analysis { places: @place_set, states }
 }
 
@@ -79,6 +84,12 @@ pub fn Analysis.unbounded_places(self) -> List<Place> {
 
 // Returns a place that has tokens, but isn't one of these.
 fn unknown_place<Place: Key + Copy + Owned>(places: Set<Place>, marking: Marking<Place>) -> Place? {
+  claim if result is some(place) {
+    not places.has(place) and marking.tokens(place) > 0
+  } else {
+    is_within(marking, places)
+  }
+
   for place, _ in marking.counts {
     if not places.has(place) { return place }
   }
@@ -87,12 +98,21 @@ fn unknown_place<Place: Key + Copy + Owned>(places: Set<Place>, marking: Marking
 }
 
 fn state_of<Place: Key + Copy + Owned>(places: Set<Place>, marking: Marking<Place>) -> State {
+  claim stands_for(result, places, marking)
+
   List.filled_by(places.size, number => u64(marking.tokens(places.key_at(number))))
 }
 
 fn Net.rules(self) -> List<Rule> {
+  claim result.size == @arcs.size
+  claim every step, rule in result { @arcs.value_at(step).are_numbered_as(rule, @place_set) }
+
   var rules = List<Rule>()
-  for _, arcs in @arcs {
+  for step in 0..@arcs.size {
+    invariant rules.size == step
+    invariant every done, rule in rules { @arcs.value_at(done).are_numbered_as(rule, @place_set) }
+
+    arcs = @arcs.value_at(step)
     rules.push(Rule {
       inputs: numbered(@place_set, arcs.inputs),
       outputs: numbered(@place_set, arcs.outputs),
@@ -107,8 +127,17 @@ fn numbered<Place: Key + Copy + Owned>(
   places: Set<Place>,
   marking: Marking<Place>,
 ) -> Marking<Int> {
+  claim every number in 0..places.size {
+    result.tokens(number) == marking.tokens(places.key_at(number))
+  }
+
   var by_number = Marking<Int>.new()
   for place, count in marking.counts {
+    invariant every number in 0..places.size {
+      by_number.tokens(number)
+        == if _rest.has(places.key_at(number)) { 0 } else { marking.tokens(places.key_at(number)) }
+    }
+
     by_number.set(
       places.position(place) else panic("every arc leads to one of the net's places"),
       count,

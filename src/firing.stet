@@ -82,3 +82,6 @@ pub spec fn Net.can_run(self, start: Marking<Place>, run: [Transition]) -> Bool 
     @tokens_after(start, earlier, place) >= @consumes(last, place)
   }
 }
+
+// A sequence of transitions, of any length.
+pub spec data Run<Transition: Key + Copy + Owned> { steps: List<Transition> }
