@@ -2,7 +2,7 @@
 
 pub module
 
-part src/firing, src/conserved, src/analysis, src/exactness
+part src/firing, src/conserved, src/analysis, src/exactness, src/answers
 
 import big
 import ./src/budget { Budget, OutOfBudget }

@@ -43,3 +43,24 @@ pub fn try_all(
     proof petri.firing_keeps_value(net, quantity, transition, earlier, marking)
   }
 }
+
+// Real firings never fill a place beyond the bound that was reported for it, and never reach a
+// marking that the analysis ruled out.
+pub fn is_never_surprised(
+  net: Net<Text, Text>,
+  start: Marking<Text>,
+  budget: Int,
+  run: [Text],
+  place: Text,
+  target: Marking<Text>,
+) -> Bool {
+  claim if succeeds { result }
+
+  analysis = net.analyze(start, budget)
+  var marking = copy start
+  fire_all(net, edit marking, run)
+  spec witness = petri.Run<Text> { steps: run }
+  prove net.can_run(start, witness.steps) and net.can_hold(start, place, marking.tokens(place))
+  if analysis.bound(place) is :at_most(most) and marking.tokens(place) > most { return false }
+  analysis.can_cover(target) or not marking.covers(target)
+}

@@ -35,12 +35,39 @@ pub type Bound = at_most(Count) | unbounded
 
 // A completed analysis of a net, from one starting marking.
 pub type Analysis<Place: Key + Copy + Owned> { places: Set<Place>, states: List<State> }
+  claim @states.size > 0 and every state in @states { state.size == @places.size }
 
 // Works out all that the net can reach from a marking. A unit of the budget is about one place's
 // count or one arc being read, so the time and memory that it allows don't depend on the net.
 pub fn Net.analyze(self, start: Marking<Place>, budget: Int) -> Analysis<Place>
     fails AnalysisError<Place> {
-  claim if succeeds { @is_described_by(start, result.states) }
+  // It names exactly the places that can grow without bound.
+  claim if succeeds and result.unbounded_places() returns named {
+    every place: Place { named.has(place) == @is_unbounded(start, place) }
+  }
+
+  // Each place of the net gets its exact bound.
+  claim if succeeds {
+    every place: Place {
+      if @has_place(place) {
+        match result.bound(place) {
+          :at_most(most) => @holds_at_most(start, place, most)
+          :unbounded => @is_unbounded(start, place)
+        }
+      }
+    }
+  }
+
+  // It says that a target can be covered exactly when it can.
+  claim if succeeds {
+    every target: Marking<Place> {
+      if @has_places_of(target) { result.can_cover(target) == @is_coverable(start, target) }
+    }
+  }
+
+  // These two refusals give true reasons.
+  claim if fails :unknown_place(place) { start.tokens(place) > 0 and not @has_place(place) }
+  claim if fails :overflow(place) { @can_hold(start, place, Int.max_value() + 1) }
 
   if unknown_place(@place_set, start) is some(place) { fail :unknown_place(place) }
   var work = Budget { left: budget }
@@ -49,16 +76,36 @@ pub fn Net.analyze(self, start: Marking<Place>, budget: Int) -> Analysis<Place>
   states = karp_miller.explore(rules, first, edit work) catch e {
     match e {
       OutOfBudget(_) => fail :out_of_budget(budget)
-      karp_miller.Overflow(overflow) => fail :overflow(@place_set.key_at(overflow.place))
+      karp_miller.Overflow(overflow) => {
+        proof overflow_is_real(self, start, rules, first, overflow.place)
+        fail :overflow(@place_set.key_at(overflow.place))
+      }
     }
   }
 
   proof search_describes_net(self, start, rules, first, states)
-  Analysis { places: @place_set, states }
+  analysis = Analysis { places: @place_set, states }
+  prove every place: Place {
+    @is_unbounded(start, place) == (analysis.peak(place) == omega)
+      and (analysis.peak(place) == omega or @holds_at_most(start, place, analysis.peak(place)))
+  } by {
+    bound_is_exact(self, start, analysis, place)
+  }
+
+  prove every target: Marking<Place> {
+    if @has_places_of(target) { analysis.has_cover(target) == @is_coverable(start, target) }
+  } by {
+    cover_is_exact(self, start, analysis, target)
+  }
+
+  analysis
 }
 
 // Returns whether some reachable marking has at least the target's tokens, all at the same time.
 pub fn Analysis.can_cover(self, target: Marking<Place>) -> Bool fails QueryError<Place> {
+  claim succeeds == is_within(target, @places)
+  claim if succeeds { result == @has_cover(target) }
+
   if unknown_place(@places, target) is some(place) { fail :unknown_place(place) }
   wanted = state_of(@places, target)
   @states.any(state => covers(state, wanted))
@@ -66,20 +113,71 @@ pub fn Analysis.can_cover(self, target: Marking<Place>) -> Bool fails QueryError
 
 // Returns the most tokens that a place has in any reachable marking, or that there's no most.
 pub fn Analysis.bound(self, place: Place) -> Bound fails QueryError<Place> {
+  claim succeeds == @places.has(place)
+  claim if succeeds {
+    match result {
+      :at_most(most) => @peak(place) == most
+      :unbounded => @peak(place) == omega
+    }
+  }
+
   number = @places.position(place) else fail :unknown_place(place)
   var most: u64 = 0
-  for state in @states { most = max(most, state[number]) }
+  for done, state in @states {
+    invariant most == greatest(@states[..done], number)
+
+    most = max(most, state[number])
+  }
+
   if most == omega { :unbounded } else { :at_most(Int(most)) }
 }
 
 // Returns the places that can grow without bound, in the net's order.
 pub fn Analysis.unbounded_places(self) -> List<Place> {
+  claim every place: Place { result.has(place) == (@peak(place) == omega) }
+
   var unbounded = List<Place>()
   for number in 0..@places.size {
+    invariant every place: Place {
+      unbounded.has(place)
+        == (@places.position(place) is some(at) and at < number and greatest(@states, at) == omega)
+    }
+
     if @states.any(state => state[number] == omega) { unbounded.push(@places.key_at(number)) }
   }
 
   unbounded
+}
+
+// Whether some sequence of firings leaves at least the target's tokens in every place.
+pub spec fn Net.is_coverable(self, start: Marking<Place>, target: Marking<Place>) -> Bool {
+  any run: Run<Transition> {
+    @can_run(start, run.steps) and every place: Place {
+      @tokens_after(start, run.steps, place) >= target.tokens(place)
+    }
+  }
+}
+
+// Whether some sequence of firings leaves at least this many tokens in a place.
+pub spec fn Net.can_hold(self, start: Marking<Place>, place: Place, count: Int) -> Bool {
+  any run: Run<Transition> {
+    @can_run(start, run.steps) and @tokens_after(start, run.steps, place) >= count
+  }
+}
+
+// Whether a place can get this many tokens, and no more.
+pub spec fn Net.holds_at_most(self, start: Marking<Place>, place: Place, most: Int) -> Bool {
+  @can_hold(start, place, most) and not @can_hold(start, place, most + 1)
+}
+
+// Whether a place can get any number of tokens, even one that's beyond an Int.
+pub spec fn Net.is_unbounded(self, start: Marking<Place>, place: Place) -> Bool {
+  every many: Amount { @can_hold(start, place, many.value) }
+}
+
+// Whether all of a marking's tokens are in the net's places.
+pub spec fn Net.has_places_of(self, marking: Marking<Place>) -> Bool {
+  is_within(marking, @place_set)
 }
 
 // Returns a place that has tokens, but isn't one of these.

@@ -1,0 +1,165 @@
+// Why the states of an analysis give exact answers to its questions. None of this is compiled.
+
+part of petri
+
+spec fn Analysis.is_of<Place: Key + Copy + Owned, Transition: Key + Copy + Owned>(
+  self,
+  net: Net<Place, Transition>,
+  start: Marking<Place>,
+) -> Bool {
+  identical(@places, net.place_set)
+    and is_within(start, @places)
+    and net.is_described_by(start, @states)
+}
+
+spec fn has_tokens_of<Place: Key + Copy + Owned>(
+  state: [u64],
+  places: Set<Place>,
+  target: Marking<Place>,
+) -> Bool {
+  state.size == places.size
+    and every number in 0..places.size { state[number] >= target.tokens(places.key_at(number)) }
+}
+
+spec fn Analysis.has_cover(self, target: Marking<Place>) -> Bool {
+  any state in @states { has_tokens_of(state, @places, target) }
+}
+
+// The place's greatest count in any state, which may be omega.
+spec fn Analysis.peak(self, place: Place) -> u64 {
+  if @places.position(place) is some(number) { greatest(@states, number) } else { 0 }
+}
+
+spec fn greatest(states: [State], number: Int) -> u64 {
+  require every state in states { 0 <= number < state.size }
+  claim every state in states { state[number] <= result }
+  claim states.size == 0 or any state in states { state[number] == result }
+
+  last = states.last() else return 0
+  max(greatest(states[..states.size - 1], number), last[number])
+}
+
+proof fn cover_is_exact<Place: Key + Copy + Owned, Transition: Key + Copy + Owned>(
+  net: Net<Place, Transition>,
+  start: Marking<Place>,
+  analysis: Analysis<Place>,
+  target: Marking<Place>,
+) {
+  require analysis.is_of(net, start), is_within(target, analysis.places)
+  claim analysis.has_cover(target) == net.is_coverable(start, target)
+
+  places = net.place_set
+  unfold net.is_described_by(start, analysis.states)
+  if analysis.states.first_where(state => has_tokens_of(state, places, target)) is some(state) {
+    many = Amount { value: Int.max_value() }
+    prove net.can_attain(start, state, many.value)
+    prove every run: Run<Transition> {
+      if net.can_run(start, run.steps) and net.ends_above(start, run.steps, state, many.value) {
+        every place: Place {
+          net.tokens_after(start, run.steps, place) >= target.tokens(place)
+        }
+      }
+    } by {
+      prove every place: Place {
+        net.tokens_after(start, run.steps, place) >= target.tokens(place)
+      } by {
+        if places.position(place) is some(number) {
+          prove places.key_at(number) == place
+        } else {
+          stays_empty(net, start, run.steps, place)
+        }
+      }
+    }
+  } else {
+    prove every run: Run<Transition> {
+      if net.can_run(start, run.steps) {
+        not every place: Place {
+          net.tokens_after(start, run.steps, place) >= target.tokens(place)
+        }
+      }
+    } by {
+      if analysis.states.first_where(state => net.ends_below(start, run.steps, state))
+          is some(state) {
+        prove not has_tokens_of(state, places, target)
+      }
+    }
+  }
+}
+
+proof fn peak_is_exact<Place: Key + Copy + Owned, Transition: Key + Copy + Owned>(
+  net: Net<Place, Transition>,
+  start: Marking<Place>,
+  analysis: Analysis<Place>,
+  place: Place,
+  count: Int,
+) {
+  require analysis.is_of(net, start)
+  claim net.can_hold(start, place, count)
+    == (analysis.peak(place) == omega or count <= analysis.peak(place))
+
+  unfold net.is_described_by(start, analysis.states)
+  if net.place_set.position(place) is some(number) {
+    prove net.place_set.key_at(number) == place
+    peak = analysis.peak(place)
+    if peak == omega or count <= peak {
+      if analysis.states.first_where(state => state[number] == peak) is some(state) {
+        prove net.can_attain(start, state, Amount { value: count }.value)
+        prove net.can_hold(start, place, count)
+      }
+    } else {
+      prove every run: Run<Transition> {
+        if net.can_run(start, run.steps) { net.tokens_after(start, run.steps, place) <= peak }
+      }
+    }
+  } else {
+    prove every run: Run<Transition> { net.tokens_after(start, run.steps, place) == 0 } by {
+      stays_empty(net, start, run.steps, place)
+    }
+
+    prove net.can_run(start, Run<Transition> { steps: [] }.steps)
+  }
+}
+
+proof fn bound_is_exact<Place: Key + Copy + Owned, Transition: Key + Copy + Owned>(
+  net: Net<Place, Transition>,
+  start: Marking<Place>,
+  analysis: Analysis<Place>,
+  place: Place,
+) {
+  require analysis.is_of(net, start)
+  claim net.is_unbounded(start, place) == (analysis.peak(place) == omega)
+  claim analysis.peak(place) == omega or net.holds_at_most(start, place, analysis.peak(place))
+
+  peak = analysis.peak(place)
+  if peak == omega {
+    prove every many: Amount { net.can_hold(start, place, many.value) } by {
+      peak_is_exact(net, start, analysis, place, many.value)
+    }
+  } else {
+    peak_is_exact(net, start, analysis, place, peak)
+    peak_is_exact(net, start, analysis, place, Amount { value: peak + 1 }.value)
+  }
+}
+
+proof fn overflow_is_real<Place: Key + Copy + Owned, Transition: Key + Copy + Owned>(
+  net: Net<Place, Transition>,
+  start: Marking<Place>,
+  rules: [Rule],
+  first: [u64],
+  number: Int,
+) {
+  require net.is_numbered_as(start, rules, first), pumping.overflows(rules, first, number)
+  claim 0 <= number < net.place_set.size
+    and net.can_hold(start, net.place_set.key_at(number), Int.max_value() + 1)
+
+  unfold pumping.overflows(rules, first, number)
+  prove every numbered: runs.Run {
+    if runs.can_run(rules, first, numbered.steps)
+        and first[number] + runs.effect(rules, numbered.steps, number) > Int.max_value() {
+      net.can_hold(start, net.place_set.key_at(number), Int.max_value() + 1)
+    }
+  } by {
+    run = Run<Transition> { steps: run_of(net, numbered.steps) }
+    runs_alike(net, start, run.steps, rules, first, numbered.steps)
+  }
+}
