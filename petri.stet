@@ -85,6 +85,12 @@ pub fn Net.add_transition(
     other == transition or identical(@arcs.get(other), (old @arcs).get(other))
   }
 
+  // Each refusal gives a true reason.
+  claim if fails :duplicate_transition { @has_transition(transition) }
+  claim if fails :overflow(place) {
+    max(markings.listed(inputs, place), markings.listed(outputs, place)) > Int.max_value()
+  }
+
   if @has_transition(transition) { fail :duplicate_transition }
   arcs = (Arcs { inputs: Marking.of(inputs), outputs: Marking.of(outputs) }) catch e {
     fail :overflow(e.place)

@@ -27,6 +27,8 @@ pub fn Marking.of(tokens: [(Place, Count)]) -> Marking<Place> fails Overflow<Pla
     every place: Place { result.tokens(place) == listed(tokens, place) }
   }
 
+  claim if fails Overflow(overflow) { listed(tokens, overflow.place) > Int.max_value() }
+
   var marking = Marking<Place>.new()
   for done, (place, count) in tokens {
     invariant every each: Place { marking.tokens(each) == listed(tokens[..done], each) }
