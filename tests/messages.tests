@@ -1,0 +1,12 @@
+import petri { AnalysisError, BuildError, FireError, QueryError }
+
+type Stage = queue | done
+
+test "a failure's message names the user's own place, or the budget" {
+  expect "{FireError<Stage>.not_enough_tokens(:queue)}".contains("queue")
+  expect "{FireError<Stage>.overflow(:done)}".contains("done")
+  expect "{BuildError<Text>.overflow("salt")}".contains("salt")
+  expect "{QueryError<Int>.unknown_place(7)}" == "the net doesn't have the place 7"
+  expect "{AnalysisError<Text>.out_of_budget(500)}"
+    == "the analysis needs more work than its budget of 500"
+}
