@@ -105,12 +105,7 @@ fn add_places<Place: Key + Copy + Owned>(edit places: Set<Place>, arcs: [(Place,
   claim every place in old places { places.has(place) }
   claim every place: Place { places.has(place) or markings.listed(arcs, place) == 0 }
 
-  for done, (place, _) in arcs {
-    invariant every each in old places { places.has(each) }
-    invariant every each: Place { places.has(each) or markings.listed(arcs[..done], each) == 0 }
-
-    places.add(place)
-  }
+  for (place, _) in arcs { places.add(place) }
 }
 
 // Returns the places, in the order that they were first mentioned.

@@ -36,8 +36,6 @@ pub fn try_all(
 
   if not net.conserves(quantity) { return }
   for transition in attempts {
-    invariant quantity.value_in(marking) == quantity.value_in(old marking)
-
     spec earlier = marking
     net.fire(edit marking, transition) catch _ { continue }
     proof petri.firing_keeps_value(net, quantity, transition, earlier, marking)

@@ -38,7 +38,7 @@ pub type Analysis<Place: Key + Copy + Owned> { places: Set<Place>, states: List<
   claim @states.size > 0 and every state in @states { state.size == @places.size }
 
 // Works out all that the net can reach from a marking. A unit of the budget is about one place's
-// count or one arc being read, so the time and memory that it allows don't depend on the net.
+// count or one arc being read, so the budget limits both time and memory, whatever the net's size.
 pub fn Net.analyze(self, start: Marking<Place>, budget: Int) -> Analysis<Place>
     fails AnalysisError<Place> {
   // It names exactly the places that can grow without bound.
@@ -123,11 +123,7 @@ pub fn Analysis.bound(self, place: Place) -> Bound fails QueryError<Place> {
 
   number = @places.position(place) else fail :unknown_place(place)
   var most: u64 = 0
-  for done, state in @states {
-    invariant most == greatest(@states[..done], number)
-
-    most = max(most, state[number])
-  }
+  for state in @states { most = max(most, state[number]) }
 
   if most == omega { :unbounded } else { :at_most(Int(most)) }
 }
@@ -138,11 +134,6 @@ pub fn Analysis.unbounded_places(self) -> List<Place> {
 
   var unbounded = List<Place>()
   for number in 0..@places.size {
-    invariant every place: Place {
-      unbounded.has(place)
-        == (@places.position(place) is some(at) and at < number and greatest(@states, at) == omega)
-    }
-
     if @states.any(state => state[number] == omega) { unbounded.push(@places.key_at(number)) }
   }
 

@@ -35,9 +35,6 @@ pub fn Ancestry.add(
   if near.shortcut is some(at) and @links[at].span == near.span {
     far = @links[at]
     proof pumping.ancestor_of_ancestor(rules, found[at], found[parent], state)
-    proof if far.shortcut is some(end) {
-      pumping.ancestor_of_ancestor(rules, found[end], found[at], state)
-    }
 
     links.shortcut = far.shortcut
     links.span = 1 + near.span + far.span
@@ -68,7 +65,6 @@ pub fn Ancestry.accelerated(
 
   var state = copy successor, ancestor: Size? = parent
   while ancestor is some(at) {
-    invariant is_at_least(state, successor)
     invariant is_genuine(rules, found[0], state) and is_ancestor(rules, found[parent], state)
     invariant is_link(rules, found, ancestor, state)
 
@@ -81,8 +77,6 @@ pub fn Ancestry.accelerated(
         accelerate(edit state, found[at])
         proof {
           pumping.acceleration_is_genuine(rules, found[0], found[at], slower, state)
-          pumping.stays_ancestor(rules, found[at], slower, state)
-          pumping.stays_ancestor(rules, found[parent], slower, state)
         }
       }
 

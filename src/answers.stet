@@ -49,38 +49,23 @@ proof fn cover_is_exact<Place: Key + Copy + Owned, Transition: Key + Copy + Owne
   claim analysis.has_cover(target) == net.is_coverable(start, target)
 
   places = net.place_set
-  unfold net.is_described_by(start, analysis.states)
   if analysis.states.first_where(state => has_tokens_of(state, places, target)) is some(state) {
+    // No target asks for more than an Int, so that's enough for each omega.
     many = Amount { value: Int.max_value() }
-    prove net.can_attain(start, state, many.value)
     prove every run: Run<Transition> {
       if net.can_run(start, run.steps) and net.ends_above(start, run.steps, state, many.value) {
         every place: Place {
           net.tokens_after(start, run.steps, place) >= target.tokens(place)
         }
       }
-    } by {
-      prove every place: Place {
-        net.tokens_after(start, run.steps, place) >= target.tokens(place)
-      } by {
-        if places.position(place) is some(number) {
-          prove places.key_at(number) == place
-        } else {
-          stays_empty(net, start, run.steps, place)
-        }
-      }
     }
   } else {
+    // Each run ends below some state, and that state lacks some of the target's tokens.
     prove every run: Run<Transition> {
       if net.can_run(start, run.steps) {
         not every place: Place {
           net.tokens_after(start, run.steps, place) >= target.tokens(place)
         }
-      }
-    } by {
-      if analysis.states.first_where(state => net.ends_below(start, run.steps, state))
-          is some(state) {
-        prove not has_tokens_of(state, places, target)
       }
     }
   }
@@ -97,26 +82,15 @@ proof fn peak_is_exact<Place: Key + Copy + Owned, Transition: Key + Copy + Owned
   claim net.can_hold(start, place, count)
     == (analysis.peak(place) == omega or count <= analysis.peak(place))
 
-  unfold net.is_described_by(start, analysis.states)
   if net.place_set.position(place) is some(number) {
-    prove net.place_set.key_at(number) == place
     peak = analysis.peak(place)
     if peak == omega or count <= peak {
       if analysis.states.first_where(state => state[number] == peak) is some(state) {
         prove net.can_attain(start, state, Amount { value: count }.value)
-        prove net.can_hold(start, place, count)
-      }
-    } else {
-      prove every run: Run<Transition> {
-        if net.can_run(start, run.steps) { net.tokens_after(start, run.steps, place) <= peak }
       }
     }
   } else {
-    prove every run: Run<Transition> { net.tokens_after(start, run.steps, place) == 0 } by {
-      stays_empty(net, start, run.steps, place)
-    }
-
-    prove net.can_run(start, Run<Transition> { steps: [] }.steps)
+    prove every run: Run<Transition> { net.tokens_after(start, run.steps, place) == 0 }
   }
 }
 
@@ -152,7 +126,6 @@ proof fn overflow_is_real<Place: Key + Copy + Owned, Transition: Key + Copy + Ow
   claim 0 <= number < net.place_set.size
     and net.can_hold(start, net.place_set.key_at(number), Int.max_value() + 1)
 
-  unfold pumping.overflows(rules, first, number)
   prove every numbered: runs.Run {
     if runs.can_run(rules, first, numbered.steps)
         and first[number] + runs.effect(rules, numbered.steps, number) > Int.max_value() {

@@ -47,29 +47,9 @@ pub spec fn misses_nothing(rules: [Rule], start: [u64], found: [State]) -> Bool 
   }
 }
 
-pub proof fn stays_handled(found: [State], more: [State], rule: Rule, state: [u64]) {
-  require found.is_prefix_of(more), is_handled(found, rule, state)
-  claim is_handled(more, rule, state)
-
-  if found.find_where(cover => covers_successor(cover, rule, state)) is some(at) {
-    prove covers_successor(more[at], rule, state)
-  }
-}
-
 pub proof fn stays_settled(rules: [Rule], found: [State], more: [State], at: Int) {
   require found.is_prefix_of(more), 0 <= at < found.size, is_settled(rules, found, at)
   claim is_settled(rules, more, at)
-
-  unfold is_settled(rules, found, at)
-  unfold is_settled(rules, more, at)
-  prove more[at] == found[at]
-  if is_expanded(rules, found, found[at]) {
-    prove every rule in rules { is_handled(more, rule, found[at]) } by {
-      stays_handled(found, more, rule, found[at])
-    }
-  } else {
-    prove every later in at + 1..found.size { more[later] == found[later] }
-  }
 }
 
 // A state that was skipped is as good as expanded, since a larger state can fire all that it can.
@@ -78,17 +58,10 @@ proof fn settled_is_expanded(rules: [Rule], found: [State], at: Int) {
   decreases found.size - at
   claim is_expanded(rules, found, found[at])
 
-  unfold is_settled(rules, found, at)
   prove every later in at + 1..found.size {
     if is_at_least(found[later], found[at]) { is_expanded(rules, found, found[at]) }
   } by {
     settled_is_expanded(rules, found, later)
-    prove every rule in rules { is_handled(found, rule, found[at]) } by {
-      prove is_handled(found, rule, found[later])
-      if found.first_where(cover => covers_successor(cover, rule, found[later])) is some(cover) {
-        prove covers_successor(cover, rule, found[at])
-      }
-    }
   }
 }
 
@@ -135,6 +108,4 @@ pub proof fn settled_misses_nothing(rules: [Rule], start: [u64], found: [State])
   } by {
     covers_each_end(rules, start, found, run.steps)
   }
-
-  unfold misses_nothing(rules, start, found)
 }

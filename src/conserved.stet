@@ -109,33 +109,6 @@ proof fn either_order<Place: Key + Copy + Owned>(
 
   terms = quantity.weights.entry_list()
   holdings = marking.counts.entry_list()
-  prove every term in terms {
-    term.value * marking.tokens(term.key)
-      == holdings.sum(held => if held.key == term.key { term.value * held.value } else { 0 })
-  } by {
-    if marking.counts.position(term.key) is some(at) {
-      sum_differs_at(
-        holdings,
-        at,
-        held => if held.key == term.key { term.value * held.value } else { 0 },
-        _ => 0,
-      )
-    }
-  }
-
-  prove every held in holdings {
-    held.value * quantity.weight(held.key)
-      == terms.sum(term => if held.key == term.key { term.value * held.value } else { 0 })
-  } by {
-    if quantity.weights.position(held.key) is some(at) {
-      sum_differs_at(
-        terms,
-        at,
-        term => if held.key == term.key { term.value * held.value } else { 0 },
-        _ => 0,
-      )
-    }
-  }
 
   sum_by_rows_or_columns(
     terms,

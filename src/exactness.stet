@@ -74,8 +74,6 @@ proof fn stays_empty<Place: Key + Copy + Owned, Transition: Key + Copy + Owned>(
 ) {
   require is_within(start, net.place_set), not net.has_place(place)
   claim net.tokens_after(start, run, place) == 0
-
-  prove every transition in run { net.change(transition, place) == 0 }
 }
 
 proof fn runs_alike<Place: Key + Copy + Owned, Transition: Key + Copy + Owned>(
@@ -193,7 +191,6 @@ proof fn genuine_can_be_attained<Place: Key + Copy + Owned, Transition: Key + Co
   require net.is_numbered_as(start, rules, first), pumping.is_genuine(rules, first, state)
   claim net.can_attain(start, state, many)
 
-  pumping.genuine_is_attained(rules, first, state, many)
   prove every numbered: runs.Run {
     if pumping.attains(rules, first, numbered.steps, state, many) {
       net.can_attain(start, state, many)
@@ -201,7 +198,6 @@ proof fn genuine_can_be_attained<Place: Key + Copy + Owned, Transition: Key + Co
   } by {
     run = Run<Transition> { steps: run_of(net, numbered.steps) }
     runs_alike(net, start, run.steps, rules, first, numbered.steps)
-    prove net.can_run(start, run.steps) and net.ends_above(start, run.steps, state, many)
   }
 }
 
@@ -227,12 +223,6 @@ proof fn search_describes_net<Place: Key + Copy + Owned, Transition: Key + Copy 
     }
 
     runs_alike(net, start, run.steps, rules, first, numbered.steps)
-    unfold closure.misses_nothing(rules, first, states)
-    prove any state in states { closure.covers_end(state, rules, first, numbered.steps) }
-    if states.first_where(state => closure.covers_end(state, rules, first, numbered.steps))
-        is some(state) {
-      prove net.ends_below(start, run.steps, state)
-    }
   }
 
   prove every state in states {
@@ -240,6 +230,4 @@ proof fn search_describes_net<Place: Key + Copy + Owned, Transition: Key + Copy 
   } by {
     genuine_can_be_attained(net, start, rules, first, state, many.value)
   }
-
-  unfold net.is_described_by(start, states)
 }

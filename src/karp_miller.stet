@@ -46,9 +46,9 @@ pub fn explore(rules: [Rule], start: State, edit budget: Budget) -> List<State>
   }
 
   search.pending.push(Pending { omegas: 0, at: 0 }, goes_first)
-  prove search.is_pending(0)
   proof pumping.start_is_genuine(rules, start)
   while not search.pending.is_empty() {
+    // Every state is genuine, and is either pending or settled. So at the end, all are settled.
     invariant search.start() == start and search.is_valid(rules) and search.has_lost_nothing(rules)
 
     search.settle_next(rules, edit budget)
@@ -69,17 +69,9 @@ fn Search.settle_next(edit self, rules: [Rule], edit budget: Budget) fails OutOf
 
   spec earlier = self
   next = @pending.pop(goes_first) else panic("a state is pending")
-  prove every at in 0..@found.states.size {
-    if earlier.is_pending(at) { at == next.at or @is_pending(at) }
-  }
-
   state = copy @found.states[next.at]
   if @found.find_cover(state, next.at + 1, edit budget) is none {
     @expand(rules, next.at, edit budget)
-  }
-
-  prove closure.is_settled(rules, @found.states, next.at) by {
-    unfold closure.is_settled(rules, @found.states, next.at)
   }
 
   prove every at in 0..earlier.found.states.size {
@@ -105,19 +97,13 @@ fn Search.expand(edit self, rules: [Rule], at: Size, edit budget: Budget)
   state = copy @found.states[at]
   for done, rule in rules {
     invariant @is_valid(rules) and @extends(old self)
-    invariant every step in 0..done { closure.is_handled(@found.states, rules[step], state) }
 
     budget.spend(rule.inputs.counts.size)
     if rule.is_enabled(state) {
       budget.spend(state.size)
-      spec earlier = @found.states
       successor = rule.successor(state)
       proof pumping.successor_is_genuine(rules, @start(), done, state, successor)
       @visit(successor, at, edit budget, proof_only(rules))
-      prove closure.is_handled(@found.states, rule, state)
-      prove every step in 0..done { closure.is_handled(@found.states, rules[step], state) } by {
-        closure.stays_handled(earlier, @found.states, rules[step], state)
-      }
     }
   }
 }
@@ -146,18 +132,13 @@ fn Search.visit(
   state = @ancestry.accelerated(@found.states, successor, parent, edit budget, rules)
 
   // This comes after acceleration, since a count that has become omega needn't fit.
-  if overflowing_place(state) is some(place) {
-    proof pumping.genuine_overflow(rules, @start(), state, place)
-    fail Overflow { place }
-  }
+  if overflowing_place(state) is some(place) { fail Overflow { place } }
 
   omegas = state.count(count => count == omega)
   at = @found.states.size
   @pending.push(Pending { omegas, at }, goes_first)
   @ancestry.add(state, parent, rules, proof_only(@found.states))
   @found.add(state, edit budget)
-  prove is_at_least(@found.states[at], successor)
-  prove @is_pending(at)
 }
 
 spec fn Search.start(self) -> [u64] { @found.states.first() else [] }

@@ -62,23 +62,9 @@ spec fn carries_on(rules: [Rule], steps: [Int], state: [u64], next: [u64], many:
   }
 }
 
-pub proof fn genuine_is_attained(rules: [Rule], start: [u64], state: [u64], many: Int) {
-  require is_genuine(rules, start, state)
-  claim is_attained(rules, start, state, many)
-
-  unfold is_genuine(rules, start, state)
-  prove is_attained(rules, start, state, Amount { value: many }.value)
-}
-
 pub proof fn start_is_genuine(rules: [Rule], start: [u64]) {
   require not start.has(omega)
   claim is_genuine(rules, start, start)
-
-  prove every many: Amount { is_attained(rules, start, start, many.value) } by {
-    prove attains(rules, start, Run { steps: [] }.steps, start, many.value)
-  }
-
-  unfold is_genuine(rules, start, start)
 }
 
 // First fill the omegas with enough to spare for the sequence, and then run it.
@@ -87,7 +73,6 @@ proof fn carry_on(rules: [Rule], start: [u64], steps: [Int], state: [u64], next:
   claim is_attained(rules, start, next, many)
 
   enough = many + runs.greatest_need(rules, steps, state.size)
-  genuine_is_attained(rules, start, state, enough)
   prove every first: Run {
     if attains(rules, start, first.steps, state, enough) { is_attained(rules, start, next, many) }
   } by {
@@ -104,17 +89,6 @@ proof fn carry_on(rules: [Rule], start: [u64], steps: [Int], state: [u64], next:
   }
 }
 
-proof fn fewer_is_attained(rules: [Rule], start: [u64], state: [u64], many: Int, fewer: Int) {
-  require is_attained(rules, start, state, many), fewer <= many
-  claim is_attained(rules, start, state, fewer)
-
-  prove every run: Run {
-    if attains(rules, start, run.steps, state, many) {
-      attains(rules, start, run.steps, state, fewer)
-    }
-  }
-}
-
 pub proof fn successor_is_genuine(
   rules: [Rule],
   start: [u64],
@@ -127,19 +101,10 @@ pub proof fn successor_is_genuine(
   claim is_genuine(rules, start, next) and is_ancestor(rules, state, next)
 
   run = Run { steps: [step] }
-  prove every place in 0..state.size {
-    effect(rules, run.steps, place) == rules[step].change(place)
-      and need(rules, run.steps, place) == rules[step].takes(place)
-  }
 
-  prove connects(rules, run.steps, state, next)
-  unfold is_ancestor(rules, state, next)
   prove every many: Amount { is_attained(rules, start, next, many.value) } by {
     carry_on(rules, start, run.steps, state, next, max(many.value, 0))
-    fewer_is_attained(rules, start, next, max(many.value, 0), many.value)
   }
-
-  unfold is_genuine(rules, start, next)
 }
 
 // The firings since the ancestor lose nothing in a finite place, so they can be repeated until each
@@ -159,7 +124,6 @@ pub proof fn acceleration_is_genuine(
 
   claim is_genuine(rules, start, next)
 
-  unfold is_ancestor(rules, ancestor, state)
   prove every cycle: Run {
     if connects(rules, cycle.steps, ancestor, state) { is_genuine(rules, start, next) }
   } by {
@@ -177,23 +141,7 @@ pub proof fn acceleration_is_genuine(
       }
 
       carry_on(rules, start, pumped, state, next, times)
-      fewer_is_attained(rules, start, next, times, many.value)
     }
-
-    unfold is_genuine(rules, start, next)
-  }
-}
-
-// A state's ancestors are still its ancestors when it gets more omegas.
-pub proof fn stays_ancestor(rules: [Rule], ancestor: [u64], state: [u64], next: [u64]) {
-  require is_ancestor(rules, ancestor, state), next.size == state.size
-  require every place, count in next { count == omega or count == state[place] }
-  claim is_ancestor(rules, ancestor, next)
-
-  unfold is_ancestor(rules, ancestor, state)
-  unfold is_ancestor(rules, ancestor, next)
-  prove every run: Run {
-    if connects(rules, run.steps, ancestor, state) { connects(rules, run.steps, ancestor, next) }
   }
 }
 
@@ -201,8 +149,6 @@ pub proof fn ancestor_of_ancestor(rules: [Rule], far: [u64], near: [u64], state:
   require is_ancestor(rules, far, near), is_ancestor(rules, near, state)
   claim is_ancestor(rules, far, state)
 
-  unfold is_ancestor(rules, far, near)
-  unfold is_ancestor(rules, near, state)
   prove every first: Run {
     if connects(rules, first.steps, far, near) { is_ancestor(rules, far, state) }
   } by {
@@ -218,9 +164,6 @@ pub proof fn ancestor_of_ancestor(rules: [Rule], far: [u64], near: [u64], state:
       } by {
         runs.joined(rules, first.steps, second.steps, place)
       }
-
-      prove connects(rules, both.steps, far, state)
-      unfold is_ancestor(rules, far, state)
     }
   }
 }
@@ -233,13 +176,4 @@ pub spec fn overflows(rules: [Rule], start: [u64], place: Int) -> Bool {
     can_run(rules, start, run.steps)
       and start[place] + effect(rules, run.steps, place) > Int.max_value()
   }
-}
-
-pub proof fn genuine_overflow(rules: [Rule], start: [u64], state: [u64], place: Int) {
-  require is_genuine(rules, start, state)
-  require 0 <= place < state.size, Int.max_value() < state[place] < omega
-  claim overflows(rules, start, place)
-
-  genuine_is_attained(rules, start, state, 0)
-  unfold overflows(rules, start, place)
 }

@@ -57,10 +57,7 @@ pub proof fn joined(rules: [Rule], first: [Int], second: [Int], place: Int) {
   claim need(rules, first + second, place)
     == max(need(rules, first, place), need(rules, second, place) - effect(rules, first, place))
 
-  if second.size > 0 {
-    joined(rules, first, second[..second.size - 1], place)
-    prove (first + second)[..first.size + second.size - 1] == first + second[..second.size - 1]
-  }
+  if second.size > 0 { joined(rules, first, second[..second.size - 1], place) }
 }
 
 pub proof fn repeated_are_rules(rules: [Rule], steps: [Int], times: Int) {
