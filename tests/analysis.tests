@@ -77,3 +77,23 @@ test "a loop is seen to be unbounded even if its first pass overflows" {
   net.add_transition("pump", [], [("pile", most)])
   expect net.analyze(tokens([("pile", most)]), plenty).unbounded_places() == ["pile"]
 }
+
+// Comparing each state with all the others, or with all its ancestors, would take over 10^9 units.
+test "the work on a long bounded search grows about as its states do" {
+  var net = Net<Text, Text>.new()
+  net.add_transition("split", [("H2O", 2)], [("H2", 2), ("O2", 1)])
+  analysis = net.analyze(tokens([("H2O", 100_001)]), 20_000_000)
+  expect analysis.bound("O2") == :at_most(50_000) and analysis.unbounded_places().is_empty()
+}
+
+data Room { floor: Int, name: Text }
+type Move = enter(Room) | leave(Room)
+
+test "places and transitions can be records and cases with values" {
+  (hall, attic) = (Room { floor: 0, name: "hall" }, Room { floor: 2, name: "attic" })
+  var net = Net<Room, Move>.new()
+  net.add_transition(:enter(attic), [(hall, 2)], [(attic, 1)])
+  net.add_transition(:leave(attic), [(attic, 1)], [(hall, 3)])
+  expect net.analyze(Marking<Room>.of([(hall, 2)]), plenty).unbounded_places() == [hall, attic]
+  expect net.analyze(Marking<Room>.of([(hall, 1)]), plenty).bound(attic) == :at_most(0)
+}
