@@ -16,3 +16,19 @@
    at least those tokens.
 6. An analysis stops when its budget runs out, and says so. It never gives a partial answer.
 7. A number that's too large is reported. It never wraps, and is never mistaken for "unbounded".
+
+## Other rules
+- Listing a place twice, in a marking or on one side of a transition, adds the counts.
+- An arc of weight 0 is no arc, but its place is still added to the net.
+- Adding a transition that the net already has is refused. Adding a place again does nothing.
+- Places, transitions and a quantity's weights are listed in the order that the net got them.
+- A firing takes its inputs before it adds its outputs. So a catalyst has to be there, and a full
+  place that gets back what it gave doesn't overflow.
+- A transition whose outputs would overflow still counts as enabled. Firing it is refused.
+- Firing leaves alone any tokens in places that the net doesn't have. An analysis and its questions
+  refuse them, so that a misspelled place can't give a reassuring answer.
+- A conserved quantity is one that no transition changes, whether or not that transition can ever
+  fire. Its weights have no common factor, and a place with no arcs is a quantity by itself.
+- An analysis that overflows doesn't say whether the place is bounded. If a count passes an Int in
+  the very firing that shows it to be unbounded, that's no overflow.
+- A budget of 0 or less has already run out.
