@@ -48,7 +48,11 @@ spec fn Arcs.stay_within(self, places: Set<Place>) -> Bool {
 }
 
 // Makes a net with no places and no transitions.
-pub fn Net.new() -> Net<Place, Transition> { Net { place_set: Set(), arcs: Map() } }
+pub fn Net.new() -> Net<Place, Transition> {
+  claim result.places().is_empty() and result.transitions().is_empty()
+
+  Net { place_set: Set(), arcs: Map() }
+}
 
 // Adds a place, unless the net has it. This is only needed for a place that has no arcs.
 pub fn Net.add_place(edit self, place: Place) {
@@ -56,6 +60,7 @@ pub fn Net.add_place(edit self, place: Place) {
     @has_place(other) == (other == place or (old self).has_place(other))
   }
 
+  claim @places() == with_place((old self).places(), place)
   claim identical(@arcs, old @arcs)
 
   @place_set.add(place)
@@ -85,6 +90,20 @@ pub fn Net.add_transition(
     other == transition or identical(@arcs.get(other), (old @arcs).get(other))
   }
 
+  // It gains just the places that are listed, even with a weight of 0, and loses none.
+  claim if succeeds {
+    every place: Place {
+      @has_place(place)
+        == ((old self).has_place(place) or is_named(inputs, place) or is_named(outputs, place))
+    }
+  }
+
+  // What's new comes last, in the order that it's listed.
+  claim if succeeds {
+    @places() == with_places(with_places((old self).places(), inputs), outputs)
+      and @transitions() == (old self).transitions() + [transition]
+  }
+
   // Each refusal gives a true reason.
   claim if fails :duplicate_transition { @has_transition(transition) }
   claim if fails :overflow(place) {
@@ -102,14 +121,45 @@ pub fn Net.add_transition(
 }
 
 fn add_places<Place: Key + Copy + Owned>(edit places: Set<Place>, arcs: [(Place, Count)]) {
-  claim every place in old places { places.has(place) }
-  claim every place: Place { places.has(place) or markings.listed(arcs, place) == 0 }
+  claim every place: Place {
+    places.has(place) == ((old places).has(place) or is_named(arcs, place))
+  }
 
-  for (place, _) in arcs { places.add(place) }
+  claim every place: Place { places.has(place) or markings.listed(arcs, place) == 0 }
+  claim places.keys() == with_places((old places).keys(), arcs)
+
+  for done, (place, _) in arcs {
+    invariant places.keys() == with_places((old places).keys(), arcs[..done])
+
+    places.add(place)
+  }
+}
+
+// Whether a list of arcs has one at this place, of any weight.
+pub spec fn is_named<Place: Key + Copy + Owned>(arcs: [(Place, Count)], place: Place) -> Bool {
+  any arc in arcs { arc.0 == place }
+}
+
+// The places, and then one more if it's new.
+pub spec fn with_place<Place: Key + Copy + Owned>(places: [Place], place: Place) -> [Place] {
+  if places.has(place) { places } else { places + [place] }
+}
+
+// The places, and then each new one that the arcs name.
+pub spec fn with_places<Place: Key + Copy + Owned>(
+  places: [Place],
+  arcs: [(Place, Count)],
+) -> [Place] {
+  last = arcs.last() else return places
+  with_place(with_places(places, arcs[..arcs.size - 1]), last.0)
 }
 
 // Returns the places, in the order that they were first mentioned.
-pub fn Net.places(self) -> List<Place> { @place_set.keys() }
+pub fn Net.places(self) -> List<Place> {
+  claim every place: Place { result.has(place) == @has_place(place) }
+
+  @place_set.keys()
+}
 
 // Returns the transitions, in the order that they were added.
 pub fn Net.transitions(self) -> List<Transition> { @arcs.keys() }

@@ -32,3 +32,36 @@ test "a transition that's refused leaves the net as it was" {
   expect net.places() == [:hydrogen] and net.transitions() == [:burn]
   expect net.consumes(:burn, :hydrogen) == 2
 }
+
+type Name = Int where 0 <= it <= 5
+type Weight = Int where 0 <= it <= 2
+type Change = place(Name) | transition(Name, List<(Name, Weight)>, List<(Name, Weight)>)
+
+fn widened(arcs: [(Name, Weight)]) -> List<(Int, petri.Count)> {
+  arcs.map(((place, weight)) => (Int(place), petri.Count(weight)))
+}
+
+test "a net lists what it was given, once each and in order" (changes: List<Change>) {
+  var net = Net<Int, Int>.new(), places = List<Int>(), transitions = List<Int>()
+  for change in changes {
+    match change {
+      :place(place) => {
+        net.add_place(place)
+        places.push_unique(place)
+      }
+      :transition(name, inputs, outputs) => if transitions.has(name) {
+        expect net.add_transition(
+          name,
+          widened(inputs),
+          widened(outputs),
+        ) fails :duplicate_transition
+      } else {
+        net.add_transition(name, widened(inputs), widened(outputs))
+        transitions.push(name)
+        for (place, _) in inputs + outputs { places.push_unique(place) }
+      }
+    }
+
+    expect net.places() == places and net.transitions() == transitions
+  }
+}
