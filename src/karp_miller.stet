@@ -145,6 +145,7 @@ spec fn Search.start(self) -> [u64] { @found.states.first() else [] }
 
 spec fn Search.is_valid(self, rules: [Rule]) -> Bool {
   @found.states.size > 0
+    and @found.is_valid(@start().size)
     and @ancestry.describes(rules, @found.states)
     and every state in @found.states {
       state.size == @start().size and fits(state) and is_genuine(rules, @start(), state)

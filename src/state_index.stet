@@ -12,13 +12,14 @@ type Split { bit: Int, place: Size }
 
 type Link = leaf(Size) | fork(Size)
 
-// The states beneath a fork agree on every bit that comes before its split.
-type Fork { split: Split, sides: [Link; 2], ceiling: State }
+// The states beneath a fork agree on every bit that comes before its split. That only makes lookups
+// quick. Their answers rest on the ceilings, and on `beneath`, which has those states' positions.
+type Fork { split: Split, sides: [Link; 2], ceiling: State, beneath: ProofOnly<List<Int>> }
 
 pub type StateIndex { pub readonly states: List<State>, forks: List<Fork>, root: Link }
 
 pub fn StateIndex.new(take first: State) -> StateIndex {
-  claim result.states == [first]
+  claim result.states == [first] and result.is_valid(first.size)
 
   StateIndex { states: [first], forks: [], root: :leaf(0) }
 }
@@ -26,8 +27,15 @@ pub fn StateIndex.new(take first: State) -> StateIndex {
 // Returns the position of a state that covers the target, ignoring those before `first`.
 pub fn StateIndex.find_cover(self, target: [u64], first: Size, edit budget: Budget) -> Size?
     fails OutOfBudget {
+  proved require @is_valid(target.size)
+  claim never panics
   claim if succeeds and result is some(at) {
     first <= at < @states.size and is_at_least(@states[at], target)
+  }
+
+  // It never misses a cover.
+  claim if succeeds and result is none {
+    every at in first..@states.size { not is_at_least(@states[at], target) }
   }
 
   // Most covered targets have been seen before, and this finds those with one comparison.
@@ -37,6 +45,13 @@ pub fn StateIndex.find_cover(self, target: [u64], first: Size, edit budget: Budg
 
   var links: List<Link> = [@root]
   while links.pop() is some(link) {
+    invariant every each in links { @has_link(each) }
+    invariant every at in first..@states.size {
+      if is_at_least(@states[at], target) {
+        any each in links { @states_under(each).has(at) }
+      }
+    }
+
     budget.spend(target.size)
     match link {
       :leaf(at) => if at >= first and covers(@states[at], target) { return at }
@@ -49,21 +64,33 @@ pub fn StateIndex.find_cover(self, target: [u64], first: Size, edit budget: Budg
 
 // Adds a state that differs from all the others.
 pub fn StateIndex.add(edit self, take state: State, edit budget: Budget) fails OutOfBudget {
-  claim if succeeds { @states == old @states + [state] }
+  proved require @is_valid(state.size) and not @states.has(state)
+  claim never panics
+  claim if succeeds { @states == old @states + [state] and @is_valid(state.size) }
 
   nearest = @nearest(state, edit budget)
   split = first_difference(@states[nearest], state) else panic("no state is added twice")
 
   var link = @root, parent: Size? = none
   while link is :fork(at) and @forks[at].split.comes_before(split) {
+    invariant @states == old @states and @is_well_formed(state.size) and @has_link(link)
+    invariant @is_making_room(state, parent, link)
+
     budget.spend(state.size)
     edit fork = @forks[at]
     raise(edit fork.ceiling, state)
+    fork.beneath = proof_only(fork.beneath + [@states.size])
     (parent, link) = (at, fork.sides[fork.split.side_of(state)])
   }
 
   budget.spend(state.size)
-  var fork = Fork { split, sides: [link, link], ceiling: @ceiling_of(link) }
+  var fork = Fork {
+    split,
+    sides: [link, link],
+    ceiling: @ceiling_of(link),
+    beneath: proof_only(@states_under(link) + [@states.size]),
+  }
+
   fork.sides[split.side_of(state)] = :leaf(@states.size)
   raise(edit fork.ceiling, state)
   if parent is some(at) {
@@ -78,8 +105,14 @@ pub fn StateIndex.add(edit self, take state: State, edit budget: Budget) fails O
 
 // Returns the position of a state that shares the most leading bits with the target.
 fn StateIndex.nearest(self, target: [u64], edit budget: Budget) -> Size fails OutOfBudget {
+  proved require @is_well_formed(target.size)
+  claim never panics
+  claim if succeeds { result < @states.size }
+
   var link = @root
   loop {
+    invariant @has_link(link)
+
     budget.spend(1)
     match link {
       :leaf(at) => return at
@@ -96,6 +129,9 @@ fn StateIndex.ceiling_of(self, link: Link) -> State {
 }
 
 fn raise(edit ceiling: [u64], state: [u64]) {
+  proved require ceiling.size == state.size
+  claim is_at_least(ceiling, old ceiling) and is_at_least(ceiling, state)
+
   for place, count in state { ceiling[place] = max(ceiling[place], count) }
 }
 
@@ -107,11 +143,83 @@ fn Split.comes_before(self, other: Split) -> Bool {
 }
 
 fn first_difference(a: [u64], b: [u64]) -> Split? {
+  proved require a.size == b.size
+  claim if result is some(split) { split.is_within(a.size) } else { a == b }
+
   var first = Split { bit: -1, place: 0 }
   for place, count in a {
+    invariant if first.bit < 0 { a[..place] == b[..place] } else { first.is_within(a.size) }
+    invariant first.bit >= -1
+
     bit = 63 - (count ^ b[place]).leading_zeros()
     if bit > first.bit { first = Split { bit, place } }
   }
 
   if first.bit >= 0 { first } else { none }
 }
+
+// Whether every state has this many places and can be found from the root.
+pub spec fn StateIndex.is_valid(self, width: Int) -> Bool {
+  opaque
+
+  @is_well_formed(width)
+    and (every at in 0..@states.size { @states_under(@root).has(at) })
+    and every fork in @forks {
+      every at in fork.beneath {
+        0 <= at < @states.size and is_at_least(fork.ceiling, @states[at]) and @passes_down(fork, at)
+      }
+    }
+}
+
+// Whether every link and split leads somewhere, and every list of counts has this many.
+spec fn StateIndex.is_well_formed(self, width: Int) -> Bool {
+  @has_link(@root) and (every state in @states { state.size == width }) and every fork in @forks {
+    fork.ceiling.size == width
+      and fork.split.is_within(width)
+      and @has_link(fork.sides[0])
+      and @has_link(fork.sides[1])
+  }
+}
+
+// Whether the index is valid, apart from a new state that has come down as far as `parent`, and
+// goes to `link` next.
+spec fn StateIndex.is_making_room(self, state: [u64], parent: Size?, link: Link) -> Bool {
+  new = @states.size
+  (every at in 0..new { @states_under(@root).has(at) })
+    and (if parent is some(at) {
+      @states_under(@root).has(new)
+        and at < @forks.size
+        and 0 <= @forks[at].split.place < state.size
+        and @forks[at].sides[@forks[at].split.side_of(state)] == link
+    } else {
+      link == @root
+    })
+    and every number, fork in @forks {
+      every at in fork.beneath {
+        0 <= at <= new
+          and is_at_least(fork.ceiling, if at == new { state } else { @states[at] })
+          and (@passes_down(fork, at) or (at == new and parent == number))
+      }
+    }
+}
+
+spec fn StateIndex.has_link(self, link: Link) -> Bool {
+  match link {
+    :leaf(at) => at < @states.size
+    :fork(at) => at < @forks.size
+  }
+}
+
+// The positions of the states that a link leads to.
+spec fn StateIndex.states_under(self, link: Link) -> [Int] {
+  match link {
+    :leaf(at) => [at]
+    :fork(at) => if @forks.get(at) is some(fork) { fork.beneath } else { [] }
+  }
+}
+
+spec fn StateIndex.passes_down(self, fork: Fork, at: Int) -> Bool {
+  @states_under(fork.sides[0]).has(at) or @states_under(fork.sides[1]).has(at)
+}
+
+spec fn Split.is_within(self, width: Int) -> Bool { 0 <= @bit < 64 and @place < width }
