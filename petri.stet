@@ -12,7 +12,7 @@ import ./src/karp_miller
 import ./src/marking as markings
 import ./src/pumping { Amount }
 import ./src/runs
-import ./src/states { Rule, State, covers, omega }
+import ./src/states { Rule, State, covers, fits, omega }
 
 pub type Count = markings.Count
 pub type Marking<Place: Key + Copy + Owned> = markings.Marking<Place>

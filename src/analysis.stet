@@ -35,12 +35,14 @@ pub type Bound = at_most(Count) | unbounded
 
 // A completed analysis of a net, from one starting marking.
 pub type Analysis<Place: Key + Copy + Owned> { places: Set<Place>, states: List<State> }
-  claim @states.size > 0 and every state in @states { state.size == @places.size }
+  claim @states.size > 0 and every state in @states { state.size == @places.size and fits(state) }
 
 // Works out all that the net can reach from a marking. A unit of the budget is about one place's
 // count or one arc being read, so the budget limits both time and memory, whatever the net's size.
 pub fn Net.analyze(self, start: Marking<Place>, budget: Int) -> Analysis<Place>
     fails AnalysisError<Place> {
+  claim never panics
+
   // It names exactly the places that can grow without bound.
   claim if succeeds and result.unbounded_places() returns named {
     every place: Place { named.has(place) == @is_unbounded(start, place) }
@@ -103,6 +105,8 @@ pub fn Net.analyze(self, start: Marking<Place>, budget: Int) -> Analysis<Place>
 
 // Returns whether some reachable marking has at least the target's tokens, all at the same time.
 pub fn Analysis.can_cover(self, target: Marking<Place>) -> Bool fails QueryError<Place> {
+  claim never panics
+  claim terminates
   claim succeeds == is_within(target, @places)
   claim if succeeds { result == @has_cover(target) }
 
@@ -113,6 +117,8 @@ pub fn Analysis.can_cover(self, target: Marking<Place>) -> Bool fails QueryError
 
 // Returns the most tokens that a place has in any reachable marking, or that there's no most.
 pub fn Analysis.bound(self, place: Place) -> Bound fails QueryError<Place> {
+  claim never panics
+  claim terminates
   claim succeeds == @places.has(place)
   claim if succeeds {
     match result {
@@ -130,6 +136,8 @@ pub fn Analysis.bound(self, place: Place) -> Bound fails QueryError<Place> {
 
 // Returns the places that can grow without bound, in the net's order.
 pub fn Analysis.unbounded_places(self) -> List<Place> {
+  claim never panics
+  claim terminates
   claim every place: Place { result.has(place) == (@peak(place) == omega) }
 
   var unbounded = List<Place>()
@@ -193,12 +201,13 @@ fn state_of<Place: Key + Copy + Owned>(places: Set<Place>, marking: Marking<Plac
 }
 
 fn Net.rules(self) -> List<Rule> {
-  claim result.size == @arcs.size
+  claim never panics
+  claim result.size == @arcs.size and every rule in result { rule.is_within(@place_set.size) }
   claim every step, rule in result { @arcs.value_at(step).are_numbered_as(rule, @place_set) }
 
   var rules = List<Rule>()
   for step in 0..@arcs.size {
-    invariant rules.size == step
+    invariant rules.size == step and every rule in rules { rule.is_within(@place_set.size) }
     invariant every done, rule in rules { @arcs.value_at(done).are_numbered_as(rule, @place_set) }
 
     arcs = @arcs.value_at(step)
@@ -216,6 +225,9 @@ fn numbered<Place: Key + Copy + Owned>(
   places: Set<Place>,
   marking: Marking<Place>,
 ) -> Marking<Int> {
+  proved require is_within(marking, places)
+  claim never panics
+  claim every number, _ in result.counts { 0 <= number < places.size }
   claim every number in 0..places.size {
     result.tokens(number) == marking.tokens(places.key_at(number))
   }

@@ -12,6 +12,8 @@ type Links { parent: Size?, shortcut: Size?, span: Size, floor: State }
 pub type Ancestry { links: List<Links> }
 
 pub fn Ancestry.new(start: State) -> Ancestry {
+  claim result.is_well_formed(start.size)
+
   Ancestry { links: [Links { parent: none, shortcut: none, span: 1, floor: start }] }
 }
 
@@ -26,7 +28,9 @@ pub fn Ancestry.add(
   proved require @describes(rules, found)
     and parent < found.size
     and is_ancestor(rules, found[parent], state)
-  claim @describes(rules, found + [state])
+  proved require @is_well_formed(state.size)
+  claim never panics
+  claim @describes(rules, found + [state]) and @is_well_formed(state.size)
 
   var links = Links { parent, shortcut: parent, span: 1, floor: state }
 
@@ -58,6 +62,9 @@ pub fn Ancestry.accelerated(
   proved require @describes(rules, found) and parent < found.size
   proved require is_genuine(rules, found[0], successor)
     and is_ancestor(rules, found[parent], successor)
+  proved require @is_well_formed(successor.size)
+    and every state in found { state.size == successor.size }
+  claim never panics
   claim if succeeds { is_at_least(result, successor) }
   claim if succeeds {
     is_genuine(rules, found[0], result) and is_ancestor(rules, found[parent], result)
@@ -91,6 +98,14 @@ pub fn Ancestry.accelerated(
   }
 
   state
+}
+
+// Whether each floor has this many places, and each span counts only states that there are.
+pub spec fn Ancestry.is_well_formed(self, width: Int) -> Bool {
+  every at, links in @links {
+    links.floor.size == width
+      and links.span <= if links.shortcut is some(earlier) { at - earlier } else { at + 1 }
+  }
 }
 
 // Whether each state's links lead to states that it was really reached from.

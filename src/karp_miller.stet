@@ -29,6 +29,8 @@ type Search { found: StateIndex, ancestry: Ancestry, pending: Heap<Pending> }
 pub fn explore(rules: [Rule], start: State, edit budget: Budget) -> List<State>
     fails OutOfBudget | Overflow {
   proved require fits(start) and not start.has(omega)
+  proved require every rule in rules { rule.is_within(start.size) }
+  claim never panics
   claim if succeeds { closure.misses_nothing(rules, start, result) }
   claim if succeeds {
     result.size > 0 and every state in result {
@@ -60,7 +62,8 @@ pub fn explore(rules: [Rule], start: State, edit budget: Budget) -> List<State>
 
 // Expands the first pending state, or skips it if a later state covers it.
 fn Search.settle_next(edit self, rules: [Rule], edit budget: Budget) fails OutOfBudget | Overflow {
-  proved require @is_valid(rules) and @has_lost_nothing(rules)
+  proved require @is_valid(rules) and @has_lost_nothing(rules) and not @pending.is_empty()
+  claim never panics
   claim if succeeds {
     @is_valid(rules) and @has_lost_nothing(rules) and @start() == (old self).start()
   }
@@ -87,6 +90,7 @@ fn Search.settle_next(edit self, rules: [Rule], edit budget: Budget) fails OutOf
 fn Search.expand(edit self, rules: [Rule], at: Size, edit budget: Budget)
     fails OutOfBudget | Overflow {
   proved require @is_valid(rules) and at < @found.states.size
+  claim never panics
   claim if succeeds { @is_valid(rules) and @extends(old self) }
   claim if succeeds {
     closure.is_expanded(rules, @found.states, (old @found.states)[at])
@@ -121,6 +125,7 @@ fn Search.visit(
     and successor.size == @start().size
   proved require is_genuine(rules, @start(), successor)
     and is_ancestor(rules, @found.states[parent], successor)
+  claim never panics
   claim if succeeds { @is_valid(rules) and @extends(old self) }
   claim if succeeds {
     any cover in @found.states { is_at_least(cover, successor) }
@@ -147,6 +152,9 @@ spec fn Search.is_valid(self, rules: [Rule]) -> Bool {
   @found.states.size > 0
     and @found.is_valid(@start().size)
     and @ancestry.describes(rules, @found.states)
+    and @ancestry.is_well_formed(@start().size)
+    and (every rule in rules { rule.is_within(@start().size) })
+    and (every each in @pending.items() { each.at < @found.states.size })
     and every state in @found.states {
       state.size == @start().size and fits(state) and is_genuine(rules, @start(), state)
     }

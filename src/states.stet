@@ -25,6 +25,7 @@ pub fn covers(state: [u64], other: [u64]) -> Bool {
 }
 
 pub fn Rule.is_enabled(self, state: [u64]) -> Bool {
+  proved require @is_within(state.size)
   claim result == @can_fire(state)
 
   @inputs.counts.all((place, weight) => state[place] >= u64(weight))
@@ -32,7 +33,8 @@ pub fn Rule.is_enabled(self, state: [u64]) -> Bool {
 
 // Returns the state after an enabled rule fires. An omega stays as it is.
 pub fn Rule.successor(self, state: [u64]) -> State {
-  proved require fits(state)
+  proved require fits(state) and @is_within(state.size) and @can_fire(state)
+  claim never panics
   claim @leads_to(state, result)
 
   var next = copy state
@@ -94,6 +96,12 @@ pub spec fn is_at_least(state: [u64], other: [u64]) -> Bool {
 // Whether each finite count fits in an Int.
 pub spec fn fits(state: [u64]) -> Bool {
   every count in state { count == omega or count <= Int.max_value() }
+}
+
+// Whether each of a rule's arcs is at one of this many places.
+pub spec fn Rule.is_within(self, width: Int) -> Bool {
+  (every place, _ in @inputs.counts { 0 <= place < width })
+    and every place, _ in @outputs.counts { 0 <= place < width }
 }
 
 pub spec fn Rule.takes(self, place: Int) -> Int { @inputs.counts.get(place) else 0 }
