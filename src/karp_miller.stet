@@ -7,6 +7,7 @@
 import ./ancestry { Ancestry }
 import ./budget { Budget, OutOfBudget }
 import ./closure
+import ./pending { Pending }
 import ./pumping { is_ancestor, is_genuine, overflows }
 import ./state_index { StateIndex }
 import ./states { Rule, State, fits, is_at_least, omega, overflowing_place }
@@ -14,15 +15,7 @@ import ./states { Rule, State, fits, is_at_least, omega, overflowing_place }
 // The place with this number can get more tokens than an Int holds.
 pub data Overflow { place: Int }
 
-// A state that's waiting to be expanded.
-type Pending { omegas: Size, at: Size }
-
-// A state with more omegas is likely to cover others, which then needn't be expanded at all.
-fn goes_first(a: Pending, b: Pending) -> Bool {
-  a.omegas > b.omegas or (a.omegas == b.omegas and a.at < b.at)
-}
-
-type Search { found: StateIndex, ancestry: Ancestry, pending: Heap<Pending> }
+type Search { found: StateIndex, ancestry: Ancestry, pending: Pending }
 
 // Returns states that cover every reachable marking, and that cover nothing which a reachable
 // marking doesn't.
@@ -44,10 +37,10 @@ pub fn explore(rules: [Rule], start: State, edit budget: Budget) -> List<State>
   var search = Search {
     found: StateIndex.new(start),
     ancestry: Ancestry.new(start),
-    pending: Heap(),
+    pending: Pending.new(),
   }
 
-  search.pending.push(Pending { omegas: 0, at: 0 }, goes_first)
+  search.pending.push(0, omegas: 0)
   proof pumping.start_is_genuine(rules, start)
   while not search.pending.is_empty() {
     // Every state is genuine, and is either pending or settled. So at the end, all are settled.
@@ -71,11 +64,9 @@ fn Search.settle_next(edit self, rules: [Rule], edit budget: Budget) fails OutOf
   claim if fails Overflow(overflow) { overflows(rules, (old self).start(), overflow.place) }
 
   spec earlier = self
-  next = @pending.pop(goes_first) else panic("a state is pending")
-  state = copy @found.states[next.at]
-  if @found.find_cover(state, next.at + 1, edit budget) is none {
-    @expand(rules, next.at, edit budget)
-  }
+  next = @pending.pop() else panic("a state is pending")
+  state = copy @found.states[next]
+  if @found.find_cover(state, next + 1, edit budget) is none { @expand(rules, next, edit budget) }
 
   prove every at in 0..earlier.found.states.size {
     if closure.is_settled(rules, earlier.found.states, at) {
@@ -141,7 +132,7 @@ fn Search.visit(
 
   omegas = state.count(count => count == omega)
   at = @found.states.size
-  @pending.push(Pending { omegas, at }, goes_first)
+  @pending.push(at, omegas)
   @ancestry.add(state, parent, rules, proof_only(@found.states))
   @found.add(state, edit budget)
 }
@@ -154,25 +145,23 @@ spec fn Search.is_valid(self, rules: [Rule]) -> Bool {
     and @ancestry.describes(rules, @found.states)
     and @ancestry.is_well_formed(@start().size)
     and (every rule in rules { rule.is_within(@start().size) })
-    and (every each in @pending.items() { each.at < @found.states.size })
+    and (every at: Int {
+      if @pending.has(at) { at < @found.states.size }
+    })
     and every state in @found.states {
       state.size == @start().size and fits(state) and is_genuine(rules, @start(), state)
     }
 }
 
-spec fn Search.is_pending(self, at: Int) -> Bool {
-  any each in @pending.items() { each.at == at }
-}
-
 spec fn Search.has_lost_nothing(self, rules: [Rule]) -> Bool {
   every at in 0..@found.states.size {
-    @is_pending(at) or closure.is_settled(rules, @found.states, at)
+    @pending.has(at) or closure.is_settled(rules, @found.states, at)
   }
 }
 
 // Whether this search only differs from an earlier one by more states, which are all pending.
 spec fn Search.extends(self, earlier: Search) -> Bool {
   earlier.found.states.is_prefix_of(@found.states) and every at in 0..@found.states.size {
-    if at >= earlier.found.states.size or earlier.is_pending(at) { @is_pending(at) }
+    if at >= earlier.found.states.size or earlier.pending.has(at) { @pending.has(at) }
   }
 }

@@ -1,0 +1,37 @@
+// The states that are waiting to be expanded, by their positions.
+//
+// A state with more omegas is likely to cover others, which then needn't be expanded at all. So
+// those come out first, and of those, the one that has waited longest. A queue for each number of
+// omegas does that in a time that doesn't depend on how many states are waiting.
+
+pub type Pending { by_omegas: List<Deque<Size>> }
+
+pub fn Pending.new() -> Pending {
+  claim every at: Int { not result.has(at) }
+
+  Pending { by_omegas: [] }
+}
+
+pub fn Pending.push(edit self, at: Size, omegas: Size) {
+  claim every each: Int { @has(each) == (each == at or (old self).has(each)) }
+
+  @by_omegas.grow_to(omegas + 1, Deque())
+  @by_omegas[omegas].push_back(at)
+}
+
+pub fn Pending.is_empty(self) -> Bool { @by_omegas.all(queue => queue.is_empty()) }
+
+// Removes and returns the position that's next.
+pub fn Pending.pop(edit self) -> Size? {
+  claim (result is none) == (old self).is_empty()
+  claim every each: Int { (old self).has(each) == (result == each or @has(each)) }
+
+  omegas = try @by_omegas.find_last_where(queue => not queue.is_empty())
+  @by_omegas[omegas].pop_front()
+}
+
+pub spec fn Pending.has(self, at: Int) -> Bool {
+  any queue in @by_omegas {
+    any each in queue.items() { each == at }
+  }
+}
