@@ -39,9 +39,19 @@ pub type Analysis<Place: Key + Copy + Owned> { places: Set<Place>, states: List<
 
 // Works out all that the net can reach from a marking. A unit of the budget is about one place's
 // count or one arc being read, so the budget limits both time and memory, whatever the net's size.
+// Only numbering the places and arcs, which is done once before the search, isn't paid for.
 pub fn Net.analyze(self, start: Marking<Place>, budget: Int) -> Analysis<Place>
     fails AnalysisError<Place> {
   claim never panics
+
+  // It searches once, on the budget that it was given, and `explore` is proved to keep to that.
+  claim karp_miller.explore.calls.size <= 1
+  claim before karp_miller.explore(_, _, work) { work.left == budget }
+  claim if fails :out_of_budget(given) {
+    given == budget and karp_miller.explore failed OutOfBudget
+  }
+
+  claim if budget <= 0 { fails :out_of_budget(_) or fails :unknown_place(_) }
 
   // It names exactly the places that can grow without bound.
   claim if succeeds and result.unbounded_places() returns named {

@@ -1,5 +1,6 @@
 // Which state each state was reached from, with shortcuts for searching a long line of ancestors.
 
+import cost
 import ./budget { Budget, OutOfBudget }
 import ./pumping { is_ancestor, is_genuine }
 import ./states { Rule, State, accelerate, covers, is_at_least }
@@ -30,6 +31,7 @@ pub fn Ancestry.add(
     and is_ancestor(rules, found[parent], state)
   proved require @is_well_formed(state.size)
   claim never panics
+  claim cost.steps() <= 2 * state.size
   claim @describes(rules, found + [state]) and @is_well_formed(state.size)
 
   var links = Links { parent, shortcut: parent, span: 1, floor: state }
@@ -65,6 +67,8 @@ pub fn Ancestry.accelerated(
   proved require @is_well_formed(successor.size)
     and every state in found { state.size == successor.size }
   claim never panics
+  claim budget.remains_of(old budget)
+  claim cost.steps() <= 2 * budget.spent_since(old budget) + successor.size + 1
   claim if succeeds { is_at_least(result, successor) }
   claim if succeeds {
     is_genuine(rules, found[0], result) and is_ancestor(rules, found[parent], result)

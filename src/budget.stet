@@ -6,6 +6,17 @@ pub data Budget { left: Int }
 
 // Pays for work that's about to be done on a list of this size. An empty one isn't free.
 pub fn Budget.spend(edit self, size: Size) fails OutOfBudget {
+  claim succeeds == (size < old @left)
+  claim @left == if succeeds { old @left - (size + 1) } else { old @left }
+
   if @left <= size { fail OutOfBudget {} }
   @left -= size + 1
+}
+
+// How much has been paid since an earlier time.
+pub spec fn Budget.spent_since(self, earlier: Budget) -> Int { earlier.left - @left }
+
+// Whether this is what's left of an earlier budget, which hasn't been overdrawn.
+pub spec fn Budget.remains_of(self, earlier: Budget) -> Bool {
+  min(earlier.left, 0) <= @left <= earlier.left
 }

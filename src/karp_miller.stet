@@ -4,6 +4,7 @@
 // one covers. It never deletes a state or its descendants, since pruning of that kind is known to
 // lose reachable markings.
 
+import cost
 import ./ancestry { Ancestry }
 import ./budget { Budget, OutOfBudget }
 import ./closure
@@ -24,6 +25,13 @@ pub fn explore(rules: [Rule], start: State, edit budget: Budget) -> List<State>
   proved require fits(start) and not start.has(omega)
   proved require every rule in rules { rule.is_within(start.size) }
   claim never panics
+
+  // All of the work is paid for, however the search ends. A step is one pass of a loop, or 16 bytes
+  // that are copied. Stet counts those from the code, so this doesn't rely on what `spend` is told.
+  claim cost.steps() <= 10 * budget.spent_since(old budget)
+  claim budget.remains_of(old budget)
+  claim if succeeds { budget.spent_since(old budget) > start.size }
+
   claim if succeeds { closure.misses_nothing(rules, start, result) }
   claim if succeeds {
     result.size > 0 and every state in result {
@@ -45,6 +53,8 @@ pub fn explore(rules: [Rule], start: State, edit budget: Budget) -> List<State>
   while not search.pending.is_empty() {
     // Every state is genuine, and is either pending or settled. So at the end, all are settled.
     invariant search.start() == start and search.is_valid(rules) and search.has_lost_nothing(rules)
+    invariant budget.remains_of(old budget) and budget.spent_since(old budget) > start.size
+    invariant cost.steps() + 5 * (start.size + 1) <= 10 * budget.spent_since(old budget)
 
     search.settle_next(rules, edit budget)
   }
@@ -57,6 +67,11 @@ pub fn explore(rules: [Rule], start: State, edit budget: Budget) -> List<State>
 fn Search.settle_next(edit self, rules: [Rule], edit budget: Budget) fails OutOfBudget | Overflow {
   proved require @is_valid(rules) and @has_lost_nothing(rules) and not @pending.is_empty()
   claim never panics
+  spec width = (old self).start().size
+  claim budget.remains_of(old budget)
+  claim if succeeds { budget.spent_since(old budget) > width }
+  claim cost.steps() <= 8 * budget.spent_since(old budget) + if fails { 2 * (width + 1) } else { 0 }
+
   claim if succeeds {
     @is_valid(rules) and @has_lost_nothing(rules) and @start() == (old self).start()
   }
@@ -82,6 +97,8 @@ fn Search.expand(edit self, rules: [Rule], at: Size, edit budget: Budget)
     fails OutOfBudget | Overflow {
   proved require @is_valid(rules) and at < @found.states.size
   claim never panics
+  claim budget.remains_of(old budget)
+  claim cost.steps() <= 8 * budget.spent_since(old budget) + (old self).start().size + 2
   claim if succeeds { @is_valid(rules) and @extends(old self) }
   claim if succeeds {
     closure.is_expanded(rules, @found.states, (old @found.states)[at])
@@ -92,6 +109,8 @@ fn Search.expand(edit self, rules: [Rule], at: Size, edit budget: Budget)
   state = copy @found.states[at]
   for done, rule in rules {
     invariant @is_valid(rules) and @extends(old self)
+    invariant budget.remains_of(old budget)
+    invariant cost.steps() <= 8 * budget.spent_since(old budget) + state.size
 
     budget.spend(rule.inputs.counts.size)
     if rule.is_enabled(state) {
@@ -117,6 +136,8 @@ fn Search.visit(
   proved require is_genuine(rules, @start(), successor)
     and is_ancestor(rules, @found.states[parent], successor)
   claim never panics
+  claim budget.remains_of(old budget)
+  claim cost.steps() <= 8 * budget.spent_since(old budget) + 1
   claim if succeeds { @is_valid(rules) and @extends(old self) }
   claim if succeeds {
     any cover in @found.states { is_at_least(cover, successor) }
@@ -142,6 +163,7 @@ spec fn Search.start(self) -> [u64] { @found.states.first() else [] }
 spec fn Search.is_valid(self, rules: [Rule]) -> Bool {
   @found.states.size > 0
     and @found.is_valid(@start().size)
+    and @pending.by_omegas.size <= @start().size + 1
     and @ancestry.describes(rules, @found.states)
     and @ancestry.is_well_formed(@start().size)
     and (every rule in rules { rule.is_within(@start().size) })

@@ -4,18 +4,22 @@
 // those come out first, and of those, the one that has waited longest. A queue for each number of
 // omegas does that in a time that doesn't depend on how many states are waiting.
 
-pub type Pending { by_omegas: List<Deque<Size>> }
+import cost
+
+pub type Pending { pub readonly by_omegas: List<Deque<Size>> }
 
 pub fn Pending.new() -> Pending {
-  claim every at: Int { not result.has(at) }
+  claim result.by_omegas.is_empty()
 
   Pending { by_omegas: [] }
 }
 
 pub fn Pending.push(edit self, at: Size, omegas: Size) {
+  claim cost.steps() <= omegas + 1
+  claim @by_omegas.size == max(old @by_omegas.size, omegas + 1)
   claim every each: Int { @has(each) == (each == at or (old self).has(each)) }
 
-  @by_omegas.grow_to(omegas + 1, Deque())
+  while @by_omegas.size <= omegas { @by_omegas.push(Deque()) }
   @by_omegas[omegas].push_back(at)
 }
 
@@ -23,6 +27,8 @@ pub fn Pending.is_empty(self) -> Bool { @by_omegas.all(queue => queue.is_empty()
 
 // Removes and returns the position that's next.
 pub fn Pending.pop(edit self) -> Size? {
+  claim cost.steps() <= @by_omegas.size
+  claim @by_omegas.size == old @by_omegas.size
   claim (result is none) == (old self).is_empty()
   claim every each: Int { (old self).has(each) == (result == each or @has(each)) }
 

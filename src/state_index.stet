@@ -4,6 +4,7 @@
 // together and needs no balancing. Each fork knows the greatest counts beneath it, which lets a
 // lookup pass over whole subtrees.
 
+import cost
 import ./budget { Budget, OutOfBudget }
 import ./states { State, covers, is_at_least }
 
@@ -29,6 +30,9 @@ pub fn StateIndex.find_cover(self, target: [u64], first: Size, edit budget: Budg
     fails OutOfBudget {
   proved require @is_valid(target.size)
   claim never panics
+  claim budget.remains_of(old budget)
+    and if succeeds { budget.spent_since(old budget) > target.size }
+  claim cost.steps() <= budget.spent_since(old budget) + 1
   claim if succeeds and result is some(at) {
     first <= at < @states.size and is_at_least(@states[at], target)
   }
@@ -66,6 +70,8 @@ pub fn StateIndex.find_cover(self, target: [u64], first: Size, edit budget: Budg
 pub fn StateIndex.add(edit self, take state: State, edit budget: Budget) fails OutOfBudget {
   proved require @is_valid(state.size) and not @states.has(state)
   claim never panics
+  claim budget.remains_of(old budget)
+  claim cost.steps() <= 2 * budget.spent_since(old budget) + state.size + 1
   claim if succeeds { @states == old @states + [state] and @is_valid(state.size) }
 
   nearest = @nearest(state, edit budget)
@@ -107,6 +113,8 @@ pub fn StateIndex.add(edit self, take state: State, edit budget: Budget) fails O
 fn StateIndex.nearest(self, target: [u64], edit budget: Budget) -> Size fails OutOfBudget {
   proved require @is_well_formed(target.size)
   claim never panics
+  claim budget.remains_of(old budget)
+  claim cost.steps() <= budget.spent_since(old budget) + 1
   claim if succeeds { result < @states.size }
 
   var link = @root
