@@ -35,3 +35,21 @@ test "one distant ancestor is found cheaply" {
   var budget = Budget { left: 300 }
   expect ancestry.accelerated(found, [10_001, 0], 10_000, edit budget, proof_only([])) == [omega, 0]
 }
+
+test "acceleration pays for each ancestor that it's compared with" {
+  var found: List<State> = [[1000, 0]], ancestry = Ancestry.new([1000, 0])
+  for moved in 1..=1000 {
+    found.push([u64(1000 - moved), u64(moved)])
+    ancestry.add(found[moved], moved - 1, proof_only([]), proof_only([]))
+  }
+
+  // This covers every ancestor, so no shortcut can be taken.
+  var budget = Budget { left: 1000 * 2 }
+  expect ancestry.accelerated(
+    found,
+    [1000, 1000],
+    1000,
+    edit budget,
+    proof_only([]),
+  ) fails OutOfBudget {}
+}

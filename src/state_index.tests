@@ -37,3 +37,12 @@ test "a lookup is cheap even if the states were added in order" {
   budget = Budget { left: 200 }
   expect index.find_cover([7000, 3001], 0, edit budget) is none
 }
+
+test "a lookup pays for each state that it passes" {
+  var budget = Budget { left: Int.max_value() }, index = StateIndex.new([0, 1000])
+  for moved in 1..=1000 { index.add([u64(moved), u64(1000 - moved)], edit budget) }
+
+  // Every state covers this target, so no fork can be skipped, but all of them are ignored.
+  budget = Budget { left: 1000 * 2 }
+  expect index.find_cover([0, 0], 1001, edit budget) fails OutOfBudget {}
+}

@@ -1,0 +1,76 @@
+// What an analysis has to pay for. Each figure is work that the search can't avoid.
+
+import petri { Count, Marking, Net }
+import ./samples { Actions, Tokens }
+
+const plenty = 1_000_000_000
+
+fn completes(net: Net<Int, Int>, start: Marking<Int>, budget: Int) -> Bool {
+  _ = net.analyze(start, budget) catch e {
+    expect e == :out_of_budget(budget)
+    return false
+  }
+
+  true
+}
+
+fn least_budget(net: Net<Int, Int>, start: Marking<Int>) -> Int {
+  var too_small = 0, enough = 1
+  while not completes(net, start, enough) {
+    expect enough < plenty
+    (too_small, enough) = (enough, 2 * enough)
+  }
+
+  while enough - too_small > 1 {
+    middle = (too_small + enough) / 2
+    if completes(net, start, middle) { enough = middle } else { too_small = middle }
+  }
+
+  enough
+}
+
+// It moves tokens one at a time, so there's one more state than there are tokens.
+fn conveyor() -> Net<Int, Int> {
+  var net = Net<Int, Int>.new()
+  net.add_transition(0, [(0, 1)], [(1, 1)])
+  net
+}
+
+test "each state of a wide net is paid for by its width" {
+  var net = conveyor()
+  for place in 2..1000 { net.add_place(place) }
+  start = Marking<Int>.of([(0, 50)])
+  expect not completes(net, start, 50 * 1000)
+  expect completes(net, start, 100 * 50 * 1000)
+}
+
+test "a transition that's never enabled is paid for by its arcs, in every state" {
+  var net = conveyor(), start = Marking<Int>.of([(0, 50)])
+
+  // Only the last of these 40 places is empty, so every arc has to be read.
+  inputs = List.filled_by(40, at => (2 + at, Count(1)))
+  for place in 2..41 { start.set(place, 1) }
+  for transition in 1..=200 { net.add_transition(transition, inputs, []) }
+  expect not completes(net, start, 50 * 200 * 40)
+  expect completes(net, start, 2 * 50 * 200 * 40)
+}
+
+test "even a net with nothing in it needs some budget" {
+  expect not completes(Net<Int, Int>.new(), Marking<Int>.new(), each(Int.min_value(), -1, 0))
+  expect completes(Net<Int, Int>.new(), Marking<Int>.new(), each(10, Int.max_value()))
+}
+
+test "more budget never loses an answer, and less never gains one" (
+  actions: Actions,
+  tokens: Tokens,
+  difference: u16,
+) {
+  net = samples.net_of(actions)
+  start = samples.marking_of(samples.state_of(tokens))
+  least = least_budget(net, start)
+  expect completes(net, start, least + difference)
+  expect not completes(net, start, least - 1 - difference % least)
+
+  (hurried, full) = (net.analyze(start, least), net.analyze(start, plenty))
+  for place in 0..samples.place_count { expect hurried.bound(place) == full.bound(place) }
+}
