@@ -8,14 +8,14 @@ import ./samples { Action, Actions, Tokens, place_count }
 const plenty = 1_000_000_000
 
 // The models' omega. No finite count in a sample comes near it.
-const many = 1_000_000
+pub const many = 1_000_000
 
 fn is_at_least(a: [Int], b: [Int]) -> Bool {
   every place in 0..place_count { a[place] >= b[place] }
 }
 
 // The textbook Karp-Miller graph. It prunes nothing but a state that it has already seen.
-fn textbook_states(actions: [Action], start: [Int]) -> Set<List<Int>> {
+pub fn textbook_states(actions: [Action], start: [Int]) -> Set<List<Int>> {
   var seen = Set<List<Int>>(), paths = List<List<List<Int>>>()
   paths.push([copy start])
   while paths.pop() is some(path) {
@@ -45,7 +45,7 @@ fn textbook_states(actions: [Action], start: [Int]) -> Set<List<Int>> {
 }
 
 // Works back from the target to the least states that can cover it. This has no omega at all.
-fn covers_backward(actions: [Action], start: [Int], target: [Int]) -> Bool {
+pub fn covers_backward(actions: [Action], start: [Int], target: [Int]) -> Bool {
   var least: List<List<Int>> = [copy target], done = 0
   while done < least.size {
     for action in actions {
@@ -93,20 +93,10 @@ test "a small budget gives the same answer or none" (actions: Actions, tokens: T
   for place in 0..place_count { expect hurried.bound(place) == full.bound(place) }
 }
 
-fn random_arcs(edit rng: random.Rng) -> [(samples.Place, samples.Few); 2] {
-  [(rng.below(place_count), 1 + rng.below(2)), (rng.below(place_count), rng.below(3))]
-}
-
-// Generated values lean toward 0, which makes many nets trivial. In these, each transition has an
-// input, so growth has to come from a loop.
 test "the analysis agrees with both models on busier nets" {
   var rng = random.new(1)
   for _ in 0..500 {
-    var actions = List<Action>()
-    for _ in 0..2 + rng.below(4) {
-      actions.push(Action { inputs: random_arcs(edit rng), outputs: random_arcs(edit rng) })
-    }
-
+    actions = samples.busy_actions(edit rng)
     start = List.filled_by(place_count, _ => Int(rng.below(4)))
     check(actions, start, List.filled_by(place_count, _ => Int(rng.below(5))))
   }

@@ -1,6 +1,7 @@
 // Small generated nets, and a plain model of firing that calls nothing of the package's.
 
 import petri { Count, Marking, Net }
+import random
 
 pub const place_count = 4
 
@@ -43,4 +44,19 @@ pub fn after(state: [Int], action: Action) -> List<Int>? {
   if next.any(count => count < 0) { return none }
   for (place, weight) in action.outputs { next[place] += weight }
   next
+}
+
+// Generated values lean toward 0, which makes many nets trivial. In these, each transition has an
+// input, so growth has to come from a loop.
+pub fn busy_actions(edit rng: random.Rng) -> List<Action> {
+  var actions = List<Action>()
+  for _ in 0..2 + rng.below(4) {
+    actions.push(Action { inputs: random_arcs(edit rng), outputs: random_arcs(edit rng) })
+  }
+
+  actions
+}
+
+fn random_arcs(edit rng: random.Rng) -> [(Place, Few); 2] {
+  [(rng.below(place_count), 1 + rng.below(2)), (rng.below(place_count), rng.below(3))]
 }
