@@ -8,14 +8,14 @@ import ./samples { Action, Actions, Tokens, place_count }
 const plenty = 1_000_000_000
 
 // The models' omega. No finite count in a sample comes near it.
-pub const many = 1_000_000
+const many = 1_000_000
 
 fn is_at_least(a: [Int], b: [Int]) -> Bool {
   every place in 0..place_count { a[place] >= b[place] }
 }
 
 // The textbook Karp-Miller graph. It prunes nothing but a state that it has already seen.
-pub fn textbook_states(actions: [Action], start: [Int]) -> Set<List<Int>> {
+fn textbook_states(actions: [Action], start: [Int]) -> Set<List<Int>> {
   var seen = Set<List<Int>>(), paths = List<List<List<Int>>>()
   paths.push([copy start])
   while paths.pop() is some(path) {

@@ -17,6 +17,10 @@ data Scale { factor: Int, spare: Int }
 
 fn Scale.of_count(self, count: Int) -> i128 { i128(count) * @factor + @spare }
 
+fn Scale.of_bound(self, bound: petri.Bound) -> i128? {
+  if bound is :at_most(count) { @of_count(count) } else { none }
+}
+
 // Makes a count of `limit` come to the largest Int, or to one more or less.
 fn scale_for(actions: [Action], place: Int, start: Int, edit rng: random.Rng) -> Scale {
   small = samples.net_of(actions)
@@ -35,7 +39,7 @@ fn scaled_marking(state: [Int], scales: [Scale]) -> Marking<Int> {
   samples.marking_of(List.filled_by(place_count, at => Int(scales[at].of_count(state[at]))))
 }
 
-// The small net's two models say what the large one's analysis has to be.
+// The small net's analysis, which is nowhere near an overflow, says what the large one's has to be.
 fn check_scaled(edit rng: random.Rng) -> Outcome {
   actions = samples.busy_actions(edit rng)
   start = List.filled_by(place_count, _ => Int(rng.below(4)))
@@ -45,18 +49,18 @@ fn check_scaled(edit rng: random.Rng) -> Outcome {
     net.add_transition(at, scaled_arcs(action.inputs, scales), scaled_arcs(action.outputs, scales))
   }
 
-  states = models.textbook_states(actions, start)
-  peaks = List.filled_by(place_count, place => states.map(state => state[place]).max() else 0)
+  small = samples.net_of(actions).analyze(samples.marking_of(start), plenty)
+  peaks = List.filled_by(place_count, place => scales[place].of_bound(small.bound(place)))
   analysis = net.analyze(scaled_marking(start, scales), plenty) catch e {
-    expect e is :overflow(place) and scales[place].of_count(peaks[place]) > most
+    expect e is :overflow(place)
+      and (peaks[place] is none or peaks[place] is some(peak) and peak > most)
     return :overflowed
   }
 
   for place, peak in peaks {
-    if peak == models.many {
-      expect analysis.bound(place) == :unbounded
-    } else {
-      expect analysis.bound(place) is :at_most(bound) and bound == scales[place].of_count(peak)
+    match analysis.bound(place) {
+      :at_most(bound) => expect peak == i128(bound)
+      :unbounded => expect peak is none
     }
   }
 
@@ -70,11 +74,7 @@ fn check_scaled(edit rng: random.Rng) -> Outcome {
   }
 
   expect analysis.can_cover(wanted) == models.covers_backward(actions, start, needed)
-  if peaks.has(models.many) or not any at, peak in peaks { scales[at].of_count(peak) == most } {
-    :completed
-  } else {
-    :full
-  }
+  if peaks.has(i128(most)) { :full } else { :completed }
 }
 
 // One transition, with a weight for every place.
@@ -145,6 +145,11 @@ fn check_extreme(edit rng: random.Rng) -> Outcome {
 
 test "a net that's scaled up to the largest Int has the small one's answers" (seed: u64) {
   var rng = random.new(seed)
+  _ = check_scaled(edit rng)
+}
+
+test "so have two that are too much for the textbook construction" {
+  var rng = random.new(each(262_206, 8_142_573_111))
   _ = check_scaled(edit rng)
 }
 
