@@ -4,6 +4,7 @@
 // no limit, because they can grow far beyond an Int even when the final answer is small.
 
 import big { Integer, Nat }
+import ./divisors { divided, gcd }
 import ./marking { Marking }
 
 // A weight for each place, leaving out zeros. The weights have no common factor.
@@ -63,7 +64,7 @@ fn Row.total(self, marking: Marking<Place>) -> Integer {
 
 // Combines this row with the pivot so that their imbalances, which aren't 0, cancel out.
 fn Row.cancel(edit self, imbalance: Integer, pivot: Row<Place>, pivot_imbalance: Integer) {
-  common = imbalance.magnitude.gcd(pivot_imbalance.magnitude)
+  common = gcd(imbalance.magnitude, pivot_imbalance.magnitude)
   own_factor = divided(pivot_imbalance.abs(), common)
   pivot_factor = divided(imbalance.mul_int(-pivot_imbalance.sign()), common)
   if own_factor.to_int() != 1 {
@@ -82,14 +83,9 @@ fn Row.cancel(edit self, imbalance: Integer, pivot: Row<Place>, pivot_imbalance:
 fn Row.remove_common_factor(edit self) {
   var common = Nat.from_u64(0)
   for _, weight in @weights {
-    common = common.gcd(weight.magnitude)
+    common = gcd(weight.magnitude, common)
     if common.to_u64() == 1 { return }
   }
 
   for _, edit weight in @weights { weight = divided(weight, common) }
-}
-
-fn divided(number: Integer, factor: Nat) -> Integer {
-  division = number.div_rem_truncated(Integer.from_sign_and_magnitude(false, factor))
-  division?.quotient else panic("a factor of a nonzero number isn't 0")
 }
