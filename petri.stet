@@ -11,6 +11,7 @@ import ./src/elimination
 import ./src/karp_miller
 import ./src/marking as markings
 import ./src/pumping { Amount }
+import ./src/row { Row }
 import ./src/runs
 import ./src/states { Rule, State, covers, fits, omega }
 

@@ -62,8 +62,13 @@ pub fn Net.conserved_quantities(self) -> List<Quantity<Place>> fails Overflow<Pl
     every quantity in result { @balances(quantity) }
   }
 
-  var rows = @places().map(place => elimination.Row.of_place(place))
-  for _, arcs in @arcs { elimination.balance(edit rows, arcs.inputs, arcs.outputs) }
+  var rows = @places().map(place => Row.of_place(place))
+  for _, arcs in @arcs {
+    invariant elimination.is_echelon(rows)
+
+    elimination.balance(edit rows, arcs.inputs, arcs.outputs)
+  }
+
   quantities = rows.map(row => @quantity_of(row))
 
   // The elimination isn't proved, so its answer is checked.
@@ -74,7 +79,7 @@ pub fn Net.conserved_quantities(self) -> List<Quantity<Place>> fails Overflow<Pl
   quantities
 }
 
-fn Net.quantity_of(self, row: elimination.Row<Place>) -> Quantity<Place> fails Overflow<Place> {
+fn Net.quantity_of(self, row: Row<Place>) -> Quantity<Place> fails Overflow<Place> {
   var weights = Map<Place, Int>()
   for place in row.weights.keys().sorted_by(each => @number_of(each)) {
     weights[place] = row.weights[place].to_int() else fail Overflow { place }

@@ -79,6 +79,23 @@ pub proof fn divides_sum(factor: Int, a: Int, times: Int, b: Int, sum: Int) {
   }
 }
 
+pub proof fn divides_multiple(factor: Int, number: Int, times: Int, multiple: Int) {
+  require multiple == times * number
+  claim if divides(factor, number) { divides(factor, multiple) }
+
+  divides_product(factor, 0, 0)
+  divides_sum(factor, 0, times, number, multiple)
+}
+
+pub proof fn ignores_sign(factor: Int, number: Integer) {
+  claim divides(factor, number.value()) == divides(factor, number.magnitude.value())
+
+  if number.negative {
+    divides_multiple(factor, number.value(), -1, number.magnitude.value())
+    divides_multiple(factor, number.magnitude.value(), -1, number.value())
+  }
+}
+
 proof fn leaves_no_remainder(factor: Int, number: Int, quotient: Int, remainder: Int) {
   require number == quotient * factor + remainder, -factor < remainder < factor
   claim if divides(factor, number) { remainder == 0 }

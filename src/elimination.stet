@@ -3,20 +3,12 @@
 // It starts with one row for each place, and takes the transitions one at a time. The numbers have
 // no limit, because they can grow far beyond an Int even when the final answer is small.
 
-import big { Integer, Nat }
-import ./divisors { divided, gcd }
+import big { Integer }
 import ./marking { Marking }
-
-// A weight for each place, leaving out zeros. The weights have no common factor.
-pub type Row<Place: Key + Copy + Owned> { pub readonly weights: Map<Place, Integer> }
+import ./row { Row }
 
 // How much a transition changes the total of the row at some position.
 type Imbalance { at: Size, amount: Integer }
-
-// Makes the row that counts just one place's tokens.
-pub fn Row.of_place(place: Place) -> Row<Place> {
-  Row { weights: Map.of_pairs([(place, Integer.from_int(1))]) }
-}
 
 // Replaces independent rows with a basis for those of their combinations that a transition
 // doesn't change.
@@ -25,14 +17,27 @@ pub fn balance<Place: Key + Copy + Owned>(
   inputs: Marking<Place>,
   outputs: Marking<Place>,
 ) {
-  var imbalances = List<Imbalance>()
-  for at, row in rows {
-    amount = row.total(outputs).sub(row.total(inputs))
-    if not amount.is_zero() { imbalances.push(Imbalance { at, amount }) }
+  proved require is_echelon(rows)
+  claim is_echelon(rows)
+  claim if every row in old rows { row.weighting().imbalance(inputs, outputs) == 0 } {
+    identical(rows, old rows)
+  } else {
+    any pivot in 0..(old rows).size { is_pivoted(rows, old rows, pivot, inputs, outputs) }
   }
 
-  pivot = imbalances.swap_remove(choose_pivot(rows, imbalances) else return)
-  for other in imbalances {
+  spec earlier = rows
+  imbalances = imbalances_of(rows, inputs, outputs)
+  pivot = imbalances[choose_pivot(rows, imbalances) else return]
+  for done, other in imbalances {
+    invariant rows.size == earlier.size and identical(rows[pivot.at], earlier[pivot.at])
+    invariant every each in imbalances[done..] { identical(rows[each.at], earlier[each.at]) }
+    invariant every at in 0..rows.size {
+      at == pivot.at
+        or imbalances[done..].any(each => each.at == at)
+        or is_cleared(rows[at], earlier[at], earlier[pivot.at], inputs, outputs)
+    }
+
+    if other.at == pivot.at { continue }
     rows.edit_two(
       other.at,
       pivot.at,
@@ -41,6 +46,37 @@ pub fn balance<Place: Key + Copy + Owned>(
   }
 
   _ = rows.remove(pivot.at)
+  prove is_pivoted(rows, earlier, pivot.at, inputs, outputs)
+  proof stays_echelon(rows, earlier, pivot.at, inputs, outputs)
+}
+
+// Returns the imbalances that aren't 0, in the rows' order.
+fn imbalances_of<Place: Key + Copy + Owned>(
+  rows: [Row<Place>],
+  inputs: Marking<Place>,
+  outputs: Marking<Place>,
+) -> List<Imbalance> {
+  claim every each in result {
+    each.at < rows.size
+      and each.amount.value() != 0
+      and each.amount.value() == rows[each.at].weighting().imbalance(inputs, outputs)
+  }
+
+  claim every later in 0..result.size {
+    every each in 0..later { result[each].at < result[later].at }
+  }
+
+  claim every at, row in rows {
+    row.weighting().imbalance(inputs, outputs) == 0 or result.any(each => each.at == at)
+  }
+
+  var imbalances = List<Imbalance>()
+  for at, row in rows {
+    amount = row.imbalance(inputs, outputs)
+    if not amount.is_zero() { imbalances.push(Imbalance { at, amount }) }
+  }
+
+  imbalances
 }
 
 // A pivot is added to the rows of the other sign and subtracted from those of its own, so one with
@@ -53,39 +89,102 @@ fn choose_pivot<Place: Key + Copy + Owned>(rows: [Row<Place>], imbalances: [Imba
   )
 }
 
-fn Row.total(self, marking: Marking<Place>) -> Integer {
-  var total = Integer.from_int(0)
-  for place, count in marking.counts {
-    if @weights.get(place) is some(weight) { total = total.add(weight.mul_int(count)) }
+// Whether each row has a place, its home, that it counts and no other row does.
+pub spec fn is_echelon<Place: Key + Copy + Owned>(rows: [Row<Place>]) -> Bool {
+  every at, row in rows {
+    row.weight(row.home) > 0
+      and every other in 0..rows.size { other == at or rows[other].weight(row.home) == 0 }
   }
-
-  total
 }
 
-// Combines this row with the pivot so that their imbalances, which aren't 0, cancel out.
-fn Row.cancel(edit self, imbalance: Integer, pivot: Row<Place>, pivot_imbalance: Integer) {
-  common = gcd(imbalance.magnitude, pivot_imbalance.magnitude)
-  own_factor = divided(pivot_imbalance.abs(), common)
-  pivot_factor = divided(imbalance.mul_int(-pivot_imbalance.sign()), common)
-  if own_factor.to_int() != 1 {
-    for _, edit weight in @weights { weight = weight.mul(own_factor) }
+// Whether a row is a blend of an earlier one and the pivot, which the transition doesn't change.
+pub spec fn is_cleared<Place: Key + Copy + Owned>(
+  row: Row<Place>,
+  earlier: Row<Place>,
+  pivot: Row<Place>,
+  inputs: Marking<Place>,
+  outputs: Marking<Place>,
+) -> Bool {
+  amount = earlier.weighting().imbalance(inputs, outputs)
+  if amount == 0 {
+    identical(row, earlier)
+  } else {
+    row.cancels(earlier, amount, pivot, pivot.weighting().imbalance(inputs, outputs))
   }
-
-  for place, weight in pivot.weights {
-    term = weight.mul(pivot_factor)
-    sum = if @weights.get(place) is some(own) { own.add(term) } else { term }
-    if sum.is_zero() { @weights.swap_remove(place) } else { @weights[place] = sum }
-  }
-
-  @remove_common_factor()
 }
 
-fn Row.remove_common_factor(edit self) {
-  var common = Nat.from_u64(0)
-  for _, weight in @weights {
-    common = gcd(weight.magnitude, common)
-    if common.to_u64() == 1 { return }
-  }
+// Whether the pivot, which the transition changes, has cleared all the other rows and been removed.
+pub spec fn is_pivoted<Place: Key + Copy + Owned>(
+  rows: [Row<Place>],
+  earlier: [Row<Place>],
+  pivot: Int,
+  inputs: Marking<Place>,
+  outputs: Marking<Place>,
+) -> Bool {
+  0 <= pivot < earlier.size
+    and earlier[pivot].weighting().imbalance(inputs, outputs) != 0
+    and rows.size == earlier.size - 1
+    and every at, row in rows {
+      is_cleared(
+        row,
+        earlier[if at < pivot { at } else { at + 1 }],
+        earlier[pivot],
+        inputs,
+        outputs,
+      )
+    }
+}
 
-  for _, edit weight in @weights { weight = divided(weight, common) }
+// Where the pivot has no weight, a row's weight keeps its sign.
+pub proof fn keeps_signs<Place: Key + Copy + Owned>(
+  row: Row<Place>,
+  earlier: Row<Place>,
+  pivot: Row<Place>,
+  inputs: Marking<Place>,
+  outputs: Marking<Place>,
+) {
+  require is_cleared(row, earlier, pivot, inputs, outputs)
+  claim row.home == earlier.home
+  claim every place: Place {
+    if pivot.weight(place) == 0 {
+      (row.weight(place) == 0) == (earlier.weight(place) == 0)
+        and (row.weight(place) > 0) == (earlier.weight(place) > 0)
+    }
+  }
+}
+
+proof fn stays_echelon<Place: Key + Copy + Owned>(
+  rows: [Row<Place>],
+  earlier: [Row<Place>],
+  pivot: Int,
+  inputs: Marking<Place>,
+  outputs: Marking<Place>,
+) {
+  require is_echelon(earlier), is_pivoted(rows, earlier, pivot, inputs, outputs)
+  claim is_echelon(rows)
+
+  prove every at in 0..rows.size {
+    every other in 0..rows.size {
+      if other == at {
+        rows[at].weight(rows[at].home) > 0
+      } else {
+        rows[other].weight(rows[at].home) == 0
+      }
+    }
+  } by {
+    keeps_signs(
+      rows[at],
+      earlier[if at < pivot { at } else { at + 1 }],
+      earlier[pivot],
+      inputs,
+      outputs,
+    )
+    keeps_signs(
+      rows[other],
+      earlier[if other < pivot { other } else { other + 1 }],
+      earlier[pivot],
+      inputs,
+      outputs,
+    )
+  }
 }

@@ -1,0 +1,190 @@
+// One row of the elimination: a weight for each place, with no limit on its size.
+
+import big { Integer, Nat }
+import ./divisors { Factor, divided, divides, gcd }
+import ./marking { Marking }
+import ./weighting { Recipe, Term, Weighting }
+
+// The row began by counting only the tokens in `home`.
+pub type Row<Place: Key + Copy + Owned> {
+  pub readonly weights: Map<Place, Integer>,
+  pub readonly home: Place,
+}
+  // Zeros are left out.
+  claim every _, weight in @weights { weight.value() != 0 }
+
+// Makes the row that counts just one place's tokens.
+pub fn Row.of_place(place: Place) -> Row<Place> {
+  claim result.home == place
+  claim every each: Place {
+    result.weight(each) == if each == place { 1 } else { 0 }
+  }
+
+  Row { weights: Map.of_pairs([(place, Integer.from_int(1))]), home: place }
+}
+
+// Returns how much a transition changes the row's total.
+pub fn Row.imbalance(self, inputs: Marking<Place>, outputs: Marking<Place>) -> Integer {
+  claim result.value() == @weighting().imbalance(inputs, outputs)
+
+  @total(outputs).sub(@total(inputs))
+}
+
+fn Row.total(self, marking: Marking<Place>) -> Integer {
+  claim result.value() == @weighting().value_in(marking)
+
+  var total = Integer.from_int(0)
+  for at in 0..marking.counts.size {
+    invariant total.value()
+      == marking.counts.entry_list()[..at].sum(held => held.value * @weighting().weight(held.key))
+
+    if @weights.get(marking.counts.key_at(at)) is some(weight) {
+      total = total.add(weight.mul_int(marking.counts.value_at(at)))
+    }
+  }
+
+  total
+}
+
+// Combines this row with the pivot so that their imbalances, which aren't 0, cancel out.
+pub fn Row.cancel(edit self, imbalance: Integer, pivot: Row<Place>, pivot_imbalance: Integer) {
+  proved require pivot_imbalance.value() != 0 and @weight(@home) > 0 and pivot.weight(@home) == 0
+  claim @cancels(old self, imbalance.value(), pivot, pivot_imbalance.value())
+
+  spec earlier = self
+  common = gcd(imbalance.magnitude, pivot_imbalance.magnitude)
+  proof divisors.divides_product(Factor { value: common.value() }.value, 1, common.value())
+  own_factor = divided(pivot_imbalance.abs(), common)
+  pivot_factor = divided(imbalance.mul_int(-pivot_imbalance.sign()), common)
+  prove own_factor.value() * common.value() == pivot_imbalance.abs().value()
+  prove pivot_factor.value() * common.value() == imbalance.value() * -pivot_imbalance.sign()
+  prove own_factor.value() > 0
+  prove own_factor.value() * imbalance.value() + pivot_factor.value() * pivot_imbalance.value() == 0
+  if own_factor.to_int() != 1 { @multiply(own_factor) }
+  @add_multiple(pivot, pivot_factor)
+  prove @weight(@home) > 0
+  scale = @common_factor()
+  if scale.to_u64() != 1 { @divide(scale) }
+
+  spec recipe = Recipe {
+    scale: scale.value(),
+    own: own_factor.value(),
+    other: pivot_factor.value(),
+  }
+
+  prove @weighting().is_made_by(recipe, earlier.weighting(), pivot.weighting())
+}
+
+fn Row.multiply(edit self, factor: Integer) {
+  proved require factor.value() != 0
+  claim @home == old @home
+  claim every place: Place { @weight(place) == factor.value() * (old self).weight(place) }
+
+  for _, edit weight in @weights { weight = weight.mul(factor) }
+}
+
+fn Row.add_multiple(edit self, other: Row<Place>, factor: Integer) {
+  claim @home == old @home
+  claim every place: Place {
+    @weight(place) == (old self).weight(place) + factor.value() * other.weight(place)
+  }
+
+  for place, weight in other.weights {
+    invariant every _, each in @weights { each.value() != 0 }
+    invariant every each: Place {
+      @weight(each)
+        == (old self).weight(each)
+          + if _rest.has(each) { 0 } else { factor.value() * other.weight(each) }
+    }
+
+    term = weight.mul(factor)
+    sum = if @weights.get(place) is some(own) { own.add(term) } else { term }
+    if sum.is_zero() { @weights.swap_remove(place) } else { @weights[place] = sum }
+  }
+}
+
+// Returns the weights' greatest common divisor.
+fn Row.common_factor(self) -> Nat {
+  claim every factor: Factor {
+    divides(factor.value, result.value()) == @is_divisible_by(factor.value)
+  }
+
+  claim @is_divisible_by(result.value())
+
+  var common = Nat.from_u64(0)
+  for at in 0..@weights.size {
+    invariant every factor: Factor {
+      divides(factor.value, common.value())
+        == every done in 0..at { divides(factor.value, @weights.value_at(done).value()) }
+    }
+
+    weight = @weights.value_at(at)
+    prove every factor: Factor {
+      divides(factor.value, weight.value()) == divides(factor.value, weight.magnitude.value())
+    } by {
+      divisors.ignores_sign(factor.value, weight)
+    }
+
+    common = gcd(weight.magnitude, common)
+    if common.to_u64() == 1 {
+      prove every factor: Factor {
+        if divides(factor.value, 1) { @is_divisible_by(factor.value) }
+      } by {
+        prove every _, each in @weights { divides(factor.value, each.value()) } by {
+          divisors.divides_multiple(factor.value, 1, each.value(), each.value())
+        }
+      }
+
+      break
+    }
+  }
+
+  proof divisors.divides_product(Factor { value: common.value() }.value, 1, common.value())
+
+  common
+}
+
+fn Row.divide(edit self, factor: Nat) {
+  proved require @is_divisible_by(factor.value())
+  claim @home == old @home
+  claim every place: Place { factor.value() * @weight(place) == (old self).weight(place) }
+
+  for _, edit weight in @weights { weight = divided(weight, factor) }
+}
+
+pub spec fn Row.weight(self, place: Place) -> Int {
+  if @weights.get(place) is some(weight) { weight.value() } else { 0 }
+}
+
+pub spec fn Row.weighting(self) -> Weighting<Place> {
+  opaque
+
+  claim every place: Place { result.weight(place) == @weight(place) }
+
+  Weighting {
+    terms: @weights.entry_list()
+      .map(entry => Term { place: entry.key, weight: entry.value.value() }),
+  }
+}
+
+spec fn Row.is_divisible_by(self, factor: Int) -> Bool {
+  every _, weight in @weights { divides(factor, weight.value()) }
+}
+
+// Whether this is a blend of an earlier row and a pivot, in which these two amounts cancel out.
+pub spec fn Row.cancels(
+  self,
+  earlier: Row<Place>,
+  amount: Int,
+  pivot: Row<Place>,
+  pivot_amount: Int,
+) -> Bool {
+  opaque
+
+  @home == earlier.home and any recipe: Recipe {
+    recipe.scale > 0
+      and recipe.own > 0
+      and recipe.own * amount + recipe.other * pivot_amount == 0
+      and @weighting().is_made_by(recipe, earlier.weighting(), pivot.weighting())
+  }
+}

@@ -1,0 +1,95 @@
+// Weights of any size, for proofs about conserved quantities. None of this is compiled.
+
+import ./marking { Marking }
+
+pub spec data Term<Place: Key + Copy + Owned> { place: Place, weight: Int }
+
+// A whole weight for each place. Terms for the same place add up.
+pub spec data Weighting<Place: Key + Copy + Owned> { terms: List<Term<Place>> }
+
+pub spec fn Weighting.weight(self, place: Place) -> Int {
+  opaque
+
+  @terms.sum(term => if term.place == place { term.weight } else { 0 })
+}
+
+pub spec fn Weighting.value_in(self, marking: Marking<Place>) -> Int {
+  marking.counts.entry_list().sum(held => held.value * @weight(held.key))
+}
+
+// How much a transition changes the weighted total.
+pub spec fn Weighting.imbalance(self, inputs: Marking<Place>, outputs: Marking<Place>) -> Int {
+  opaque
+
+  @value_in(outputs) - @value_in(inputs)
+}
+
+// The factors in "scale * blend == own * first + other * second".
+pub spec data Recipe { scale: Int, own: Int, other: Int }
+
+pub spec fn Weighting.is_made_by(
+  self,
+  recipe: Recipe,
+  first: Weighting<Place>,
+  second: Weighting<Place>,
+) -> Bool {
+  every place: Place {
+    recipe.scale * @weight(place)
+      == recipe.own * first.weight(place) + recipe.other * second.weight(place)
+  }
+}
+
+// A blend's imbalance is the same blend of its parts' imbalances.
+pub proof fn imbalance_is_linear<Place: Key + Copy + Owned>(
+  blend: Weighting<Place>,
+  recipe: Recipe,
+  first: Weighting<Place>,
+  second: Weighting<Place>,
+  inputs: Marking<Place>,
+  outputs: Marking<Place>,
+) {
+  require blend.is_made_by(recipe, first, second)
+  claim recipe.scale * blend.imbalance(inputs, outputs)
+    == recipe.own * first.imbalance(inputs, outputs)
+      + recipe.other * second.imbalance(inputs, outputs)
+
+  value_is_linear(blend, recipe, first, second, inputs)
+  value_is_linear(blend, recipe, first, second, outputs)
+}
+
+proof fn value_is_linear<Place: Key + Copy + Owned>(
+  blend: Weighting<Place>,
+  recipe: Recipe,
+  first: Weighting<Place>,
+  second: Weighting<Place>,
+  marking: Marking<Place>,
+) {
+  require blend.is_made_by(recipe, first, second)
+  claim recipe.scale * blend.value_in(marking)
+    == recipe.own * first.value_in(marking) + recipe.other * second.value_in(marking)
+
+  held = marking.counts.entry_list()
+  sum_scaled(
+    held,
+    recipe.scale,
+    each => each.value * blend.weight(each.key),
+    each => each.value * (recipe.scale * blend.weight(each.key)),
+  )
+  sum_scaled(
+    held,
+    recipe.own,
+    each => each.value * first.weight(each.key),
+    each => each.value * (recipe.own * first.weight(each.key)),
+  )
+  sum_scaled(
+    held,
+    recipe.other,
+    each => each.value * second.weight(each.key),
+    each => each.value * (recipe.other * second.weight(each.key)),
+  )
+  prove every each in held {
+    each.value * (recipe.scale * blend.weight(each.key))
+      == each.value * (recipe.own * first.weight(each.key))
+        + each.value * (recipe.other * second.weight(each.key))
+  }
+}
