@@ -2,7 +2,7 @@
 
 pub module
 
-part src/firing, src/conserved, src/analysis, src/exactness, src/answers
+part src/firing, src/conserved, src/basis, src/analysis, src/exactness, src/answers
 
 import big
 import ./src/budget { Budget, OutOfBudget }
@@ -14,6 +14,7 @@ import ./src/pumping { Amount }
 import ./src/row { Row }
 import ./src/runs
 import ./src/states { Rule, State, covers, fits, omega }
+import ./src/weighting as weightings { Recipe, Weighting }
 
 pub type Count = markings.Count
 pub type Marking<Place: Key + Copy + Owned> = markings.Marking<Place>

@@ -62,26 +62,49 @@ pub fn Net.conserved_quantities(self) -> List<Quantity<Place>> fails Overflow<Pl
     every quantity in result { @balances(quantity) }
   }
 
-  var rows = @places().map(place => Row.of_place(place))
-  for _, arcs in @arcs {
-    invariant elimination.is_echelon(rows)
+  rows = @eliminate()
+  var quantities = List<Quantity<Place>>()
+  for done, row in rows {
+    invariant quantities.size == done
+    invariant every at, quantity in quantities { quantity.matches(rows[at].weighting()) }
 
-    elimination.balance(edit rows, arcs.inputs, arcs.outputs)
+    quantities.push(@quantity_of(row))
   }
 
-  quantities = rows.map(row => @quantity_of(row))
-
-  // The elimination isn't proved, so its answer is checked.
-  if not quantities.all(quantity => @conserves(quantity)) {
-    panic("elimination gave a quantity that isn't conserved")
+  prove every at, quantity in quantities { @balances(quantity) } by {
+    balances_if_kept(self, quantity, rows[at].weighting())
   }
 
   quantities
 }
 
+// Returns the basis, in numbers of any size.
+fn Net.eliminate(self) -> List<Row<Place>> {
+  claim @is_solved_by(result, @arcs.size)
+
+  var rows = @places().map(place => Row.of_place(place))
+  for step in 0..@arcs.size {
+    invariant @is_solved_by(rows, step)
+
+    spec earlier = rows
+    arcs = @arcs.value_at(step)
+    elimination.balance(edit rows, arcs.inputs, arcs.outputs)
+    proof stays_solved(self, step, rows, earlier)
+  }
+
+  rows
+}
+
 fn Net.quantity_of(self, row: Row<Place>) -> Quantity<Place> fails Overflow<Place> {
+  claim if succeeds { result.matches(row.weighting()) }
+
   var weights = Map<Place, Int>()
-  for place in row.weights.keys().sorted_by(each => @number_of(each)) {
+  places = row.weights.keys().sorted_by(each => @number_of(each))
+  for done, place in places {
+    invariant every each: Place {
+      (weights.get(each) else 0) == if places[..done].has(each) { row.weight(each) } else { 0 }
+    }
+
     weights[place] = row.weights[place].to_int() else fail Overflow { place }
   }
 

@@ -18,12 +18,7 @@ pub fn balance<Place: Key + Copy + Owned>(
   outputs: Marking<Place>,
 ) {
   proved require is_echelon(rows)
-  claim is_echelon(rows)
-  claim if every row in old rows { row.weighting().imbalance(inputs, outputs) == 0 } {
-    identical(rows, old rows)
-  } else {
-    any pivot in 0..(old rows).size { is_pivoted(rows, old rows, pivot, inputs, outputs) }
-  }
+  claim is_echelon(rows) and follows(rows, old rows, inputs, outputs)
 
   spec earlier = rows
   imbalances = imbalances_of(rows, inputs, outputs)
@@ -133,6 +128,21 @@ pub spec fn is_pivoted<Place: Key + Copy + Owned>(
         outputs,
       )
     }
+}
+
+// Whether these are the rows after one more transition. If that changes none of them, they all
+// stay.
+pub spec fn follows<Place: Key + Copy + Owned>(
+  rows: [Row<Place>],
+  earlier: [Row<Place>],
+  inputs: Marking<Place>,
+  outputs: Marking<Place>,
+) -> Bool {
+  if every row in earlier { row.weighting().imbalance(inputs, outputs) == 0 } {
+    identical(rows, earlier)
+  } else {
+    any pivot in 0..earlier.size { is_pivoted(rows, earlier, pivot, inputs, outputs) }
+  }
 }
 
 // Where the pivot has no weight, a row's weight keeps its sign.
