@@ -14,7 +14,7 @@ import ./src/pumping { Amount }
 import ./src/row { Row }
 import ./src/runs
 import ./src/states { Rule, State, covers, fits, omega }
-import ./src/weighting as weightings { Recipe, Weighting }
+import ./src/weighting as weightings { Recipe, Term, Weighting }
 
 pub type Count = markings.Count
 pub type Marking<Place: Key + Copy + Owned> = markings.Marking<Place>

@@ -59,7 +59,15 @@ pub fn Net.conserves(self, quantity: Quantity<Place>) -> Bool {
 // no common factor, in the order of `places`. It fails only if one of those doesn't fit in an Int.
 pub fn Net.conserved_quantities(self) -> List<Quantity<Place>> fails Overflow<Place> {
   claim if succeeds {
-    every quantity in result { @balances(quantity) }
+    every quantity in result { @balances(quantity) and @has_places_for(quantity) }
+  }
+
+  // None of them is a combination of the others, and none is missing.
+  claim if succeeds { are_independent(result) }
+  claim if succeeds {
+    every wanted: Quantity<Place> {
+      if @balances(wanted) and @has_places_for(wanted) { wanted.is_mix_of(result) }
+    }
   }
 
   rows = @eliminate()
@@ -73,6 +81,13 @@ pub fn Net.conserved_quantities(self) -> List<Quantity<Place>> fails Overflow<Pl
 
   prove every at, quantity in quantities { @balances(quantity) } by {
     balances_if_kept(self, quantity, rows[at].weighting())
+  }
+
+  proof echelon_is_independent(quantities, rows)
+  prove every wanted: Quantity<Place> {
+    if @balances(wanted) and @has_places_for(wanted) { wanted.is_mix_of(quantities) }
+  } by {
+    solution_is_complete(self, quantities, rows, wanted)
   }
 
   quantities
@@ -124,6 +139,48 @@ pub spec fn Quantity.value_in(self, marking: Marking<Place>) -> Int {
 pub spec fn Net.balances(self, quantity: Quantity<Place>) -> Bool {
   every _, arcs in @arcs {
     quantity.value_in(arcs.inputs) == quantity.value_in(arcs.outputs)
+  }
+}
+
+// Whether a quantity only counts the net's places.
+pub spec fn Net.has_places_for(self, quantity: Quantity<Place>) -> Bool {
+  every place: Place { @has_place(place) or quantity.weight(place) == 0 }
+}
+
+// A fraction for each of some quantities, all over one divisor. The numbers may be of any size.
+pub spec data Mix { factors: List<Int>, divisor: Int }
+
+// A place's weight in the sum of each factor times its quantity.
+pub spec fn mixed<Place: Key + Copy + Owned>(
+  quantities: [Quantity<Place>],
+  factors: [Int],
+  place: Place,
+) -> Int {
+  require factors.size <= quantities.size
+
+  last = factors.last() else return 0
+  mixed(quantities, factors[..factors.size - 1], place)
+    + last * quantities[factors.size - 1].weight(place)
+}
+
+// Whether the quantities only add up to nothing when all of their factors are 0.
+pub spec fn are_independent<Place: Key + Copy + Owned>(quantities: [Quantity<Place>]) -> Bool {
+  every mix: Mix {
+    if mix.factors.size == quantities.size
+        and every place: Place { mixed(quantities, mix.factors, place) == 0 } {
+      every factor in mix.factors { factor == 0 }
+    }
+  }
+}
+
+// Whether a quantity is a combination of others, perhaps with fractions.
+pub spec fn Quantity.is_mix_of(self, others: [Quantity<Place>]) -> Bool {
+  any mix: Mix { @is_made_by(mix, others) }
+}
+
+pub spec fn Quantity.is_made_by(self, mix: Mix, others: [Quantity<Place>]) -> Bool {
+  mix.divisor > 0 and mix.factors.size == others.size and every place: Place {
+    mix.divisor * @weight(place) == mixed(others, mix.factors, place)
   }
 }
 

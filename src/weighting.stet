@@ -39,6 +39,32 @@ pub spec fn Weighting.is_made_by(
   }
 }
 
+pub spec fn Weighting.is_zero(self) -> Bool {
+  every place: Place { @weight(place) == 0 }
+}
+
+// Takes a multiple of `other` from a multiple of this weighting, so that one place has no weight.
+pub spec fn Weighting.cleared_by(self, other: Weighting<Place>, place: Place) -> Weighting<Place> {
+  opaque
+
+  claim every each: Place {
+    result.weight(each) == other.weight(place) * @weight(each) - @weight(place) * other.weight(each)
+  }
+
+  Weighting { terms: @times(other.weight(place)).terms + other.times(-@weight(place)).terms }
+}
+
+spec fn Weighting.times(self, factor: Int) -> Weighting<Place> {
+  opaque
+
+  decreases @terms.size
+  claim every place: Place { result.weight(place) == factor * @weight(place) }
+
+  last = @terms.last() else return self
+  earlier = Weighting { terms: @terms[..@terms.size - 1] }
+  Weighting { terms: earlier.times(factor).terms + [Term { ..last, weight: factor * last.weight }] }
+}
+
 // A blend's imbalance is the same blend of its parts' imbalances.
 pub proof fn imbalance_is_linear<Place: Key + Copy + Owned>(
   blend: Weighting<Place>,
