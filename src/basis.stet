@@ -178,9 +178,9 @@ proof fn stays_pinned<Place: Key + Copy + Owned, Transition: Key + Copy + Owned>
 
 // Whether the rows are right for the first `done` transitions.
 spec fn Net.is_solved_by(self, rows: [Row<Place>], done: Int) -> Bool {
-  elimination.is_echelon(rows)
-    and @is_pinned_by(rows, done)
-    and every row in rows { @admits(row.weighting(), done) }
+  elimination.is_echelon(rows) and @is_pinned_by(rows, done) and every row in rows {
+    @admits(row.weighting(), done) and row.weighting().is_in_lowest_terms()
+  }
 }
 
 proof fn stays_solved<Place: Key + Copy + Owned, Transition: Key + Copy + Owned>(
@@ -209,6 +209,45 @@ proof fn stays_solved<Place: Key + Copy + Owned, Transition: Key + Copy + Owned>
       admits_cleared(net, step, row, earlier[if at < pivot { at } else { at + 1 }], earlier[pivot])
     }
   }
+}
+
+// A weighting that counts fewer places than a row avoids the other rows' homes, so it's in
+// proportion to that row. It lacks one of the row's places, so it lacks them all.
+proof fn row_is_elementary<Place: Key + Copy + Owned, Transition: Key + Copy + Owned>(
+  net: Net<Place, Transition>,
+  rows: [Row<Place>],
+  at: Int,
+) {
+  require net.is_solved_by(rows, net.arcs.size), 0 <= at < rows.size
+  claim net.is_elementary(rows[at].weighting())
+
+  prove every other: Weighting<Place> {
+    if net.admits(other, net.arcs.size) and other.counts_fewer_than(rows[at].weighting()) {
+      other.is_zero()
+    }
+  } by {
+    is_in_proportion(net, net.arcs.size, rows, at, other)
+    prove other.weight(rows[at].home) == 0
+  }
+}
+
+proof fn is_elementary_too<Place: Key + Copy + Owned, Transition: Key + Copy + Owned>(
+  net: Net<Place, Transition>,
+  same: Weighting<Place>,
+  weighting: Weighting<Place>,
+) {
+  require net.is_elementary(weighting),
+    every place: Place { same.weight(place) == weighting.weight(place) }
+  claim net.is_elementary(same)
+
+  admits_blend(
+    net,
+    net.arcs.size,
+    same,
+    Recipe { scale: 1, own: 1, other: 0 },
+    weighting,
+    weighting,
+  )
 }
 
 // Whether a quantity has a weighting's weights.
@@ -323,16 +362,6 @@ proof fn mix_is_right<Place: Key + Copy + Owned, Transition: Key + Copy + Owned>
     rest = weighting.cleared_by(row.weighting(), row.home)
     admits_cleared_by(net, net.arcs.size, weighting, row)
     mix_is_right(net, quantities, rows, rest, count - 1)
-  }
-}
-
-spec fn Quantity.weighting(self) -> Weighting<Place> {
-  opaque
-
-  claim @matches(result)
-
-  Weighting {
-    terms: @weights.entry_list().map(entry => Term { place: entry.key, weight: entry.value }),
   }
 }
 

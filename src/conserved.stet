@@ -70,16 +70,34 @@ pub fn Net.conserved_quantities(self) -> List<Quantity<Place>> fails Overflow<Pl
     }
   }
 
+  // Each is as simple as it can be. An overflow is only reported for a quantity that's just as
+  // simple, and still has a weight at that place which doesn't fit.
+  claim if succeeds {
+    every quantity in result { @is_elementary(quantity.weighting()) }
+  }
+
+  claim if fails markings.Overflow(overflow) {
+    any weighting: Weighting<Place> {
+      @is_elementary(weighting)
+        and not (Int.min_value() <= weighting.weight(overflow.place) <= Int.max_value())
+    }
+  }
+
   rows = @eliminate()
   var quantities = List<Quantity<Place>>()
   for done, row in rows {
     invariant quantities.size == done
     invariant every at, quantity in quantities { quantity.matches(rows[at].weighting()) }
 
+    proof row_is_elementary(self, rows, done)
     quantities.push(@quantity_of(row))
   }
 
-  prove every at, quantity in quantities { @balances(quantity) } by {
+  prove every at, quantity in quantities {
+    @balances(quantity) and @is_elementary(quantity.weighting())
+  } by {
+    row_is_elementary(self, rows, at)
+    is_elementary_too(self, quantity.weighting(), rows[at].weighting())
     balances_if_kept(self, quantity, rows[at].weighting())
   }
 
@@ -112,6 +130,9 @@ fn Net.eliminate(self) -> List<Row<Place>> {
 
 fn Net.quantity_of(self, row: Row<Place>) -> Quantity<Place> fails Overflow<Place> {
   claim if succeeds { result.matches(row.weighting()) }
+  claim if fails markings.Overflow(overflow) {
+    not (Int.min_value() <= row.weight(overflow.place) <= Int.max_value())
+  }
 
   var weights = Map<Place, Int>()
   places = row.weights.keys().sorted_by(each => @number_of(each))
@@ -145,6 +166,29 @@ pub spec fn Net.balances(self, quantity: Quantity<Place>) -> Bool {
 // Whether a quantity only counts the net's places.
 pub spec fn Net.has_places_for(self, quantity: Quantity<Place>) -> Bool {
   every place: Place { @has_place(place) or quantity.weight(place) == 0 }
+}
+
+// Whether a weighting is conserved, and can't be made simpler: its weights have no common factor,
+// and no conserved weighting counts just some of its places.
+spec fn Net.is_elementary(self, weighting: Weighting<Place>) -> Bool {
+  opaque
+
+  @admits(weighting, @arcs.size)
+    and weighting.is_in_lowest_terms()
+    and every other: Weighting<Place> {
+      if @admits(other, @arcs.size) and other.counts_fewer_than(weighting) { other.is_zero() }
+    }
+}
+
+// The same weights, in numbers of any size.
+spec fn Quantity.weighting(self) -> Weighting<Place> {
+  opaque
+
+  claim @matches(result)
+
+  Weighting {
+    terms: @weights.entry_list().map(entry => Term { place: entry.key, weight: entry.value }),
+  }
 }
 
 // A fraction for each of some quantities, all over one divisor. The numbers may be of any size.

@@ -104,7 +104,8 @@ pub spec fn is_cleared<Place: Key + Copy + Owned>(
   if amount == 0 {
     identical(row, earlier)
   } else {
-    row.cancels(earlier, amount, pivot, pivot.weighting().imbalance(inputs, outputs))
+    row.weighting().is_in_lowest_terms()
+      and row.cancels(earlier, amount, pivot, pivot.weighting().imbalance(inputs, outputs))
   }
 }
 

@@ -15,12 +15,17 @@ pub type Row<Place: Key + Copy + Owned> {
 
 // Makes the row that counts just one place's tokens.
 pub fn Row.of_place(place: Place) -> Row<Place> {
-  claim result.home == place
+  claim result.home == place and result.weighting().is_in_lowest_terms()
   claim every each: Place {
     result.weight(each) == if each == place { 1 } else { 0 }
   }
 
-  Row { weights: Map.of_pairs([(place, Integer.from_int(1))]), home: place }
+  row = Row { weights: Map.of_pairs([(place, Integer.from_int(1))]), home: place }
+  prove every factor: Factor {
+    factor.value <= 1 or not divides(factor.value, row.weighting().weight(place))
+  }
+
+  row
 }
 
 // Returns how much a transition changes the row's total.
@@ -50,6 +55,7 @@ fn Row.total(self, marking: Marking<Place>) -> Integer {
 pub fn Row.cancel(edit self, imbalance: Integer, pivot: Row<Place>, pivot_imbalance: Integer) {
   proved require pivot_imbalance.value() != 0 and @weight(@home) > 0 and pivot.weight(@home) == 0
   claim @cancels(old self, imbalance.value(), pivot, pivot_imbalance.value())
+  claim @weighting().is_in_lowest_terms()
 
   spec earlier = self
   common = gcd(imbalance.magnitude, pivot_imbalance.magnitude)
@@ -64,7 +70,9 @@ pub fn Row.cancel(edit self, imbalance: Integer, pivot: Row<Place>, pivot_imbala
   @add_multiple(pivot, pivot_factor)
   prove @weight(@home) > 0
   scale = @common_factor()
+  spec unscaled = self
   if scale.to_u64() != 1 { @divide(scale) }
+  proof leaves_lowest_terms(self, unscaled, scale.value())
 
   spec recipe = Recipe {
     scale: scale.value(),
@@ -186,5 +194,36 @@ pub spec fn Row.cancels(
       and recipe.own > 0
       and recipe.own * amount + recipe.other * pivot_amount == 0
       and @weighting().is_made_by(recipe, earlier.weighting(), pivot.weighting())
+  }
+}
+
+// If a factor were left, it would make a common divisor that's greater than the greatest.
+proof fn leaves_lowest_terms<Place: Key + Copy + Owned>(
+  row: Row<Place>,
+  earlier: Row<Place>,
+  greatest: Int,
+) {
+  require greatest > 0, every place: Place { greatest * row.weight(place) == earlier.weight(place) }
+  require every factor: Factor {
+    if earlier.is_divisible_by(factor.value) { divides(factor.value, greatest) }
+  }
+
+  claim row.weighting().is_in_lowest_terms()
+
+  prove every factor: Factor {
+    factor.value <= 1
+      or any place: Place { not divides(factor.value, row.weighting().weight(place)) }
+  } by {
+    if factor.value > 1
+        and every place: Place { divides(factor.value, row.weighting().weight(place)) } {
+      greater = Factor { value: factor.value * greatest }
+      prove every place, weight in earlier.weights { divides(greater.value, weight.value()) } by {
+        prove divides(factor.value, row.weighting().weight(place))
+        divisors.divides_product(greater.value, row.weight(place) / factor.value, weight.value())
+      }
+
+      prove earlier.is_divisible_by(greater.value)
+      prove not divides(greater.value, greatest)
+    }
   }
 }

@@ -1,5 +1,6 @@
 // Weights of any size, for proofs about conserved quantities. None of this is compiled.
 
+import ./divisors { Factor, divides }
 import ./marking { Marking }
 
 pub spec data Term<Place: Key + Copy + Owned> { place: Place, weight: Int }
@@ -41,6 +42,21 @@ pub spec fn Weighting.is_made_by(
 
 pub spec fn Weighting.is_zero(self) -> Bool {
   every place: Place { @weight(place) == 0 }
+}
+
+// Whether no number above 1 divides all of the weights.
+pub spec fn Weighting.is_in_lowest_terms(self) -> Bool {
+  opaque
+
+  every factor: Factor {
+    factor.value <= 1 or any place: Place { not divides(factor.value, @weight(place)) }
+  }
+}
+
+// Whether this counts only places that another one does, and not all of those.
+pub spec fn Weighting.counts_fewer_than(self, other: Weighting<Place>) -> Bool {
+  (every place: Place { @weight(place) == 0 or other.weight(place) != 0 })
+    and any place: Place { @weight(place) == 0 and other.weight(place) != 0 }
 }
 
 // Takes a multiple of `other` from a multiple of this weighting, so that one place has no weight.
