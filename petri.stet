@@ -76,6 +76,7 @@ pub fn Net.add_transition(
   inputs: [(Place, Count)],
   outputs: [(Place, Count)],
 ) fails BuildError<Place> {
+  claim never panics
   claim if fails { identical(self, old self) }
   claim if succeeds {
     @has_transition(transition) and not (old self).has_transition(transition)

@@ -1,6 +1,6 @@
 // Laws about several calls. This file is only here for its proofs, and users can't import it.
 
-import ./petri { FireError, Marking, Net, Quantity }
+import ./petri { FireError, Marking, Net, Overflow, Quantity }
 
 // The package's claims describe sequences of firings by `can_run` and `tokens_after`. This shows
 // that those two describe what real calls of `fire` do.
@@ -40,6 +40,23 @@ pub fn try_all(
     net.fire(edit marking, transition) catch _ { continue }
     proof petri.firing_keeps_value(net, quantity, transition, earlier, marking)
   }
+}
+
+// A total that was discovered never changes, whatever a user then tries to fire.
+pub fn discover_and_try_all(
+  net: Net<Text, Text>,
+  edit marking: Marking<Text>,
+  attempts: [Text],
+  pick: Int,
+) -> Quantity<Text>? fails Overflow<Text> {
+  claim if succeeds and result is some(quantity) {
+    quantity.value_in(marking) == quantity.value_in(old marking)
+  }
+
+  quantities = net.conserved_quantities()
+  quantity = try quantities.get(pick)
+  try_all(net, edit marking, attempts, quantity)
+  quantity
 }
 
 // Real firings never fill a place beyond the bound that was reported for it, and never reach a

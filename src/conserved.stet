@@ -58,6 +58,11 @@ pub fn Net.conserves(self, quantity: Quantity<Place>) -> Bool {
 // conserved quantity is a combination of them, perhaps with fractions. Each has whole weights with
 // no common factor, in the order of `places`. It fails only if one of those doesn't fit in an Int.
 pub fn Net.conserved_quantities(self) -> List<Quantity<Place>> fails Overflow<Place> {
+  // The only recursion is in `big`, which halves very long numbers to multiply and divide them.
+  claim never panics except ["deep recursion"]
+  claim terminates
+
+  // Each of them is conserved.
   claim if succeeds {
     every quantity in result { @balances(quantity) and @has_places_for(quantity) }
   }
@@ -129,6 +134,7 @@ fn Net.eliminate(self) -> List<Row<Place>> {
 }
 
 fn Net.quantity_of(self, row: Row<Place>) -> Quantity<Place> fails Overflow<Place> {
+  proved require every place, _ in row.weights { @has_place(place) }
   claim if succeeds { result.matches(row.weighting()) }
   claim if fails markings.Overflow(overflow) {
     not (Int.min_value() <= row.weight(overflow.place) <= Int.max_value())
