@@ -131,11 +131,7 @@ fn add_places<Place: Key + Copy + Owned>(edit places: Set<Place>, arcs: [(Place,
   claim every place: Place { places.has(place) or markings.listed(arcs, place) == 0 }
   claim places.keys() == with_places((old places).keys(), arcs)
 
-  for done, (place, _) in arcs {
-    invariant places.keys() == with_places((old places).keys(), arcs[..done])
-
-    places.add(place)
-  }
+  for (place, _) in arcs { places.add(place) }
 }
 
 // Whether a list of arcs has one at this place, of any weight.

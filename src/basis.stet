@@ -129,7 +129,6 @@ proof fn is_in_proportion<Place: Key + Copy + Owned, Transition: Key + Copy + Ow
 
   rest = weighting.cleared_by(rows[at].weighting(), rows[at].home)
   admits_cleared_by(net, done, weighting, rows[at])
-  prove avoids_homes(rest, rows)
   prove rest.is_zero()
 }
 
@@ -172,6 +171,8 @@ proof fn stays_pinned<Place: Key + Copy + Owned, Transition: Key + Copy + Owned>
       arcs.inputs,
       arcs.outputs,
     )
+
+    // So it avoids the pivot's home too.
     prove weighting.weight(row.home) == 0
   }
 }
@@ -239,15 +240,6 @@ proof fn is_elementary_too<Place: Key + Copy + Owned, Transition: Key + Copy + O
   require net.is_elementary(weighting),
     every place: Place { same.weight(place) == weighting.weight(place) }
   claim net.is_elementary(same)
-
-  admits_blend(
-    net,
-    net.arcs.size,
-    same,
-    Recipe { scale: 1, own: 1, other: 0 },
-    weighting,
-    weighting,
-  )
 }
 
 // Whether a quantity has a weighting's weights.
@@ -269,6 +261,8 @@ proof fn balances_if_kept<Place: Key + Copy + Owned, Transition: Key + Copy + Ow
         - quantity.value_in(net.arcs.value_at(step).inputs)
   } by {
     either_order(quantity, net.arcs.value_at(step).inputs)
+
+    // Both sides' totals have to be added up the other way.
     either_order(quantity, net.arcs.value_at(step).outputs)
   }
 }
@@ -377,5 +371,4 @@ proof fn solution_is_complete<Place: Key + Copy + Owned, Transition: Key + Copy 
 
   balances_if_kept(net, wanted, wanted.weighting())
   mix_is_right(net, quantities, rows, wanted.weighting(), rows.size)
-  prove wanted.is_made_by(mix_for(wanted.weighting(), rows, rows.size), quantities)
 }

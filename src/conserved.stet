@@ -92,7 +92,6 @@ pub fn Net.conserved_quantities(self) -> List<Quantity<Place>> fails Overflow<Pl
   var quantities = List<Quantity<Place>>()
   for done, row in rows {
     invariant quantities.size == done
-    invariant every at, quantity in quantities { quantity.matches(rows[at].weighting()) }
 
     proof row_is_elementary(self, rows, done)
     quantities.push(@quantity_of(row))
@@ -101,7 +100,6 @@ pub fn Net.conserved_quantities(self) -> List<Quantity<Place>> fails Overflow<Pl
   prove every at, quantity in quantities {
     @balances(quantity) and @is_elementary(quantity.weighting())
   } by {
-    row_is_elementary(self, rows, at)
     is_elementary_too(self, quantity.weighting(), rows[at].weighting())
     balances_if_kept(self, quantity, rows[at].weighting())
   }

@@ -24,7 +24,6 @@ pub fn gcd(first: Nat, second: Nat) -> Nat {
   var a = copy first, b = copy second
   while a.div_rem(b) is some(division) {
     decreases b.value()
-    invariant (a.value() == 0 and b.value() == 0) == (first.value() == 0 and second.value() == 0)
     invariant every factor: Factor {
       (divides(factor.value, a.value()) and divides(factor.value, b.value()))
         == (divides(factor.value, first.value()) and divides(factor.value, second.value()))
@@ -44,7 +43,6 @@ pub fn gcd(first: Nat, second: Nat) -> Nat {
     (a, b) = (b, division.remainder)
   }
 
-  prove every factor: Factor { divides(factor.value, 0) } by { divides_product(factor.value, 0, 0) }
   a
 }
 
@@ -70,29 +68,12 @@ pub proof fn divides_product(factor: Int, other: Int, product: Int) {
   claim divides(factor, product)
 }
 
-pub proof fn divides_sum(factor: Int, a: Int, times: Int, b: Int, sum: Int) {
+proof fn divides_sum(factor: Int, a: Int, times: Int, b: Int, sum: Int) {
   require sum == a + times * b
   claim if divides(factor, a) and divides(factor, b) { divides(factor, sum) }
 
   if factor != 0 and divides(factor, a) and divides(factor, b) {
     divides_product(factor, a / factor + times * (b / factor), sum)
-  }
-}
-
-pub proof fn divides_multiple(factor: Int, number: Int, times: Int, multiple: Int) {
-  require multiple == times * number
-  claim if divides(factor, number) { divides(factor, multiple) }
-
-  divides_product(factor, 0, 0)
-  divides_sum(factor, 0, times, number, multiple)
-}
-
-pub proof fn ignores_sign(factor: Int, number: Integer) {
-  claim divides(factor, number.value()) == divides(factor, number.magnitude.value())
-
-  if number.negative {
-    divides_multiple(factor, number.value(), -1, number.magnitude.value())
-    divides_multiple(factor, number.magnitude.value(), -1, number.value())
   }
 }
 

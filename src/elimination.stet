@@ -41,7 +41,6 @@ pub fn balance<Place: Key + Copy + Owned>(
   }
 
   _ = rows.remove(pivot.at)
-  prove is_pivoted(rows, earlier, pivot.at, inputs, outputs)
   proof stays_echelon(rows, earlier, pivot.at, inputs, outputs)
 }
 

@@ -109,7 +109,8 @@ fn Search.expand(edit self, rules: [Rule], at: Size, edit budget: Budget)
   state = copy @found.states[at]
   for done, rule in rules {
     invariant @is_valid(rules) and @extends(old self)
-    invariant budget.remains_of(old budget)
+
+    // Each rule's work is paid for, even if it isn't enabled. Only the copy above isn't.
     invariant cost.steps() <= 8 * budget.spent_since(old budget) + state.size
 
     budget.spend(rule.inputs.counts.size)

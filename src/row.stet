@@ -20,12 +20,7 @@ pub fn Row.of_place(place: Place) -> Row<Place> {
     result.weight(each) == if each == place { 1 } else { 0 }
   }
 
-  row = Row { weights: Map.of_pairs([(place, Integer.from_int(1))]), home: place }
-  prove every factor: Factor {
-    factor.value <= 1 or not divides(factor.value, row.weighting().weight(place))
-  }
-
-  row
+  Row { weights: Map.of_pairs([(place, Integer.from_int(1))]), home: place }
 }
 
 // Returns how much a transition changes the row's total.
@@ -62,13 +57,9 @@ pub fn Row.cancel(edit self, imbalance: Integer, pivot: Row<Place>, pivot_imbala
   proof divisors.divides_product(Factor { value: common.value() }.value, 1, common.value())
   own_factor = divided(pivot_imbalance.abs(), common)
   pivot_factor = divided(imbalance.mul_int(-pivot_imbalance.sign()), common)
-  prove own_factor.value() * common.value() == pivot_imbalance.abs().value()
   prove pivot_factor.value() * common.value() == imbalance.value() * -pivot_imbalance.sign()
-  prove own_factor.value() > 0
-  prove own_factor.value() * imbalance.value() + pivot_factor.value() * pivot_imbalance.value() == 0
   if own_factor.to_int() != 1 { @multiply(own_factor) }
   @add_multiple(pivot, pivot_factor)
-  prove @weight(@home) > 0
   scale = @common_factor()
   spec unscaled = self
   if scale.to_u64() != 1 { @divide(scale) }
@@ -129,22 +120,10 @@ fn Row.common_factor(self) -> Nat {
     weight = @weights.value_at(at)
     prove every factor: Factor {
       divides(factor.value, weight.value()) == divides(factor.value, weight.magnitude.value())
-    } by {
-      divisors.ignores_sign(factor.value, weight)
     }
 
     common = gcd(weight.magnitude, common)
-    if common.to_u64() == 1 {
-      prove every factor: Factor {
-        if divides(factor.value, 1) { @is_divisible_by(factor.value) }
-      } by {
-        prove every _, each in @weights { divides(factor.value, each.value()) } by {
-          divisors.divides_multiple(factor.value, 1, each.value(), each.value())
-        }
-      }
-
-      break
-    }
+    if common.to_u64() == 1 { break }
   }
 
   proof divisors.divides_product(Factor { value: common.value() }.value, 1, common.value())
@@ -218,7 +197,6 @@ proof fn leaves_lowest_terms<Place: Key + Copy + Owned>(
         and every place: Place { divides(factor.value, row.weighting().weight(place)) } {
       greater = Factor { value: factor.value * greatest }
       prove every place, weight in earlier.weights { divides(greater.value, weight.value()) } by {
-        prove divides(factor.value, row.weighting().weight(place))
         divisors.divides_product(greater.value, row.weight(place) / factor.value, weight.value())
       }
 

@@ -95,7 +95,10 @@ pub proof fn imbalance_is_linear<Place: Key + Copy + Owned>(
     == recipe.own * first.imbalance(inputs, outputs)
       + recipe.other * second.imbalance(inputs, outputs)
 
+  // The value on each side of the transition is linear, so their difference is.
   value_is_linear(blend, recipe, first, second, inputs)
+
+  // The same goes for the other side.
   value_is_linear(blend, recipe, first, second, outputs)
 }
 
