@@ -64,6 +64,17 @@ test "a weight that's too large is reported" {
   expect halving_chain(63).conserved_quantities() fails Overflow { place: 0 }
 }
 
+test "an overflow is reported even if a basis that counts more places would fit" {
+  // The square of this is just beyond an Int, but half of that isn't.
+  large = 3_100_000_000
+  var net = Net<Text, Text>.new()
+  net.add_transition("open", [("crate", 1)], [("box", large), ("lid", 1)])
+  net.add_transition("unpack", [("box", 1)], [("pin", large)])
+  half = large / 2 * large
+  expect net.conserves(quantity([("crate", half), ("lid", -half), ("box", large), ("pin", 1)]))
+  expect net.conserved_quantities() fails Overflow { place: "crate" }
+}
+
 test "large numbers on the way to a small answer aren't an overflow" {
   var net = halving_chain(200)
   net.add_transition(200, [(200, 1)], [])
