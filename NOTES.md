@@ -6,6 +6,9 @@
   list stand for every conserved quantity.
 - What is a unit of work? The spec leaves it open. Here it's about one place's count or one arc
   being read, so that one budget allows about the same time on a large net as on a small one.
+- Should a quantity that's too large be refused, when some other basis would fit? Each quantity here
+  counts as few places as it can, and an overflow is reported if one of those doesn't fit in an Int.
+  Quantities that count more places can have smaller weights, but the package doesn't look for them.
 
 ## Rules that must always hold
 1. No place ever holds a negative number of tokens, and a firing moves exactly what its arcs say.
@@ -16,6 +19,8 @@
    at least those tokens.
 6. An analysis stops when its budget runs out, and says so. It never gives a partial answer.
 7. A number that's too large is reported. It never wraps, and is never mistaken for "unbounded".
+8. The reported quantities are independent, and every conserved quantity is a combination of them.
+9. All of a search's work is paid for from its budget, however wide the net is.
 
 ## Other rules
 - Listing a place twice, in a marking or on one side of a transition, adds the counts.
@@ -31,4 +36,4 @@
   fire. Its weights have no common factor, and a place with no arcs is a quantity by itself.
 - An analysis that overflows doesn't say whether the place is bounded. If a count passes an Int in
   the very firing that shows it to be unbounded, that's no overflow.
-- A budget of 0 or less has already run out.
+- A budget of 0 or less has already run out. A start with an unknown place is refused before that.

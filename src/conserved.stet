@@ -56,7 +56,8 @@ pub fn Net.conserves(self, quantity: Quantity<Place>) -> Bool {
 
 // Returns a basis of the conserved quantities: none is a combination of the others, and every
 // conserved quantity is a combination of them, perhaps with fractions. Each has whole weights with
-// no common factor, in the order of `places`. It fails only if one of those doesn't fit in an Int.
+// no common factor, in the order of `places`, and counts as few places as it can. It fails only if
+// one of those weights doesn't fit in an Int.
 pub fn Net.conserved_quantities(self) -> List<Quantity<Place>> fails Overflow<Place> {
   // The only recursion is in `big`, which halves very long numbers to multiply and divide them.
   claim never panics except ["deep recursion"]
