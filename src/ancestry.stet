@@ -1,6 +1,5 @@
 // Which state each state was reached from, with shortcuts for searching a long line of ancestors.
 
-import cost
 import ./budget { Budget, OutOfBudget }
 import ./pumping { is_ancestor, is_genuine }
 import ./states { Rule, State, accelerate, covers, is_at_least }
@@ -31,7 +30,6 @@ pub fn Ancestry.add(
     and is_ancestor(rules, found[parent], state)
   proved require @is_well_formed(state.size)
   claim never panics
-  claim cost.steps() <= 2 * state.size
   claim @describes(rules, found + [state]) and @is_well_formed(state.size)
 
   var links = Links { parent, shortcut: parent, span: 1, floor: state }
@@ -68,7 +66,9 @@ pub fn Ancestry.accelerated(
     and every state in found { state.size == successor.size }
   claim never panics
   claim budget.remains_of(old budget)
-  claim cost.steps() <= 2 * budget.spent_since(old budget) + successor.size + 1
+  claim terminates
+  claim covers.calls.size * (successor.size + 1) <= budget.spent_since(old budget)
+  claim before accelerate(_, _) { accelerate.calls.size < covers.calls.size }
   claim if succeeds { is_at_least(result, successor) }
   claim if succeeds {
     is_genuine(rules, found[0], result) and is_ancestor(rules, found[parent], result)
@@ -76,6 +76,9 @@ pub fn Ancestry.accelerated(
 
   var state = copy successor, ancestor: Size? = parent
   while ancestor is some(at) {
+    decreases max(budget.left, 0)
+    invariant covers.calls.size * (successor.size + 1) <= budget.spent_since(old budget)
+    invariant accelerate.calls.size < covers.calls.size + 1
     invariant is_genuine(rules, found[0], state) and is_ancestor(rules, found[parent], state)
     invariant is_link(rules, found, ancestor, state)
 

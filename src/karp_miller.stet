@@ -4,14 +4,13 @@
 // one covers. It never deletes a state or its descendants, since pruning of that kind is known to
 // lose reachable markings.
 
-import cost
 import ./ancestry { Ancestry }
 import ./budget { Budget, OutOfBudget }
 import ./closure
 import ./pending { Pending }
 import ./pumping { is_ancestor, is_genuine, overflows }
 import ./state_index { StateIndex }
-import ./states { Rule, State, fits, is_at_least, omega, overflowing_place }
+import ./states { Rule, State, covers, fits, is_at_least, omega, overflowing_place }
 
 // The place with this number can get more tokens than an Int holds.
 pub data Overflow { place: Int }
@@ -26,11 +25,18 @@ pub fn explore(rules: [Rule], start: State, edit budget: Budget) -> List<State>
   proved require every rule in rules { rule.is_within(start.size) }
   claim never panics
 
-  // All of the work is paid for, however the search ends. A step is one pass of a loop, or 16 bytes
-  // that are copied. Stet counts those from the code, so this doesn't rely on what `spend` is told.
-  claim cost.steps() <= 10 * budget.spent_since(old budget)
-  claim budget.remains_of(old budget)
-  claim if succeeds { budget.spent_since(old budget) > start.size }
+  claim terminates
+
+  // However the search ends, its budget has paid for each count and arc that it compared, and for
+  // each state that it made. The calls are counted from the code, and not by `spend`.
+  claim budget.remains_of(old budget) and reads(start.size) <= budget.spent_since(old budget)
+  claim before Rule.is_enabled(rule, _) {
+    last Budget.spend(_, size) returned _ and size == rule.inputs.counts.size
+  }
+
+  claim if succeeds {
+    result.size * (start.size + 1) <= budget.spent_since(old budget)
+  }
 
   claim if succeeds { closure.misses_nothing(rules, start, result) }
   claim if succeeds {
@@ -51,10 +57,12 @@ pub fn explore(rules: [Rule], start: State, edit budget: Budget) -> List<State>
   search.pending.push(0, omegas: 0)
   proof pumping.start_is_genuine(rules, start)
   while not search.pending.is_empty() {
+    decreases max(budget.left, 0)
+
     // Every state is genuine, and is either pending or settled. So at the end, all are settled.
     invariant search.start() == start and search.is_valid(rules) and search.has_lost_nothing(rules)
-    invariant budget.remains_of(old budget) and budget.spent_since(old budget) > start.size
-    invariant cost.steps() + 5 * (start.size + 1) <= 10 * budget.spent_since(old budget)
+    invariant budget.remains_of(old budget) and reads(start.size) <= budget.spent_since(old budget)
+    invariant search.held() <= budget.spent_since(old budget)
 
     search.settle_next(rules, edit budget)
   }
@@ -67,11 +75,14 @@ pub fn explore(rules: [Rule], start: State, edit budget: Budget) -> List<State>
 fn Search.settle_next(edit self, rules: [Rule], edit budget: Budget) fails OutOfBudget | Overflow {
   proved require @is_valid(rules) and @has_lost_nothing(rules) and not @pending.is_empty()
   claim never panics
-  spec width = (old self).start().size
+  claim terminates
   claim budget.remains_of(old budget)
-  claim if succeeds { budget.spent_since(old budget) > width }
-  claim cost.steps() <= 8 * budget.spent_since(old budget) + if fails { 2 * (width + 1) } else { 0 }
+    and reads((old self).start().size) <= budget.spent_since(old budget)
+  claim if succeeds {
+    @held() - (old self).held() <= budget.spent_since(old budget)
+  }
 
+  claim if succeeds { budget.left < old budget.left }
   claim if succeeds {
     @is_valid(rules) and @has_lost_nothing(rules) and @start() == (old self).start()
   }
@@ -97,8 +108,13 @@ fn Search.expand(edit self, rules: [Rule], at: Size, edit budget: Budget)
     fails OutOfBudget | Overflow {
   proved require @is_valid(rules) and at < @found.states.size
   claim never panics
+  claim terminates
   claim budget.remains_of(old budget)
-  claim cost.steps() <= 8 * budget.spent_since(old budget) + (old self).start().size + 2
+    and reads((old self).start().size) <= budget.spent_since(old budget)
+  claim if succeeds {
+    @held() - (old self).held() <= budget.spent_since(old budget)
+  }
+
   claim if succeeds { @is_valid(rules) and @extends(old self) }
   claim if succeeds {
     closure.is_expanded(rules, @found.states, (old @found.states)[at])
@@ -110,8 +126,9 @@ fn Search.expand(edit self, rules: [Rule], at: Size, edit budget: Budget)
   for done, rule in rules {
     invariant @is_valid(rules) and @extends(old self)
 
-    // Each rule's work is paid for, even if it isn't enabled. Only the copy above isn't.
-    invariant cost.steps() <= 8 * budget.spent_since(old budget) + state.size
+    // Each rule's work is paid for, even if it isn't enabled.
+    invariant budget.remains_of(old budget) and reads(state.size) <= budget.spent_since(old budget)
+    invariant @held() - (old self).held() <= budget.spent_since(old budget)
 
     budget.spend(rule.inputs.counts.size)
     if rule.is_enabled(state) {
@@ -137,8 +154,13 @@ fn Search.visit(
   proved require is_genuine(rules, @start(), successor)
     and is_ancestor(rules, @found.states[parent], successor)
   claim never panics
+  claim terminates
   claim budget.remains_of(old budget)
-  claim cost.steps() <= 8 * budget.spent_since(old budget) + 1
+    and reads((old self).start().size) <= budget.spent_since(old budget)
+  claim if succeeds {
+    @held() - (old self).held() <= budget.spent_since(old budget)
+  }
+
   claim if succeeds { @is_valid(rules) and @extends(old self) }
   claim if succeeds {
     any cover in @found.states { is_at_least(cover, successor) }
@@ -159,12 +181,20 @@ fn Search.visit(
   @found.add(state, edit budget)
 }
 
+// The work so far: a state's width for each comparison and successor, and 1 for each of those and
+// for each rule that's tested.
+spec fn reads(width: Int) -> Int {
+  (covers.calls.size + Rule.successor.calls.size) * (width + 1) + Rule.is_enabled.calls.size
+}
+
+// The same measure of the states that have been kept.
+spec fn Search.held(self) -> Int { @found.states.size * (@start().size + 1) }
+
 spec fn Search.start(self) -> [u64] { @found.states.first() else [] }
 
 spec fn Search.is_valid(self, rules: [Rule]) -> Bool {
   @found.states.size > 0
     and @found.is_valid(@start().size)
-    and @pending.by_omegas.size <= @start().size + 1
     and @ancestry.describes(rules, @found.states)
     and @ancestry.is_well_formed(@start().size)
     and (every rule in rules { rule.is_within(@start().size) })

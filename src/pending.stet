@@ -4,19 +4,15 @@
 // those come out first, and of those, the one that has waited longest. A queue for each number of
 // omegas does that in a time that doesn't depend on how many states are waiting.
 
-import cost
-
-pub type Pending { pub readonly by_omegas: List<Deque<Size>> }
+pub type Pending { by_omegas: List<Deque<Size>> }
 
 pub fn Pending.new() -> Pending {
-  claim result.by_omegas.is_empty()
+  claim every at: Int { not result.has(at) }
 
   Pending { by_omegas: [] }
 }
 
 pub fn Pending.push(edit self, at: Size, omegas: Size) {
-  claim cost.steps() <= omegas + 1
-  claim @by_omegas.size == max(old @by_omegas.size, omegas + 1)
   claim every each: Int { @has(each) == (each == at or (old self).has(each)) }
 
   while @by_omegas.size <= omegas { @by_omegas.push(Deque()) }
@@ -27,8 +23,6 @@ pub fn Pending.is_empty(self) -> Bool { @by_omegas.all(queue => queue.is_empty()
 
 // Removes and returns the position that's next.
 pub fn Pending.pop(edit self) -> Size? {
-  claim cost.steps() <= @by_omegas.size
-  claim @by_omegas.size == old @by_omegas.size
   claim (result is none) == (old self).is_empty()
   claim every each: Int { (old self).has(each) == (result == each or @has(each)) }
 

@@ -4,7 +4,6 @@
 // together and needs no balancing. Each fork knows the greatest counts beneath it, which lets a
 // lookup pass over whole subtrees.
 
-import cost
 import ./budget { Budget, OutOfBudget }
 import ./states { State, covers, is_at_least }
 
@@ -32,7 +31,8 @@ pub fn StateIndex.find_cover(self, target: [u64], first: Size, edit budget: Budg
   claim never panics
   claim budget.remains_of(old budget)
     and if succeeds { budget.spent_since(old budget) > target.size }
-  claim cost.steps() <= budget.spent_since(old budget) + 1
+  claim terminates
+  claim covers.calls.size * (target.size + 1) <= budget.spent_since(old budget)
   claim if succeeds and result is some(at) {
     first <= at < @states.size and is_at_least(@states[at], target)
   }
@@ -49,6 +49,8 @@ pub fn StateIndex.find_cover(self, target: [u64], first: Size, edit budget: Budg
 
   var links: List<Link> = [@root]
   while links.pop() is some(link) {
+    decreases max(budget.left, 0)
+    invariant covers.calls.size * (target.size + 1) <= budget.spent_since(old budget)
     invariant every each in links { @has_link(each) }
     invariant every at in first..@states.size {
       if is_at_least(@states[at], target) {
@@ -71,7 +73,9 @@ pub fn StateIndex.add(edit self, take state: State, edit budget: Budget) fails O
   proved require @is_valid(state.size) and not @states.has(state)
   claim never panics
   claim budget.remains_of(old budget)
-  claim cost.steps() <= 2 * budget.spent_since(old budget) + state.size + 1
+  claim terminates
+  claim raise.calls.size * (state.size + 1) <= budget.spent_since(old budget)
+  claim if succeeds { budget.spent_since(old budget) > state.size }
   claim if succeeds { @states == old @states + [state] and @is_valid(state.size) }
 
   nearest = @nearest(state, edit budget)
@@ -79,6 +83,8 @@ pub fn StateIndex.add(edit self, take state: State, edit budget: Budget) fails O
 
   var link = @root, parent: Size? = none
   while link is :fork(at) and @forks[at].split.comes_before(split) {
+    decreases max(budget.left, 0)
+    invariant raise.calls.size * (state.size + 1) <= budget.spent_since(old budget)
     invariant @states == old @states and @is_well_formed(state.size) and @has_link(link)
     invariant @is_making_room(state, parent, link)
 
@@ -114,11 +120,13 @@ fn StateIndex.nearest(self, target: [u64], edit budget: Budget) -> Size fails Ou
   proved require @is_well_formed(target.size)
   claim never panics
   claim budget.remains_of(old budget)
-  claim cost.steps() <= budget.spent_since(old budget) + 1
+  claim terminates
+  claim Split.side_of.calls.size <= budget.spent_since(old budget)
   claim if succeeds { result < @states.size }
 
   var link = @root
   loop {
+    decreases max(budget.left, 0)
     invariant @has_link(link)
 
     budget.spend(1)

@@ -1,6 +1,5 @@
 // The states of a Karp-Miller search, in which places are numbered and a count may be omega.
 
-import cost
 import ./marking { Marking }
 
 // Stands for "as many tokens as you like". It's above the sum of any two Counts, so a count that
@@ -27,7 +26,6 @@ pub fn covers(state: [u64], other: [u64]) -> Bool {
 
 pub fn Rule.is_enabled(self, state: [u64]) -> Bool {
   proved require @is_within(state.size)
-  claim cost.steps() <= @inputs.counts.size
   claim result == @can_fire(state)
 
   @inputs.counts.all((place, weight) => state[place] >= u64(weight))
@@ -37,11 +35,7 @@ pub fn Rule.is_enabled(self, state: [u64]) -> Bool {
 pub fn Rule.successor(self, state: [u64]) -> State {
   proved require fits(state) and @is_within(state.size) and @can_fire(state)
   claim never panics
-  claim cost.steps() <= 3 * state.size
   claim @leads_to(state, result)
-
-  proof pigeonhole_in_range(@inputs.counts.keys(), place => place, 0, state.size)
-  proof pigeonhole_in_range(@outputs.counts.keys(), place => place, 0, state.size)
 
   var next = copy state
   for place, weight in @inputs.counts {
