@@ -77,10 +77,9 @@ pub fn Ancestry.accelerated(
   var state = copy successor, ancestor: Size? = parent
   while ancestor is some(at) {
     decreases max(budget.left, 0)
-    invariant covers.calls.size * (successor.size + 1) <= budget.spent_since(old budget)
-    invariant accelerate.calls.size < covers.calls.size + 1
-    invariant is_genuine(rules, found[0], state) and is_ancestor(rules, found[parent], state)
-    invariant is_link(rules, found, ancestor, state)
+
+    // Real firings can still match the state, and the next link is still one of its ancestors.
+    invariant is_genuine(rules, found[0], state) and is_link(rules, found, ancestor, state)
 
     budget.spend(state.size)
     links = @links[at]

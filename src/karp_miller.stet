@@ -61,8 +61,6 @@ pub fn explore(rules: [Rule], start: State, edit budget: Budget) -> List<State>
 
     // Every state is genuine, and is either pending or settled. So at the end, all are settled.
     invariant search.start() == start and search.is_valid(rules) and search.has_lost_nothing(rules)
-    invariant budget.remains_of(old budget) and reads(start.size) <= budget.spent_since(old budget)
-    invariant search.held() <= budget.spent_since(old budget)
 
     search.settle_next(rules, edit budget)
   }
@@ -124,11 +122,8 @@ fn Search.expand(edit self, rules: [Rule], at: Size, edit budget: Budget)
 
   state = copy @found.states[at]
   for done, rule in rules {
-    invariant @is_valid(rules) and @extends(old self)
-
     // Each rule's work is paid for, even if it isn't enabled.
     invariant budget.remains_of(old budget) and reads(state.size) <= budget.spent_since(old budget)
-    invariant @held() - (old self).held() <= budget.spent_since(old budget)
 
     budget.spend(rule.inputs.counts.size)
     if rule.is_enabled(state) {

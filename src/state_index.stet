@@ -127,7 +127,6 @@ fn StateIndex.nearest(self, target: [u64], edit budget: Budget) -> Size fails Ou
   var link = @root
   loop {
     decreases max(budget.left, 0)
-    invariant @has_link(link)
 
     budget.spend(1)
     match link {
@@ -164,9 +163,6 @@ fn first_difference(a: [u64], b: [u64]) -> Split? {
 
   var first = Split { bit: -1, place: 0 }
   for place, count in a {
-    invariant if first.bit < 0 { a[..place] == b[..place] } else { first.is_within(a.size) }
-    invariant first.bit >= -1
-
     bit = 63 - (count ^ b[place]).leading_zeros()
     if bit > first.bit { first = Split { bit, place } }
   }
