@@ -20,7 +20,7 @@
 6. An analysis stops when its budget runs out, and says so. It never gives a partial answer.
 7. A number that's too large is reported. It never wraps, and is never mistaken for "unbounded".
 8. The reported quantities are independent, and every conserved quantity is a combination of them.
-9. All of a search's work is paid for from its budget, however wide the net is.
+9. A search's budget limits its work, however many places and arcs the net has.
 
 ## Other rules
 - Listing a place twice, in a marking or on one side of a transition, adds the counts.
