@@ -1,0 +1,52 @@
+#!/bin/sh
+# Adds the package to a new program, as a user would, and proves that program with each of some
+# place types. A user can't release a program that isn't proved.
+#
+# The arguments are the types to try, if they aren't the usual ones.
+set -eu
+
+[ $# -gt 0 ] || set -- u8 Seat
+
+package=$PWD
+program=$(mktemp -d)
+trap 'rm -rf "$program"' EXIT
+cd "$program"
+stet new . tool empty >/dev/null
+stet add "$package" nets/petri >/dev/null
+
+cat >src/main.stet <<'END'
+import nets/petri { Count, Marking, Net }
+
+pub type Seat = Int where 0 <= it <= 5
+pub type Lone = | only
+
+// Calls every function of the package. Each name is both a place and a transition.
+fn use_net<Name: Key + Copy + Owned>(names: [Name]) {
+  {
+    arcs = names.map(name => (name, Count(1)))
+    var net = Net<Name, Name>.new(), marking = Marking<Name>.of(arcs)
+    for name in names {
+      net.add_place(name)
+      net.add_transition(name, arcs, [])
+      marking.set(name, net.consumes(name, name) + net.produces(name, name))
+    }
+
+    for name in net.enabled(marking) { net.fire(edit marking, name) }
+    for quantity in net.conserved_quantities() {
+      Console.print("{net.conserves(quantity)} {quantity.total(marking)}")
+    }
+
+    analysis = net.analyze(marking, budget: 1000)
+    Console.print("{analysis.can_cover(marking)} {analysis.unbounded_places().size}")
+    for name in net.places() { Console.print("{analysis.bound(name)}") }
+  } catch _ {
+    Console.print("refused")
+  }
+}
+
+fn main() {
+END
+for type in "$@"; do echo "  use_net<$type>([])" >>src/main.stet; done
+echo "}" >>src/main.stet
+
+stet prove
