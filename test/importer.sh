@@ -5,7 +5,7 @@
 # The arguments are the types to try, if they aren't the usual ones.
 set -eu
 
-[ $# -gt 0 ] || set -- u8 Seat
+[ $# -gt 0 ] || set -- u8 Seat Stage Room Text 'Int?' '(Stage, Int)'
 
 package=$PWD
 program=$(mktemp -d)
@@ -18,7 +18,9 @@ cat >src/main.stet <<'END'
 import nets/petri { Count, Marking, Net }
 
 pub type Seat = Int where 0 <= it <= 5
+pub type Stage = queue | idle | busy
 pub type Lone = | only
+pub data Room { floor: Int, name: Text }
 
 // Calls every function of the package. Each name is both a place and a transition.
 fn use_net<Name: Key + Copy + Owned>(names: [Name]) {
@@ -49,4 +51,15 @@ END
 for type in "$@"; do echo "  use_net<$type>([])" >>src/main.stet; done
 echo "}" >>src/main.stet
 
-stet prove
+status=0
+stet prove -v >report.txt 2>&1 || status=$?
+
+# No list of types is complete. So no `proved require` may be left for a user to prove at their own
+# types, even if it passes at these. The report says "for these instances" of each one that is.
+if grep 'for these instances' report.txt; then
+  echo 'Code that is generic over places has a `proved require`. Use `require` or `claim if`.'
+  exit 1
+fi
+
+cat report.txt
+exit $status
