@@ -21,6 +21,9 @@
 7. A number that's too large is reported. It never wraps, and is never mistaken for "unbounded".
 8. The reported quantities are independent, and every conserved quantity is a combination of them.
 9. A search's budget limits its work, however many places and arcs the net has.
+10. A program that imports the package can be released, whatever its types of places and transitions.
+    An importer proves each `proved require` again for their own types, so generic code neither has
+    one nor calls a function that has one.
 
 ## Other rules
 - Listing a place twice, in a marking or on one side of a transition, adds the counts.

@@ -235,7 +235,7 @@ fn numbered<Place: Key + Copy + Owned>(
   places: Set<Place>,
   marking: Marking<Place>,
 ) -> Marking<Int> {
-  proved require is_within(marking, places)
+  require marking.counts.all((place, _) => places.has(place))
   claim never panics
   claim every number, _ in result.counts { 0 <= number < places.size }
   claim every number in 0..places.size {

@@ -133,7 +133,7 @@ fn Net.eliminate(self) -> List<Row<Place>> {
 }
 
 fn Net.quantity_of(self, row: Row<Place>) -> Quantity<Place> fails Overflow<Place> {
-  proved require every place, _ in row.weights { @has_place(place) }
+  require row.weights.all((place, _) => @has_place(place))
   claim if succeeds { result.matches(row.weighting()) }
   claim if fails markings.Overflow(overflow) {
     not (Int.min_value() <= row.weight(overflow.place) <= Int.max_value())

@@ -17,8 +17,9 @@ pub fn balance<Place: Key + Copy + Owned>(
   inputs: Marking<Place>,
   outputs: Marking<Place>,
 ) {
-  proved require is_echelon(rows)
-  claim is_echelon(rows) and follows(rows, old rows, inputs, outputs)
+  claim if is_echelon(old rows) {
+    is_echelon(rows) and follows(rows, old rows, inputs, outputs)
+  }
 
   spec earlier = rows
   imbalances = imbalances_of(rows, inputs, outputs)
@@ -28,6 +29,7 @@ pub fn balance<Place: Key + Copy + Owned>(
     invariant every each in imbalances[done..] { identical(rows[each.at], earlier[each.at]) }
     invariant every at in 0..rows.size {
       at == pivot.at
+        or not is_echelon(earlier)
         or imbalances[done..].any(each => each.at == at)
         or is_cleared(rows[at], earlier[at], earlier[pivot.at], inputs, outputs)
     }
@@ -41,7 +43,7 @@ pub fn balance<Place: Key + Copy + Owned>(
   }
 
   _ = rows.remove(pivot.at)
-  proof stays_echelon(rows, earlier, pivot.at, inputs, outputs)
+  proof if is_echelon(earlier) { stays_echelon(rows, earlier, pivot.at, inputs, outputs) }
 }
 
 // Returns the imbalances that aren't 0, in the rows' order.

@@ -21,8 +21,8 @@ type Search { found: StateIndex, ancestry: Ancestry, pending: Pending }
 // marking doesn't.
 pub fn explore(rules: [Rule], start: State, edit budget: Budget) -> List<State>
     fails OutOfBudget | Overflow {
-  proved require fits(start) and not start.has(omega)
-  proved require every rule in rules { rule.is_within(start.size) }
+  require start.all(count => count <= u64(Int.max_value()))
+  require rules.all(rule => rule.has_places_below(start.size))
   claim never panics
 
   claim terminates

@@ -57,9 +57,16 @@ pub fn Marking.covers(self, other: Marking<Place>) -> Bool {
   other.counts.all((place, count) => @tokens(place) >= count)
 }
 
+// Returns whether every count would still fit in an Int, with another marking's tokens added.
+fn Marking.has_room_for(self, other: Marking<Place>) -> Bool {
+  claim result == every place: Place { @tokens(place) + other.tokens(place) <= Int.max_value() }
+
+  other.counts.all((place, count) => count <= Int.max_value() - @tokens(place))
+}
+
 // Takes away the tokens of another marking, which this one covers.
 pub fn remove_all<Place: Key + Copy + Owned>(edit marking: Marking<Place>, other: Marking<Place>) {
-  proved require every place: Place { marking.tokens(place) >= other.tokens(place) }
+  require marking.covers(other)
   claim every place: Place {
     marking.tokens(place) == (old marking).tokens(place) - other.tokens(place)
   }
@@ -69,10 +76,7 @@ pub fn remove_all<Place: Key + Copy + Owned>(edit marking: Marking<Place>, other
 
 // Adds the tokens of another marking, which have to fit.
 pub fn add_all<Place: Key + Copy + Owned>(edit marking: Marking<Place>, other: Marking<Place>) {
-  proved require every place: Place {
-    marking.tokens(place) + other.tokens(place) <= Int.max_value()
-  }
-
+  require marking.has_room_for(other)
   claim every place: Place {
     marking.tokens(place) == (old marking).tokens(place) + other.tokens(place)
   }

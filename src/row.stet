@@ -5,13 +5,14 @@ import ./divisors { Factor, divided, divides, gcd }
 import ./marking { Marking }
 import ./weighting { Recipe, Term, Weighting }
 
+// Zeros are left out of a row.
+type Weight = Integer where not it.is_zero()
+
 // The row began by counting only the tokens in `home`.
 pub type Row<Place: Key + Copy + Owned> {
-  pub readonly weights: Map<Place, Integer>,
+  pub readonly weights: Map<Place, Weight>,
   pub readonly home: Place,
 }
-  // Zeros are left out.
-  claim every _, weight in @weights { weight.value() != 0 }
 
 // Makes the row that counts just one place's tokens.
 pub fn Row.of_place(place: Place) -> Row<Place> {
@@ -20,7 +21,7 @@ pub fn Row.of_place(place: Place) -> Row<Place> {
     result.weight(each) == if each == place { 1 } else { 0 }
   }
 
-  Row { weights: Map.of_pairs([(place, Integer.from_int(1))]), home: place }
+  Row { weights: Map.of_pairs([(place, Weight(Integer.from_int(1)))]), home: place }
 }
 
 // Returns how much a transition changes the row's total.
@@ -48,9 +49,11 @@ fn Row.total(self, marking: Marking<Place>) -> Integer {
 
 // Combines this row with the pivot so that their imbalances, which aren't 0, cancel out.
 pub fn Row.cancel(edit self, imbalance: Integer, pivot: Row<Place>, pivot_imbalance: Integer) {
-  proved require pivot_imbalance.value() != 0 and @weight(@home) > 0 and pivot.weight(@home) == 0
-  claim @cancels(old self, imbalance.value(), pivot, pivot_imbalance.value())
-  claim @weighting().is_in_lowest_terms()
+  require not pivot_imbalance.is_zero()
+  claim if (old self).weight(old @home) > 0 and pivot.weight(old @home) == 0 {
+    @cancels(old self, imbalance.value(), pivot, pivot_imbalance.value())
+      and @weighting().is_in_lowest_terms()
+  }
 
   spec earlier = self
   common = gcd(imbalance.magnitude, pivot_imbalance.magnitude)
@@ -60,10 +63,7 @@ pub fn Row.cancel(edit self, imbalance: Integer, pivot: Row<Place>, pivot_imbala
   prove pivot_factor.value() * common.value() == imbalance.value() * -pivot_imbalance.sign()
   if own_factor.to_int() != 1 { @multiply(own_factor) }
   @add_multiple(pivot, pivot_factor)
-  scale = @common_factor()
-  spec unscaled = self
-  if scale.to_u64() != 1 { @divide(scale) }
-  proof leaves_lowest_terms(self, unscaled, scale.value())
+  scale = @reduce()
 
   spec recipe = Recipe {
     scale: scale.value(),
@@ -75,7 +75,7 @@ pub fn Row.cancel(edit self, imbalance: Integer, pivot: Row<Place>, pivot_imbala
 }
 
 fn Row.multiply(edit self, factor: Integer) {
-  proved require factor.value() != 0
+  require not factor.is_zero()
   claim @home == old @home
   claim every place: Place { @weight(place) == factor.value() * (old self).weight(place) }
 
@@ -89,7 +89,6 @@ fn Row.add_multiple(edit self, other: Row<Place>, factor: Integer) {
   }
 
   for place, weight in other.weights {
-    invariant every _, each in @weights { each.value() != 0 }
     invariant every each: Place {
       @weight(each)
         == (old self).weight(each)
@@ -131,12 +130,20 @@ fn Row.common_factor(self) -> Nat {
   common
 }
 
-fn Row.divide(edit self, factor: Nat) {
-  proved require @is_divisible_by(factor.value())
+// Divides the weights by their greatest common divisor, and returns that.
+fn Row.reduce(edit self) -> Nat {
   claim @home == old @home
-  claim every place: Place { factor.value() * @weight(place) == (old self).weight(place) }
+  claim every place: Place { result.value() * @weight(place) == (old self).weight(place) }
+  claim if result.value() > 0 { @weighting().is_in_lowest_terms() }
 
-  for _, edit weight in @weights { weight = divided(weight, factor) }
+  spec earlier = self
+  factor = @common_factor()
+  if factor.to_u64() != 1 {
+    for _, edit weight in @weights { weight = divided(weight, factor) }
+  }
+
+  proof if factor.value() > 0 { leaves_lowest_terms(self, earlier, factor.value()) }
+  factor
 }
 
 pub spec fn Row.weight(self, place: Place) -> Int {

@@ -24,6 +24,14 @@ pub fn covers(state: [u64], other: [u64]) -> Bool {
   true
 }
 
+// Returns whether each of the rule's arcs is at one of this many places.
+pub fn Rule.has_places_below(self, width: Int) -> Bool {
+  claim result == @is_within(width)
+
+  @inputs.counts.all((place, _) => 0 <= place < width)
+    and @outputs.counts.all((place, _) => 0 <= place < width)
+}
+
 pub fn Rule.is_enabled(self, state: [u64]) -> Bool {
   proved require @is_within(state.size)
   claim result == @can_fire(state)
