@@ -1,0 +1,45 @@
+#!/bin/sh
+# Importers whose proofs are too slow for the gate. Run this from the project's top.
+set -eu
+
+# A variant with just one case.
+test/importer.sh Lone
+
+# A program whose own claims rest on the package's has to prove those again, for its own types.
+package=$PWD
+program=$(mktemp -d)
+trap 'rm -rf "$program"' EXIT
+cd "$program"
+stet new . tool empty >/dev/null
+stet add "$package" nets/petri >/dev/null
+
+cat >src/main.stet <<'END'
+import nets/petri { Marking, Net, Quantity, are_independent }
+
+type Seat = Int where 0 <= it <= 5
+type Stage = queue | idle | busy
+
+fn totals<Name: Key + Copy + Owned>(net: Net<Name, Name>) -> List<Quantity<Name>> {
+  claim if succeeds { are_independent(result) and every each in result { net.balances(each) } }
+
+  net.conserved_quantities()
+}
+
+fn piles<Name: Key + Copy + Owned>(net: Net<Name, Name>, start: Marking<Name>) -> List<Name> {
+  claim if succeeds { every place: Name { result.has(place) == net.is_unbounded(start, place) } }
+
+  net.analyze(start, budget: 1000).unbounded_places()
+}
+
+fn use_net<Name: Key + Copy + Owned>(net: Net<Name, Name>) {
+  Console.print("{totals(net).size} {piles(net, Marking<Name>.new()).size}") catch _ {}
+}
+
+fn main() {
+  use_net(Net<u8, u8>.new())
+  use_net(Net<Seat, Seat>.new())
+  use_net(Net<Stage, Stage>.new())
+}
+END
+
+stet prove --thorough
