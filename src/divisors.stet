@@ -68,6 +68,18 @@ pub proof fn divides_product(factor: Int, other: Int, product: Int) {
   claim divides(factor, product)
 }
 
+pub proof fn divides_scaled(factor: Int, number: Int, scale: Int, scaled: Int) {
+  require factor > 0, scaled == scale * number
+  claim if divides(factor, number) { divides(factor * scale, scaled) }
+
+  if divides(factor, number) { divides_product(factor * scale, number / factor, scaled) }
+}
+
+pub proof fn multiple_is_no_factor(times: Int, number: Int) {
+  require times > 1, number > 0
+  claim not divides(times * number, number)
+}
+
 proof fn divides_sum(factor: Int, a: Int, times: Int, b: Int, sum: Int) {
   require sum == a + times * b
   claim if divides(factor, a) and divides(factor, b) { divides(factor, sum) }

@@ -197,18 +197,19 @@ proof fn leaves_lowest_terms<Place: Key + Copy + Owned>(
   claim row.weighting().is_in_lowest_terms()
 
   prove every factor: Factor {
-    factor.value <= 1
-      or any place: Place { not divides(factor.value, row.weighting().weight(place)) }
+    if factor.value > 1 {
+      any place: Place { not divides(factor.value, row.weighting().weight(place)) }
+    }
   } by {
-    if factor.value > 1
-        and every place: Place { divides(factor.value, row.weighting().weight(place)) } {
-      greater = Factor { value: factor.value * greatest }
-      prove every place, weight in earlier.weights { divides(greater.value, weight.value()) } by {
-        divisors.divides_product(greater.value, row.weight(place) / factor.value, weight.value())
+    greater = Factor { value: factor.value * greatest }
+    divisors.multiple_is_no_factor(factor.value, greatest)
+    prove not earlier.is_divisible_by(greater.value)
+    prove every place, weight in earlier.weights {
+      if not divides(greater.value, weight.value()) {
+        not divides(factor.value, row.weighting().weight(place))
       }
-
-      prove earlier.is_divisible_by(greater.value)
-      prove not divides(greater.value, greatest)
+    } by {
+      divisors.divides_scaled(factor.value, row.weighting().weight(place), greatest, weight.value())
     }
   }
 }
