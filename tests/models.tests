@@ -14,12 +14,17 @@ fn is_at_least(a: [Int], b: [Int]) -> Bool {
   every place in 0..place_count { a[place] >= b[place] }
 }
 
-// The textbook Karp-Miller graph. It prunes nothing but a state that it has already seen.
+const most_unpruned = 200
+
+// The textbook Karp-Miller graph. It prunes nothing but a state that it has already seen. A few
+// nets would take minutes that way, so after `most_unpruned` states it also skips any that one of
+// those it has seen covers. That loses no bound, since every state that's seen is expanded.
 fn textbook_states(actions: [Action], start: [Int]) -> Set<List<Int>> {
   var seen = Set<List<Int>>(), paths = List<List<List<Int>>>()
   paths.push([copy start])
   while paths.pop() is some(path) {
     state = path[path.size - 1]
+    if seen.size >= most_unpruned and seen.any(known => is_at_least(known, state)) { continue }
     if not seen.add(state) { continue }
     for action in actions {
       var next = samples.after(state, action) else continue
@@ -79,6 +84,18 @@ fn check(actions: [Action], start: [Int], target: [Int]) {
 
 test "the analysis agrees with both models" (actions: Actions, start: Tokens, target: Tokens) {
   check(actions, samples.state_of(start), samples.state_of(target))
+}
+
+test "it agrees on a net whose unpruned graph has thousands of states" {
+  actions = [
+    Action { inputs: [(2, 1), (2, 1)], outputs: [(0, 3), (0, 3)] },
+    Action { inputs: [(1, 0), (3, 1)], outputs: [(1, 2), (1, 2)] },
+    Action { inputs: [(0, 0), (1, 3)], outputs: [(2, 3), (2, 3)] },
+    Action { inputs: [(0, 1), (2, 0)], outputs: [(3, 3), (1, 3)] },
+    Action { inputs: [(3, 1), (0, 2)], outputs: [(1, 2), (0, 3)] },
+  ]
+
+  check(actions, [3, 3, 3, 0], [1, 0, 2, 0])
 }
 
 test "a small budget gives the same answer or none" (actions: Actions, tokens: Tokens, budget: u8) {
