@@ -17,7 +17,8 @@
 4. A completed analysis names exactly the places that can grow without bound.
 5. A completed analysis says that some tokens can be covered exactly when a reachable state holds
    at least those tokens.
-6. An analysis stops when its budget runs out, and says so. It never gives a partial answer.
+6. An analysis stops when its budget runs out, and says so. It never says so sooner, and never gives
+   a partial answer.
 7. A number that's too large is reported. It never wraps, and is never mistaken for "unbounded".
 8. The reported quantities are independent, and every conserved quantity is a combination of them.
 9. A search's budget limits its work, however many places and arcs the net has.

@@ -69,6 +69,7 @@ pub fn Ancestry.accelerated(
   claim terminates
   claim covers.calls.size * (successor.size + 1) <= budget.spent_since(old budget)
   claim before accelerate(_, _) { accelerate.calls.size < covers.calls.size }
+  claim if fails { budget.is_used_up(successor.size) }
   claim if succeeds { is_at_least(result, successor) }
   claim if succeeds {
     is_genuine(rules, found[0], result) and is_ancestor(rules, found[parent], result)

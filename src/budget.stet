@@ -20,3 +20,6 @@ pub spec fn Budget.spent_since(self, earlier: Budget) -> Int { earlier.left - @l
 pub spec fn Budget.remains_of(self, earlier: Budget) -> Bool {
   min(earlier.left, 0) <= @left <= earlier.left
 }
+
+// Whether too little is left to pay for a state with this many places, or for one step in an index.
+pub spec fn Budget.is_used_up(self, width: Int) -> Bool { @left <= max(width, 1) }

@@ -38,6 +38,9 @@ pub fn explore(rules: [Rule], start: State, edit budget: Budget) -> List<State>
     result.size * (start.size + 1) <= budget.spent_since(old budget)
   }
 
+  // It doesn't give up early.
+  claim if fails OutOfBudget(_) { budget.is_used_up(start.size) }
+
   claim if succeeds { closure.misses_nothing(rules, start, result) }
   claim if succeeds {
     result.size > 0 and every state in result {
@@ -85,6 +88,7 @@ fn Search.settle_next(edit self, rules: [Rule], edit budget: Budget) fails OutOf
     @is_valid(rules) and @has_lost_nothing(rules) and @start() == (old self).start()
   }
 
+  claim if fails OutOfBudget(_) { budget.is_used_up((old self).start().size) }
   claim if fails Overflow(overflow) { overflows(rules, (old self).start(), overflow.place) }
 
   spec earlier = self
@@ -118,6 +122,7 @@ fn Search.expand(edit self, rules: [Rule], at: Size, edit budget: Budget)
     closure.is_expanded(rules, @found.states, (old @found.states)[at])
   }
 
+  claim if fails OutOfBudget(_) { budget.is_used_up((old self).start().size) }
   claim if fails Overflow(overflow) { overflows(rules, (old self).start(), overflow.place) }
 
   state = copy @found.states[at]
@@ -125,6 +130,7 @@ fn Search.expand(edit self, rules: [Rule], at: Size, edit budget: Budget)
     // Each rule's work is paid for, even if it isn't enabled.
     invariant budget.remains_of(old budget) and reads(state.size) <= budget.spent_since(old budget)
 
+    proof pigeonhole_in_range(rule.inputs.counts.keys(), place => place, 0, state.size)
     budget.spend(rule.inputs.counts.size)
     if rule.is_enabled(state) {
       budget.spend(state.size)
@@ -161,6 +167,7 @@ fn Search.visit(
     any cover in @found.states { is_at_least(cover, successor) }
   }
 
+  claim if fails OutOfBudget(_) { budget.is_used_up((old self).start().size) }
   claim if fails Overflow(overflow) { overflows(rules, (old self).start(), overflow.place) }
 
   if @found.find_cover(successor, 0, edit budget) is not none { return }

@@ -33,6 +33,7 @@ pub fn StateIndex.find_cover(self, target: [u64], first: Size, edit budget: Budg
     and if succeeds { budget.spent_since(old budget) > target.size }
   claim terminates
   claim covers.calls.size * (target.size + 1) <= budget.spent_since(old budget)
+  claim if fails { budget.is_used_up(target.size) }
   claim if succeeds and result is some(at) {
     first <= at < @states.size and is_at_least(@states[at], target)
   }
@@ -75,6 +76,7 @@ pub fn StateIndex.add(edit self, take state: State, edit budget: Budget) fails O
   claim budget.remains_of(old budget)
   claim terminates
   claim raise.calls.size * (state.size + 1) <= budget.spent_since(old budget)
+  claim if fails { budget.is_used_up(state.size) }
   claim if succeeds { budget.spent_since(old budget) > state.size }
   claim if succeeds { @states == old @states + [state] and @is_valid(state.size) }
 
@@ -122,6 +124,7 @@ fn StateIndex.nearest(self, target: [u64], edit budget: Budget) -> Size fails Ou
   claim budget.remains_of(old budget)
   claim terminates
   claim Split.side_of.calls.size <= budget.spent_since(old budget)
+  claim if fails { budget.is_used_up(target.size) }
   claim if succeeds { result < @states.size }
 
   var link = @root
