@@ -11,20 +11,61 @@ stet new . tool empty >/dev/null
 stet add "$package" nets/petri >/dev/null
 
 cat >src/main.stet <<'END'
-import nets/petri { Bound, Marking, Net }
+import nets/petri { Count, Marking, Net }
 
 type Stage = queue | idle | busy
 
-fn use_net(net: Net<Stage, Stage>, edit marking: Marking<Stage>, name: Stage) -> Bound {
+// These two call every function of the package. Each name is both a place and a transition.
+fn use_net<Name: Key + Copy + Owned>(
+  edit net: Net<Name, Name>,
+  name: Name,
+  arcs: [(Name, Count)],
+  budget: Int,
+) -> List<Bool> {
   claim never panics
 
+  var marking = Marking<Name>.of(arcs)
+  net.add_place(name)
+  net.add_transition(name, arcs, arcs)
+  marking.set(name, max(net.consumes(name, name), net.produces(name, name)))
   net.fire(edit marking, name)
-  net.analyze(marking, budget: 1000).bound(name)
+  analysis = net.analyze(marking, budget)
+  [
+    marking.tokens(name) > 0 and marking.covers(Marking<Name>.new()),
+    net.has_place(name) and net.places() != Net<Name, Name>.new().places(),
+    net.has_transition(name) and net.transitions().has(name),
+    net.is_enabled(marking, name) and net.enabled(marking).has(name),
+    analysis.bound(name) == :unbounded,
+    analysis.unbounded_places().has(name),
+    analysis.can_cover(marking),
+  ]
+}
+
+fn use_quantities<Name: Key + Copy + Owned>(
+  net: Net<Name, Name>,
+  marking: Marking<Name>,
+) -> List<Int> {
+  claim never panics except ["deep recursion"]
+
+  var numbers = List<Int>()
+  for quantity in net.conserved_quantities() {
+    numbers.extend(net.places().map(place => quantity.weight(place)))
+    if net.conserves(quantity) { numbers.push(quantity.total(marking)) }
+  }
+
+  numbers
+}
+
+fn use_both<Name: Key + Copy + Owned>(name: Name) {
+  var net = Net<Name, Name>.new()
+  Console.print("{use_net(edit net, name, [], 1000)}") catch _ {}
+  Console.print("{use_quantities(net, Marking<Name>.new())}") catch _ {}
 }
 
 fn main() {
-  var marking = Marking<Stage>.new()
-  Console.print("{use_net(Net.new(), edit marking, :idle)}")
+  use_both<Stage>(:idle)
+  use_both<Text>("idle")
+  use_both<u8>(1)
 }
 END
 
