@@ -25,6 +25,7 @@
 10. A program that imports the package can be released, whatever its types of places and transitions.
     An importer proves each `proved require` again for their own types, so generic code neither has
     one nor calls a function that has one.
+11. An importer can prove `claim never panics` of any call, apart from the recursion in `big`.
 
 ## Other rules
 - Listing a place twice, in a marking or on one side of a transition, adds the counts.

@@ -139,7 +139,12 @@ pub fn Analysis.bound(self, place: Place) -> Bound fails QueryError<Place> {
 
   number = @places.position(place) else fail :unknown_place(place)
   var most: u64 = 0
-  for state in @states { most = max(most, state[number]) }
+  for state in @states {
+    // An importer needs this written out, to prove that `Int(most)` never panics.
+    invariant most == omega or most <= Int.max_value()
+
+    most = max(most, state[number])
+  }
 
   if most == omega { :unbounded } else { :at_most(Int(most)) }
 }

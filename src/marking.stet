@@ -71,7 +71,15 @@ pub fn remove_all<Place: Key + Copy + Owned>(edit marking: Marking<Place>, other
     marking.tokens(place) == (old marking).tokens(place) - other.tokens(place)
   }
 
-  for place, count in other.counts { marking.set(place, marking.tokens(place) - count) }
+  for place, count in other.counts {
+    // An importer needs this written out, to prove that the loop never panics.
+    invariant every each: Place {
+      marking.tokens(each)
+        == (old marking).tokens(each) - if _rest.has(each) { 0 } else { other.tokens(each) }
+    }
+
+    marking.set(place, marking.tokens(place) - count)
+  }
 }
 
 // Adds the tokens of another marking, which have to fit.
@@ -81,7 +89,15 @@ pub fn add_all<Place: Key + Copy + Owned>(edit marking: Marking<Place>, other: M
     marking.tokens(place) == (old marking).tokens(place) + other.tokens(place)
   }
 
-  for place, count in other.counts { marking.set(place, marking.tokens(place) + count) }
+  for place, count in other.counts {
+    // An importer needs this written out, to prove that the loop never panics.
+    invariant every each: Place {
+      marking.tokens(each)
+        == (old marking).tokens(each) + if _rest.has(each) { 0 } else { other.tokens(each) }
+    }
+
+    marking.set(place, marking.tokens(place) + count)
+  }
 }
 
 // The sum of the counts that a list gives for one place.
