@@ -5,7 +5,9 @@
   negative weights are allowed. That finds totals such as "opened minus closed", and lets a short
   list stand for every conserved quantity.
 - What is a unit of work? The spec leaves it open. Here it's about one place's count or one arc
-  being read, so that one budget allows about the same time on a large net as on a small one.
+  being read, so that a large net doesn't get more work out of one budget than a small one. Copies
+  aren't charged, so a billion units may take 16 MB or 4 GB. A separate limit on memory would let a
+  user allow a long search without allowing that much.
 - Should a quantity that's too large be refused, when some other basis would fit? Each quantity here
   counts as few places as it can, and an overflow is reported if one of those doesn't fit in an Int.
   Quantities that count more places can have smaller weights, but the package doesn't look for them.

@@ -1,9 +1,9 @@
-// Times the package on nets of several shapes.
+// Times the package on nets of several shapes. It needs about 6 GB of memory.
 
 import petri { Marking, Net }
 import random
 
-const budget = 3_000_000_000
+const billion = 1_000_000_000
 
 data Case { name: Text, net: Net<Text, Text>, start: Marking<Text> }
 
@@ -52,6 +52,31 @@ fn pipeline(stages: Int) -> Case {
   Case { name: "a pipeline of {stages}", net, start }
 }
 
+// Wide states that are cheap to find, since each goes at the top of the index. Of the nets that we
+// know, this takes the most memory for its budget.
+fn choice(options: Int) -> Case {
+  var net = Net<Text, Text>.new()
+  for at in reverse 0..options { net.add_place("{at}") }
+  for at in 0..options {
+    net.add_transition("{at}", [("undecided", 1)], [("{at}", 1)])
+  }
+
+  Case { name: "a choice of {options}", net, start: Marking.of([("undecided", 1)]) }
+}
+
+// Narrow states in no order, so that lookups miss the cache. This takes the most time for its
+// budget.
+fn scatter(ways: Int) -> Case {
+  var net = Net<Text, Text>.new(), rng = random.new(1)
+  whole = 1 << 60
+  for at in 0..ways {
+    share = rng.below(whole)
+    net.add_transition("{at}", [("whole", 1)], [("left", share), ("right", whole - share)])
+  }
+
+  Case { name: "{ways} ways to share", net, start: Marking.of([("whole", 1)]) }
+}
+
 // No structure, so that elimination meets large numbers.
 fn tangle(size: Int) -> Case {
   var net = Net<Text, Text>.new(), rng = random.new(1)
@@ -63,7 +88,7 @@ fn tangle(size: Int) -> Case {
   Case { name: "a tangle of {size}", net, start: Marking.new() }
 }
 
-fn time_analysis(case: Case) {
+fn time_analysis(case: Case, budget: Int) {
   began = Clock.monotonic()
   outcome = {
     "{case.net.analyze(case.start, budget).unbounded_places().size} unbounded"
@@ -82,8 +107,9 @@ fn time_quantities(case: Case) {
 
 fn main() {
   for case in [splitting(2_000_000), ring(5, 60), philosophers(13), pipeline(16), pipeline(100)] {
-    time_analysis(case)
+    time_analysis(case, 3 * billion)
   }
 
+  for case in [choice(20_000), scatter(4_000_000)] { time_analysis(case, billion) }
   for case in [ring(5000, 1), philosophers(1000), tangle(300)] { time_quantities(case) }
 }

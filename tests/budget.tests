@@ -1,6 +1,7 @@
 // What an analysis has to pay for. Each figure is work that the search can't avoid.
 
 import petri { Count, Marking, Net }
+import tasks
 import ./samples { Actions, Tokens }
 
 const plenty = 1_000_000_000
@@ -53,6 +54,16 @@ test "a transition that's never enabled is paid for by its arcs, in every state"
   for transition in 1..=200 { net.add_transition(transition, inputs, []) }
   expect not completes(net, start, 50 * 200 * 40)
   expect completes(net, start, 2 * 50 * 200 * 40)
+}
+
+// Each of these states goes at the top of the index, so it's about as cheap as a state can be.
+test "a search keeps only a few bytes for each unit of its budget" {
+  var net = Net<Int, Int>.new()
+  for place in reverse 0..=2000 { net.add_place(place) }
+  for at in 1..=2000 { net.add_transition(at, [(0, 1)], [(at, 1)]) }
+  (start, budget) = (Marking<Int>.of([(0, 1)]), 20_000_000)
+  limits = tasks.Limits { memory: 5 * budget }
+  expect not tasks.isolated(limits: limits, () => completes(net, start, budget))
 }
 
 test "even a net with nothing in it needs some budget" {
