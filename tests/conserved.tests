@@ -18,6 +18,10 @@ test "burning hydrogen conserves atoms, but not molecules" {
   expect hydrogen.total(Marking<Text>.of([("H2", 3), ("O2", 9), ("H2O", 1)])) == 8
 }
 
+test "a total of places that the net doesn't have is conserved" {
+  expect burning().conserves(quantity([("Ar", 1)]))
+}
+
 test "a total overflows only if the final sum is too large" {
   most = Int.max_value()
   flask = Marking<Text>.of([("a", most), ("b", most), ("c", 1)])
@@ -73,6 +77,21 @@ test "an overflow is reported even if a basis that counts more places would fit"
   half = large / 2 * large
   expect net.conserves(quantity([("crate", half), ("lid", -half), ("box", large), ("pin", 1)]))
   expect net.conserved_quantities() fails Overflow { place: "crate" }
+}
+
+test "an overflow is reported even if a basis that's just as simple has small weights" {
+  var net = Net<Text, Text>.new()
+  for at in 0..7 {
+    net.add_transition("open {at}", [("box {at}", 1)], [("box {at + 1}", 1000), ("lid {at}", 1)])
+  }
+
+  // These are a basis: there are 15 places and 7 transitions, and each has a box of its own.
+  for at in 0..=7 {
+    weights = [("box {at}", 1), ("lid {at}", 1), ("lid {at - 1}", -1000)]
+    expect net.conserves(quantity(weights.filter(((place, _)) => net.has_place(place))))
+  }
+
+  expect net.conserved_quantities() fails Overflow { place: "box 0" }
 }
 
 test "large numbers on the way to a small answer aren't an overflow" {
