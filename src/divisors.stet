@@ -72,6 +72,7 @@ pub proof fn divides_scaled(factor: Int, number: Int, scale: Int, scaled: Int) {
   require factor > 0, scaled == scale * number
   claim if divides(factor, number) { divides(factor * scale, scaled) }
 
+  // Scaling both leaves the quotient as it was.
   if divides(factor, number) { divides_product(factor * scale, number / factor, scaled) }
 }
 

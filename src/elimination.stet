@@ -184,6 +184,7 @@ proof fn stays_echelon<Place: Key + Copy + Owned>(
       }
     }
   } by {
+    // The pivot has no weight at another row's home, so both rows keep their signs there.
     keeps_signs(
       rows[at],
       earlier[if at < pivot { at } else { at + 1 }],

@@ -125,6 +125,7 @@ fn Row.common_factor(self) -> Nat {
     if common.to_u64() == 1 { break }
   }
 
+  // It divides itself, and so it divides every weight.
   proof divisors.divides_product(Factor { value: common.value() }.value, 1, common.value())
 
   common
@@ -202,6 +203,8 @@ proof fn leaves_lowest_terms<Place: Key + Copy + Owned>(
     }
   } by {
     greater = Factor { value: factor.value * greatest }
+
+    // That's too large to divide the greatest, so there's some weight that it doesn't divide.
     divisors.multiple_is_no_factor(factor.value, greatest)
     prove not earlier.is_divisible_by(greater.value)
     prove every place, weight in earlier.weights {
