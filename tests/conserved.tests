@@ -1,4 +1,4 @@
-import petri { Marking, Net, Overflow, Quantity, TotalOverflow }
+import petri { Marking, Net, Overflow, Quantity, QueryError, TotalOverflow }
 import ./samples { Actions, Tokens }
 
 fn quantity(weights: [(Text, Int)]) -> Quantity<Text> {
@@ -18,8 +18,63 @@ test "burning hydrogen conserves atoms, but not molecules" {
   expect hydrogen.total(Marking<Text>.of([("H2", 3), ("O2", 9), ("H2O", 1)])) == 8
 }
 
-test "a total of places that the net doesn't have is conserved" {
-  expect burning().conserves(quantity([("Ar", 1)]))
+// This only compiles if a total is refused with the same type of failure as `bound` gives.
+fn conserves(net: Net<Text, Text>, weights: [(Text, Int)]) -> Bool fails QueryError<Text> {
+  net.conserves(quantity(weights))
+}
+
+test "a total of places that the net doesn't have is refused" {
+  expect conserves(burning(), [("Ar", 1)]) fails :unknown_place("Ar")
+}
+
+fn print_shop() -> Net<Text, Text> {
+  var net = Net<Text, Text>.new()
+  net.add_transition("submit", [], [("queue", 1)])
+  net.add_transition("start", [("queue", 1), ("idle", 1)], [("busy", 1)])
+  net.add_transition("finish", [("busy", 1)], [("idle", 1)])
+  net
+}
+
+test "a misspelled queue can't pass for one that never piles up" {
+  shop = print_shop()
+  expect conserves(shop, [("idle", 1), ("busy", 1), ("queu", 1)]) fails :unknown_place("queu")
+  expect not conserves(shop, [("idle", 1), ("busy", 1), ("queue", 1)])
+  expect conserves(shop, [("idle", 1), ("busy", 1)])
+}
+
+test "a refused total's message names the place" {
+  answer = ("{conserves(print_shop(), [("idle", 1), ("busy", 1), ("queu", 1)])}") catch e { "{e}" }
+  expect answer == "the net doesn't have the place queu"
+}
+
+test "an unknown place is refused even if the rest of the total isn't conserved" {
+  expect conserves(print_shop(), [("idle", 1), ("bussy", 1)]) fails :unknown_place("bussy")
+}
+
+test "a refusal names the first unknown place that has a weight" {
+  shop = print_shop()
+  expect conserves(shop, [("idle", 1), ("zed", -1), ("abe", 2)]) fails :unknown_place("zed")
+  expect conserves(shop, [("idle", 1), ("zed", 0), ("abe", 2)]) fails :unknown_place("abe")
+}
+
+test "a weight of 0 is no weight" {
+  expect conserves(print_shop(), [("idle", 1), ("busy", 1), ("queu", 0)])
+  expect conserves(print_shop(), [])
+}
+
+test "a place with no arcs is accepted once the net has it" {
+  expect conserves(print_shop(), [("spare", 1)]) fails :unknown_place("spare")
+
+  var by_name = print_shop(), by_arc = print_shop()
+  by_name.add_place("spare")
+  by_arc.add_transition("glance", [("spare", 0)], [])
+  expect conserves(by_name, [("spare", 1)]) and conserves(by_arc, [("spare", 1)])
+}
+
+test "a total that a net refuses still has a value in a marking" {
+  misspelled: List<(Text, Int)> = [("idle", 1), ("queu", 5)]
+  expect conserves(print_shop(), misspelled) fails :unknown_place("queu")
+  expect quantity(misspelled).total(Marking<Text>.of([("idle", 2), ("queu", 3)])) == 17
 }
 
 test "a total overflows only if the final sum is too large" {
