@@ -32,13 +32,21 @@ pub fn try_all(
   attempts: [Text],
   quantity: Quantity<Text>,
 ) {
-  claim if net.conserves(quantity) { quantity.value_in(marking) == quantity.value_in(old marking) }
+  claim if net.conserves(quantity) returns true {
+    quantity.value_in(marking) == quantity.value_in(old marking)
+  }
 
-  if not net.conserves(quantity) { return }
+  // So does any other that balances, even if `conserves` would refuse it for an unknown place.
+  claim if net.balances(quantity) { quantity.value_in(marking) == quantity.value_in(old marking) }
+
   for transition in attempts {
     spec earlier = marking
     net.fire(edit marking, transition) catch _ { continue }
-    proof petri.firing_keeps_value(net, quantity, transition, earlier, marking)
+    prove if net.balances(quantity) {
+      quantity.value_in(marking) == quantity.value_in(earlier)
+    } by {
+      petri.firing_keeps_value(net, quantity, transition, earlier, marking)
+    }
   }
 }
 
@@ -57,6 +65,13 @@ pub fn discover_and_try_all(
   quantity = try quantities.get(pick)
   try_all(net, edit marking, attempts, quantity)
   quantity
+}
+
+// A total that was discovered is never refused, and is called conserved.
+pub fn accepts_discovered(net: Net<Text, Text>) -> Bool fails Overflow<Text> {
+  claim if succeeds { result }
+
+  net.conserved_quantities().all(quantity => net.conserves(quantity) catch _ { false })
 }
 
 // Real firings never fill a place beyond the bound that was reported for it, and never reach a

@@ -42,8 +42,17 @@ fn Quantity.exact_total(self, marking: Marking<Place>) -> big.Integer {
 }
 
 // Returns whether every transition consumes as much of a quantity as it produces.
-pub fn Net.conserves(self, quantity: Quantity<Place>) -> Bool {
-  claim result == @balances(quantity)
+pub fn Net.conserves(self, quantity: Quantity<Place>) -> Bool fails QueryError<Place> {
+  claim succeeds == @has_places_for(quantity)
+  claim if succeeds { result == @balances(quantity) }
+
+  // A refusal gives a true reason, and no earlier weight is at fault.
+  claim if fails :unknown_place(place) { quantity.weight(place) != 0 and not @has_place(place) }
+  claim if fails :unknown_place(place) and quantity.weights.position(place) is some(at) {
+    every earlier in quantity.weights.keys()[..at] {
+      @has_place(earlier) or quantity.weight(earlier) == 0
+    }
+  }
 
   for _, arcs in @arcs {
     if quantity.exact_total(arcs.inputs).compare(quantity.exact_total(arcs.outputs)) != 0 {
