@@ -14,8 +14,6 @@
   Seven steps that each open a box into 1,000 smaller ones and a lid are enough, though that net has a
   basis with weights of only 1 and -1,000. Weights of any size would end such refusals, but would
   change the type of `Quantity.weights`.
-- Should `conserves` refuse a place that the net doesn't have, as an analysis does? It accepts one,
-  since no firing changes its tokens. So a total whose names are all misspelled is called conserved.
 - Should finding quantities take a budget? The spec only gives the analysis one, so it has none, and
   a large net from an untrusted source can keep it busy.
 
@@ -35,6 +33,10 @@
     An importer proves each `proved require` again for their own types, so generic code neither has
     one nor calls a function that has one.
 11. An importer can prove `claim never panics` of any call, apart from the recursion in `big`.
+12. `conserves` refuses a total exactly when it gives a weight other than 0 to a place that the net
+    doesn't have, and the refusal names such a place.
+13. Any other total is called conserved exactly when no transition changes it, so each one that the
+    package discovers is accepted.
 
 ## Other rules
 - Listing a place twice, in a marking or on one side of a transition, adds the counts.

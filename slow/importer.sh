@@ -25,6 +25,14 @@ fn totals<Name: Key + Copy + Owned>(net: Net<Name, Name>) -> List<Quantity<Name>
   net.conserved_quantities()
 }
 
+fn judge<Name: Key + Copy + Owned>(net: Net<Name, Name>, total: Quantity<Name>) -> Bool {
+  claim succeeds == net.has_places_for(total)
+  claim if succeeds { result == net.balances(total) }
+  claim if fails :unknown_place(place) { total.weight(place) != 0 and not net.has_place(place) }
+
+  net.conserves(total)
+}
+
 fn piles<Name: Key + Copy + Owned>(net: Net<Name, Name>, start: Marking<Name>) -> List<Name> {
   claim if succeeds { every place: Name { result.has(place) == net.is_unbounded(start, place) } }
 
@@ -33,6 +41,7 @@ fn piles<Name: Key + Copy + Owned>(net: Net<Name, Name>, start: Marking<Name>) -
 
 fn use_net<Name: Key + Copy + Owned>(net: Net<Name, Name>) {
   Console.print("{totals(net).size} {piles(net, Marking<Name>.new()).size}") catch _ {}
+  Console.print("{totals(net).map(total => judge(net, total))}") catch _ {}
 }
 
 fn main() {

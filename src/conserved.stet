@@ -41,7 +41,8 @@ fn Quantity.exact_total(self, marking: Marking<Place>) -> big.Integer {
   total
 }
 
-// Returns whether every transition consumes as much of a quantity as it produces.
+// Returns whether every transition consumes as much of a quantity as it produces. It fails at the
+// first weight other than 0 whose place the net doesn't have.
 pub fn Net.conserves(self, quantity: Quantity<Place>) -> Bool fails QueryError<Place> {
   claim succeeds == @has_places_for(quantity)
   claim if succeeds { result == @balances(quantity) }
@@ -52,6 +53,10 @@ pub fn Net.conserves(self, quantity: Quantity<Place>) -> Bool fails QueryError<P
     every earlier in quantity.weights.keys()[..at] {
       @has_place(earlier) or quantity.weight(earlier) == 0
     }
+  }
+
+  for place, weight in quantity.weights {
+    if weight != 0 and not @has_place(place) { fail :unknown_place(place) }
   }
 
   for _, arcs in @arcs {

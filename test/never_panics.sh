@@ -11,7 +11,7 @@ stet new . tool empty >/dev/null
 stet add "$package" nets/petri >/dev/null
 
 cat >src/main.stet <<'END'
-import nets/petri { Count, Marking, Net }
+import nets/petri { Count, Marking, Net, Quantity }
 
 type Stage = queue | idle | busy
 
@@ -44,6 +44,7 @@ fn use_net<Name: Key + Copy + Owned>(
 fn use_quantities<Name: Key + Copy + Owned>(
   net: Net<Name, Name>,
   marking: Marking<Name>,
+  own: Quantity<Name>,
 ) -> List<Int> {
   claim never panics except ["deep recursion"]
 
@@ -53,13 +54,15 @@ fn use_quantities<Name: Key + Copy + Owned>(
     if net.conserves(quantity) { numbers.push(quantity.total(marking)) }
   }
 
+  if net.conserves(own) { numbers.push(own.total(marking)) }
   numbers
 }
 
 fn use_both<Name: Key + Copy + Owned>(name: Name) {
   var net = Net<Name, Name>.new()
   Console.print("{use_net(edit net, name, [], 1000)}") catch _ {}
-  Console.print("{use_quantities(net, Marking<Name>.new())}") catch _ {}
+  own = Quantity { weights: Map.of_pairs([(name, 1)]) }
+  Console.print("{use_quantities(net, Marking<Name>.new(), own)}") catch _ {}
 }
 
 fn main() {
