@@ -1,21 +1,7 @@
 # Notes
 
 ## Open questions about the spec
-- Should a conserved quantity have only positive weights? The spec says "weighted token totals", so
-  negative weights are allowed. That finds totals such as "opened minus closed", and lets a short
-  list stand for every conserved quantity. But burning methane gives "O2 - 2 CH4", where a chemist
-  would expect a count of oxygen atoms.
-- What is a unit of work? The spec leaves it open. Here it's about one place's count or one arc
-  being read, so that a large net doesn't get more work out of one budget than a small one. Copies
-  aren't charged, so a billion units may take 16 MB or 4 GB. A separate limit on memory would let a
-  user allow a long search without allowing that much.
-- Should a quantity that's too large be refused, when some other basis would fit? The package tries
-  one basis, which favors positive weights, and returns no quantity at all if one of them overflows.
-  Seven steps that each open a box into 1,000 smaller ones and a lid are enough, though that net has a
-  basis with weights of only 1 and -1,000. Weights of any size would end such refusals, but would
-  change the type of `Quantity.weights`.
-- Should finding quantities take a budget? The spec only gives the analysis one, so it has none, and
-  a large net from an untrusted source can keep it busy.
+None.
 
 ## Rules that must always hold
 1. No place ever holds a negative number of tokens, and a firing moves exactly what its arcs say.
@@ -50,6 +36,9 @@
   refuse them, so that a misspelled place can't give a reassuring answer.
 - A conserved quantity is one that no transition changes, whether or not that transition can ever
   fire. Its weights have no common factor, and a place with no arcs is a quantity by itself.
+- A quantity's weights are Ints. The package tries one basis, and returns no quantity at all if one of
+  its weights overflows.
 - An analysis that overflows doesn't say whether the place is bounded. If a count passes an Int in
   the very firing that shows it to be unbounded, that's no overflow.
 - A budget of 0 or less has already run out. A start with an unknown place is refused before that.
+- There's no separate limit on an analysis's memory. Only its budget limits that.
