@@ -1,8 +1,8 @@
 // Compares the analysis with two slow methods that share none of its code.
 
-import petri
+import petri { Bound, Count }
 import random
-import ./samples { Action, Actions, Tokens, place_count }
+import ./samples { Action, Actions, Tokens, Transition, place_count }
 
 // A budget that no sample comes near.
 const plenty = 1_000_000_000
@@ -14,20 +14,22 @@ fn is_at_least(a: [Int], b: [Int]) -> Bool {
   every place in 0..place_count { a[place] >= b[place] }
 }
 
+// A few generated nets would take minutes if the textbook model never pruned.
 const most_unpruned = 200
 
-// The textbook Karp-Miller graph. It prunes nothing but a state that it has already seen. A few
-// nets would take minutes that way, so after `most_unpruned` states it also skips any that one of
-// those it has seen covers. That loses no bound, since every state that's seen is expanded.
-fn textbook_states(actions: [Action], start: [Int]) -> Set<List<Int>> {
+// The textbook Karp-Miller graph. It prunes nothing but a state that it has already seen. If it's
+// given `prune_after`, then after that many states it also skips any that one of those it has seen
+// covers. That loses no bound, since every state that's seen is expanded.
+fn textbook_states(transitions: [Transition], start: [Int], prune_after: Int?) -> Set<List<Int>> {
   var seen = Set<List<Int>>(), paths = List<List<List<Int>>>()
   paths.push([copy start])
   while paths.pop() is some(path) {
     state = path[path.size - 1]
-    if seen.size >= most_unpruned and seen.any(known => is_at_least(known, state)) { continue }
+    is_pruning = prune_after is some(limit) and seen.size >= limit
+    if is_pruning and seen.any(known => is_at_least(known, state)) { continue }
     if not seen.add(state) { continue }
-    for action in actions {
-      var next = samples.after(state, action) else continue
+    for transition in transitions {
+      var next = transition.after(state) else continue
       for place in 0..place_count {
         if state[place] == many { next[place] = many }
       }
@@ -70,7 +72,11 @@ fn check(actions: [Action], start: [Int], target: [Int]) {
   analysis = samples.net_of(actions).analyze(samples.marking_of(start), plenty)
   expect analysis.can_cover(samples.marking_of(target)) == covers_backward(actions, start, target)
 
-  states = textbook_states(actions, start)
+  transitions = actions.map(action => action.transition())
+  check_bounds(analysis, textbook_states(transitions, start, prune_after: most_unpruned))
+}
+
+fn check_bounds(analysis: petri.Analysis<Int>, states: Set<List<Int>>) {
   var unbounded = List<Int>()
   for place in 0..place_count {
     most = states.map(state => state[place]).max() else panic("the start is always there")
@@ -96,6 +102,65 @@ test "it agrees on a net whose unpruned graph has thousands of states" {
   ]
 
   check(actions, [3, 3, 3, 0], [1, 0, 2, 0])
+}
+
+// Returns the package's bounds, once they've been compared with those of a graph that skips no
+// covered state. That graph has to have `state_count` states.
+fn checked_bounds(transitions: [Transition], start: [Int], state_count: Int) -> List<Bound> {
+  states = textbook_states(transitions, start, prune_after: none)
+  expect states.size == state_count
+
+  analysis = samples.net_with(transitions).analyze(samples.marking_of(start), plenty)
+  check_bounds(analysis, states)
+  List.filled_by(place_count, place => analysis.bound(place))
+}
+
+// A b may be lost, so most states are covered by others. d only grows once c holds `needed` tokens.
+fn leaky_net(needed: Count) -> List<Transition> {
+  (a, b, c, d) = (0, 1, 2, 3)
+  [
+    Transition { inputs: [(a, 1)], outputs: [(b, 2)] },
+    Transition { inputs: [(b, 1)], outputs: [(c, 1)] },
+    Transition { inputs: [(b, 1)], outputs: [] },
+    Transition { inputs: [(c, needed)], outputs: [(c, needed), (d, 1)] },
+  ]
+}
+
+test "it agrees with an unpruned graph on growth that needs every token" {
+  expect checked_bounds(leaky_net(20), [10, 0, 0, 0], state_count: 947)
+    == [:at_most(10), :at_most(20), :at_most(20), :unbounded]
+}
+
+test "it agrees with an unpruned graph on growth that's one token out of reach" {
+  expect checked_bounds(leaky_net(21), [10, 0, 0, 0], state_count: 946)
+    == [:at_most(10), :at_most(20), :at_most(20), :at_most(0)]
+}
+
+test "it agrees with an unpruned graph on a ring whose shortcut loses tokens" {
+  ring = [
+    Transition { inputs: [(0, 1)], outputs: [(1, 2)] },
+    Transition { inputs: [(1, 3)], outputs: [(2, 1)] },
+    Transition { inputs: [(2, 2)], outputs: [(3, 1)] },
+    Transition { inputs: [(3, 1)], outputs: [(0, 3)] },
+    Transition { inputs: [(2, 1)], outputs: [(0, 1)] },
+  ]
+
+  expect checked_bounds(ring, [13, 0, 0, 0], state_count: 1258)
+    == [:at_most(13), :at_most(26), :at_most(8), :at_most(4)]
+}
+
+test "it agrees with an unpruned graph on bounded places beside a queue that grows at once" {
+  (queue, idle, busy, teams) = (0, 1, 2, 3)
+  shop = [
+    Transition { inputs: [], outputs: [(queue, 1)] },
+    Transition { inputs: [(queue, 1), (idle, 1)], outputs: [(busy, 1)] },
+    Transition { inputs: [(busy, 1)], outputs: [(idle, 1)] },
+    Transition { inputs: [(busy, 1)], outputs: [] },
+    Transition { inputs: [(busy, 3)], outputs: [(teams, 1)] },
+  ]
+
+  expect checked_bounds(shop, [0, 20, 0, 0], state_count: 673)
+    == [:unbounded, :at_most(20), :at_most(20), :at_most(6)]
 }
 
 test "a small budget gives the same answer or none" (actions: Actions, tokens: Tokens, budget: u8) {

@@ -14,15 +14,26 @@ pub data Action { inputs: [(Place, Few); 2], outputs: [(Place, Few); 2] }
 pub type Actions = List<Action> where it.size <= 5
 pub type Tokens = [Few; place_count]
 
-// The net has every place, and its transitions are the actions' positions.
-pub fn net_of(actions: [Action]) -> Net<Int, Int> {
+// A transition with any number of arcs, of any weight, for nets that are written by hand.
+pub data Transition { inputs: List<(Int, Count)>, outputs: List<(Int, Count)> }
+
+pub fn Action.transition(self) -> Transition {
+  Transition { inputs: widened(@inputs), outputs: widened(@outputs) }
+}
+
+// The net has every place, and its transitions are named by their positions.
+pub fn net_with(transitions: [Transition]) -> Net<Int, Int> {
   var net = Net<Int, Int>.new()
   for place in 0..place_count { net.add_place(place) }
-  for at, action in actions {
-    net.add_transition(at, widened(action.inputs), widened(action.outputs))
+  for at, transition in transitions {
+    net.add_transition(at, transition.inputs, transition.outputs)
   }
 
   net
+}
+
+pub fn net_of(actions: [Action]) -> Net<Int, Int> {
+  net_with(actions.map(action => action.transition()))
 }
 
 fn widened(arcs: [(Place, Few)]) -> List<(Int, Count)> {
@@ -37,14 +48,16 @@ pub fn marking_of(state: [Int]) -> Marking<Int> {
   marking
 }
 
-// Returns the state after an action, or none if it would overdraw a place.
-pub fn after(state: [Int], action: Action) -> List<Int>? {
+// Returns the state after a firing, or none if it would overdraw a place.
+pub fn Transition.after(self, state: [Int]) -> List<Int>? {
   var next = copy state
-  for (place, weight) in action.inputs { next[place] -= weight }
+  for (place, weight) in @inputs { next[place] -= weight }
   if next.any(count => count < 0) { return none }
-  for (place, weight) in action.outputs { next[place] += weight }
+  for (place, weight) in @outputs { next[place] += weight }
   next
 }
+
+pub fn after(state: [Int], action: Action) -> List<Int>? { action.transition().after(state) }
 
 // Generated values lean toward 0, which makes many nets trivial. In these, each transition has an
 // input, so growth has to come from a loop.
