@@ -23,6 +23,16 @@ None.
     doesn't have, and the refusal names such a place.
 13. Any other total is called conserved exactly when no transition changes it, so each one that the
     package discovers is accepted.
+14. A completed list of pools has every pool once, and nothing else.
+15. No reachable marking has more tokens in a place than its ceiling.
+16. A ceiling is the least that any total gives, of those with positive weights that no transition
+    raises, and its reason is such a total. A place has none only if no such total counts it.
+17. A completed growth check names exactly the places that can grow without bound.
+18. If an analysis completes on some budget, the growth check completes on three times that budget.
+19. Pools, ceilings and the growth check keep to their budgets in time and memory, whatever the net's
+    size and weights. One that runs out says so, and gives no partial answer.
+20. Their overflows are real: a pool's weight, a ceiling or a weight of its reason, or for the growth
+    check, a count that the place can reach.
 
 ## Other rules
 - Listing a place twice, in a marking or on one side of a transition, adds the counts.
@@ -32,8 +42,9 @@ None.
 - A firing takes its inputs before it adds its outputs. So a catalyst has to be there, and a full
   place that gets back what it gave doesn't overflow.
 - A transition whose outputs would overflow still counts as enabled. Firing it is refused.
-- Firing leaves alone any tokens in places that the net doesn't have. An analysis and its questions
-  refuse them, so that a misspelled place can't give a reassuring answer.
+- Firing leaves alone any tokens in places that the net doesn't have. An analysis, the ceilings,
+  their questions and the growth check refuse them, so that a misspelled place can't give a
+  reassuring answer.
 - A conserved quantity is one that no transition changes, whether or not that transition can ever
   fire. Its weights have no common factor, and a place with no arcs is a quantity by itself.
 - A quantity's weights are Ints. The package tries one basis, and returns no quantity at all if one of
@@ -42,3 +53,9 @@ None.
   the very firing that shows it to be unbounded, that's no overflow.
 - A budget of 0 or less has already run out. A start with an unknown place is refused before that.
 - There's no separate limit on an analysis's memory. Only its budget limits that.
+- A ceiling's overflow names the place that was asked about, even if the weight that's too large is
+  another place's. A pool's overflow names the place with that weight.
+- If a ceiling fits and the reason that was found doesn't, the package looks once more for a reason.
+  It may still report an overflow where some other reason would fit.
+- The growth check may report an overflow at a place that has a ceiling, but only while some other
+  place isn't settled.
