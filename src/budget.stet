@@ -13,6 +13,16 @@ pub fn Budget.spend(edit self, size: Size) fails OutOfBudget {
   @left -= size + 1
 }
 
+// Pays for a number of steps that each cost the same.
+pub fn Budget.spend_each(edit self, count: Size, cost: Size) fails OutOfBudget {
+  claim @remains_of(old self)
+  claim if succeeds { @spent_since(old self) > count * cost }
+
+  units = count.checked_mul(cost) else fail OutOfBudget {}
+  if @left <= units { fail OutOfBudget {} }
+  @left -= units + 1
+}
+
 // How much has been paid since an earlier time.
 pub spec fn Budget.spent_since(self, earlier: Budget) -> Int { earlier.left - @left }
 

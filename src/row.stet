@@ -24,6 +24,23 @@ pub fn Row.of_place(place: Place) -> Row<Place> {
   Row { weights: Map.of_pairs([(place, Weight(Integer.from_int(1)))]), home: place }
 }
 
+// Replaces one place's weight.
+pub fn Row.set(edit self, place: Place, weight: Int) {
+  claim @home == old @home
+  claim every each: Place {
+    @weight(each) == if each == place { weight } else { (old self).weight(each) }
+  }
+
+  if weight == 0 { @weights.swap_remove(place) } else { @weights[place] = Integer.from_int(weight) }
+}
+
+// Returns -1, 0 or 1, as a place's weight is negative, 0 or positive.
+pub fn Row.sign(self, place: Place) -> Int {
+  claim (result > 0) == (@weight(place) > 0) and (result < 0) == (@weight(place) < 0)
+
+  if @weights.get(place) is some(weight) { weight.sign() } else { 0 }
+}
+
 // Returns how much a transition changes the row's total.
 pub fn Row.imbalance(self, inputs: Marking<Place>, outputs: Marking<Place>) -> Integer {
   claim result.value() == @weighting().imbalance(inputs, outputs)
