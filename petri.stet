@@ -3,12 +3,15 @@
 pub module
 
 part src/firing, src/conserved, src/basis, src/analysis, src/exactness, src/answers
+part src/pools
 
 import big
 import ./src/budget { Budget, OutOfBudget }
 import ./src/closure
 import ./src/elimination
+import ./src/farkas
 import ./src/karp_miller
+import ./src/ledger { Ledger }
 import ./src/marking as markings
 import ./src/pumping { Amount }
 import ./src/row { Row }

@@ -4,10 +4,10 @@ import big { Integer }
 import petri { Count, Net, Quantity }
 import random
 
-type Matrix = List<List<Integer>>
+pub type Matrix = List<List<Integer>>
 
 // A net, and what each of its transitions adds to each place.
-data Sample { net: Net<Int, Int>, changes: Matrix }
+pub data Sample { net: Net<Int, Int>, changes: Matrix }
 
 fn draw_weight(edit rng: random.Rng, bits: Int) -> Count {
   if rng.below(3) == 0 { return 0 }
@@ -53,7 +53,7 @@ fn rank(take rows: Matrix, width: Size) -> Int {
   found
 }
 
-fn lowest_terms(numbers: [Integer]) -> List<Integer> {
+pub fn lowest_terms(numbers: [Integer]) -> List<Integer> {
   var common = big.Nat.zero()
   for number in numbers { common = common.gcd(number.magnitude) }
   numbers.map(number => number.div_rem_floor(common.to_integer())?.quotient else number)
@@ -76,7 +76,7 @@ fn signed_minors(rows: [List<Integer>], width: Size) -> List<Integer> {
   })
 }
 
-fn weights_of(quantity: Quantity<Int>, places: Size) -> List<Integer> {
+pub fn weights_of(quantity: Quantity<Int>, places: Size) -> List<Integer> {
   List.filled_by(places, place => Integer.from_int(quantity.weight(place)))
 }
 

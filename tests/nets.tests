@@ -1,0 +1,83 @@
+// Nets with named places, which several files of tests use.
+
+import petri { Count, Marking, Net, Quantity }
+
+// Reads places and their numbers, such as "CH4 + 2 O2".
+fn terms(text: Str) -> List<(Text, Count)> {
+  var found = List<(Text, Count)>()
+  for term in text.split('+') {
+    if term.is_blank() { continue }
+    (head, rest) = term.trim().cut(' ')
+    if head.to_int() is some(count) and rest is some(name) {
+      found.push((name, count))
+    } else {
+      found.push((term.trim(), 1))
+    }
+  }
+
+  found
+}
+
+pub fn tokens(text: Str) -> Marking<Text> { Marking<Text>.of(terms(text)) }
+
+// Each transition is written as in "2 a -> b + c", and is named by its position.
+pub fn net(transitions: [Text]) -> Net<Text, Int> {
+  var made = Net<Text, Int>.new()
+  for at, transition in transitions {
+    (inputs, outputs) = transition.cut_text("->")
+    made.add_transition(at, terms(inputs), terms(outputs else panic("a transition has an arrow")))
+  }
+
+  made
+}
+
+pub fn written(quantity: Quantity<Text>) -> Text {
+  quantity.weights
+    .map((place, weight) => if weight == 1 { place } else { "{weight} {place}" })
+    .join(" + ")
+}
+
+pub const methane: List<Text> = [
+  "CH4 + 2 O2 -> CO2 + 2 H2O",
+  "2 CO + O2 -> 2 CO2",
+  "2 H2 + O2 -> 2 H2O",
+  "CH4 + H2O -> CO + 3 H2",
+]
+
+pub const print_shop: List<Text> = ["-> queue", "queue + idle -> busy", "busy -> idle"]
+
+// A line is closed if no jobs arrive. On a kanban line they do, but each needs a slot in its queue.
+pub type Supply = closed | open | kanban
+
+pub fn line(stages: Size, supply: Supply) -> List<Text> {
+  slots = List.filled_by(stages, k => if supply == :kanban { "slots {k}" } else { "" })
+  var transitions = List<Text>()
+  if supply != :closed { transitions.push("{slots[0]} -> queue 0") }
+  for k in 0..stages {
+    transitions.push("queue {k} + idle {k} -> busy {k} + {slots[k]}")
+    transitions.push(
+      if k + 1 < stages {
+        "busy {k} + {slots[k + 1]} -> idle {k} + queue {k + 1}"
+      } else {
+        "busy {k} -> idle {k}"
+      }
+    )
+  }
+
+  transitions
+}
+
+pub fn staff(stages: Size, idle: Count, slots: Count = 0, jobs: Count = 0) -> Marking<Text> {
+  each_stage = List.filled_by(stages, k => "{idle} idle {k} + {slots} slots {k}")
+  tokens("{jobs} queue 0 + {each_stage.join(" + ")}")
+}
+
+pub fn ring_of_forks(forks: Size) -> List<Text> {
+  var transitions = List<Text>()
+  for k in 0..forks {
+    transitions.push("p{k} -> l{k} + r{k}")
+    transitions.push("l{k} + r{k} -> p{(k + 1) % forks}")
+  }
+
+  transitions
+}
