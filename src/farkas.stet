@@ -15,7 +15,7 @@ type Tally { lowered: Size = 0, raised: Size = 0, longest: Size = 0 }
 pub fn pools(rules: [Rule], width: Size, edit budget: Budget) -> List<Ledger> fails OutOfBudget {
   require rules.all(rule => rule.has_places_below(width))
 
-  var rows = ledger.of_places(rules, width, edit budget)
+  var rows = ledger.of_places(rules, List.filled(width, u64(0)), edit budget)
   while cheapest_step(rows, width, rules.size, edit budget) is some(step) {
     balance(edit rows, width + step, width, edit budget)
   }

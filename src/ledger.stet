@@ -9,6 +9,9 @@ import ./states { Rule }
 // have their weights, and the column `width + step` has how much that rule lowers the total.
 pub type Ledger = Row<Int>
 
+// This column has the total's value at the start.
+pub const value_column = -1
+
 // The units that it takes to look a column up, to make a number of one word, and to make a ledger.
 // Each covers the time, and the memory at 5 bytes a unit.
 pub const lookup_cost = 3
@@ -19,12 +22,12 @@ const ledger_cost = 128
 const products_per_gcd = 64
 
 // Returns a ledger for each place, which counts just that place's tokens.
-pub fn of_places(rules: [Rule], width: Size, edit budget: Budget) -> List<Ledger>
+pub fn of_places(rules: [Rule], start: [u64], edit budget: Budget) -> List<Ledger>
     fails OutOfBudget {
-  require rules.all(rule => rule.has_places_below(width))
-
+  width = start.size
   budget.spend_each(width, ledger_cost)
   var rows = List.filled_by(width, place => Row.of_place(Int(place)))
+  for place, count in start { rows[place].set(value_column, Int(count)) }
   for step, rule in rules {
     budget.spend_each(rule.inputs.counts.size + rule.outputs.counts.size, number_cost)
     for place in rule.inputs.counts.keys() + rule.outputs.counts.keys() {

@@ -14,17 +14,17 @@ fn numbers(row: Ledger, columns: Size) -> List<Int> {
 
 test "a ledger has its weights, and then what each rule takes from its total" {
   var budget = Budget { left: 100_000 }
-  rows = of_places(chain(2, 3), 3, edit budget)
+  rows = of_places(chain(2, 3), [2, 1, 0], edit budget)
   expect rows.map(row => numbers(row, 5)) == [[1, 0, 0, 1, 0], [0, 1, 0, -3, 1], [0, 0, 1, 0, -3]]
 
   var blend = copy_of(rows[1], edit budget)
   clear(edit blend, rows[0], 3, edit budget)
-  expect numbers(blend, 5) == [3, 1, 0, 0, 1]
+  expect numbers(blend, 5) == [3, 1, 0, 0, 1] and blend.get(value_column).to_int() == 7
 }
 
 fn cost_of_blending(rules: [Rule]) -> Int {
   var budget = Budget { left: Int.max_value() }
-  var rows = of_places(rules, rules.size + 1, edit budget)
+  var rows = of_places(rules, List.filled(rules.size + 1, u64(0)), edit budget)
   for step in 0..rules.size {
     clear(edit rows[step + 1], rows[step], rules.size + 1 + step, edit budget)
   }

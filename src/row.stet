@@ -34,6 +34,15 @@ pub fn Row.set(edit self, place: Place, weight: Int) {
   if weight == 0 { @weights.swap_remove(place) } else { @weights[place] = Integer.from_int(weight) }
 }
 
+pub fn Row.set_home(edit self, place: Place) { @home = place }
+
+// Returns one place's weight.
+pub fn Row.get(self, place: Place) -> Integer {
+  claim result.value() == @weight(place)
+
+  if @weights.get(place) is some(weight) { weight } else { Integer.from_int(0) }
+}
+
 // Returns -1, 0 or 1, as a place's weight is negative, 0 or positive.
 pub fn Row.sign(self, place: Place) -> Int {
   claim (result > 0) == (@weight(place) > 0) and (result < 0) == (@weight(place) < 0)

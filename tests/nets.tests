@@ -46,6 +46,18 @@ pub const methane: List<Text> = [
 
 pub const print_shop: List<Text> = ["-> queue", "queue + idle -> busy", "busy -> idle"]
 
+// c only grows if there are enough a for three b.
+pub const threshold: List<Text> = ["2 a -> b", "3 b -> 3 b + c", "a + key -> key + d"]
+
+pub fn enzymes() -> List<Text> {
+  var transitions = List<Text>()
+  for (s, z, p) in [("K", "E", "Kp"), ("Kp", "E", "Kpp"), ("Kpp", "F", "Kp"), ("Kp", "F", "K")] {
+    transitions += ["{s} + {z} -> {s}{z}", "{s}{z} -> {s} + {z}", "{s}{z} -> {p} + {z}"]
+  }
+
+  transitions
+}
+
 // A line is closed if no jobs arrive. On a kanban line they do, but each needs a slot in its queue.
 pub type Supply = closed | open | kanban
 
