@@ -3,7 +3,7 @@
 pub module
 
 part src/firing, src/conserved, src/basis, src/analysis, src/exactness, src/answers
-part src/pools, src/ceilings
+part src/pools, src/ceilings, src/growth
 
 import big
 import ./src/budget { Budget, OutOfBudget }
@@ -16,6 +16,7 @@ import ./src/marking as markings
 import ./src/pumping { Amount }
 import ./src/row { Row }
 import ./src/runs
+import ./src/settling
 import ./src/simplex { Limit }
 import ./src/states { Rule, State, covers, fits, omega }
 import ./src/weighting as weightings { Recipe, Term, Weighting }

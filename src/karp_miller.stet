@@ -11,6 +11,7 @@ import ./pending { Pending }
 import ./pumping { is_ancestor, is_genuine, overflows }
 import ./state_index { StateIndex }
 import ./states { Rule, State, covers, fits, is_at_least, omega, overflowing_place }
+import ./verdict { Verdict, note_growth }
 
 // The place with this number can get more tokens than an Int holds.
 pub data Overflow { place: Int }
@@ -51,13 +52,7 @@ pub fn explore(rules: [Rule], start: State, edit budget: Budget) -> List<State>
   claim if fails Overflow(overflow) { overflows(rules, start, overflow.place) }
 
   budget.spend(start.size)
-  var search = Search {
-    found: StateIndex.new(start),
-    ancestry: Ancestry.new(start),
-    pending: Pending.new(),
-  }
-
-  search.pending.push(0, omegas: 0)
+  var search = Search.new(start)
   proof pumping.start_is_genuine(rules, start)
   while not search.pending.is_empty() {
     decreases max(budget.left, 0)
@@ -70,6 +65,37 @@ pub fn explore(rules: [Rule], start: State, edit budget: Budget) -> List<State>
 
   proof closure.settled_misses_nothing(rules, start, search.found.states)
   search.found.states
+}
+
+// Settles the places that are unsettled. It takes the same steps as `explore`, at the same cost,
+// but stops once all of those places have been shown to grow.
+pub fn find_growth(rules: [Rule], start: State, edit verdicts: List<Verdict>, edit budget: Budget)
+    fails OutOfBudget | Overflow {
+  if not verdicts.has(:unsettled) { return }
+  budget.spend(start.size)
+  var search = Search.new(start)
+  while not search.pending.is_empty() {
+    known = search.found.states.size
+    search.settle_next(rules, edit budget) catch e {
+      // The states that it found before it failed may be enough.
+      note_growth(edit verdicts, search.found.states[known..])
+      if verdicts.has(:unsettled) { fail e }
+      return
+    }
+
+    note_growth(edit verdicts, search.found.states[known..])
+    if not verdicts.has(:unsettled) { return }
+  }
+
+  for edit each in verdicts {
+    if each == :unsettled { each = :bounded }
+  }
+}
+
+fn Search.new(start: State) -> Search {
+  var pending = Pending.new()
+  pending.push(0, omegas: 0)
+  Search { found: StateIndex.new(start), ancestry: Ancestry.new(start), pending }
 }
 
 // Expands the first pending state, or skips it if a later state covers it.

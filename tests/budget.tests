@@ -6,7 +6,11 @@ import ./samples { Actions, Tokens }
 
 const plenty = 1_000_000_000
 
-fn completes(net: Net<Int, Int>, start: Marking<Int>, budget: Int) -> Bool {
+fn completes<Place: Key + Copy + Owned>(
+  net: Net<Place, Int>,
+  start: Marking<Place>,
+  budget: Int,
+) -> Bool {
   _ = net.analyze(start, budget) catch e {
     expect e == :out_of_budget(budget)
     return false
@@ -15,7 +19,7 @@ fn completes(net: Net<Int, Int>, start: Marking<Int>, budget: Int) -> Bool {
   true
 }
 
-fn least_budget(net: Net<Int, Int>, start: Marking<Int>) -> Int {
+pub fn least_budget<Place: Key + Copy + Owned>(net: Net<Place, Int>, start: Marking<Place>) -> Int {
   var too_small = 0, enough = 1
   while not completes(net, start, enough) {
     expect enough < plenty

@@ -1,0 +1,45 @@
+// Decides which places can grow without bound, with as little of a search as it can.
+
+import ./budget { Budget, OutOfBudget }
+import ./karp_miller { Overflow }
+import ./simplex { Tableau }
+import ./states { Rule, State }
+import ./verdict { Verdict }
+
+// Returns each place's verdict, none of which is `:unsettled`.
+pub fn settle(rules: [Rule], start: State, budget: Int) -> List<Verdict>
+    fails OutOfBudget | Overflow {
+  require start.all(count => count <= u64(Int.max_value()))
+  require rules.all(rule => rule.has_places_below(start.size))
+
+  if budget <= 0 { fail OutOfBudget {} }
+  var verdicts = List.filled(start.size, Verdict.unsettled)
+
+  // If this runs out, the places that it has settled stay settled.
+  var work = Budget { left: budget / 3 }
+  settle_by_ceilings(rules, start, edit verdicts, edit work) catch _ {}
+
+  // This is the analysis's own search, so it completes on a third of the budget if that would.
+  work = Budget { left: budget / 3 }
+  karp_miller.find_growth(rules, start, edit verdicts, edit work)
+  verdicts
+}
+
+// Settles each place that has a ceiling.
+fn settle_by_ceilings(
+  rules: [Rule],
+  start: State,
+  edit verdicts: List<Verdict>,
+  edit budget: Budget,
+) fails OutOfBudget {
+  var tableau = Tableau.new(rules, start, edit budget)
+  for place in 0..start.size {
+    if verdicts[place] != :unsettled { continue }
+    limit = tableau.limit(place, edit budget) else continue
+
+    // The reason limits every place that it counts.
+    for column, _ in limit.reason.weights {
+      if 0 <= column < start.size { verdicts[column] = :bounded }
+    }
+  }
+}
