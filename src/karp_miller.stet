@@ -7,7 +7,7 @@
 import ./ancestry { Ancestry }
 import ./budget { Budget, OutOfBudget }
 import ./closure
-import ./pending { Pending }
+import ./pending { Order, Pending }
 import ./pumping { is_ancestor, is_genuine, overflows }
 import ./state_index { StateIndex }
 import ./states { Rule, State, covers, fits, is_at_least, omega, overflowing_place }
@@ -52,7 +52,7 @@ pub fn explore(rules: [Rule], start: State, edit budget: Budget) -> List<State>
   claim if fails Overflow(overflow) { overflows(rules, start, overflow.place) }
 
   budget.spend(start.size)
-  var search = Search.new(start)
+  var search = Search.new(start, :oldest_first)
   proof pumping.start_is_genuine(rules, start)
   while not search.pending.is_empty() {
     decreases max(budget.left, 0)
@@ -67,13 +67,18 @@ pub fn explore(rules: [Rule], start: State, edit budget: Budget) -> List<State>
   search.found.states
 }
 
-// Settles the places that are unsettled. It takes the same steps as `explore`, at the same cost,
-// but stops once all of those places have been shown to grow.
-pub fn find_growth(rules: [Rule], start: State, edit verdicts: List<Verdict>, edit budget: Budget)
-    fails OutOfBudget | Overflow {
+// Settles the places that are unsettled, and stops once all of those have been shown to grow. Until
+// then, with `:oldest_first`, it takes the same steps as `explore`, at the same cost.
+pub fn find_growth(
+  rules: [Rule],
+  start: State,
+  order: Order,
+  edit verdicts: List<Verdict>,
+  edit budget: Budget,
+) fails OutOfBudget | Overflow {
   if not verdicts.has(:unsettled) { return }
   budget.spend(start.size)
-  var search = Search.new(start)
+  var search = Search.new(start, order)
   while not search.pending.is_empty() {
     known = search.found.states.size
     search.settle_next(rules, edit budget) catch e {
@@ -92,8 +97,8 @@ pub fn find_growth(rules: [Rule], start: State, edit verdicts: List<Verdict>, ed
   }
 }
 
-fn Search.new(start: State) -> Search {
-  var pending = Pending.new()
+fn Search.new(start: State, order: Order) -> Search {
+  var pending = Pending.new(order)
   pending.push(0, omegas: 0)
   Search { found: StateIndex.new(start), ancestry: Ancestry.new(start), pending }
 }

@@ -1,15 +1,18 @@
 // The states that are waiting to be expanded, by their positions.
 //
 // A state with more omegas is likely to cover others, which then needn't be expanded at all. So
-// those come out first, and of those, the one that has waited longest. A queue for each number of
-// omegas does that in a time that doesn't depend on how many states are waiting.
+// those come out first. A queue for each number of omegas does that in a time that doesn't depend
+// on how many states are waiting.
 
-pub type Pending { by_omegas: List<Deque<Size>> }
+// Which comes out first, of the states that have the most omegas.
+pub type Order = oldest_first | newest_first
 
-pub fn Pending.new() -> Pending {
+pub type Pending { order: Order, by_omegas: List<Deque<Size>> }
+
+pub fn Pending.new(order: Order) -> Pending {
   claim every at: Int { not result.has(at) }
 
-  Pending { by_omegas: [] }
+  Pending { order, by_omegas: [] }
 }
 
 pub fn Pending.push(edit self, at: Size, omegas: Size) {
@@ -27,7 +30,10 @@ pub fn Pending.pop(edit self) -> Size? {
   claim every each: Int { (old self).has(each) == (result == each or @has(each)) }
 
   omegas = try @by_omegas.find_last_where(queue => not queue.is_empty())
-  @by_omegas[omegas].pop_front()
+  match @order {
+    :oldest_first => @by_omegas[omegas].pop_front()
+    :newest_first => @by_omegas[omegas].pop_back()
+  }
 }
 
 pub spec fn Pending.has(self, at: Int) -> Bool {

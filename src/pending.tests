@@ -1,8 +1,11 @@
 type Omegas = Int where 0 <= it <= 3
 type Step = push(Omegas) | pop
 
-test "the state with the most omegas is next, and the earliest of those" (steps: List<Step>) {
-  var pending = Pending.new(), waiting = List<(Size, Omegas)>()
+test "the state with the most omegas is next, and the oldest or newest of those" (
+  order: Order,
+  steps: List<Step>,
+) {
+  var pending = Pending.new(order), waiting = List<(Size, Omegas)>()
   for at, step in steps {
     match step {
       :push(omegas) => {
@@ -10,7 +13,8 @@ test "the state with the most omegas is next, and the earliest of those" (steps:
         waiting.push((at, omegas))
       }
       :pop => {
-        next = waiting.find_min_by(((position, omegas)) => (-omegas, position))
+        direction = if order == :oldest_first { 1 } else { -1 }
+        next = waiting.find_min_by(((position, omegas)) => (-omegas, direction * position))
         expect pending.pop() == next.map(found => waiting.remove(found).0)
       }
     }

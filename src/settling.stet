@@ -19,9 +19,14 @@ pub fn settle(rules: [Rule], start: State, budget: Int) -> List<Verdict>
   var work = Budget { left: budget / 3 }
   settle_by_ceilings(rules, start, edit verdicts, edit work) catch _ {}
 
+  // A dive follows one long run. So it finds growth at the end of a long line, where the next
+  // search would first try every way to fill the line.
+  work = Budget { left: budget / 6 }
+  karp_miller.find_growth(rules, start, :newest_first, edit verdicts, edit work) catch _ {}
+
   // This is the analysis's own search, so it completes on a third of the budget if that would.
   work = Budget { left: budget / 3 }
-  karp_miller.find_growth(rules, start, edit verdicts, edit work)
+  karp_miller.find_growth(rules, start, :oldest_first, edit verdicts, edit work)
   verdicts
 }
 

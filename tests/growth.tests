@@ -37,6 +37,12 @@ test "every queue of an open line grows" {
   expect net(nets.line(15, :open)).growing_places(staff(15, idle: 3), billion) == queues(15)
 }
 
+test "jobs pile up at the end of a long kanban line" {
+  line = nets.line(20, :kanban) + ["busy 19 -> idle 19 + done"]
+  made = net(each(line, line.reversed()))
+  expect made.growing_places(staff(20, idle: 2, slots: 5), billion) == ["done"]
+}
+
 test "a place with no ceiling may or may not grow" {
   expect net(nets.threshold).growing_places(tokens("5 a"), billion).is_empty()
   expect net(nets.threshold).growing_places(tokens("6 a"), billion) == ["c"]
