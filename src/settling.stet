@@ -15,6 +15,21 @@ pub fn settle(rules: [Rule], start: State, budget: Int) -> List<Verdict>
   if budget <= 0 { fail OutOfBudget {} }
   var verdicts = List.filled(start.size, Verdict.unsettled)
 
+  // Each attempt gets 8 times as much as the one before, so that a way which leads nowhere can't
+  // use up a large budget while a quick one waits. They get 8/7 of it in all, and spend 5/6 of
+  // that.
+  for later in reverse 1..21 {
+    attempt(rules, start, edit verdicts, budget >> (3 * later)) catch _ { continue }
+    return verdicts
+  }
+
+  attempt(rules, start, edit verdicts, budget)
+  verdicts
+}
+
+// Tries three ways in turn to settle the places that are left, on at most 5/6 of a budget.
+fn attempt(rules: [Rule], start: State, edit verdicts: List<Verdict>, budget: Int)
+    fails OutOfBudget | Overflow {
   // If this runs out, the places that it has settled stay settled.
   var work = Budget { left: budget / 3 }
   settle_by_ceilings(rules, start, edit verdicts, edit work) catch _ {}
@@ -27,7 +42,6 @@ pub fn settle(rules: [Rule], start: State, budget: Int) -> List<Verdict>
   // This is the analysis's own search, so it completes on a third of the budget if that would.
   work = Budget { left: budget / 3 }
   karp_miller.find_growth(rules, start, :oldest_first, edit verdicts, edit work)
-  verdicts
 }
 
 // Settles each place that has a ceiling.

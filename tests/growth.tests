@@ -97,3 +97,8 @@ test "it does so where the ceilings cost more than the analysis" {
   forks = net(nets.ring_of_forks(20) + ["p0 -> p0 + laps"])
   check_against_analysis(forks, tokens(each("", "p0")))
 }
+
+test "a large budget isn't spent on a dive that leads nowhere" {
+  endless = net(["idle -> busy", "busy -> idle + a", "a -> b"])
+  check_against_analysis(endless, tokens("idle + {1 << 60} a"))
+}
