@@ -88,6 +88,40 @@ fn tangle(size: Int) -> Case {
   Case { name: "a tangle of {size}", net, start: Marking.new() }
 }
 
+// Each fork doubles the pools.
+fn forks(count: Int) -> Case {
+  var net = Net<Text, Text>.new()
+  for at in 0..count {
+    (left, right) = ("left {at}", "right {at}")
+    net.add_transition("fork {at}", [("{at}", 1)], [(left, 1), (right, 1)])
+    net.add_transition("join {at}", [(left, 1), (right, 1)], [("{(at + 1) % count}", 1)])
+  }
+
+  Case { name: "a ring of {count} forks", net, start: Marking.of([("0", 1000)]) }
+}
+
+// Each step makes the weights about a word longer, and they seldom have a common factor.
+fn exchange(steps: Int) -> Case {
+  var net = Net<Text, Text>.new(), rng = random.new(1)
+  for at in 0..steps {
+    (paid, got) = (1 + rng.below(1 << 62), 1 + rng.below(1 << 62))
+    net.add_transition("{at}", [("{at}", paid)], [("{at + 1}", got)])
+  }
+
+  Case { name: "{steps} exchanges", net, start: Marking.of([("0", 1 << 62)]) }
+}
+
+// Many places with no arcs, each of which is a pool.
+fn idle(count: Int) -> Case {
+  var net = Net<Text, Text>.new(), start = Marking<Text>.new()
+  for at in 0..count {
+    net.add_place("{at}")
+    start.set("{at}", 1)
+  }
+
+  Case { name: "{count} idle places", net, start }
+}
+
 fn time_analysis(case: Case, budget: Int) {
   began = Clock.monotonic()
   outcome = {
@@ -105,6 +139,22 @@ fn time_quantities(case: Case) {
   Console.print("{case.name}: {outcome} ({Clock.monotonic() - began})")
 }
 
+fn time_call<Failure: Shown>(name: Str, call: fn() -> Text fails Failure) {
+  began = Clock.monotonic()
+  outcome = call() catch e { "{e}" }
+  Console.print("{name}: {outcome} ({Clock.monotonic() - began})")
+}
+
+fn time_totals(case: Case) {
+  time_call(case.name, () => "{case.net.pools(billion).size} pools")
+  time_call(case.name, () => {
+    _ = case.net.ceilings(case.start, billion)
+    "ceilings"
+  })
+
+  time_call(case.name, () => "{case.net.growing_places(case.start, billion).size} growing")
+}
+
 fn main() {
   for case in [splitting(2_000_000), ring(5, 60), philosophers(13), pipeline(16), pipeline(100)] {
     time_analysis(case, 3 * billion)
@@ -112,4 +162,11 @@ fn main() {
 
   for case in [choice(20_000), scatter(4_000_000)] { time_analysis(case, billion) }
   for case in [ring(5000, 1), philosophers(1000), tangle(300)] { time_quantities(case) }
+  for case in [ring(3000, 1000), philosophers(1000), pipeline(40), forks(40), idle(2_000_000)] {
+    time_totals(case)
+  }
+
+  for case in [tangle(50), tangle(300), exchange(3000), choice(20_000), scatter(1_000_000)] {
+    time_totals(case)
+  }
 }

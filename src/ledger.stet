@@ -41,7 +41,7 @@ pub fn of_places(rules: [Rule], start: [u64], edit budget: Budget) -> List<Ledge
 pub fn copy_of(row: Ledger, edit budget: Budget) -> Ledger fails OutOfBudget {
   budget.spend(ledger_cost)
   budget.spend_each(row.weights.size, number_cost + 2 * most_words(row))
-  row
+  row.compact_copy()
 }
 
 // Blends the pivot into a row, so that the row has nothing in a column that they both have.

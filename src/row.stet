@@ -24,6 +24,16 @@ pub fn Row.of_place(place: Place) -> Row<Place> {
   Row { weights: Map.of_pairs([(place, Weight(Integer.from_int(1)))]), home: place }
 }
 
+// Returns a copy that takes only the room that it needs. A plain copy of a Map keeps an index for
+// as many entries as it ever had.
+pub fn Row.compact_copy(self) -> Row<Place> {
+  claim result.home == @home and every place: Place { result.weight(place) == @weight(place) }
+
+  var weights = Map<Place, Weight>()
+  for place, weight in @weights { weights[place] = weight }
+  Row { weights, home: @home }
+}
+
 // Replaces one place's weight.
 pub fn Row.set(edit self, place: Place, weight: Int) {
   claim @home == old @home
