@@ -8,8 +8,8 @@ part src/pools, src/ceilings, src/growth
 import big
 import ./src/budget { Budget, OutOfBudget }
 import ./src/closure
+import ./src/cone
 import ./src/elimination
-import ./src/farkas
 import ./src/karp_miller
 import ./src/ledger { Ledger }
 import ./src/marking as markings

@@ -23,7 +23,7 @@ PoolError<Place: Owned + Shown> is Shown {
 // A net can have enormously many pools. The budget is in the same units as `analyze`'s.
 pub fn Net.pools(self, budget: Int) -> List<Quantity<Place>> fails PoolError<Place> {
   var work = Budget { left: budget }
-  rows = farkas.pools(@rules(), @place_set.size, edit work) catch _ { fail :out_of_budget(budget) }
+  rows = cone.pools(@rules(), @place_set.size, edit work) catch _ { fail :out_of_budget(budget) }
 
   // Each row was paid for as it was made, at a price that covers this.
   var pools = List<Quantity<Place>>()

@@ -6,6 +6,7 @@
 
 import big { Integer }
 import ./budget { Budget, OutOfBudget }
+import ./echelon
 import ./ledger { Ledger, lookup_cost, value_column, words }
 import ./states { Rule }
 
@@ -110,15 +111,6 @@ fn product(first: Integer, second: Integer, edit budget: Budget) -> Integer fail
 // Makes a column the pivot's home, by clearing it from all the other rows.
 fn move_home(edit rows: List<Ledger>, pivot: Size, column: Int, edit budget: Budget)
     fails OutOfBudget {
-  budget.spend_each(rows.size, lookup_cost)
-  for at in 0..rows.size {
-    if at == pivot or rows[at].sign(column) == 0 { continue }
-    rows.edit_two(
-      at,
-      pivot,
-      (edit row, edit pivot_row) => ledger.clear(edit row, pivot_row, column, edit budget),
-    )
-  }
-
+  echelon.clear_column(edit rows, pivot, column, edit budget)
   rows[pivot].set_home(column)
 }

@@ -40,6 +40,18 @@ test "a leak leaves those forks no pools, though it's the last transition" {
   expect pools_of(ring_of_forks(40) + ["p20 ->"]).is_empty()
 }
 
+test "a tangle of reactions that has few pools is cheap" {
+  // Chains of 1 to 50 links trade links, so the chains and the links are both conserved.
+  var rng = random.new(1), reactions = List<Text>()
+  while reactions.size < 200 {
+    (a, b, c) = (1 + rng.below(50), 1 + rng.below(50), 1 + rng.below(50))
+    if 1 <= a + b - c <= 50 { reactions.push("C{a} + C{b} -> C{c} + C{a + b - c}") }
+  }
+
+  ends = net(reactions).pools(20_000_000).map(pool => (pool.weight("C1"), pool.weight("C50")))
+  expect ends.sorted() == [(0, 49), (49, 0)]
+}
+
 test "a place that no transition changes is a pool by itself" {
   var kitchen = net(["dough + oven -> oven + bread + 0 crumbs"])
   kitchen.add_place("cat")
