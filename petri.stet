@@ -3,7 +3,7 @@
 pub module
 
 part src/firing, src/conserved, src/basis, src/analysis, src/exactness, src/answers
-part src/pools, src/ceilings, src/growth
+part src/numbering, src/pools, src/ceilings, src/growth
 
 import big
 import ./src/budget { Budget, OutOfBudget }
@@ -13,6 +13,7 @@ import ./src/elimination
 import ./src/karp_miller
 import ./src/ledger { Ledger }
 import ./src/marking as markings
+import ./src/numbered_net { NumberedNet }
 import ./src/pumping { Amount }
 import ./src/row { Row }
 import ./src/runs

@@ -32,9 +32,7 @@ pub fn Net.ceilings(self, start: Marking<Place>, budget: Int) -> Ceilings<Place>
     fails CeilingError<Place> {
   if unknown_place(@place_set, start) is some(place) { fail :unknown_place(place) }
   var work = Budget { left: budget }
-  limits = simplex.limits(@rules(), state_of(@place_set, start), edit work) catch _ {
-    fail :out_of_budget(budget)
-  }
+  limits = simplex.limits(@numbered(start), edit work) catch _ { fail :out_of_budget(budget) }
 
   Ceilings { places: @place_set, limits }
 }

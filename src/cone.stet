@@ -8,17 +8,17 @@
 import ./budget { Budget, OutOfBudget }
 import ./echelon
 import ./ledger { Ledger, lookup_cost }
-import ./states { Rule }
+import ./numbered_net { NumberedNet }
 
 // How many rows are positive in some place, and how many are negative.
 type Tally { positive: Size = 0, negative: Size = 0 }
 
 // Returns the pools, in no particular order.
-pub fn pools(rules: [Rule], width: Size, edit budget: Budget) -> List<Ledger> fails OutOfBudget {
-  require rules.all(rule => rule.has_places_below(width))
+pub fn pools(net: NumberedNet, edit budget: Budget) -> List<Ledger> fails OutOfBudget {
+  require net.start.all(count => count == 0)
 
-  var rows = echelon.conserved(rules, List.filled(width, u64(0)), edit budget)
-  var is_fixed = List.filled(width, false)
+  var rows = echelon.conserved(net, edit budget)
+  var is_fixed = List.filled(net.start.size, false)
   for row in rows { is_fixed[row.home] = true }
   while cheapest_place(rows, is_fixed, edit budget) is some(place) {
     fix(edit rows, place, is_fixed, edit budget)

@@ -2,7 +2,7 @@
 
 import ./budget { Budget, OutOfBudget }
 import ./ledger { Ledger, lookup_cost }
-import ./states { Rule }
+import ./numbered_net { NumberedNet }
 
 // Blends the pivot into each other row that has this column, so that only the pivot has it.
 pub fn clear_column(edit rows: List<Ledger>, pivot: Size, column: Int, edit budget: Budget)
@@ -19,11 +19,10 @@ pub fn clear_column(edit rows: List<Ledger>, pivot: Size, column: Int, edit budg
 }
 
 // Returns such rows for just the totals that no rule changes.
-pub fn conserved(rules: [Rule], start: [u64], edit budget: Budget) -> List<Ledger>
-    fails OutOfBudget {
-  var rows = ledger.of_places(rules, start, edit budget)
-  for step in 0..rules.size {
-    column = start.size + step
+pub fn conserved(net: NumberedNet, edit budget: Budget) -> List<Ledger> fails OutOfBudget {
+  var rows = ledger.of_places(net, edit budget)
+  for step in 0..net.rules.size {
+    column = net.start.size + step
     pivot = shortest_with(rows, column, edit budget) else continue
     clear_column(edit rows, pivot, column, edit budget)
     _ = rows.remove(pivot)

@@ -8,9 +8,7 @@ part of petri
 pub fn Net.growing_places(self, start: Marking<Place>, budget: Int) -> List<Place>
     fails AnalysisError<Place> {
   if unknown_place(@place_set, start) is some(place) { fail :unknown_place(place) }
-  rules = @rules()
-  first = state_of(@place_set, start)
-  verdicts = settling.settle(rules, first, budget) catch e {
+  verdicts = settling.settle(@numbered(start), budget) catch e {
     match e {
       OutOfBudget(_) => fail :out_of_budget(budget)
       karp_miller.Overflow(overflow) => { fail :overflow(@place_set.key_at(overflow.place)) }

@@ -2,15 +2,11 @@
 
 import big { Integer }
 import ./budget { Budget, OutOfBudget }
+import ./numbered_net { NumberedNet, value_column }
 import ./row { Row }
-import ./states { Rule }
 
-// A total, and what each rule does to it. In a net of `width` places, the first `width` columns
-// have their weights, and the column `width + step` has how much that rule lowers the total.
+// A total, in columns: its weights, what each rule does to it, and its value at the start.
 pub type Ledger = Row<Int>
-
-// This column has the total's value at the start.
-pub const value_column = -1
 
 // The units that it takes to look a column up, to make a number of one word, and to make a ledger.
 // Each covers the time, and the memory at 5 bytes a unit.
@@ -22,13 +18,12 @@ const ledger_cost = 128
 const products_per_gcd = 64
 
 // Returns a ledger for each place, which counts just that place's tokens.
-pub fn of_places(rules: [Rule], start: [u64], edit budget: Budget) -> List<Ledger>
-    fails OutOfBudget {
-  width = start.size
+pub fn of_places(net: NumberedNet, edit budget: Budget) -> List<Ledger> fails OutOfBudget {
+  width = net.start.size
   budget.spend_each(width, ledger_cost)
   var rows = List.filled_by(width, place => Row.of_place(Int(place)))
-  for place, count in start { rows[place].set(value_column, Int(count)) }
-  for step, rule in rules {
+  for place, count in net.start { rows[place].set(value_column, Int(count)) }
+  for step, rule in net.rules {
     budget.spend_each(rule.inputs.counts.size + rule.outputs.counts.size, number_cost)
     for place in rule.inputs.counts.keys() + rule.outputs.counts.keys() {
       rows[place].set(width + step, rule.inputs.tokens(place) - rule.outputs.tokens(place))

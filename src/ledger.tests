@@ -1,4 +1,5 @@
 import ./marking { Count, Marking }
+import ./states { Rule }
 
 // Each rule turns a token into `factor` tokens in the next place.
 fn chain(length: Size, factor: Count) -> List<Rule> {
@@ -14,7 +15,7 @@ fn numbers(row: Ledger, columns: Size) -> List<Int> {
 
 test "a ledger has its weights, and then what each rule takes from its total" {
   var budget = Budget { left: 100_000 }
-  rows = of_places(chain(2, 3), [2, 1, 0], edit budget)
+  rows = of_places(NumberedNet { rules: chain(2, 3), start: [2, 1, 0] }, edit budget)
   expect rows.map(row => numbers(row, 5)) == [[1, 0, 0, 1, 0], [0, 1, 0, -3, 1], [0, 0, 1, 0, -3]]
 
   var blend = copy_of(rows[1], edit budget)
@@ -24,7 +25,8 @@ test "a ledger has its weights, and then what each rule takes from its total" {
 
 fn cost_of_blending(rules: [Rule]) -> Int {
   var budget = Budget { left: Int.max_value() }
-  var rows = of_places(rules, List.filled(rules.size + 1, u64(0)), edit budget)
+  net = NumberedNet { rules, start: List.filled(rules.size + 1, u64(0)) }
+  var rows = of_places(net, edit budget)
   for step in 0..rules.size {
     clear(edit rows[step + 1], rows[step], rules.size + 1 + step, edit budget)
   }

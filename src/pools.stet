@@ -23,7 +23,7 @@ PoolError<Place: Owned + Shown> is Shown {
 // A net can have enormously many pools. The budget is in the same units as `analyze`'s.
 pub fn Net.pools(self, budget: Int) -> List<Quantity<Place>> fails PoolError<Place> {
   var work = Budget { left: budget }
-  rows = cone.pools(@rules(), @place_set.size, edit work) catch _ { fail :out_of_budget(budget) }
+  rows = cone.pools(@numbered(Marking.new()), edit work) catch _ { fail :out_of_budget(budget) }
 
   // Each row was paid for as it was made, at a price that covers this.
   var pools = List<Quantity<Place>>()
@@ -36,18 +36,4 @@ pub fn Net.pools(self, budget: Int) -> List<Quantity<Place>> fails PoolError<Pla
 
 fn in_dictionary_order(take rows: List<Ledger>) -> List<Ledger> {
   rows.sorted_by(row => row.weights.keys().sorted())
-}
-
-// Returns a ledger's weights, with each number replaced by its place.
-fn unnumbered<Place: Key + Copy + Owned>(places: Set<Place>, row: Ledger) -> Quantity<Place>
-    fails Overflow<Place> {
-  var weights = Map<Place, Int>()
-  for number in row.weights.keys().sorted() {
-    if 0 <= number < places.size {
-      place = places.key_at(number)
-      weights[place] = row.weights[number].to_int() else fail Overflow { place }
-    }
-  }
-
-  Quantity { weights }
 }

@@ -7,8 +7,8 @@
 import big { Integer }
 import ./budget { Budget, OutOfBudget }
 import ./echelon
-import ./ledger { Ledger, lookup_cost, value_column, words }
-import ./states { Rule }
+import ./ledger { Ledger, lookup_cost, words }
+import ./numbered_net { NumberedNet, value_column }
 
 // A place's ceiling, and a total that gives it.
 pub data Limit { count: Integer, reason: Ledger }
@@ -17,23 +17,20 @@ pub data Limit { count: Integer, reason: Ledger }
 // none has a negative value.
 pub type Tableau { rows: List<Ledger> }
 
-pub fn Tableau.new(rules: [Rule], start: [u64], edit budget: Budget) -> Tableau fails OutOfBudget {
-  Tableau { rows: ledger.of_places(rules, start, edit budget) }
+pub fn Tableau.new(net: NumberedNet, edit budget: Budget) -> Tableau fails OutOfBudget {
+  Tableau { rows: ledger.of_places(net, edit budget) }
 }
 
 // Returns each place's ceiling, if it has one.
-pub fn limits(rules: [Rule], start: [u64], edit budget: Budget) -> List<Limit?> fails OutOfBudget {
-  require start.all(count => count <= u64(Int.max_value()))
-  require rules.all(rule => rule.has_places_below(start.size))
-
-  var tableau = Tableau.new(rules, start, edit budget), found = List<Limit?>()
-  for place in 0..start.size {
+pub fn limits(net: NumberedNet, edit budget: Budget) -> List<Limit?> fails OutOfBudget {
+  var tableau = Tableau.new(net, edit budget), found = List<Limit?>()
+  for place in 0..net.start.size {
     var limit = tableau.limit(place, edit budget)
 
     // Going on from the last place saves most of the work, but the reason may count places that it
     // needn't, and so have larger weights.
-    if limit is some(first_try) and first_try.fits_but_for_reason(start.size) {
-      tableau = Tableau.new(rules, start, edit budget)
+    if limit is some(first_try) and first_try.fits_but_for_reason(net) {
+      tableau = Tableau.new(net, edit budget)
       limit = tableau.limit(place, edit budget)
     }
 
@@ -43,9 +40,9 @@ pub fn limits(rules: [Rule], start: [u64], edit budget: Budget) -> List<Limit?> 
   found
 }
 
-fn Limit.fits_but_for_reason(self, width: Size) -> Bool {
+fn Limit.fits_but_for_reason(self, net: NumberedNet) -> Bool {
   @count.to_int() is not none
-    and @reason.weights.any((column, number) => 0 <= column < width and number.to_int() is none)
+    and @reason.weights.any((column, number) => net.is_place(column) and number.to_int() is none)
 }
 
 // Returns a place's ceiling, if it has one.
