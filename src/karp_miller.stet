@@ -76,10 +76,16 @@ pub fn find_growth(
   edit verdicts: List<Verdict>,
   edit budget: Budget,
 ) fails OutOfBudget | Overflow {
+  require start.all(count => count <= u64(Int.max_value()))
+  require rules.all(rule => rule.has_places_below(start.size))
+
   if not verdicts.has(:unsettled) { return }
   budget.spend(start.size)
   var search = Search.new(start, order)
+  proof pumping.start_is_genuine(rules, start)
   while not search.pending.is_empty() {
+    invariant search.start() == start and search.is_valid(rules) and search.has_lost_nothing(rules)
+
     known = search.found.states.size
     search.settle_next(rules, edit budget) catch e {
       // The states that it found before it failed may be enough.

@@ -1,5 +1,4 @@
 import ./marking { Count, Marking }
-import ./states { Rule }
 
 // Each rule turns a token into `factor` tokens in the next place.
 fn chain(length: Size, factor: Count) -> List<Rule> {

@@ -1,6 +1,7 @@
 // A net and its start, with the places numbered, and what its rules do to weighted totals.
 
 import ./states { Rule, State }
+import ./weighting { Recipe, Weighting }
 
 pub data NumberedNet { rules: List<Rule>, start: State }
   where start.all(count => count <= u64(Int.max_value()))
@@ -11,3 +12,109 @@ pub data NumberedNet { rules: List<Rule>, start: State }
 pub const value_column = -1
 
 pub fn NumberedNet.is_place(self, column: Int) -> Bool { 0 <= column < @start.size }
+
+// Numbers of any size, for each column.
+pub type Columns = Weighting<Int>
+
+// What a weight of 1 for a place adds to a column that isn't a place's.
+pub spec fn NumberedNet.entry(self, place: Int, column: Int) -> Int {
+  if column == value_column {
+    @start.get(place) else 0
+  } else if @rules.get(column - @start.size) is some(rule) {
+    -rule.change(place)
+  } else {
+    0
+  }
+}
+
+// What such a column should have, going by the weights.
+pub spec fn NumberedNet.measure(self, total: Columns, column: Int) -> Int {
+  opaque
+
+  range_list(0, @start.size).sum(place => total.weight(place) * @entry(place, column))
+}
+
+// Whether the other columns agree with the weights, and the first `done` rules change nothing.
+pub spec fn NumberedNet.admits(self, total: Columns, done: Int) -> Bool {
+  @is_consistent(total) and every column: Int {
+    if @start.size <= column < @start.size + done { total.weight(column) == 0 }
+  }
+}
+
+pub spec fn NumberedNet.is_consistent(self, total: Columns) -> Bool {
+  opaque
+
+  every column: Int {
+    @is_place(column) or total.weight(column) == @measure(total, column)
+  }
+}
+
+pub proof fn admits_blend(
+  net: NumberedNet,
+  done: Int,
+  blend: Columns,
+  recipe: Recipe,
+  first: Columns,
+  second: Columns,
+) {
+  require net.admits(first, done), net.admits(second, done)
+  require blend.is_made_by(recipe, first, second), recipe.scale > 0
+  claim net.admits(blend, done)
+
+  prove every column: Int {
+    if not net.is_place(column) { blend.weight(column) == net.measure(blend, column) }
+  } by {
+    measure_is_linear(net, column, blend, recipe, first, second)
+    prove first.weight(column) == net.measure(first, column)
+    prove second.weight(column) == net.measure(second, column)
+    prove recipe.scale * blend.weight(column) == recipe.scale * net.measure(blend, column)
+  }
+}
+
+pub proof fn admits_cleared_by(
+  net: NumberedNet,
+  done: Int,
+  total: Columns,
+  other: Columns,
+  column: Int,
+) {
+  require net.admits(total, done), net.admits(other, done)
+  claim net.admits(total.cleared_by(other, column), done)
+
+  recipe = Recipe { scale: 1, own: other.weight(column), other: -total.weight(column) }
+  admits_blend(net, done, total.cleared_by(other, column), recipe, total, other)
+}
+
+proof fn measure_is_linear(
+  net: NumberedNet,
+  column: Int,
+  blend: Columns,
+  recipe: Recipe,
+  first: Columns,
+  second: Columns,
+) {
+  require blend.is_made_by(recipe, first, second)
+  claim recipe.scale * net.measure(blend, column)
+    == recipe.own * net.measure(first, column) + recipe.other * net.measure(second, column)
+
+  measure_scales(net, column, blend, recipe.scale)
+  measure_scales(net, column, first, recipe.own)
+  measure_scales(net, column, second, recipe.other)
+  prove every place in range_list(0, net.start.size) {
+    recipe.scale * blend.weight(place) * net.entry(place, column)
+      == recipe.own * first.weight(place) * net.entry(place, column)
+        + recipe.other * second.weight(place) * net.entry(place, column)
+  }
+}
+
+proof fn measure_scales(net: NumberedNet, column: Int, total: Columns, factor: Int) {
+  claim factor * net.measure(total, column) == range_list(0, net.start.size)
+    .sum(place => factor * total.weight(place) * net.entry(place, column))
+
+  sum_scaled(
+    range_list(0, net.start.size),
+    factor,
+    place => total.weight(place) * net.entry(place, column),
+    place => factor * total.weight(place) * net.entry(place, column),
+  )
+}

@@ -27,7 +27,7 @@ pub fn Row.of_place(place: Place) -> Row<Place> {
 // Returns a copy that takes only the room that it needs. A plain copy of a Map keeps an index for
 // as many entries as it ever had.
 pub fn Row.compact_copy(self) -> Row<Place> {
-  claim result.home == @home and every place: Place { result.weight(place) == @weight(place) }
+  claim identical(result, self)
 
   var weights = Map<Place, Weight>()
   for place, weight in @weights { weights[place] = weight }
@@ -44,7 +44,12 @@ pub fn Row.set(edit self, place: Place, weight: Int) {
   if weight == 0 { @weights.swap_remove(place) } else { @weights[place] = Integer.from_int(weight) }
 }
 
-pub fn Row.set_home(edit self, place: Place) { @home = place }
+pub fn Row.set_home(edit self, place: Place) {
+  claim @home == place and identical(@weights, old @weights)
+  claim identical(@weighting(), (old self).weighting())
+
+  @home = place
+}
 
 // Returns one place's weight.
 pub fn Row.get(self, place: Place) -> Integer {
@@ -86,7 +91,9 @@ fn Row.total(self, marking: Marking<Place>) -> Integer {
 // Combines this row with the pivot so that their imbalances, which aren't 0, cancel out.
 pub fn Row.cancel(edit self, imbalance: Integer, pivot: Row<Place>, pivot_imbalance: Integer) {
   require not pivot_imbalance.is_zero()
-  claim if (old self).weight(old @home) > 0 and pivot.weight(old @home) == 0 {
+  claim if (old self).weight(old @home) > 0
+      and (pivot.weight(old @home) == 0
+        or (pivot.weight(old @home) > 0 and pivot_imbalance.value() < 0 < imbalance.value())) {
     @cancels(old self, imbalance.value(), pivot, pivot_imbalance.value())
       and @weighting().is_in_lowest_terms()
   }
@@ -99,6 +106,17 @@ pub fn Row.cancel(edit self, imbalance: Integer, pivot: Row<Place>, pivot_imbala
   prove pivot_factor.value() * common.value() == imbalance.value() * -pivot_imbalance.sign()
   if own_factor.to_int() != 1 { @multiply(own_factor) }
   @add_multiple(pivot, pivot_factor)
+  prove if pivot_imbalance.value() < 0 < imbalance.value() { pivot_factor.value() > 0 }
+  prove own_factor.value() > 0
+  prove if earlier.weight(@home) > 0 and pivot_factor.value() * pivot.weight(@home) >= 0 {
+    @weight(@home) > 0
+  }
+
+  prove own_factor.value() * common.value() == pivot_imbalance.value() * pivot_imbalance.sign()
+  prove common.value()
+      * (own_factor.value() * imbalance.value() + pivot_factor.value() * pivot_imbalance.value())
+    == 0
+  prove own_factor.value() * imbalance.value() + pivot_factor.value() * pivot_imbalance.value() == 0
   scale = @reduce()
 
   spec recipe = Recipe {

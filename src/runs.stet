@@ -33,6 +33,13 @@ pub spec fn can_run(rules: [Rule], start: [u64], steps: [Int]) -> Bool {
   are_rules(rules, steps) and every place, count in start { need(rules, steps, place) <= count }
 }
 
+// Whether some sequence of firings leaves at least this many tokens in a place.
+pub spec fn can_hold(rules: [Rule], start: [u64], place: Int, count: Int) -> Bool {
+  0 <= place < start.size and any run: Run {
+    can_run(rules, start, run.steps) and start[place] + effect(rules, run.steps, place) >= count
+  }
+}
+
 // A sequence, so many times in a row.
 pub spec fn repeated(steps: [Int], times: Int) -> [Int] {
   if times <= 0 { [] } else { repeated(steps, times - 1) + steps }

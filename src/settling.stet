@@ -46,7 +46,7 @@ fn settle_by_ceilings(net: NumberedNet, edit verdicts: List<Verdict>, edit budge
   var tableau = Tableau.new(net, edit budget)
   for place in 0..net.start.size {
     if verdicts[place] != :unsettled { continue }
-    limit = tableau.limit(place, edit budget) else continue
+    limit = tableau.limit(place, edit budget, proof_only(net)) else continue
 
     // The reason limits every place that it counts.
     for column, _ in limit.reason.weights {

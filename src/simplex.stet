@@ -6,9 +6,11 @@
 
 import big { Integer }
 import ./budget { Budget, OutOfBudget }
-import ./echelon
+import ./duality { never_rises, no_total_counts, no_total_is_below }
+import ./echelon { is_basis }
 import ./ledger { Ledger, lookup_cost, words }
 import ./numbered_net { NumberedNet, value_column }
+import ./ratios
 
 // A place's ceiling, and a total that gives it.
 pub data Limit { count: Integer, reason: Ledger }
@@ -18,20 +20,35 @@ pub data Limit { count: Integer, reason: Ledger }
 pub type Tableau { rows: List<Ledger> }
 
 pub fn Tableau.new(net: NumberedNet, edit budget: Budget) -> Tableau fails OutOfBudget {
-  Tableau { rows: ledger.of_places(net, edit budget) }
+  claim budget.remains_of(old budget) and if succeeds { budget.left < old budget.left }
+  claim if succeeds { result.is_of(net) }
+
+  rows = ledger.of_places(net, edit budget)
+  proof echelon.places_are_basis(net, rows)
+  Tableau { rows }
 }
 
 // Returns each place's ceiling, if it has one.
 pub fn limits(net: NumberedNet, edit budget: Budget) -> List<Limit?> fails OutOfBudget {
+  claim never panics except ["deep recursion"]
+  claim terminates
+  claim budget.remains_of(old budget) and if succeeds { budget.left < old budget.left }
+  claim if succeeds {
+    result.size == net.start.size and every place, limit in result { is_ceiling(net, place, limit) }
+  }
+
   var tableau = Tableau.new(net, edit budget), found = List<Limit?>()
   for place in 0..net.start.size {
-    var limit = tableau.limit(place, edit budget)
+    invariant tableau.is_of(net) and found.size == place
+    invariant every each, limit in found { is_ceiling(net, each, limit) }
+
+    var limit = tableau.limit(place, edit budget, proof_only(net))
 
     // Going on from the last place saves most of the work, but the reason may count places that it
     // needn't, and so have larger weights.
     if limit is some(first_try) and first_try.fits_but_for_reason(net) {
       tableau = Tableau.new(net, edit budget)
-      limit = tableau.limit(place, edit budget)
+      limit = tableau.limit(place, edit budget, proof_only(net))
     }
 
     found.push(limit)
@@ -46,30 +63,100 @@ fn Limit.fits_but_for_reason(self, net: NumberedNet) -> Bool {
 }
 
 // Returns a place's ceiling, if it has one.
-pub fn Tableau.limit(edit self, place: Size, edit budget: Budget) -> Limit? fails OutOfBudget {
+pub fn Tableau.limit(
+  edit self,
+  place: Size,
+  edit budget: Budget,
+  net: ProofOnly<NumberedNet>,
+) -> Limit? fails OutOfBudget {
+  proved require @is_of(net) and place < net.start.size
+  claim never panics except ["deep recursion"]
+  claim terminates
+  claim budget.remains_of(old budget)
+  claim if succeeds { @is_of(net) and is_ceiling(net, place, result) }
+
   // First make the place the home of the row at its own position.
   if @rows[place].home != place {
-    pivot = try tightest_row(@rows, place, edit budget)
-    move_home(edit @rows, pivot, place, edit budget)
+    pivot = try @make_home(place, edit budget, net)
+    spec earlier = @rows
     @rows.swap(pivot, place)
+    proof echelon.swap_leaves_basis(net, @rows, earlier, pivot, place)
   }
 
   // A row with no negative number is a total with positive weights that no rule raises.
   while first_negative(@rows[place], edit budget) is some(column) {
-    pivot = try tightest_row(@rows, column, edit budget)
-    move_home(edit @rows, pivot, column, edit budget)
+    decreases max(budget.left, 0)
+    invariant @is_of(net) and @rows[place].home == place
+
+    _ = try @make_home(column, edit budget, net)
   }
 
   reason = ledger.copy_of(@rows[place], edit budget)
   (value, weight) = (reason.get(value_column), reason.get(place))
   ledger.pay_for_products(1, words(value) + words(weight), edit budget)
   division = value.div_rem_floor(weight) else panic("a row counts its home")
+  proof duality.row_gives_least(net, @rows, place, division.quotient.value())
   Limit { count: division.quotient, reason }
+}
+
+// Makes a column some row's home, and returns that row's position. It can't if no row is positive
+// there.
+fn Tableau.make_home(
+  edit self,
+  column: Int,
+  edit budget: Budget,
+  net: ProofOnly<NumberedNet>,
+) -> Size? fails OutOfBudget {
+  proved require @is_of(net)
+  claim never panics except ["deep recursion"]
+  claim terminates
+  claim budget.remains_of(old budget) and if succeeds { budget.left < old budget.left }
+  claim if succeeds { @is_of(net) }
+  claim if succeeds and result is some(pivot) {
+    pivot < @rows.size and (old @rows)[pivot].weight(column) > 0 and every at, row in @rows {
+      row.home == if at == pivot { column } else { (old @rows)[at].home }
+    }
+  }
+
+  claim if succeeds and result is none {
+    no_total_counts(net, column)
+      and every row in old @rows { row.weight(column) == 0 or no_total_counts(net, row.home) }
+  }
+
+  spec earlier = @rows
+  pivot = tightest_row(@rows, column, edit budget) else {
+    proof duality.column_rules_out(net, @rows, column)
+    return none
+  }
+
+  echelon.clear_column(edit @rows, pivot, column, edit budget)
+
+  // No row was tighter than the pivot, so none is left with a negative value.
+  prove every at, row in @rows { row.weight(value_column) >= 0 } by {
+    if at != pivot and earlier[at].weight(column) != 0 {
+      ledger.sign_of_blend(row, earlier[at], earlier[pivot], column, value_column)
+      prove is_as_tight(earlier[pivot], earlier[at], column)
+    }
+  }
+
+  spec cleared = @rows
+  @rows[pivot].set_home(column)
+  proof echelon.move_leaves_basis(net, cleared, earlier, pivot, @rows[pivot])
+  pivot
 }
 
 // Taking the first such column, and the first home of those that tie, is Bland's rule. It keeps the
 // method from going round in circles.
 fn first_negative(row: Ledger, edit budget: Budget) -> Int? fails OutOfBudget {
+  claim budget.remains_of(old budget) and if succeeds { budget.left < old budget.left }
+  claim if succeeds {
+    if result is some(column) {
+      row.weight(column) < 0
+    } else {
+      every column: Int { row.weight(column) >= 0 }
+    }
+  }
+
   budget.spend(row.weights.size)
   var first: Int? = none
   for column, number in row.weights {
@@ -82,11 +169,31 @@ fn first_negative(row: Ledger, edit budget: Budget) -> Int? fails OutOfBudget {
 // Of the rows that are positive in a column, returns the one with the least value for its number
 // there. Any other pivot would leave that row with a negative value.
 fn tightest_row(rows: [Ledger], column: Int, edit budget: Budget) -> Size? fails OutOfBudget {
+  claim budget.remains_of(old budget)
+  claim if succeeds { is_tightest(rows, result, column, rows.size) }
+
   budget.spend_each(rows.size, lookup_cost)
   var tightest: Size? = none
   for at, row in rows {
+    invariant is_tightest(rows, tightest, column, at)
+
     if row.sign(column) <= 0 { continue }
-    if tightest is some(best) and not is_tighter(row, rows[best], column, edit budget) { continue }
+    if tightest is some(best) {
+      if not is_tighter(row, rows[best], column, edit budget) { continue }
+      prove every each in 0..at {
+        if rows[each].weight(column) > 0 { is_as_tight(row, rows[each], column) }
+      } by {
+        ratios.stay_in_order(
+          row.weight(value_column),
+          row.weight(column),
+          rows[best].weight(value_column),
+          rows[best].weight(column),
+          rows[each].weight(value_column),
+          rows[each].weight(column),
+        )
+      }
+    }
+
     tightest = at
   }
 
@@ -95,6 +202,11 @@ fn tightest_row(rows: [Ledger], column: Int, edit budget: Budget) -> Size? fails
 
 fn is_tighter(row: Ledger, other: Ledger, column: Int, edit budget: Budget) -> Bool
     fails OutOfBudget {
+  claim budget.remains_of(old budget)
+  claim if succeeds {
+    if result { is_as_tight(row, other, column) } else { is_as_tight(other, row, column) }
+  }
+
   own = product(row.get(value_column), other.get(column), edit budget)
   order = own.compare(product(other.get(value_column), row.get(column), edit budget))
   order < 0 or (order == 0 and row.home < other.home)
@@ -105,9 +217,31 @@ fn product(first: Integer, second: Integer, edit budget: Budget) -> Integer fail
   first.mul(second)
 }
 
-// Makes a column the pivot's home, by clearing it from all the other rows.
-fn move_home(edit rows: List<Ledger>, pivot: Size, column: Int, edit budget: Budget)
-    fails OutOfBudget {
-  echelon.clear_column(edit rows, pivot, column, edit budget)
-  rows[pivot].set_home(column)
+pub spec fn Tableau.is_of(self, net: NumberedNet) -> Bool {
+  @rows.size == net.start.size
+    and is_basis(net, @rows, 0)
+    and every row in @rows { row.weight(value_column) >= 0 }
+}
+
+// Whether this is the least limit that any total gives a place, or none if no total counts it.
+pub spec fn is_ceiling(net: NumberedNet, place: Int, found: Limit?) -> Bool {
+  limit = found else return no_total_counts(net, place)
+  never_rises(net, limit.reason.weighting())
+    and limit.reason.weight(place) > 0
+    and limit.count.value() == limit.reason.weight(value_column) / limit.reason.weight(place)
+    and no_total_is_below(net, place, limit.count.value())
+}
+
+spec fn is_as_tight(row: Ledger, other: Ledger, column: Int) -> Bool {
+  row.weight(value_column) * other.weight(column) <= other.weight(value_column) * row.weight(column)
+}
+
+// Whether this is the tightest of the first `count` rows.
+spec fn is_tightest(rows: [Ledger], tightest: Size?, column: Int, count: Int) -> Bool {
+  require count <= rows.size
+
+  best = tightest else return every at in 0..count { rows[at].weight(column) <= 0 }
+  best < count and rows[best].weight(column) > 0 and every at in 0..count {
+    if rows[at].weight(column) > 0 { is_as_tight(rows[best], rows[at], column) }
+  }
 }
