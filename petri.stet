@@ -9,11 +9,12 @@ import big
 import ./src/budget { Budget, OutOfBudget }
 import ./src/closure
 import ./src/cone
+import ./src/duality
 import ./src/elimination
 import ./src/karp_miller
 import ./src/ledger { Ledger }
 import ./src/marking as markings
-import ./src/numbered_net { NumberedNet }
+import ./src/numbered_net { Columns, NumberedNet, value_column }
 import ./src/pumping { Amount }
 import ./src/row { Row }
 import ./src/runs

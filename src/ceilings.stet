@@ -25,23 +25,229 @@ pub data Ceiling<Place: Key + Copy + Owned> { count: Count, reason: Quantity<Pla
 // The ceilings of a net's places, from one starting marking.
 pub type Ceilings<Place: Key + Copy + Owned> { places: Set<Place>, limits: List<Limit?> }
   claim @limits.size == @places.size
+  claim every found in @limits {
+    if found is some(limit) { limit.count.value() >= 0 }
+  }
 
 // Works out each place's ceiling, which is the least limit on it from any total with positive
 // weights that no transition raises. The budget is in the same units as `analyze`'s.
 pub fn Net.ceilings(self, start: Marking<Place>, budget: Int) -> Ceilings<Place>
     fails CeilingError<Place> {
+  claim never panics except ["deep recursion"]
+  claim terminates
+
+  // It works on the budget that it was given.
+  claim simplex.limits.calls.size <= 1
+  claim before simplex.limits(_, work) { work.left == budget }
+  claim if budget <= 0 { fails :out_of_budget(_) or fails :unknown_place(_) }
+
+  // An unknown place is refused before anything else, and only then.
+  claim (fails :unknown_place(_)) == not @has_places_of(start)
+  claim if fails :unknown_place(place) { start.tokens(place) > 0 and not @has_place(place) }
+  claim never (fails :overflow(_))
+  claim if succeeds { identical(result.places, @place_set) }
+
+  // No reachable marking has more tokens in a place than its ceiling.
+  claim if succeeds {
+    every place: Place {
+      if result.ceiling(place) returns some(ceiling) {
+        not @can_hold(start, place, ceiling.count + 1)
+      }
+    }
+  }
+
+  // Its reason gives it, and no total gives less. A place only has none if no total counts it.
+  claim if succeeds {
+    every place: Place {
+      if result.ceiling(place) returns found { @has_ceiling(start, place, found) }
+    }
+  }
+
+  // An overflow is only reported if such a reason has a weight, or gives a ceiling, that's too
+  // large.
+  claim if succeeds {
+    every place: Place {
+      if result.ceiling(place) fails :overflow(_) { @has_oversized_reason(start, place) }
+    }
+  }
+
   if unknown_place(@place_set, start) is some(place) { fail :unknown_place(place) }
   var work = Budget { left: budget }
-  limits = simplex.limits(@numbered(start), edit work) catch _ { fail :out_of_budget(budget) }
+  by_number = @numbered(start)
+  limits = simplex.limits(by_number, edit work) catch _ { fail :out_of_budget(budget) }
+  prove every number, limit in limits { @is_told_by(start, @place_set.key_at(number), limit) } by {
+    limit_is_ceiling(self, start, by_number, number, limit)
+  }
 
   Ceilings { places: @place_set, limits }
 }
 
 // Returns a place's ceiling. A place that has none may be bounded all the same.
 pub fn Ceilings.ceiling(self, place: Place) -> Ceiling<Place>? fails CeilingError<Place> {
+  claim never panics
+  claim (fails :unknown_place(_)) == not @places.has(place)
+  claim if succeeds and @places.position(place) is some(number) {
+    if @limits[number] is some(limit) {
+      result is some(ceiling)
+        and ceiling.count == limit.count.value()
+        and has_weights_of(ceiling.reason.weighting(), @places, limit.reason.weighting())
+    } else {
+      result is none
+    }
+  }
+
+  claim if fails :overflow(named) {
+    named == place
+      and @places.position(place) is some(number)
+      and @limits[number] is some(limit)
+      and is_oversized(
+        weighting_of(@places, limit.reason.weighting(), @places.size),
+        limit.count.value(),
+      )
+  }
+
   number = @places.position(place) else fail :unknown_place(place)
   limit = try @limits[number]
   count = limit.count.to_int() else fail :overflow(place)
   reason = unnumbered(@places, limit.reason) catch _ { fail :overflow(place) }
   Ceiling { count, reason }
+}
+
+// Whether a total only counts the net's places, with positive weights, and no transition raises it.
+spec fn Net.never_raises(self, total: Weighting<Place>) -> Bool {
+  (every place: Place {
+    total.weight(place) == 0 or (total.weight(place) > 0 and @has_place(place))
+  })
+    and every step in 0..@arcs.size {
+      total.imbalance(@arcs.value_at(step).inputs, @arcs.value_at(step).outputs) <= 0
+    }
+}
+
+// Whether such a total limits a place to `count` tokens, and no other limits it to fewer.
+spec fn Net.has_reason(
+  self,
+  start: Marking<Place>,
+  place: Place,
+  reason: Weighting<Place>,
+  count: Int,
+) -> Bool {
+  opaque
+
+  @never_raises(reason)
+    and reason.weight(place) > 0
+    and count == reason.value_in(start) / reason.weight(place)
+    and every other: Weighting<Place> {
+      if @never_raises(other) and other.weight(place) > 0 {
+        count <= other.value_in(start) / other.weight(place)
+      }
+    }
+}
+
+// Whether this is a place's ceiling, or none for a place that has none.
+pub spec fn Net.has_ceiling(
+  self,
+  start: Marking<Place>,
+  place: Place,
+  found: Ceiling<Place>?,
+) -> Bool {
+  ceiling = found else return @never_limits(place)
+  @has_reason(start, place, ceiling.reason.weighting(), ceiling.count)
+}
+
+spec fn Net.never_limits(self, place: Place) -> Bool {
+  opaque
+
+  every total: Weighting<Place> {
+    if @never_raises(total) { total.weight(place) == 0 }
+  }
+}
+
+spec fn Net.has_oversized_reason(self, start: Marking<Place>, place: Place) -> Bool {
+  any reason: Weighting<Place> {
+    any count: Amount {
+      @has_reason(start, place, reason, count.value) and is_oversized(reason, count.value)
+    }
+  }
+}
+
+spec fn is_oversized<Place: Key + Copy + Owned>(reason: Weighting<Place>, count: Int) -> Bool {
+  count > Int.max_value() or any place: Place {
+    not (Int.min_value() <= reason.weight(place) <= Int.max_value())
+  }
+}
+
+// Whether all that a limit says of a place is true.
+spec fn Net.is_told_by(self, start: Marking<Place>, place: Place, found: Limit?) -> Bool {
+  limit = found else return @never_limits(place)
+  not @can_hold(start, place, limit.count.value() + 1) and every reason: Weighting<Place> {
+    if has_weights_of(reason, @place_set, limit.reason.weighting()) {
+      @has_reason(start, place, reason, limit.count.value())
+    }
+  }
+}
+
+proof fn rises_alike<Place: Key + Copy + Owned, Transition: Key + Copy + Owned>(
+  net: Net<Place, Transition>,
+  start: Marking<Place>,
+  by_number: NumberedNet,
+  weighting: Weighting<Place>,
+  total: Columns,
+) {
+  require net.is_numbered_as(start, by_number.rules, by_number.start)
+  require has_weights_of(weighting, net.place_set, total), by_number.is_consistent(total)
+  claim net.never_raises(weighting) == duality.never_rises(by_number, total)
+  claim total.weight(value_column) == weighting.value_in(start)
+
+  columns_agree(net, start, by_number, weighting, total)
+  if net.never_raises(weighting) {
+    prove every held in start.counts.entry_list() { held.value * weighting.weight(held.key) >= 0 }
+    prove every column: Int { total.weight(column) >= 0 } by {
+      step = column - net.place_set.size
+      if by_number.is_place(column) {
+        prove total.weight(column) == weighting.weight(net.place_set.key_at(column))
+      } else if 0 <= step < net.arcs.size {
+        prove total.weight(column)
+          == -weighting.imbalance(net.arcs.value_at(step).inputs, net.arcs.value_at(step).outputs)
+      }
+    }
+  }
+}
+
+proof fn limit_is_ceiling<Place: Key + Copy + Owned, Transition: Key + Copy + Owned>(
+  net: Net<Place, Transition>,
+  start: Marking<Place>,
+  by_number: NumberedNet,
+  number: Int,
+  found: Limit?,
+) {
+  require net.is_numbered_as(start, by_number.rules, by_number.start)
+  require 0 <= number < net.place_set.size, simplex.is_ceiling(by_number, number, found)
+  claim net.is_told_by(start, net.place_set.key_at(number), found)
+
+  places = net.place_set
+  place = places.key_at(number)
+  prove every other: Weighting<Place> {
+    if net.never_raises(other) and other.weight(place) > 0 {
+      found is some(limit) and limit.count.value() <= other.value_in(start) / other.weight(place)
+    }
+  } by {
+    total = by_number.completed(columns_of(places, other, places.size))
+    rises_alike(net, start, by_number, other, total)
+    prove total.weight(number) == other.weight(place)
+    prove found is some(limit)
+      and limit.count.value() * total.weight(number) <= total.weight(value_column)
+  }
+
+  if found is some(limit) {
+    duality.total_limits_place(by_number, limit.reason.weighting(), number, limit.count.value() + 1)
+    holds_alike(net, start, by_number.rules, by_number.start, number, limit.count.value() + 1)
+    prove every reason: Weighting<Place> {
+      if has_weights_of(reason, places, limit.reason.weighting()) {
+        net.has_reason(start, place, reason, limit.count.value())
+      }
+    } by {
+      rises_alike(net, start, by_number, reason, limit.reason.weighting())
+      prove reason.weight(place) == limit.reason.weight(number)
+    }
+  }
 }

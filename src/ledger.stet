@@ -72,7 +72,7 @@ fn fill_column(edit rows: List<Ledger>, column: Int, rule: Rule) {
 
 pub fn copy_of(row: Ledger, edit budget: Budget) -> Ledger fails OutOfBudget {
   claim budget.remains_of(old budget)
-  claim if succeeds { identical(result, row) }
+  claim if succeeds { result.is_copy_of(row) }
 
   budget.spend(ledger_cost)
   budget.spend_each(row.weights.size, number_cost + 2 * most_words(row))

@@ -49,6 +49,41 @@ pub spec fn NumberedNet.is_consistent(self, total: Columns) -> Bool {
   }
 }
 
+// The same weights, with the other columns filled in.
+pub spec fn NumberedNet.completed(self, weights: Columns) -> Columns {
+  opaque
+
+  claim every place in 0..@start.size { result.weight(place) == weights.weight(place) }
+  claim @is_consistent(result)
+
+  end = @start.size + @rules.size
+  total = @filled_in(weights, end)
+  prove every column: Int { @measure(total, column) == @measure(weights, column) }
+  prove every column: Int {
+    value_column <= column < end or @measure(weights, column) == 0
+  }
+
+  total
+}
+
+spec fn NumberedNet.filled_in(self, weights: Columns, end: Int) -> Columns {
+  opaque
+
+  require end <= @start.size + @rules.size
+  decreases end - value_column
+  claim every column: Int {
+    result.weight(column)
+      == if value_column <= column < end { @number_for(weights, column) } else { 0 }
+  }
+
+  if end <= value_column { return Weighting { terms: [] } }
+  @filled_in(weights, end - 1).plus(end - 1, @number_for(weights, end - 1))
+}
+
+spec fn NumberedNet.number_for(self, weights: Columns, column: Int) -> Int {
+  if 0 <= column < @start.size { weights.weight(column) } else { @measure(weights, column) }
+}
+
 pub proof fn admits_blend(
   net: NumberedNet,
   done: Int,

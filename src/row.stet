@@ -27,10 +27,15 @@ pub fn Row.of_place(place: Place) -> Row<Place> {
 // Returns a copy that takes only the room that it needs. A plain copy of a Map keeps an index for
 // as many entries as it ever had.
 pub fn Row.compact_copy(self) -> Row<Place> {
-  claim identical(result, self)
+  claim result.is_copy_of(self)
 
   var weights = Map<Place, Weight>()
-  for place, weight in @weights { weights[place] = weight }
+  for at in 0..@weights.size {
+    invariant identical(weights.entry_list(), @weights.entry_list()[..at])
+
+    weights[@weights.key_at(at)] = @weights.value_at(at)
+  }
+
   Row { weights, home: @home }
 }
 
@@ -214,6 +219,12 @@ pub spec fn Row.weighting(self) -> Weighting<Place> {
     terms: @weights.entry_list()
       .map(entry => Term { place: entry.key, weight: entry.value.value() }),
   }
+}
+
+pub spec fn Row.is_copy_of(self, other: Row<Place>) -> Bool {
+  @home == other.home
+    and identical(@weighting(), other.weighting())
+    and every place: Place { @weight(place) == other.weight(place) }
 }
 
 spec fn Row.is_divisible_by(self, factor: Int) -> Bool {

@@ -59,6 +59,17 @@ pub spec fn Weighting.counts_fewer_than(self, other: Weighting<Place>) -> Bool {
     and any place: Place { @weight(place) == 0 and other.weight(place) != 0 }
 }
 
+// Adds to one place's weight.
+pub spec fn Weighting.plus(self, place: Place, weight: Int) -> Weighting<Place> {
+  opaque
+
+  claim every each: Place {
+    result.weight(each) == @weight(each) + if each == place { weight } else { 0 }
+  }
+
+  Weighting { terms: @terms + [Term { place, weight }] }
+}
+
 // Takes a multiple of `other` from a multiple of this weighting, so that one place has no weight.
 pub spec fn Weighting.cleared_by(self, other: Weighting<Place>, place: Place) -> Weighting<Place> {
   opaque

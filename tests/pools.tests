@@ -1,4 +1,3 @@
-import petri { Net }
 import random
 import ./basis
 import ./cones
