@@ -21,6 +21,7 @@ import ./src/runs
 import ./src/settling
 import ./src/simplex { Limit }
 import ./src/states { Rule, State, covers, fits, omega }
+import ./src/verdict
 import ./src/weighting as weightings { Recipe, Term, Weighting }
 
 pub type Count = markings.Count

@@ -7,18 +7,76 @@ part of petri
 // If that completes on some budget, this does on three times as much.
 pub fn Net.growing_places(self, start: Marking<Place>, budget: Int) -> List<Place>
     fails AnalysisError<Place> {
+  claim never panics except ["deep recursion"]
+  claim terminates
+
+  // It works on the budget that it was given.
+  claim settling.settle.calls.size <= 1
+  claim before settling.settle(_, given) { given == budget }
+  claim if budget <= 0 { fails :out_of_budget(_) or fails :unknown_place(_) }
+
+  // It names exactly the places that can grow without bound.
+  claim if succeeds {
+    every place: Place { result.has(place) == @is_unbounded(start, place) }
+  }
+
+  // An unknown place is refused before anything else, and these two refusals give true reasons.
+  claim (fails :unknown_place(_)) == not @has_places_of(start)
+  claim if fails :unknown_place(place) { start.tokens(place) > 0 and not @has_place(place) }
+  claim if fails :overflow(place) { @can_hold(start, place, Int.max_value() + 1) }
+
   if unknown_place(@place_set, start) is some(place) { fail :unknown_place(place) }
-  verdicts = settling.settle(@numbered(start), budget) catch e {
+  by_number = @numbered(start)
+  verdicts = settling.settle(by_number, budget) catch e {
     match e {
       OutOfBudget(_) => fail :out_of_budget(budget)
-      karp_miller.Overflow(overflow) => { fail :overflow(@place_set.key_at(overflow.place)) }
+      karp_miller.Overflow(overflow) => {
+        proof overflow_is_real(self, start, by_number.rules, by_number.start, overflow.place)
+        fail :overflow(@place_set.key_at(overflow.place))
+      }
     }
   }
 
   var growing = List<Place>()
-  for number, verdict in verdicts {
-    if verdict == :grows { growing.push(@place_set.key_at(number)) }
+  for number in 0..verdicts.size {
+    invariant every place: Place {
+      growing.has(place)
+        == (@place_set.position(place) is some(at) and at < number and verdicts[at] == :grows)
+    }
+
+    if verdicts[number] == :grows { growing.push(@place_set.key_at(number)) }
+  }
+
+  prove every place: Place { growing.has(place) == @is_unbounded(start, place) } by {
+    grows_alike(self, start, by_number.rules, by_number.start, place)
   }
 
   growing
+}
+
+proof fn grows_alike<Place: Key + Copy + Owned, Transition: Key + Copy + Owned>(
+  net: Net<Place, Transition>,
+  start: Marking<Place>,
+  rules: [Rule],
+  first: [u64],
+  place: Place,
+) {
+  require net.is_numbered_as(start, rules, first)
+  claim net.is_unbounded(start, place)
+    == (net.place_set.position(place) is some(number)
+      and verdict.is_unbounded(rules, first, number))
+
+  if net.place_set.position(place) is some(number) {
+    prove every many: Amount {
+      net.can_hold(start, place, many.value) == runs.can_hold(rules, first, number, many.value)
+    } by {
+      holds_alike(net, start, rules, first, number, many.value)
+    }
+  } else {
+    prove every run: Run<Transition> { net.tokens_after(start, run.steps, place) == 0 } by {
+      stays_empty(net, start, run.steps, place)
+    }
+
+    prove not net.can_hold(start, place, Amount { value: 1 }.value)
+  }
 }

@@ -11,7 +11,7 @@ import ./pending { Order, Pending }
 import ./pumping { is_ancestor, is_genuine, overflows }
 import ./state_index { StateIndex }
 import ./states { Rule, State, covers, fits, is_at_least, omega, overflowing_place }
-import ./verdict { Verdict, note_growth }
+import ./verdict { Verdict, are_right, has_omega, note_growth }
 
 // The place with this number can get more tokens than an Int holds.
 pub data Overflow { place: Int }
@@ -78,26 +78,44 @@ pub fn find_growth(
 ) fails OutOfBudget | Overflow {
   require start.all(count => count <= u64(Int.max_value()))
   require rules.all(rule => rule.has_places_below(start.size))
+  proved require are_right(rules, start, verdicts)
+  claim never panics
+  claim terminates
+  claim budget.remains_of(old budget) and reads(start.size) <= budget.spent_since(old budget)
+  claim are_right(rules, start, verdicts) and if succeeds { not verdicts.has(:unsettled) }
+
+  // It only fails while some place is unsettled.
+  claim if fails { verdicts.has(:unsettled) }
+  claim if fails Overflow(overflow) { overflows(rules, start, overflow.place) }
 
   if not verdicts.has(:unsettled) { return }
   budget.spend(start.size)
   var search = Search.new(start, order)
   proof pumping.start_is_genuine(rules, start)
   while not search.pending.is_empty() {
+    decreases max(budget.left, 0)
     invariant search.start() == start and search.is_valid(rules) and search.has_lost_nothing(rules)
+    invariant are_right(rules, start, verdicts)
+    invariant every place in 0..start.size {
+      if has_omega(search.found.states, place) { verdicts[place] == :grows }
+    }
 
     known = search.found.states.size
     search.settle_next(rules, edit budget) catch e {
       // The states that it found before it failed may be enough.
+      proof verdict.omegas_are_unbounded(rules, start, search.found.states[known..])
       note_growth(edit verdicts, search.found.states[known..])
       if verdicts.has(:unsettled) { fail e }
       return
     }
 
+    proof verdict.omegas_are_unbounded(rules, start, search.found.states[known..])
     note_growth(edit verdicts, search.found.states[known..])
     if not verdicts.has(:unsettled) { return }
   }
 
+  proof closure.settled_misses_nothing(rules, start, search.found.states)
+  proof verdict.others_are_bounded(rules, start, search.found.states)
   for edit each in verdicts {
     if each == :unsettled { each = :bounded }
   }
@@ -121,10 +139,12 @@ fn Search.settle_next(edit self, rules: [Rule], edit budget: Budget) fails OutOf
   }
 
   claim if succeeds { budget.left < old budget.left }
+  claim if succeeds { (old @found.states).is_prefix_of(@found.states) }
   claim if succeeds {
     @is_valid(rules) and @has_lost_nothing(rules) and @start() == (old self).start()
   }
 
+  claim if fails { @is_genuine_since(old self, rules) }
   claim if fails OutOfBudget(_) { budget.is_used_up((old self).start().size) }
   claim if fails Overflow(overflow) { overflows(rules, (old self).start(), overflow.place) }
 
@@ -159,6 +179,7 @@ fn Search.expand(edit self, rules: [Rule], at: Size, edit budget: Budget)
     closure.is_expanded(rules, @found.states, (old @found.states)[at])
   }
 
+  claim if fails { @is_genuine_since(old self, rules) }
   claim if fails OutOfBudget(_) { budget.is_used_up((old self).start().size) }
   claim if fails Overflow(overflow) { overflows(rules, (old self).start(), overflow.place) }
 
@@ -204,6 +225,7 @@ fn Search.visit(
     any cover in @found.states { is_at_least(cover, successor) }
   }
 
+  claim if fails { @is_genuine_since(old self, rules) }
   claim if fails OutOfBudget(_) { budget.is_used_up((old self).start().size) }
   claim if fails Overflow(overflow) { overflows(rules, (old self).start(), overflow.place) }
 
@@ -255,5 +277,12 @@ spec fn Search.has_lost_nothing(self, rules: [Rule]) -> Bool {
 spec fn Search.extends(self, earlier: Search) -> Bool {
   earlier.found.states.is_prefix_of(@found.states) and every at in 0..@found.states.size {
     if at >= earlier.found.states.size or earlier.pending.has(at) { @pending.has(at) }
+  }
+}
+
+// Whether this search has no fewer states than an earlier one, and all of them are still genuine.
+spec fn Search.is_genuine_since(self, earlier: Search, rules: [Rule]) -> Bool {
+  earlier.found.states.size <= @found.states.size and every state in @found.states {
+    state.size == earlier.start().size and is_genuine(rules, earlier.start(), state)
   }
 }

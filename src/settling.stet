@@ -1,13 +1,24 @@
 // Decides which places can grow without bound, with as little of a search as it can.
 
 import ./budget { Budget, OutOfBudget }
+import ./duality
 import ./karp_miller { Overflow }
-import ./numbered_net { NumberedNet }
+import ./numbered_net { Columns, NumberedNet, value_column }
+import ./pumping { Amount, overflows }
 import ./simplex { Tableau }
-import ./verdict { Verdict }
+import ./verdict { Verdict, are_right }
 
 // Returns each place's verdict, none of which is `:unsettled`.
 pub fn settle(net: NumberedNet, budget: Int) -> List<Verdict> fails OutOfBudget | Overflow {
+  claim never panics except ["deep recursion"]
+  claim terminates
+  claim if budget <= 0 { fails OutOfBudget(_) }
+  claim if succeeds {
+    are_right(net.rules, net.start, result) and not result.has(:unsettled)
+  }
+
+  claim if fails Overflow(overflow) { overflows(net.rules, net.start, overflow.place) }
+
   if budget <= 0 { fail OutOfBudget {} }
   var verdicts = List.filled(net.start.size, Verdict.unsettled)
 
@@ -15,6 +26,8 @@ pub fn settle(net: NumberedNet, budget: Int) -> List<Verdict> fails OutOfBudget 
   // use up a large budget while a quick one waits. They get 8/7 of it in all, and spend 5/6 of
   // that.
   for later in reverse 1..21 {
+    invariant are_right(net.rules, net.start, verdicts)
+
     attempt(net, edit verdicts, budget >> (3 * later)) catch _ { continue }
     return verdicts
   }
@@ -26,6 +39,12 @@ pub fn settle(net: NumberedNet, budget: Int) -> List<Verdict> fails OutOfBudget 
 // Tries three ways in turn to settle the places that are left, on at most 5/6 of a budget.
 fn attempt(net: NumberedNet, edit verdicts: List<Verdict>, budget: Int)
     fails OutOfBudget | Overflow {
+  proved require are_right(net.rules, net.start, verdicts)
+  claim never panics except ["deep recursion"]
+  claim terminates
+  claim are_right(net.rules, net.start, verdicts) and succeeds == not verdicts.has(:unsettled)
+  claim if fails Overflow(overflow) { overflows(net.rules, net.start, overflow.place) }
+
   // If this runs out, the places that it has settled stay settled.
   var work = Budget { left: budget / 3 }
   settle_by_ceilings(net, edit verdicts, edit work) catch _ {}
@@ -43,14 +62,34 @@ fn attempt(net: NumberedNet, edit verdicts: List<Verdict>, budget: Int)
 // Settles each place that has a ceiling.
 fn settle_by_ceilings(net: NumberedNet, edit verdicts: List<Verdict>, edit budget: Budget)
     fails OutOfBudget {
+  proved require are_right(net.rules, net.start, verdicts)
+  claim never panics except ["deep recursion"]
+  claim terminates
+  claim budget.remains_of(old budget)
+  claim are_right(net.rules, net.start, verdicts)
+
   var tableau = Tableau.new(net, edit budget)
   for place in 0..net.start.size {
+    invariant tableau.is_of(net) and are_right(net.rules, net.start, verdicts)
+
     if verdicts[place] != :unsettled { continue }
     limit = tableau.limit(place, edit budget, proof_only(net)) else continue
 
     // The reason limits every place that it counts.
     for column, _ in limit.reason.weights {
-      if net.is_place(column) { verdicts[column] = :bounded }
+      invariant are_right(net.rules, net.start, verdicts)
+
+      if not net.is_place(column) { continue }
+      proof counted_is_bounded(net, limit.reason.weighting(), column)
+      verdicts[column] = :bounded
     }
   }
+}
+
+proof fn counted_is_bounded(net: NumberedNet, total: Columns, place: Int) {
+  require duality.never_rises(net, total), 0 <= place < net.start.size, total.weight(place) != 0
+  claim not verdict.is_unbounded(net.rules, net.start, place)
+
+  too_many = Amount { value: total.weight(value_column) / total.weight(place) + 1 }
+  duality.total_limits_place(net, total, place, too_many.value)
 }

@@ -76,7 +76,7 @@ pub fn StateIndex.add(edit self, take state: State, edit budget: Budget) fails O
   claim budget.remains_of(old budget)
   claim terminates
   claim raise.calls.size * (state.size + 1) <= budget.spent_since(old budget)
-  claim if fails { budget.is_used_up(state.size) }
+  claim if fails { budget.is_used_up(state.size) and @states == old @states }
   claim if succeeds { budget.spent_since(old budget) > state.size }
   claim if succeeds { @states == old @states + [state] and @is_valid(state.size) }
 

@@ -1,14 +1,63 @@
 // What a growth check knows of each place so far.
 
-import ./states { State, omega }
+import ./closure
+import ./pumping { Amount, is_genuine }
+import ./runs { can_hold }
+import ./states { Rule, State, fits, omega }
 
 pub type Verdict = unsettled | bounded | grows
 
 // Settles each place that has omega in one of these states.
 pub fn note_growth(edit verdicts: List<Verdict>, found: [State]) {
-  for state in found {
-    for place, count in state {
-      if count == omega { verdicts[place] = :grows }
+  proved require every state in found { state.size == verdicts.size }
+  claim never panics
+  claim verdicts.size == old verdicts.size
+  claim every place, verdict in verdicts {
+    if has_omega(found, place) { verdict == :grows } else { verdict == (old verdicts)[place] }
+  }
+
+  for place, edit verdict in verdicts {
+    if found.any(state => state[place] == omega) { verdict = :grows }
+  }
+}
+
+pub spec fn has_omega(found: [State], place: Int) -> Bool {
+  any state in found { state.get(place) == omega }
+}
+
+// Whether a place can get any number of tokens.
+pub spec fn is_unbounded(rules: [Rule], start: [u64], place: Int) -> Bool {
+  opaque
+
+  every many: Amount { can_hold(rules, start, place, many.value) }
+}
+
+// Whether each place that's settled has the right verdict.
+pub spec fn are_right(rules: [Rule], start: [u64], verdicts: [Verdict]) -> Bool {
+  verdicts.size == start.size and every place, verdict in verdicts {
+    verdict == :unsettled or (verdict == :grows) == is_unbounded(rules, start, place)
+  }
+}
+
+pub proof fn omegas_are_unbounded(rules: [Rule], start: [u64], found: [State]) {
+  require every state in found { is_genuine(rules, start, state) }
+  claim every place in 0..start.size {
+    if has_omega(found, place) { is_unbounded(rules, start, place) }
+  } by {
+    if found.first_where(state => state.get(place) == omega) is some(state) {
+      prove every many: Amount { can_hold(rules, start, place, many.value) } by {
+        prove pumping.is_attained(rules, start, state, many.value)
+      }
     }
+  }
+}
+
+// After a whole search, a place with no omega can't even pass an Int.
+pub proof fn others_are_bounded(rules: [Rule], start: [u64], found: [State]) {
+  require closure.misses_nothing(rules, start, found), every state in found { fits(state) }
+  claim every place in 0..start.size {
+    if not has_omega(found, place) { not is_unbounded(rules, start, place) }
+  } by {
+    prove not can_hold(rules, start, place, Amount { value: Int.max_value() + 1 }.value)
   }
 }
