@@ -3,12 +3,13 @@
 pub module
 
 part src/firing, src/conserved, src/basis, src/analysis, src/exactness, src/answers
-part src/numbering, src/pools, src/ceilings, src/growth
+part src/pools, src/ceilings, src/growth, src/numbering, src/pools_are_rays
 
 import big
 import ./src/budget { Budget, OutOfBudget }
 import ./src/closure
 import ./src/cone
+import ./src/divisors
 import ./src/duality
 import ./src/elimination
 import ./src/karp_miller
@@ -16,6 +17,7 @@ import ./src/ledger { Ledger }
 import ./src/marking as markings
 import ./src/numbered_net { Columns, NumberedNet, value_column }
 import ./src/pumping { Amount }
+import ./src/rays
 import ./src/row { Row }
 import ./src/runs
 import ./src/settling

@@ -5,26 +5,57 @@
 // positive there. Every conserved total with no negative weight in a fixed place stays a sum of the
 // rows, and no row is a sum of others. So once all places are fixed, the rows are the pools.
 
+import ./adjacency { Pair, are_adjacent, are_all_pairs, are_children, are_pairs, has_pair }
 import ./budget { Budget, OutOfBudget }
 import ./echelon
 import ./ledger { Ledger, lookup_cost }
 import ./numbered_net { NumberedNet }
+import ./rays { are_rays, is_between }
+
+// The units that it takes to keep a Pair.
+const pair_cost = 8
 
 // How many rows are positive in some place, and how many are negative.
 type Tally { positive: Size = 0, negative: Size = 0 }
 
-// Returns the pools, in no particular order.
+// Returns the pools, ordered by their places as words are in a dictionary.
 pub fn pools(net: NumberedNet, edit budget: Budget) -> List<Ledger> fails OutOfBudget {
   require net.start.all(count => count == 0)
+  claim never panics except ["deep recursion"]
+  claim terminates
+  claim budget.remains_of(old budget) and if succeeds { budget.left < old budget.left }
+  claim if succeeds { are_rays(net, rays.all_fixed(net), result) }
 
   var rows = echelon.conserved(net, edit budget)
   var is_fixed = List.filled(net.start.size, false)
-  for row in rows { is_fixed[row.home] = true }
-  while cheapest_place(rows, is_fixed, edit budget) is some(place) {
-    fix(edit rows, place, is_fixed, edit budget)
+  for done, row in rows {
+    invariant is_fixed.size == net.start.size
+    invariant every place, fixed in is_fixed {
+      fixed == any at in 0..done { rows[at].home == place }
+    }
+
+    is_fixed[row.home] = true
+  }
+
+  proof rays.basis_is_rays(net, is_fixed, rows)
+  loop {
+    decreases max(budget.left, 0)
+    invariant are_rays(net, is_fixed, rows)
+
+    prove every row in rows { has_only_places(row, is_fixed.size) } by {
+      numbered_net.only_weights_are_left(net, row.weighting())
+    }
+
+    place = cheapest_place(rows, is_fixed, edit budget) else break
+    fix(edit rows, place, is_fixed, edit budget, proof_only(net))
     is_fixed[place] = true
   }
 
+  // Each row was paid for as it was made, at a price that covers this.
+  spec unsorted = rows
+  rows.sort_by(row => row.weights.keys().sorted())
+  proof rays.order_is_free(net, is_fixed, rows, unsorted)
+  prove is_fixed == rays.all_fixed(net)
   rows
 }
 
@@ -32,11 +63,29 @@ pub fn pools(net: NumberedNet, edit budget: Budget) -> List<Ledger> fails OutOfB
 // order, a net with few pools could have enormously many rows before its last place.
 fn cheapest_place(rows: [Ledger], is_fixed: [Bool], edit budget: Budget) -> Size?
     fails OutOfBudget {
+  proved require every row in rows { has_only_places(row, is_fixed.size) }
+  claim never panics
+  claim budget.remains_of(old budget) and if succeeds { budget.left < old budget.left }
+  claim if succeeds {
+    if result is some(place) {
+      place < is_fixed.size
+    } else {
+      every fixed in is_fixed { fixed }
+    }
+  }
+
   budget.spend_each(is_fixed.size, 4)
   var tallies = List.filled(is_fixed.size, Tally {})
-  for row in rows {
+  for done, row in rows {
+    invariant tallies.size == is_fixed.size
+      and every tally in tallies { tally.positive + tally.negative <= done }
+
     budget.spend(row.weights.size)
     for place, weight in row.weights {
+      invariant tallies.size == is_fixed.size and every each, tally in tallies {
+        tally.positive + tally.negative <= if _rest.has(each) { done } else { done + 1 }
+      }
+
       if weight.negative { tallies[place].negative += 1 } else { tallies[place].positive += 1 }
     }
   }
@@ -54,53 +103,127 @@ fn cheapest_place(rows: [Ledger], is_fixed: [Bool], edit budget: Budget) -> Size
 fn Tally.added_rows(self) -> i128 { i128(@positive) * @negative - @negative }
 
 // Replaces the rows that are negative in a place with blends that have nothing there.
-fn fix(edit rows: List<Ledger>, place: Size, is_fixed: [Bool], edit budget: Budget)
-    fails OutOfBudget {
-  budget.spend_each(rows.size, 2 * lookup_cost)
-  var positive = List<Size>(), negative = List<Size>()
-  for at, row in rows {
-    sign = row.sign(place)
-    if sign > 0 { positive.push(at) } else if sign < 0 { negative.push(at) }
-  }
+fn fix(
+  edit rows: List<Ledger>,
+  place: Size,
+  is_fixed: [Bool],
+  edit budget: Budget,
+  net: ProofOnly<NumberedNet>,
+) fails OutOfBudget {
+  proved require are_rays(net, is_fixed, rows) and place < is_fixed.size
+  proved require every row in rows { has_only_places(row, is_fixed.size) }
+  claim never panics except ["deep recursion"]
+  claim terminates
+  claim budget.remains_of(old budget)
+  claim if succeeds { are_rays(net, is_fixed.with_item_at(place, true), rows) }
 
+  pairs = adjacent_pairs(rows, place, is_fixed, edit budget)
   var blends = List<Ledger>()
-  for first in positive {
-    for second in negative {
-      if not are_adjacent(rows, first, second, is_fixed, edit budget) { continue }
-      var blend = ledger.copy_of(rows[first], edit budget)
-      ledger.clear(edit blend, rows[second], place, edit budget)
-      blends.push(blend)
-    }
+  for done, pair in pairs {
+    invariant blends.size == done and are_children(net, blends, pairs, rows, is_fixed, place)
+
+    var blend = ledger.copy_of(rows[pair.positive], edit budget)
+    spec parent = blend
+    prove ledger.keeps_home(parent, rows[pair.negative], place)
+    ledger.clear(edit blend, rows[pair.negative], place, edit budget)
+    proof adjacency.blend_is_child(net, is_fixed, blend, parent, rows[pair.negative], place)
+    blends.push(blend)
   }
 
+  spec earlier = rows
   rows.retain(row => row.sign(place) >= 0)
+  proof adjacency.fixing_leaves_rays(net, is_fixed, earlier, place, pairs, rows, blends)
   rows.append(blends)
 }
 
-// Returns whether every other row counts a fixed place that these two don't. If not, their blend
-// would be a sum of other rows.
-fn are_adjacent(
-  rows: [Ledger],
-  first: Size,
-  second: Size,
-  is_fixed: [Bool],
-  edit budget: Budget,
-) -> Bool fails OutOfBudget {
+// Returns the pairs that have no third row between them. Any other pair's blend would be a sum of
+// other rows.
+fn adjacent_pairs(rows: [Ledger], place: Size, is_fixed: [Bool], edit budget: Budget) -> List<Pair>
+    fails OutOfBudget {
+  proved require every row in rows { has_only_places(row, is_fixed.size) }
+  claim never panics
+  claim budget.remains_of(old budget)
+  claim if succeeds { are_all_pairs(result, rows, is_fixed, place) }
+
+  budget.spend_each(rows.size, 3 * lookup_cost)
+  var negatives = List<Size>()
   for at, row in rows {
-    if at == first or at == second { continue }
-    if is_within_pair(row, rows[first], rows[second], is_fixed, edit budget) { return false }
+    invariant every later, each in negatives {
+      each < at
+        and rows[each].weight(place) < 0
+        and every earlier in 0..later { negatives[earlier] < each }
+    }
+
+    invariant every each in 0..at { rows[each].weight(place) >= 0 or negatives.has(each) }
+
+    if row.sign(place) < 0 { negatives.push(at) }
+  }
+
+  var pairs = List<Pair>()
+  for positive, row in rows {
+    invariant are_pairs(pairs, rows, is_fixed, place)
+      and every pair in pairs { pair.positive < positive }
+    invariant every each in 0..positive {
+      has_partners(pairs, rows, is_fixed, place, each, negatives)
+    }
+
+    if row.sign(place) <= 0 { continue }
+    for done, negative in negatives {
+      invariant are_pairs(pairs, rows, is_fixed, place) and every pair in pairs {
+        pair.positive < positive
+          or (pair.positive == positive and negatives[..done].has(pair.negative))
+      }
+
+      invariant every each in 0..positive {
+        has_partners(pairs, rows, is_fixed, place, each, negatives)
+      }
+
+      invariant has_partners(pairs, rows, is_fixed, place, positive, negatives[..done])
+
+      budget.spend(pair_cost)
+      pair = Pair { positive, negative }
+      if has_none_between(rows, pair, is_fixed, edit budget) { pairs.push(pair) }
+    }
+  }
+
+  pairs
+}
+
+fn has_none_between(rows: [Ledger], pair: Pair, is_fixed: [Bool], edit budget: Budget) -> Bool
+    fails OutOfBudget {
+  proved require pair.positive < rows.size and pair.negative < rows.size
+  proved require every row in rows { has_only_places(row, is_fixed.size) }
+  claim never panics
+  claim budget.remains_of(old budget)
+  claim if succeeds {
+    result == adjacency.have_none_between(rows, is_fixed, pair.positive, pair.negative)
+  }
+
+  for at, row in rows {
+    if at == pair.positive or at == pair.negative { continue }
+    if lies_between(row, rows[pair.positive], rows[pair.negative], is_fixed, edit budget) {
+      return false
+    }
   }
 
   true
 }
 
-fn is_within_pair(
+// Returns whether each fixed place that a row counts is counted by one of two others.
+fn lies_between(
   row: Ledger,
   first: Ledger,
   second: Ledger,
   is_fixed: [Bool],
   edit budget: Budget,
 ) -> Bool fails OutOfBudget {
+  proved require has_only_places(row, is_fixed.size)
+  claim never panics
+  claim budget.remains_of(old budget)
+  claim if succeeds {
+    result == is_between(row.weighting(), first.weighting(), second.weighting(), is_fixed)
+  }
+
   for place, _ in row.weights {
     budget.spend(lookup_cost)
     if is_fixed[place] and not first.weights.has(place) and not second.weights.has(place) {
@@ -109,4 +232,24 @@ fn is_within_pair(
   }
 
   true
+}
+
+spec fn has_only_places(row: Ledger, width: Int) -> Bool {
+  every column, _ in row.weights { 0 <= column < width }
+}
+
+// Whether a row is paired with each of these others that it's adjacent to.
+spec fn has_partners(
+  pairs: [Pair],
+  rows: [Ledger],
+  is_fixed: [Bool],
+  place: Int,
+  positive: Int,
+  negatives: [Size],
+) -> Bool {
+  every negative in negatives {
+    if are_adjacent(rows, is_fixed, place, positive, negative) {
+      has_pair(pairs, positive, negative)
+    }
+  }
 }

@@ -120,6 +120,16 @@ pub proof fn admits_cleared_by(
   admits_blend(net, done, total.cleared_by(other, column), recipe, total, other)
 }
 
+// From an empty start, a conserved total has nothing in its other columns.
+pub proof fn only_weights_are_left(net: NumberedNet, total: Columns) {
+  require net.admits(total, net.rules.size), every count in net.start { count == 0 }
+  claim every column: Int { net.is_place(column) or total.weight(column) == 0 } by {
+    if column < 0 or column >= net.start.size + net.rules.size {
+      prove net.measure(total, column) == 0
+    }
+  }
+}
+
 proof fn measure_is_linear(
   net: NumberedNet,
   column: Int,

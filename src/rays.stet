@@ -81,6 +81,19 @@ pub spec fn is_apart_from(row: Ledger, other: Ledger, is_fixed: [Bool]) -> Bool 
     and not is_within(other.weighting(), row.weighting(), is_fixed)
 }
 
+pub spec fn all_fixed(net: NumberedNet) -> [Bool] {
+  opaque
+
+  claim result.size == net.start.size and every fixed in result { fixed }
+
+  net.start.map(_ => true)
+}
+
+pub proof fn order_is_free(net: NumberedNet, is_fixed: [Bool], rows: [Ledger], earlier: [Ledger]) {
+  require are_rays(net, is_fixed, earlier), is_permutation(rows, earlier), are_apart(rows, is_fixed)
+  claim are_rays(net, is_fixed, rows)
+}
+
 // The first rays are a basis, with just its homes fixed.
 pub proof fn basis_is_rays(net: NumberedNet, is_fixed: [Bool], rows: [Ledger]) {
   require echelon.is_basis(net, rows, net.rules.size), is_fixed.size == net.start.size
