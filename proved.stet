@@ -94,3 +94,36 @@ pub fn is_never_surprised(
   if analysis.bound(place) is :at_most(most) and marking.tokens(place) > most { return false }
   analysis.can_cover(target) or not marking.covers(target)
 }
+
+// Nor do they fill a place beyond its ceiling.
+pub fn stays_under_ceiling(
+  net: Net<Text, Text>,
+  start: Marking<Text>,
+  budget: Int,
+  run: [Text],
+  place: Text,
+) -> Bool {
+  claim if succeeds { result }
+
+  ceiling = net.ceilings(start, budget).ceiling(place) else return true
+  var marking = copy start
+  fire_all(net, edit marking, run)
+  spec witness = petri.Run<Text> { steps: run }
+  prove net.can_run(start, witness.steps) and net.can_hold(start, place, marking.tokens(place))
+  marking.tokens(place) <= ceiling.count
+}
+
+// The growth check and the analysis never disagree about a place.
+pub fn growth_agrees(net: Net<Text, Text>, start: Marking<Text>, budget: Int, place: Text) -> Bool {
+  claim if succeeds { result }
+
+  net.growing_places(start, budget).has(place)
+    == net.analyze(start, budget).unbounded_places().has(place)
+}
+
+// A pool is never refused, and is called conserved.
+pub fn accepts_pools(net: Net<Text, Text>, budget: Int) -> Bool {
+  claim if succeeds { result }
+
+  net.pools(budget).all(pool => net.conserves(pool) catch _ { false })
+}

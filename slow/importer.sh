@@ -39,9 +39,32 @@ fn piles<Name: Key + Copy + Owned>(net: Net<Name, Name>, start: Marking<Name>) -
   net.analyze(start, budget: 1000).unbounded_places()
 }
 
+fn growing<Name: Key + Copy + Owned>(net: Net<Name, Name>, start: Marking<Name>) -> List<Name> {
+  claim if succeeds { every place: Name { result.has(place) == net.is_unbounded(start, place) } }
+
+  net.growing_places(start, budget: 1000)
+}
+
+fn room<Name: Key + Copy + Owned>(net: Net<Name, Name>, start: Marking<Name>, place: Name) -> Int? {
+  claim if succeeds and result is some(most) { not net.can_hold(start, place, most + 1) }
+
+  ceiling = try net.ceilings(start, budget: 1000).ceiling(place)
+  ceiling.count
+}
+
+fn pools<Name: Key + Copy + Owned>(net: Net<Name, Name>) -> List<Quantity<Name>> {
+  claim if succeeds { every pool in result { net.balances(pool) } }
+
+  net.pools(budget: 1000)
+}
+
 fn use_net<Name: Key + Copy + Owned>(net: Net<Name, Name>) {
   Console.print("{totals(net).size} {piles(net, Marking<Name>.new()).size}") catch _ {}
   Console.print("{totals(net).map(total => judge(net, total))}") catch _ {}
+  Console.print("{pools(net).size} {growing(net, Marking<Name>.new()).size}") catch _ {}
+  for place in net.places() {
+    Console.print("{room(net, Marking<Name>.new(), place) is none}") catch _ {}
+  }
 }
 
 fn main() {

@@ -2,7 +2,7 @@
 // is compiled.
 
 import ./ledger { Ledger, has_sign_of }
-import ./numbered_net { Columns, NumberedNet }
+import ./numbered_net { Columns, NumberedNet, is_column }
 import ./rays {
   are_apart, are_rays, breadth, is_anchored, is_apart_from, is_between, is_in_cone, is_member,
   is_within, peel,
@@ -109,6 +109,7 @@ pub proof fn blend_is_child(
   second: Ledger,
   place: Int,
 ) {
+  require is_column(place)
   require is_member(net, is_fixed, first), is_member(net, is_fixed, second)
   require second.weight(place) < 0 < first.weight(place),
     ledger.is_blend(blend, first, second, place)
@@ -140,6 +141,7 @@ spec fn child_of(
 ) -> Columns {
   opaque
 
+  require is_column(place)
   require is_member(net, is_fixed, first),
     is_member(net, is_fixed, second),
     are_opposed(first, second, place)
@@ -184,6 +186,7 @@ spec fn narrower_child(
 ) -> Columns {
   opaque
 
+  require is_column(place)
   require is_member(net, is_fixed, row),
     is_member(net, is_fixed, mate),
     is_member(net, is_fixed, rival)
@@ -397,6 +400,7 @@ proof fn fixing_leaves_apart(
   kept: [Ledger],
   blends: [Ledger],
 ) {
+  require is_fixed.size == net.start.size
   require are_apart(rows, is_fixed),
     0 <= place < is_fixed.size,
     are_pairs(pairs, rows, is_fixed, place)

@@ -226,6 +226,18 @@ fn Net.rules(self) -> List<Rule> {
     invariant every done, rule in rules { @arcs.value_at(done).are_numbered_as(rule, @place_set) }
 
     arcs = @arcs.value_at(step)
+
+    // An importer needs these written out, to prove that `numbered` never panics.
+    proof {
+      prove every place, _ in arcs.inputs.counts {
+        arcs.inputs.tokens(place) > 0 and @place_set.has(place)
+      }
+
+      prove every place, _ in arcs.outputs.counts {
+        arcs.outputs.tokens(place) > 0 and @place_set.has(place)
+      }
+    }
+
     rules.push(Rule {
       inputs: numbered(@place_set, arcs.inputs),
       outputs: numbered(@place_set, arcs.outputs),

@@ -24,10 +24,7 @@ pub data Ceiling<Place: Key + Copy + Owned> { count: Count, reason: Quantity<Pla
 
 // The ceilings of a net's places, from one starting marking.
 pub type Ceilings<Place: Key + Copy + Owned> { places: Set<Place>, limits: List<Limit?> }
-  claim @limits.size == @places.size
-  claim every found in @limits {
-    if found is some(limit) { limit.count.value() >= 0 }
-  }
+  where limits.size == places.size
 
 // Works out each place's ceiling, which is the least limit on it from any total with positive
 // weights that no transition raises. The budget is in the same units as `analyze`'s.

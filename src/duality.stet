@@ -3,7 +3,7 @@
 
 import ./echelon { avoids_homes, is_basis }
 import ./ledger { Ledger }
-import ./numbered_net { Columns, NumberedNet, value_column }
+import ./numbered_net { Columns, NumberedNet, is_column, value_column }
 import ./runs { Run, can_hold, can_run, effect }
 
 // Whether a total has no negative weight, and no rule raises it.
@@ -87,6 +87,7 @@ pub proof fn total_limits_place(net: NumberedNet, total: Columns, place: Int, co
 // A total that's negative at no home is a sum of the rows, so it has any sign that they all share.
 // This takes the first `count` rows out of it, one at a time.
 proof fn shares_sign(net: NumberedNet, rows: [Ledger], total: Columns, column: Int, count: Int) {
+  require is_column(column)
   require is_basis(net, rows, 0), net.admits(total, 0), 0 <= count <= rows.size
   require every at, row in rows {
     if at < count { total.weight(row.home) >= 0 } else { total.weight(row.home) == 0 }
@@ -131,6 +132,7 @@ pub proof fn row_gives_least(net: NumberedNet, rows: [Ledger], at: Int, count: I
 // If no row is positive in a column, a total that never rises has nothing there. So it has no part
 // of a row that's negative there.
 pub proof fn column_rules_out(net: NumberedNet, rows: [Ledger], column: Int) {
+  require is_column(column)
   require is_basis(net, rows, 0), every row in rows { row.weight(column) <= 0 }
   claim no_total_counts(net, column)
   claim every row in rows { row.weight(column) == 0 or no_total_counts(net, row.home) }

@@ -3,7 +3,7 @@
 import ./budget { Budget, OutOfBudget }
 import ./elimination { is_echelon }
 import ./ledger { Ledger, has_sign_of, lookup_cost }
-import ./numbered_net { Columns, NumberedNet }
+import ./numbered_net { Columns, NumberedNet, is_column }
 
 // Blends the pivot into each other row that has this column, so that only the pivot has it.
 pub fn clear_column(edit rows: List<Ledger>, pivot: Size, column: Int, edit budget: Budget)
@@ -178,6 +178,7 @@ proof fn column_replaces_home(
   pivot: Int,
   column: Int,
 ) {
+  require is_column(column)
   require is_basis(net, earlier, done), are_cleared(rows, earlier, pivot, column)
   claim every at, row in rows {
     if at != pivot {
@@ -209,6 +210,7 @@ proof fn column_pins(
   column: Int,
   total: Columns,
 ) {
+  require is_column(column)
   require is_basis(net, rows, done), 0 <= pivot < rows.size, rows[pivot].weight(column) != 0
   require net.admits(total, done), total.weight(column) == 0
   require every at, row in rows { at == pivot or total.weight(row.home) == 0 }

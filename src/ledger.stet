@@ -2,7 +2,7 @@
 
 import big { Integer }
 import ./budget { Budget, OutOfBudget }
-import ./numbered_net { NumberedNet, value_column }
+import ./numbered_net { NumberedNet, is_column, value_column }
 import ./row { Row }
 import ./states { Rule }
 import ./weighting { Recipe }
@@ -167,6 +167,7 @@ pub proof fn blend_is_admitted(
   pivot: Ledger,
   column: Int,
 ) {
+  require is_column(column)
   require is_blend(row, earlier, pivot, column)
   require net.admits(earlier.weighting(), done), net.admits(pivot.weighting(), done)
   claim net.admits(row.weighting(), done) and row.weight(column) == 0 and row.home == earlier.home
@@ -193,6 +194,7 @@ pub proof fn sign_of_blend(row: Ledger, earlier: Ledger, pivot: Ledger, column: 
   spec cross =
     pivot.weight(column) * earlier.weight(other) - earlier.weight(column) * pivot.weight(other)
 
+  require is_column(column), is_column(other)
   require is_blend(row, earlier, pivot, column), pivot.weight(column) != 0
 
   claim has_sign_of(row.weight(other), if pivot.weight(column) > 0 { cross } else { -cross })

@@ -13,6 +13,9 @@ pub const value_column = -1
 
 pub fn NumberedNet.is_place(self, column: Int) -> Bool { 0 <= column < @start.size }
 
+// A proof's own Ints have no limit, but a column's number has to fit in 64 bits.
+pub spec fn is_column(column: Int) -> Bool { Int.min_value() <= column <= Int.max_value() }
+
 // Numbers of any size, for each column.
 pub type Columns = Weighting<Int>
 
@@ -113,6 +116,7 @@ pub proof fn admits_cleared_by(
   other: Columns,
   column: Int,
 ) {
+  require is_column(column)
   require net.admits(total, done), net.admits(other, done)
   claim net.admits(total.cleared_by(other, column), done)
 

@@ -5,7 +5,7 @@
 
 import ./echelon
 import ./ledger { Ledger, has_sign_of }
-import ./numbered_net { Columns, NumberedNet }
+import ./numbered_net { Columns, NumberedNet, is_column }
 import ./ratios
 
 pub spec fn is_in_cone(net: NumberedNet, is_fixed: [Bool], total: Columns) -> Bool {
@@ -125,6 +125,7 @@ pub proof fn basis_is_rays(net: NumberedNet, is_fixed: [Bool], rows: [Ledger]) {
 
 // How many fixed places a total counts.
 pub spec fn breadth(total: Columns, is_fixed: [Bool]) -> Int {
+  require is_column(is_fixed.size)
   claim result >= 0
 
   fixed = is_fixed.last() else return 0
@@ -133,6 +134,7 @@ pub spec fn breadth(total: Columns, is_fixed: [Bool]) -> Int {
 }
 
 pub proof fn within_is_narrower(total: Columns, other: Columns, is_fixed: [Bool]) {
+  require is_column(is_fixed.size)
   require is_within(total, other, is_fixed)
   decreases is_fixed.size
   claim breadth(total, is_fixed) <= breadth(other, is_fixed)
@@ -147,6 +149,7 @@ pub proof fn within_is_narrower(total: Columns, other: Columns, is_fixed: [Bool]
 spec fn scarcest(total: Columns, part: Columns, anchor: Int, is_fixed: [Bool]) -> Int {
   opaque
 
+  require is_column(is_fixed.size)
   require part.weight(anchor) > 0
   claim part.weight(result) > 0 and (result == anchor or is_fixed.get(result) == true)
   claim every place, fixed in is_fixed {

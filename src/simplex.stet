@@ -13,7 +13,7 @@ import ./numbered_net { NumberedNet, value_column }
 import ./ratios
 
 // A place's ceiling, and a total that gives it.
-pub data Limit { count: Integer, reason: Ledger }
+pub data Limit { count: Integer, reason: Ledger } where not count.negative
 
 // Every total is a blend of these rows. Each has a column, its home, that no other row has, and
 // none has a negative value.
@@ -95,6 +95,9 @@ pub fn Tableau.limit(
   (value, weight) = (reason.get(value_column), reason.get(place))
   ledger.pay_for_products(1, words(value) + words(weight), edit budget)
   division = value.div_rem_floor(weight) else panic("a row counts its home")
+  prove value.value() >= 0 and weight.value() > 0
+  prove division.quotient.value() >= 0
+  prove division.quotient.sign() >= 0
   proof duality.row_gives_least(net, @rows, place, division.quotient.value())
   Limit { count: division.quotient, reason }
 }

@@ -41,6 +41,10 @@ fn use_net<Name: Key + Copy + Owned>(names: [Name]) {
     analysis = net.analyze(marking, budget: 1000)
     Console.print("{analysis.can_cover(marking)} {analysis.unbounded_places().size}")
     for name in net.places() { Console.print("{analysis.bound(name)}") }
+
+    Console.print("{net.pools(budget: 1000).size} {net.growing_places(marking, budget: 1000).size}")
+    ceilings = net.ceilings(marking, budget: 1000)
+    for name in net.places() { Console.print("{ceilings.ceiling(name) is none}") }
   } catch _ {
     Console.print("refused")
   }

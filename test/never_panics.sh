@@ -15,7 +15,7 @@ import nets/petri { Count, Marking, Net, Quantity }
 
 type Stage = queue | idle | busy
 
-// These two call every function of the package. Each name is both a place and a transition.
+// These three call every function of the package. Each name is both a place and a transition.
 fn use_net<Name: Key + Copy + Owned>(
   edit net: Net<Name, Name>,
   name: Name,
@@ -58,11 +58,27 @@ fn use_quantities<Name: Key + Copy + Owned>(
   numbers
 }
 
+fn use_totals<Name: Key + Copy + Owned>(
+  net: Net<Name, Name>,
+  start: Marking<Name>,
+  name: Name,
+  budget: Int,
+) -> List<Bool> {
+  claim never panics except ["deep recursion"]
+
+  [
+    net.pools(budget).is_empty(),
+    net.ceilings(start, budget).ceiling(name) is none,
+    net.growing_places(start, budget).has(name),
+  ]
+}
+
 fn use_both<Name: Key + Copy + Owned>(name: Name) {
   var net = Net<Name, Name>.new()
   Console.print("{use_net(edit net, name, [], 1000)}") catch _ {}
   own = Quantity { weights: Map.of_pairs([(name, 1)]) }
   Console.print("{use_quantities(net, Marking<Name>.new(), own)}") catch _ {}
+  Console.print("{use_totals(net, Marking<Name>.new(), name, 1000)}") catch _ {}
 }
 
 fn main() {
