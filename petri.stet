@@ -9,7 +9,6 @@ import big
 import ./src/budget { Budget, OutOfBudget }
 import ./src/closure
 import ./src/cone
-import ./src/divisors
 import ./src/duality
 import ./src/elimination
 import ./src/karp_miller

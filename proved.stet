@@ -108,8 +108,6 @@ pub fn stays_under_ceiling(
   ceiling = net.ceilings(start, budget).ceiling(place) else return true
   var marking = copy start
   fire_all(net, edit marking, run)
-  spec witness = petri.Run<Text> { steps: run }
-  prove net.can_run(start, witness.steps) and net.can_hold(start, place, marking.tokens(place))
   marking.tokens(place) <= ceiling.count
 }
 

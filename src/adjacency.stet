@@ -273,10 +273,7 @@ proof fn all_are_served(
         and rows.find_where(
           row => row.weight(place) < 0 and is_within(row.weighting(), total, is_fixed)
         ) is some(negative) {
-      if have_none_between(rows, is_fixed, positive, negative) {
-        prove are_adjacent(rows, is_fixed, place, positive, negative)
-          and has_pair(pairs, positive, negative)
-      } else {
+      if not have_none_between(rows, is_fixed, positive, negative) {
         prove every at, rival in rows {
           if at != positive
               and at != negative
@@ -295,7 +292,6 @@ proof fn all_are_served(
             (negative, positive)
           }
 
-          prove is_within(rival.weighting(), total, is_fixed)
           narrower = narrower_child(net, is_fixed, rows[own], rows[mate], rival, place)
           rays.within_is_narrower(narrower, total, is_fixed)
           all_are_served(net, is_fixed, rows, pairs, place, narrower)
@@ -328,7 +324,6 @@ proof fn has_both_signs(
 
   if rows.first_where(row => is_within(row.weighting(), total, is_fixed)) is some(row) {
     rest = peel(net, is_fixed, total, row.weighting(), row.home).rest
-    prove has_sign_of(rest.weight(place), -row.weight(place))
     rays.some_ray_shares_sign(net, is_fixed, rows, rest, place)
   }
 }
@@ -368,7 +363,6 @@ pub proof fn fixing_leaves_rays(
         or any row in blends { is_within(row.weighting(), total, now_fixed) }
     }
   } by {
-    prove is_in_cone(net, is_fixed, total) and total.weight(place) >= 0
     prove every part: Columns {
       if is_within(part, total, is_fixed) and (part.weight(place) == 0 or total.weight(place) > 0) {
         is_within(part, total, now_fixed)
@@ -409,13 +403,6 @@ proof fn fixing_leaves_apart(
   claim are_apart(kept + blends, is_fixed.with_item_at(place, true))
 
   now_fixed = is_fixed.with_item_at(place, true)
-  prove every part: Columns {
-    every total: Columns {
-      if is_within(part, total, now_fixed) {
-        is_within(part, total, is_fixed) and (part.weight(place) == 0 or total.weight(place) != 0)
-      }
-    }
-  }
 
   prove are_apart(kept, now_fixed)
   prove every at, blend in blends {
@@ -426,12 +413,6 @@ proof fn fixing_leaves_apart(
     }
   } by {
     prove have_none_between(rows, is_fixed, pairs[at].positive, pairs[at].negative)
-    prove is_between(
-      row.weighting(),
-      rows[pairs[at].positive].weighting(),
-      rows[pairs[at].negative].weighting(),
-      is_fixed,
-    )
   }
 
   prove every at, blend in blends {
@@ -443,6 +424,7 @@ proof fn fixing_leaves_apart(
     prove not is_within(blend.weighting(), row.weighting(), is_fixed)
   }
 
+  // So one blend is only within another if they have the same parents.
   prove every at, blend in blends {
     every other, wider in blends {
       if is_within(blend.weighting(), wider.weighting(), is_fixed) { at == other }
@@ -451,10 +433,5 @@ proof fn fixing_leaves_apart(
     prove is_within(rows[pairs[at].positive].weighting(), wider.weighting(), is_fixed)
     prove is_within(rows[pairs[at].negative].weighting(), wider.weighting(), is_fixed)
     prove pairs[at] == pairs[other]
-  }
-
-  prove are_apart(blends, now_fixed)
-  prove every row in kept {
-    every blend in blends { is_apart_from(row, blend, now_fixed) }
   }
 }

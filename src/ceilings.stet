@@ -197,14 +197,9 @@ proof fn rises_alike<Place: Key + Copy + Owned, Transition: Key + Copy + Owned>(
 
   columns_agree(net, start, by_number, weighting, total)
   if net.never_raises(weighting) {
-    prove every held in start.counts.entry_list() { held.value * weighting.weight(held.key) >= 0 }
     prove every column: Int { total.weight(column) >= 0 } by {
-      step = column - net.place_set.size
       if by_number.is_place(column) {
         prove total.weight(column) == weighting.weight(net.place_set.key_at(column))
-      } else if 0 <= step < net.arcs.size {
-        prove total.weight(column)
-          == -weighting.imbalance(net.arcs.value_at(step).inputs, net.arcs.value_at(step).outputs)
       }
     }
   }
@@ -230,9 +225,6 @@ proof fn limit_is_ceiling<Place: Key + Copy + Owned, Transition: Key + Copy + Ow
   } by {
     total = by_number.completed(columns_of(places, other, places.size))
     rises_alike(net, start, by_number, other, total)
-    prove total.weight(number) == other.weight(place)
-    prove found is some(limit)
-      and limit.count.value() * total.weight(number) <= total.weight(value_column)
   }
 
   if found is some(limit) {

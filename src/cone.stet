@@ -77,9 +77,6 @@ fn cheapest_place(rows: [Ledger], is_fixed: [Bool], edit budget: Budget) -> Size
   budget.spend_each(is_fixed.size, 4)
   var tallies = List.filled(is_fixed.size, Tally {})
   for done, row in rows {
-    invariant tallies.size == is_fixed.size
-      and every tally in tallies { tally.positive + tally.negative <= done }
-
     budget.spend(row.weights.size)
     for place, weight in row.weights {
       invariant tallies.size == is_fixed.size and every each, tally in tallies {
@@ -161,12 +158,6 @@ fn adjacent_pairs(rows: [Ledger], place: Size, is_fixed: [Bool], edit budget: Bu
 
   var pairs = List<Pair>()
   for positive, row in rows {
-    invariant are_pairs(pairs, rows, is_fixed, place)
-      and every pair in pairs { pair.positive < positive }
-    invariant every each in 0..positive {
-      has_partners(pairs, rows, is_fixed, place, each, negatives)
-    }
-
     if row.sign(place) <= 0 { continue }
     for done, negative in negatives {
       invariant are_pairs(pairs, rows, is_fixed, place) and every pair in pairs {

@@ -1,7 +1,7 @@
 // Why a total that no rule raises limits a place, and why the simplex method ends with the least
 // such limit. None of this is compiled.
 
-import ./echelon { avoids_homes, is_basis }
+import ./echelon { is_basis }
 import ./ledger { Ledger }
 import ./numbered_net { Columns, NumberedNet, is_column, value_column }
 import ./runs { Run, can_hold, can_run, effect }
@@ -65,22 +65,19 @@ pub proof fn total_limits_place(net: NumberedNet, total: Columns, place: Int, co
   require count > total.weight(value_column) / total.weight(place)
   claim not can_hold(net.rules, net.start, place, count)
 
-  prove total.weight(place) * count > total.weight(value_column)
   prove every run: Run {
     if can_run(net.rules, net.start, run.steps) {
       net.start[place] + effect(net.rules, run.steps, place) < count
     }
   } by {
     value_only_falls(net, total, run.steps)
+
+    // No other place can make up for this one, since no count is negative.
     prove every each in range_list(0, net.start.size) {
       total.weight(each) * (net.entry(each, value_column) + effect(net.rules, run.steps, each)) >= 0
     } by {
       prove runs.need(net.rules, run.steps, each) <= net.start[each]
     }
-
-    prove total.weight(place)
-        * (net.entry(place, value_column) + effect(net.rules, run.steps, place))
-      <= value_after(net, total, run.steps)
   }
 }
 
@@ -102,10 +99,6 @@ proof fn shares_sign(net: NumberedNet, rows: [Ledger], total: Columns, column: I
     rest = total.cleared_by(row.weighting(), row.home)
     numbered_net.admits_cleared_by(net, 0, total, row.weighting(), row.home)
     shares_sign(net, rows, rest, column, count - 1)
-    prove row.weight(row.home) * total.weight(column)
-      == rest.weight(column) + total.weight(row.home) * row.weight(column)
-  } else {
-    prove avoids_homes(total, rows) and total.is_zero()
   }
 }
 
@@ -151,7 +144,6 @@ pub proof fn column_rules_out(net: NumberedNet, rows: [Ledger], column: Int) {
     } by {
       numbered_net.admits_cleared_by(net, 0, total, row.weighting(), row.home)
       shares_sign(net, rows, total.cleared_by(row.weighting(), row.home), column, rows.size)
-      prove total.weight(column) == 0
     }
   }
 }

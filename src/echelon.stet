@@ -17,13 +17,7 @@ pub fn clear_column(edit rows: List<Ledger>, pivot: Size, column: Int, edit budg
   spec earlier = rows
   budget.spend_each(rows.size, lookup_cost)
   for at in 0..rows.size {
-    invariant rows.size == earlier.size and identical(rows[pivot], earlier[pivot])
     invariant every each in at..rows.size { identical(rows[each], earlier[each]) }
-    invariant every each in 0..at {
-      each == pivot
-        or not is_echelon(earlier)
-        or is_cleared(rows[each], earlier[each], earlier[pivot], column)
-    }
 
     if at == pivot or rows[at].sign(column) == 0 { continue }
     rows.edit_two(
@@ -46,6 +40,7 @@ pub fn conserved(net: NumberedNet, edit budget: Budget) -> List<Ledger> fails Ou
   var rows = ledger.of_places(net, edit budget)
   proof places_are_basis(net, rows)
   for step in 0..net.rules.size {
+    // The rows are a basis of the totals that the rules so far don't change.
     invariant is_basis(net, rows, step) and every row in rows { net.is_place(row.home) }
 
     spec earlier = rows
@@ -130,11 +125,6 @@ pub proof fn places_are_basis(net: NumberedNet, rows: [Ledger]) {
     prove row.weighting().weight(place) == 1
     prove every column: Int {
       net.measure(row.weighting(), column) == net.entry(place, column)
-    } by {
-      prove every each in range_list(0, net.start.size) {
-        row.weighting().weight(each) * net.entry(each, column)
-          == if each == place { net.entry(place, column) } else { 0 }
-      }
     }
   }
 
@@ -144,8 +134,6 @@ pub proof fn places_are_basis(net: NumberedNet, rows: [Ledger]) {
     prove every place in 0..net.start.size {
       rows[place].home == place and total.weight(place) == 0
     }
-
-    prove every column: Int { net.measure(total, column) == 0 }
   }
 }
 
@@ -221,7 +209,6 @@ proof fn column_pins(
   numbered_net.admits_cleared_by(net, done, total, row.weighting(), row.home)
   prove avoids_homes(rest, rows)
   prove rest.is_zero()
-  prove rest.weight(column) == 0
   prove total.weight(row.home) == 0
 }
 
@@ -239,9 +226,6 @@ proof fn removal_leaves_basis(
 
   left = rows.without(pivot)
   column_replaces_home(net, step, rows, earlier, pivot, net.start.size + step)
-  prove every at, row in earlier {
-    at == pivot or row.home == left[if at < pivot { at } else { at - 1 }].home
-  }
 
   prove every total: Columns {
     if net.admits(total, step + 1) and avoids_homes(total, left) { total.is_zero() }
@@ -266,9 +250,6 @@ pub proof fn move_leaves_basis(
 
   later = rows.with_item_at(pivot, moved)
   column_replaces_home(net, 0, rows, earlier, pivot, moved.home)
-  prove every at, row in earlier {
-    later[at].home == if at == pivot { moved.home } else { row.home }
-  }
 
   prove every total: Columns {
     if net.admits(total, 0) and avoids_homes(total, later) { total.is_zero() }

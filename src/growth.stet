@@ -73,9 +73,7 @@ proof fn grows_alike<Place: Key + Copy + Owned, Transition: Key + Copy + Owned>(
       holds_alike(net, start, rules, first, number, many.value)
     }
   } else {
-    prove every run: Run<Transition> { net.tokens_after(start, run.steps, place) == 0 } by {
-      stays_empty(net, start, run.steps, place)
-    }
+    prove every run: Run<Transition> { net.tokens_after(start, run.steps, place) == 0 }
 
     prove not net.can_hold(start, place, Amount { value: 1 }.value)
   }

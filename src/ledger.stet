@@ -39,7 +39,6 @@ pub fn of_places(net: NumberedNet, edit budget: Budget) -> List<Ledger> fails Ou
   }
 
   for step, rule in net.rules {
-    invariant rows.size == net.start.size
     invariant every place, row in rows { is_of_place(net, row, place, step) }
 
     budget.spend_each(rule.inputs.counts.size + rule.outputs.counts.size, number_cost)
@@ -207,11 +206,7 @@ pub proof fn sign_of_blend(row: Ledger, earlier: Ledger, pivot: Ledger, column: 
       has_sign_of(row.weight(other), if pivot.weight(column) > 0 { cross } else { -cross })
     }
   } by {
-    prove recipe.scale * row.weighting().weight(other)
-      == recipe.own * earlier.weight(other) + recipe.other * pivot.weight(other)
-    prove pivot.weight(column) * (recipe.scale * row.weight(other)) == recipe.own * cross
     prove has_sign_of(recipe.own * cross, cross)
-    prove has_sign_of(recipe.scale * row.weight(other), row.weight(other))
   }
 }
 

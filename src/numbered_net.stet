@@ -103,9 +103,6 @@ pub proof fn admits_blend(
     if not net.is_place(column) { blend.weight(column) == net.measure(blend, column) }
   } by {
     measure_is_linear(net, column, blend, recipe, first, second)
-    prove first.weight(column) == net.measure(first, column)
-    prove second.weight(column) == net.measure(second, column)
-    prove recipe.scale * blend.weight(column) == recipe.scale * net.measure(blend, column)
   }
 }
 

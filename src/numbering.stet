@@ -116,14 +116,6 @@ proof fn value_by_numbers<Place: Key + Copy + Owned>(
 
   numbers = range_list(0, places.size)
   holdings = marking.counts.entry_list()
-  prove every number in numbers {
-    total.weight(number) * tokens_at(marking, places, number)
-      == holdings.sum(held => if (places.position(held.key) else -1) == number {
-        total.weight(number) * held.value
-      } else {
-        0
-      })
-  }
 
   prove every held in holdings {
     held.value * weighting.weight(held.key)

@@ -63,9 +63,6 @@ pub fn Net.pools(self, budget: Int) -> List<Quantity<Place>> fails PoolError<Pla
   var pools = List<Quantity<Place>>()
   for done, row in rows {
     invariant pools.size == done
-    invariant every at, pool in pools {
-      has_weights_of(pool.weighting(), @place_set, rows[at].weighting())
-    }
 
     pool = unnumbered(@place_set, row) catch e {
       proof ray_is_pool(
@@ -95,15 +92,11 @@ pub fn Net.pools(self, budget: Int) -> List<Quantity<Place>> fails PoolError<Pla
     }
   } by {
     pool_is_ray(self, empty, by_number, rows, wanted)
-    prove every at, row in rows {
-      if has_weights_of(wanted, @place_set, row.weighting()) { pools[at].matches(wanted) }
-    }
   }
 
   prove every later, pool in pools {
     every at in 0..later { not pool.matches(pools[at].weighting()) }
   } by {
-    prove rays.is_apart_from(rows[at], rows[later], rays.all_fixed(by_number))
     counts_alike(
       @place_set,
       rays.all_fixed(by_number),

@@ -58,20 +58,7 @@ proof fn conserves_alike<Place: Key + Copy + Owned, Transition: Key + Copy + Own
       and total.weight(number) == weighting.weight(places.key_at(number))
   }
 
-  if net.keeps(weighting, net.arcs.size) {
-    prove every column: Int {
-      if places.size <= column < places.size + net.arcs.size { total.weight(column) == 0 }
-    } by {
-      arcs = net.arcs.value_at(column - places.size)
-      prove weighting.imbalance(arcs.inputs, arcs.outputs) == 0
-    }
-
-    numbered_net.only_weights_are_left(by_number, total)
-    prove weighting.is_zero() == total.is_zero()
-    prove every factor: divisors.Factor { divisors.divides(factor.value, 0) }
-  } else {
-    prove not by_number.admits(total, by_number.rules.size)
-  }
+  if net.keeps(weighting, net.arcs.size) { numbered_net.only_weights_are_left(by_number, total) }
 }
 
 proof fn ray_is_pool<Place: Key + Copy + Owned, Transition: Key + Copy + Owned>(
@@ -96,7 +83,6 @@ proof fn ray_is_pool<Place: Key + Copy + Owned, Transition: Key + Copy + Owned>(
   } by {
     total = by_number.completed(columns_of(places, other, places.size))
     conserves_alike(net, empty, by_number, other, total)
-    counts_alike(places, is_fixed, other, total, weighting, rows[at].weighting())
     rays.ray_is_alone(by_number, is_fixed, rows, at, total)
   }
 }
@@ -115,7 +101,6 @@ proof fn pool_is_ray<Place: Key + Copy + Owned, Transition: Key + Copy + Owned>(
 
   (places, is_fixed) = (net.place_set, rays.all_fixed(by_number))
   total = by_number.completed(columns_of(places, pool, places.size))
-  prove net.conserves_positively(pool) and pool.is_in_lowest_terms()
   conserves_alike(net, empty, by_number, pool, total)
   if rows.find_where(row => rays.is_within(row.weighting(), total, is_fixed)) is some(at) {
     // That ray is a pool too, so it can't count fewer places.
@@ -124,6 +109,5 @@ proof fn pool_is_ray<Place: Key + Copy + Owned, Transition: Key + Copy + Owned>(
     counts_alike(places, is_fixed, pool, total, ray, rows[at].weighting())
     prove not ray.counts_fewer_than(pool)
     rays.ray_is_alone(by_number, is_fixed, rows, at, total)
-    prove has_weights_of(pool, places, rows[at].weighting())
   }
 }

@@ -7,10 +7,6 @@ import ./weighting { Weighting }
 pub proof fn stay_in_order(a: Int, b: Int, c: Int, d: Int, e: Int, f: Int) {
   require b > 0, d > 0, f > 0, a * d <= c * b, c * f <= e * d
   claim a * f <= e * b
-
-  prove a * d * f <= c * b * f
-  prove c * f * b <= e * d * b
-  prove d * (a * f) <= d * (e * b)
 }
 
 // A fraction, with the factors in Bezout's identity that show it to be in lowest terms.
@@ -79,11 +75,6 @@ proof fn lowest_terms_are_least(
   factor = Factor { value: ratio.top }
   prove every place: Int { divides(factor.value, first.weight(place)) } by {
     (own, other) = (first.weight(place), second.weight(place))
-    prove first_scale * own == second_scale * other
-    prove first_scale * (ratio.bottom * own) == first_scale * (ratio.top * other)
-    prove ratio.bottom * own == ratio.top * other
     divisors.divides_product(ratio.top, ratio.top_factor * own + ratio.bottom_factor * other, own)
   }
-
-  prove ratio.top == 1
 }

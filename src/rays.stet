@@ -105,22 +105,6 @@ pub proof fn basis_is_rays(net: NumberedNet, is_fixed: [Bool], rows: [Ledger]) {
   }
 
   claim are_rays(net, is_fixed, rows)
-
-  prove every row in rows {
-    every place, fixed in is_fixed {
-      if fixed and place != row.home { row.weight(place) == 0 }
-    }
-  }
-
-  prove every total: Columns {
-    if net.admits(total, net.rules.size) and not total.is_zero() {
-      any row in rows {
-        total.weight(row.home) != 0 and is_within(row.weighting(), total, is_fixed)
-      }
-    }
-  } by {
-    prove not echelon.avoids_homes(total, rows)
-  }
 }
 
 // How many fixed places a total counts.
@@ -229,12 +213,9 @@ pub proof fn some_ray_shares_sign(
       and has_sign_of(row.weight(place), total.weight(place))
   }
 
-  prove not total.is_zero()
-
   if rows.first_where(row => is_within(row.weighting(), total, is_fixed)) is some(row)
       and not has_sign_of(row.weight(place), total.weight(place)) {
     rest = peel(net, is_fixed, total, row.weighting(), row.home).rest
-    prove has_sign_of(rest.weight(place), total.weight(place))
     within_is_narrower(rest, total, is_fixed)
     some_ray_shares_sign(net, is_fixed, rows, rest, place)
   }
@@ -256,10 +237,8 @@ pub proof fn ray_is_alone(
   }
 
   ray = rows[at].weighting()
-  ray_is_narrowest(net, is_fixed, rows, at, total)
   peeling = peel(net, is_fixed, total, ray, rows[at].home)
   if not peeling.rest.is_zero() { ray_is_narrowest(net, is_fixed, rows, at, peeling.rest) }
-  prove every column: Int { peeling.rest.weight(column) == 0 }
   if total.is_in_lowest_terms() {
     ratios.lowest_terms_are_unique(total, peeling.own, ray, peeling.taken)
   }
@@ -278,6 +257,5 @@ proof fn ray_is_narrowest(
 
   if rows.find_where(row => is_within(row.weighting(), total, is_fixed)) is some(other) {
     prove is_within(rows[other].weighting(), rows[at].weighting(), is_fixed)
-    prove other == at
   }
 }

@@ -117,11 +117,9 @@ pub fn Row.cancel(edit self, imbalance: Integer, pivot: Row<Place>, pivot_imbala
     @weight(@home) > 0
   }
 
-  prove own_factor.value() * common.value() == pivot_imbalance.value() * pivot_imbalance.sign()
   prove common.value()
       * (own_factor.value() * imbalance.value() + pivot_factor.value() * pivot_imbalance.value())
     == 0
-  prove own_factor.value() * imbalance.value() + pivot_factor.value() * pivot_imbalance.value() == 0
   scale = @reduce()
 
   spec recipe = Recipe {

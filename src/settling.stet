@@ -26,6 +26,7 @@ pub fn settle(net: NumberedNet, budget: Int) -> List<Verdict> fails OutOfBudget 
   // use up a large budget while a quick one waits. They get 8/7 of it in all, and spend 5/6 of
   // that.
   for later in reverse 1..21 {
+    // What a failed attempt has settled is still right.
     invariant are_right(net.rules, net.start, verdicts)
 
     attempt(net, edit verdicts, budget >> (3 * later)) catch _ { continue }

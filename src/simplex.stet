@@ -10,7 +10,6 @@ import ./duality { never_rises, no_total_counts, no_total_is_below }
 import ./echelon { is_basis }
 import ./ledger { Ledger, lookup_cost, words }
 import ./numbered_net { NumberedNet, value_column }
-import ./ratios
 
 // A place's ceiling, and a total that gives it.
 pub data Limit { count: Integer, reason: Ledger } where not count.negative
@@ -40,7 +39,6 @@ pub fn limits(net: NumberedNet, edit budget: Budget) -> List<Limit?> fails OutOf
   var tableau = Tableau.new(net, edit budget), found = List<Limit?>()
   for place in 0..net.start.size {
     invariant tableau.is_of(net) and found.size == place
-    invariant every each, limit in found { is_ceiling(net, each, limit) }
 
     var limit = tableau.limit(place, edit budget, proof_only(net))
 
@@ -96,7 +94,6 @@ pub fn Tableau.limit(
   ledger.pay_for_products(1, words(value) + words(weight), edit budget)
   division = value.div_rem_floor(weight) else panic("a row counts its home")
   prove value.value() >= 0 and weight.value() > 0
-  prove division.quotient.value() >= 0
   prove division.quotient.sign() >= 0
   proof duality.row_gives_least(net, @rows, place, division.quotient.value())
   Limit { count: division.quotient, reason }
@@ -138,7 +135,6 @@ fn Tableau.make_home(
   prove every at, row in @rows { row.weight(value_column) >= 0 } by {
     if at != pivot and earlier[at].weight(column) != 0 {
       ledger.sign_of_blend(row, earlier[at], earlier[pivot], column, value_column)
-      prove is_as_tight(earlier[pivot], earlier[at], column)
     }
   }
 
@@ -183,18 +179,6 @@ fn tightest_row(rows: [Ledger], column: Int, edit budget: Budget) -> Size? fails
     if row.sign(column) <= 0 { continue }
     if tightest is some(best) {
       if not is_tighter(row, rows[best], column, edit budget) { continue }
-      prove every each in 0..at {
-        if rows[each].weight(column) > 0 { is_as_tight(row, rows[each], column) }
-      } by {
-        ratios.stay_in_order(
-          row.weight(value_column),
-          row.weight(column),
-          rows[best].weight(value_column),
-          rows[best].weight(column),
-          rows[each].weight(value_column),
-          rows[each].weight(column),
-        )
-      }
     }
 
     tightest = at

@@ -43,12 +43,6 @@ pub proof fn omegas_are_unbounded(rules: [Rule], start: [u64], found: [State]) {
   require every state in found { is_genuine(rules, start, state) }
   claim every place in 0..start.size {
     if has_omega(found, place) { is_unbounded(rules, start, place) }
-  } by {
-    if found.first_where(state => state.get(place) == omega) is some(state) {
-      prove every many: Amount { can_hold(rules, start, place, many.value) } by {
-        prove pumping.is_attained(rules, start, state, many.value)
-      }
-    }
   }
 }
 
