@@ -57,5 +57,5 @@ None.
   another place's. A pool's overflow names the place with that weight.
 - If a ceiling fits and the reason that was found doesn't, the package looks once more for a reason.
   It may still report an overflow where some other reason would fit.
-- The growth check may report an overflow at a place that has a ceiling, but only while some other
-  place isn't settled.
+- The growth check may report an overflow at a place that's settled, but only while some other place
+  isn't.
