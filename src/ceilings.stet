@@ -60,8 +60,9 @@ pub fn Net.ceilings(self, start: Marking<Place>, budget: Int) -> Ceilings<Place>
     }
   }
 
-  // An overflow is only reported if such a reason has a weight, or gives a ceiling, that's too
-  // large.
+  // An overflow is only reported for a place that has a ceiling. This says no more than that, since
+  // any reason has a multiple that's too large. `Ceilings.ceiling` ties it to the one that was
+  // found.
   claim if succeeds {
     every place: Place {
       if result.ceiling(place) fails :overflow(_) { @has_oversized_reason(start, place) }
