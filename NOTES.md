@@ -33,15 +33,27 @@ None.
     size and weights. One that runs out says so, and gives no partial answer.
 20. Their overflows are real: a pool's weight, a ceiling or a weight of its reason, or for the growth
     check, a count that the place can reach.
+21. No firing raises a place to more than its capacity.
+22. A transition that's listed as enabled is never refused as full.
+23. The analysis and the growth check are about the firings that capacities allow. So rules 4, 5, 17
+    and 18 hold of a net with capacities too, even from a start that already holds too many.
 
 ## Other rules
 - Listing a place twice, in a marking or on one side of a transition, adds the counts.
 - An arc of weight 0 is no arc, but its place is still added to the net.
 - Adding a transition that the net already has is refused. Adding a place again does nothing.
 - Places, transitions and a quantity's weights are listed in the order that the net got them.
-- A firing takes its inputs before it adds its outputs. So a catalyst has to be there, and a full
-  place that gets back what it gave doesn't overflow.
-- A transition whose outputs would overflow still counts as enabled. Firing it is refused.
+- A firing takes its inputs before it adds its outputs. So a catalyst has to be there, and a place
+  that gets back what it gave is never too full, and doesn't overflow.
+- A transition whose outputs would overflow still counts as enabled, unless it would also pass a
+  capacity. Firing it is refused.
+- Missing tokens are reported before a full place, and a full place before an overflow, even if
+  they're different places.
+- A place that holds more than its capacity may be lowered, even to a count that's still too many.
+- Lifting a capacity that a place doesn't have does nothing.
+- An analysis or a list of ceilings is of the net as it was. A later change of capacity doesn't reach
+  it.
+- Conserved quantities, pools and ceilings ignore capacities, so a ceiling may be above one.
 - Firing leaves alone any tokens in places that the net doesn't have. An analysis, the ceilings,
   their questions and the growth check refuse them, so that a misspelled place can't give a
   reassuring answer.
