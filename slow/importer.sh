@@ -5,9 +5,6 @@ set -eu
 # A variant with just one case.
 test/importer.sh Lone
 
-# The other kinds of type, which would take the gate's script over a minute.
-test/importer.sh Room Text 'Int?' '(Stage, Int)'
-
 # A program whose own claims rest on the package's has to prove those again, for its own types.
 package=$PWD
 program=$(mktemp -d)

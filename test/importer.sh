@@ -2,7 +2,8 @@
 # Adds the package to a new program, as a user would, and proves that program with each of some
 # place types. A user can't release a program that isn't proved.
 #
-# The arguments are the types to try, if they aren't the usual ones. slow/importer.sh tries more.
+# The arguments are the types to try, if they aren't the usual ones. importer_compound.sh and
+# slow/importer.sh try more.
 set -eu
 
 [ $# -gt 0 ] || set -- u8 Seat Stage
