@@ -2,7 +2,7 @@
 
 pub module
 
-part src/firing, src/conserved, src/basis, src/analysis, src/exactness, src/answers
+part src/capacities, src/firing, src/conserved, src/basis, src/analysis, src/exactness, src/answers
 part src/pools, src/ceilings, src/growth, src/numbering, src/pools_are_rays
 
 import big
@@ -48,9 +48,13 @@ type Arcs<Place: Key + Copy + Owned> { inputs: Marking<Place>, outputs: Marking<
 pub type Net<Place: Key + Copy + Owned, Transition: Key + Copy + Owned> {
   place_set: Set<Place>,
   arcs: Map<Transition, Arcs<Place>>,
+  capacities: Map<Place, Count>,
 }
   // Every arc leads to one of the net's places.
   claim every _, arcs in @arcs { arcs.stay_within(@place_set) }
+
+  // Only the net's places have capacities, so a new place has none.
+  claim every place, _ in @capacities { @place_set.has(place) }
 
 spec fn Arcs.stay_within(self, places: Set<Place>) -> Bool {
   every place: Place {
@@ -61,8 +65,9 @@ spec fn Arcs.stay_within(self, places: Set<Place>) -> Bool {
 // Makes a net with no places and no transitions.
 pub fn Net.new() -> Net<Place, Transition> {
   claim result.places().is_empty() and result.transitions().is_empty()
+  claim every place: Place { result.capacity_of(place) is none }
 
-  Net { place_set: Set(), arcs: Map() }
+  Net { place_set: Set(), arcs: Map(), capacities: Map() }
 }
 
 // Adds a place, unless the net has it. This is only needed for a place that has no arcs.
@@ -72,7 +77,7 @@ pub fn Net.add_place(edit self, place: Place) {
   }
 
   claim @places() == with_place((old self).places(), place)
-  claim identical(@arcs, old @arcs)
+  claim identical(@arcs, old @arcs) and identical(@capacities, old @capacities)
 
   @place_set.add(place)
 }
@@ -101,6 +106,8 @@ pub fn Net.add_transition(
   claim every other: Transition {
     other == transition or identical(@arcs.get(other), (old @arcs).get(other))
   }
+
+  claim identical(@capacities, old @capacities)
 
   // It gains just the places that are listed, even with a weight of 0, and loses none.
   claim if succeeds {
