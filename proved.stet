@@ -25,6 +25,30 @@ pub fn fire_all(net: Net<Text, Text>, edit marking: Marking<Text>, run: [Text])
   }
 }
 
+// A transition that's listed as enabled is never refused as full, or for anything but an overflow.
+pub fn fire_listed(net: Net<Text, Text>, edit marking: Marking<Text>, pick: Int)
+    fails FireError<Text> {
+  claim succeeds or fails :overflow(_)
+
+  if net.enabled(marking).get(pick) is some(transition) { net.fire(edit marking, transition) }
+}
+
+// A place that starts within its capacity stays within it, whatever a user then tries to fire.
+pub fn stays_within_capacity(
+  net: Net<Text, Text>,
+  edit marking: Marking<Text>,
+  attempts: [Text],
+  place: Text,
+) {
+  claim if net.capacity(place) returns some(capacity) and (old marking).tokens(place) <= capacity {
+    marking.tokens(place) <= capacity
+  }
+
+  for transition in attempts {
+    net.fire(edit marking, transition) catch _ {}
+  }
+}
+
 // A quantity that the net conserves keeps its value through any attempts to fire, refused or not.
 pub fn try_all(
   net: Net<Text, Text>,

@@ -4,6 +4,7 @@ type Stage = queue | done
 
 test "a failure's message names the user's own place, or the budget" {
   expect "{FireError<Stage>.not_enough_tokens(:queue)}".contains("queue")
+  expect "{FireError<Stage>.full(:queue)}".contains("queue")
   expect "{FireError<Stage>.overflow(:done)}".contains("done")
   expect "{BuildError<Text>.overflow("salt")}".contains("salt")
   expect "{QueryError<Int>.unknown_place(7)}" == "the net doesn't have the place 7"

@@ -31,6 +31,13 @@ pub fn net(transitions: [Text]) -> Net<Text, Int> {
   made
 }
 
+// The same, with capacities that are written as in "2 a + 0 b".
+pub fn limited(transitions: [Text], capacities: Str) -> Net<Text, Int> {
+  var made = net(transitions)
+  for (place, capacity) in terms(capacities) { made.set_capacity(place, capacity) }
+  made
+}
+
 pub fn written(quantity: Quantity<Text>) -> Text {
   quantity.weights
     .map((place, weight) => if weight == 1 { place } else { "{weight} {place}" })

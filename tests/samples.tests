@@ -13,6 +13,7 @@ pub data Action { inputs: [(Place, Few); 2], outputs: [(Place, Few); 2] }
 
 pub type Actions = List<Action> where it.size <= 5
 pub type Tokens = [Few; place_count]
+pub type Capacities = [Few?; place_count]
 
 // A transition with any number of arcs, of any weight, for nets that are written by hand.
 pub data Transition { inputs: List<(Int, Count)>, outputs: List<(Int, Count)> }
@@ -34,6 +35,18 @@ pub fn net_with(transitions: [Transition]) -> Net<Int, Int> {
 
 pub fn net_of(actions: [Action]) -> Net<Int, Int> {
   net_with(actions.map(action => action.transition()))
+}
+
+pub fn limited(take net: Net<Int, Int>, capacities: [Int?]) -> Net<Int, Int> {
+  for place, capacity in capacities {
+    if capacity is some(most) { net.set_capacity(place, most) }
+  }
+
+  net
+}
+
+pub fn limits_of(capacities: Capacities) -> List<Int?> {
+  capacities[..].map(capacity => capacity.map(most => Int(most)))
 }
 
 fn widened(arcs: [(Place, Few)]) -> List<(Int, Count)> {
@@ -58,6 +71,13 @@ pub fn Transition.after(self, state: [Int]) -> List<Int>? {
 }
 
 pub fn after(state: [Int], action: Action) -> List<Int>? { action.transition().after(state) }
+
+// Returns the places that a firing from one state to the next raises to more than their capacities.
+pub fn overfilled(state: [Int], next: [Int], capacities: [Int?]) -> List<Int> {
+  List
+    .filled_by(capacities.size, place => Int(place))
+    .filter(place => capacities[place] is some(most) and next[place] > max(most, state[place]))
+}
 
 // Generated values lean toward 0, which makes many nets trivial. In these, each transition has an
 // input, so growth has to come from a loop.
