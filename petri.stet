@@ -21,6 +21,7 @@ import ./src/row { Row }
 import ./src/runs
 import ./src/settling
 import ./src/simplex { Limit }
+import ./src/slots { SlottedNet }
 import ./src/states { Rule, State, covers, fits, omega }
 import ./src/verdict
 import ./src/weighting as weightings { Recipe, Term, Weighting }

@@ -33,13 +33,15 @@ QueryError<Place: Owned + Shown> is Shown {
 // The most tokens that a place can hold. Some reachable marking has exactly an `:at_most`'s count.
 pub type Bound = at_most(Count) | unbounded
 
-// A completed analysis of a net, from one starting marking.
+// A completed analysis of a net, from one starting marking. A state's first counts are the places',
+// and any others are for their capacities.
 pub type Analysis<Place: Key + Copy + Owned> { places: Set<Place>, states: List<State> }
-  claim @states.size > 0 and every state in @states { state.size == @places.size and fits(state) }
+  claim @states.size > 0 and every state in @states { state.size >= @places.size and fits(state) }
 
-// Works out all that the net can reach from a marking. A unit of the budget is about one place's
-// count or one arc being read, so the budget limits both time and memory, whatever the net's size.
-// Only numbering the places and arcs, which is done once before the search, isn't paid for.
+// Works out all that the net can reach from a marking, within its capacities. A unit of the budget
+// is about one place's count or one arc being read, so the budget limits both time and memory,
+// whatever the net's size. Only numbering the places and arcs, which is done once before the
+// search, isn't paid for.
 pub fn Net.analyze(self, start: Marking<Place>, budget: Int) -> Analysis<Place>
     fails AnalysisError<Place> {
   claim never panics
@@ -83,8 +85,9 @@ pub fn Net.analyze(self, start: Marking<Place>, budget: Int) -> Analysis<Place>
 
   if unknown_place(@place_set, start) is some(place) { fail :unknown_place(place) }
   var work = Budget { left: budget }
-  rules = @rules()
-  first = state_of(@place_set, start)
+  slotted = @slotted(start)
+  rules = slotted.net.rules
+  first = slotted.net.start
   states = karp_miller.explore(rules, first, edit work) catch e {
     match e {
       OutOfBudget(_) => fail :out_of_budget(budget)
@@ -122,7 +125,7 @@ pub fn Analysis.can_cover(self, target: Marking<Place>) -> Bool fails QueryError
 
   if unknown_place(@places, target) is some(place) { fail :unknown_place(place) }
   wanted = state_of(@places, target)
-  @states.any(state => covers(state, wanted))
+  @states.any(state => covers(state[..wanted.size], wanted))
 }
 
 // Returns the most tokens that a place has in any reachable marking, or that there's no most.

@@ -10,6 +10,16 @@ fn Net.numbered(self, start: Marking<Place>) -> NumberedNet {
   NumberedNet { rules: @rules(), start: state_of(@place_set, start) }
 }
 
+// The same, with the capacities turned into places, for a search.
+fn Net.slotted(self, start: Marking<Place>) -> SlottedNet {
+  var capacities = Map<Int, Count>()
+  for number in 0..@place_set.size {
+    if @capacities.get(@place_set.key_at(number)) is some(most) { capacities[number] = most }
+  }
+
+  SlottedNet.new(@numbered(start), capacities)
+}
+
 // Returns a ledger's weights, with each number replaced by its place.
 fn unnumbered<Place: Key + Copy + Owned>(places: Set<Place>, row: Ledger) -> Quantity<Place>
     fails Overflow<Place> {

@@ -2,7 +2,7 @@
 
 import petri { Bound, Count }
 import random
-import ./samples { Action, Actions, Tokens, Transition, place_count }
+import ./samples { Action, Actions, Capacities, Tokens, Transition, place_count }
 
 // A budget that no sample comes near.
 const plenty = 1_000_000_000
@@ -14,28 +14,41 @@ fn is_at_least(a: [Int], b: [Int]) -> Bool {
   every place in 0..place_count { a[place] >= b[place] }
 }
 
+fn can_stand_in(a: [Int], b: [Int], capacities: [Int?]) -> Bool {
+  is_at_least(a, b) and every place, most in capacities { most is none or a[place] == b[place] }
+}
+
 // A few generated nets would take minutes if the textbook model never pruned.
 const most_unpruned = 200
 
 // The textbook Karp-Miller graph. It prunes nothing but a state that it has already seen. If it's
 // given `prune_after`, then after that many states it also skips any that one of those it has seen
 // covers. That loses no bound, since every state that's seen is expanded.
-fn textbook_states(transitions: [Transition], start: [Int], prune_after: Int?) -> Set<List<Int>> {
+//
+// It has no slots. It skips a firing that passes a capacity, and one state only stands in for
+// another if they agree on each place that has one.
+fn textbook_states(
+  transitions: [Transition],
+  start: [Int],
+  prune_after: Int?,
+  capacities: [Int?] = [],
+) -> Set<List<Int>> {
   var seen = Set<List<Int>>(), paths = List<List<List<Int>>>()
   paths.push([copy start])
   while paths.pop() is some(path) {
     state = path[path.size - 1]
     is_pruning = prune_after is some(limit) and seen.size >= limit
-    if is_pruning and seen.any(known => is_at_least(known, state)) { continue }
+    if is_pruning and seen.any(known => can_stand_in(known, state, capacities)) { continue }
     if not seen.add(state) { continue }
     for transition in transitions {
       var next = transition.after(state) else continue
+      if not samples.overfilled(state, next, capacities).is_empty() { continue }
       for place in 0..place_count {
         if state[place] == many { next[place] = many }
       }
 
       for ancestor in path {
-        if is_at_least(next, ancestor) {
+        if can_stand_in(next, ancestor, capacities) {
           next = List.filled_by(place_count, place => if next[place] > ancestor[place] {
             many
           } else {
@@ -181,5 +194,34 @@ test "the analysis agrees with both models on busier nets" {
     actions = samples.busy_actions(edit rng)
     start = List.filled_by(place_count, _ => Int(rng.below(4)))
     check(actions, start, List.filled_by(place_count, _ => Int(rng.below(5))))
+  }
+}
+
+fn check_limited(actions: [Action], capacities: [Int?], start: [Int], target: [Int]) {
+  net = samples.limited(samples.net_of(actions), capacities)
+  analysis = net.analyze(samples.marking_of(start), plenty)
+  transitions = actions.map(action => action.transition())
+  states = textbook_states(transitions, start, most_unpruned, capacities)
+  check_bounds(analysis, states)
+  expect analysis.can_cover(samples.marking_of(target))
+    == states.any(state => is_at_least(state, target))
+}
+
+test "with capacities, the analysis agrees with the textbook model" (
+  actions: Actions,
+  capacities: Capacities,
+  start: Tokens,
+  target: Tokens,
+) {
+  limits = samples.limits_of(capacities)
+  check_limited(actions, limits, samples.state_of(start), samples.state_of(target))
+}
+
+test "it does so on busier nets, which often start with too many tokens" {
+  var rng = random.new(1)
+  for _ in 0..500 {
+    (actions, limits) = (samples.busy_actions(edit rng), samples.random_limits(edit rng))
+    start = List.filled_by(place_count, _ => Int(rng.below(6)))
+    check_limited(actions, limits, start, List.filled_by(place_count, _ => Int(rng.below(5))))
   }
 }

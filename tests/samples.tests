@@ -90,6 +90,10 @@ pub fn busy_actions(edit rng: random.Rng) -> List<Action> {
   actions
 }
 
+pub fn random_limits(edit rng: random.Rng) -> List<Int?> {
+  List.filled_by(place_count, _ => if rng.below(2) == 0 { none } else { Int(rng.below(6)) })
+}
+
 fn random_arcs(edit rng: random.Rng) -> [(Place, Few); 2] {
   [(rng.below(place_count), 1 + rng.below(2)), (rng.below(place_count), rng.below(3))]
 }
