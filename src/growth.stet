@@ -3,8 +3,8 @@
 part of petri
 
 // Returns the places that can grow without bound, in the net's order. It stops as soon as each
-// place has a ceiling or has been shown to grow, so it answers on many nets that `analyze` can't.
-// If that completes on some budget, this does on three times as much.
+// place has a ceiling or a capacity or has been shown to grow, so it answers on many nets that
+// `analyze` can't. If that completes on some budget, this does on three times as much.
 pub fn Net.growing_places(self, start: Marking<Place>, budget: Int) -> List<Place>
     fails AnalysisError<Place> {
   claim never panics except ["deep recursion"]
@@ -26,19 +26,19 @@ pub fn Net.growing_places(self, start: Marking<Place>, budget: Int) -> List<Plac
   claim if fails :overflow(place) { @can_hold(start, place, Int.max_value() + 1) }
 
   if unknown_place(@place_set, start) is some(place) { fail :unknown_place(place) }
-  by_number = @numbered(start)
-  verdicts = settling.settle(by_number, budget) catch e {
+  slotted = @slotted(start)
+  verdicts = settling.settle(slotted, budget) catch e {
     match e {
       OutOfBudget(_) => fail :out_of_budget(budget)
       karp_miller.Overflow(overflow) => {
-        proof overflow_is_real(self, start, by_number.rules, by_number.start, overflow.place)
+        proof overflow_is_real(self, start, slotted.net.rules, slotted.net.start, overflow.place)
         fail :overflow(@place_set.key_at(overflow.place))
       }
     }
   }
 
   var growing = List<Place>()
-  for number in 0..verdicts.size {
+  for number in 0..@place_set.size {
     invariant every place: Place {
       growing.has(place)
         == (@place_set.position(place) is some(at) and at < number and verdicts[at] == :grows)
@@ -48,7 +48,7 @@ pub fn Net.growing_places(self, start: Marking<Place>, budget: Int) -> List<Plac
   }
 
   prove every place: Place { growing.has(place) == @is_unbounded(start, place) } by {
-    grows_alike(self, start, by_number.rules, by_number.start, place)
+    grows_alike(self, start, slotted.net.rules, slotted.net.start, place)
   }
 
   growing

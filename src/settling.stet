@@ -6,21 +6,28 @@ import ./karp_miller { Overflow }
 import ./numbered_net { Columns, NumberedNet, value_column }
 import ./pumping { Amount, overflows }
 import ./simplex { Tableau }
+import ./slots { SlottedNet }
 import ./verdict { Verdict, are_right }
 
 // Returns each place's verdict, none of which is `:unsettled`.
-pub fn settle(net: NumberedNet, budget: Int) -> List<Verdict> fails OutOfBudget | Overflow {
+pub fn settle(slotted: SlottedNet, budget: Int) -> List<Verdict> fails OutOfBudget | Overflow {
   claim never panics except ["deep recursion"]
   claim terminates
   claim if budget <= 0 { fails OutOfBudget(_) }
   claim if succeeds {
-    are_right(net.rules, net.start, result) and not result.has(:unsettled)
+    are_right(slotted.net.rules, slotted.net.start, result) and not result.has(:unsettled)
   }
 
-  claim if fails Overflow(overflow) { overflows(net.rules, net.start, overflow.place) }
+  claim if fails Overflow(overflow) {
+    overflows(slotted.net.rules, slotted.net.start, overflow.place)
+  }
 
   if budget <= 0 { fail OutOfBudget {} }
+  net = slotted.net
   var verdicts = List.filled(net.start.size, Verdict.unsettled)
+  for place, edit each in verdicts {
+    if slotted.is_limited(place) { each = :bounded }
+  }
 
   // Each attempt gets 8 times as much as the one before, so that a way which leads nowhere can't
   // use up a large budget while a quick one waits. They get 8/7 of it in all, and spend 5/6 of

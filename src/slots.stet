@@ -29,6 +29,9 @@ pub fn SlottedNet.new(take net: NumberedNet, take capacities: Map<Int, Count>) -
   SlottedNet { net: NumberedNet { rules, start }, width, capacities }
 }
 
+// Returns whether a capacity limits this place, as it does its own slots.
+pub fn SlottedNet.is_limited(self, place: Int) -> Bool { place >= @width or @capacities.has(place) }
+
 // Returns a rule that also frees a slot for each token that a place loses, and fills one for each
 // that it gains.
 fn with_slots(rule: Rule, start: [u64], capacities: Map<Int, Count>) -> Rule {
