@@ -52,3 +52,15 @@ test "every budget gives all of methane's pools and ceilings, or none" {
     for place in made.places() { expect hurried.ceiling(place) == ceilings.ceiling(place) }
   }
 }
+
+test "a search of a net with many capacities keeps to its budget's bytes" {
+  places = List.filled_by(5000, at => "p{at}")
+  made =
+    nets.limited(places.map(place => "idle -> {place}") + ["key -> key + q"], places.join(" + "))
+  (start, budget) = (tokens("9 idle"), 5_000_000)
+  limits = tasks.Limits { memory: 5 * budget + 1000 * made.transitions().size }
+  tasks.isolated(limits: limits, () => {
+    expect made.analyze(start, budget) fails :out_of_budget(budget)
+    _ = made.growing_places(start, budget) catch :out_of_budget(_) {}
+  })
+}

@@ -93,15 +93,18 @@ fn arcs_of(weights: [Int]) -> List<(Int, Count)> {
 const most_states = 60
 
 // Fires everything, in numbers that are too wide to overflow. It stops soon after `most_states`.
-fn reachable(moves: [Move], start: [Int]) -> List<List<i128>> {
+fn reachable(moves: [Move], start: [Int], capacities: [Int?]) -> List<List<i128>> {
   var states: List<List<i128>> = [start.map(count => i128(count))], done = 0
   while done < states.size <= most_states {
     state = copy states[done]
     for move in moves {
       if every place, count in state { count >= move.inputs[place] } {
-        states.push_unique(
-          List.filled_by(place_count, at => state[at] - move.inputs[at] + move.outputs[at])
-        )
+        next = List.filled_by(place_count, at => state[at] - move.inputs[at] + move.outputs[at])
+        has_room = every place, capacity in capacities {
+          if capacity is some(limit) { next[place] <= limit or next[place] <= state[place] }
+        }
+
+        if has_room { states.push_unique(next) }
       }
     }
 
@@ -113,15 +116,15 @@ fn reachable(moves: [Move], start: [Int]) -> List<List<i128>> {
 
 // These counts have no common scale, so the model is the reachable markings themselves. If there
 // are too many to list, it can only say that no bound is too low.
-fn check_extreme(edit rng: random.Rng) -> Outcome {
-  var moves = List<Move>(), net = samples.net_of([])
+fn check_extreme(edit rng: random.Rng, capacities: [Int?] = []) -> Outcome {
+  var moves = List<Move>(), net = samples.limited(samples.net_of([]), capacities)
   for at in 0..1 + rng.below(4) {
     moves.push(Move { inputs: extreme_counts(edit rng), outputs: extreme_counts(edit rng) })
     net.add_transition(at, arcs_of(moves[at].inputs), arcs_of(moves[at].outputs))
   }
 
   start = List.filled_by(place_count, _ => extremes[rng.below(8)])
-  states = reachable(moves, start)
+  states = reachable(moves, start, capacities)
   is_whole = states.size <= most_states
   peaks = List.filled_by(place_count, place => states.map(state => state[place]).max() else 0)
   analysis = net.analyze(
@@ -166,6 +169,18 @@ test "those nets often overflow, and often just fit" {
   } else {
     check_extreme(edit rng)
   })
+
+  for wanted in [Outcome.completed, :full, :overflowed] {
+    expect outcomes.count(outcome => outcome == wanted) >= 25
+  }
+}
+
+test "nets with extreme capacities have their reachable markings' bounds too" {
+  var rng = random.new(1), outcomes = List<Outcome>()
+  for _ in 0..2000 {
+    capacities = extreme_counts(edit rng).map(count => if rng.below(2) == 0 { none } else { count })
+    outcomes.push(check_extreme(edit rng, capacities))
+  }
 
   for wanted in [Outcome.completed, :full, :overflowed] {
     expect outcomes.count(outcome => outcome == wanted) >= 25
