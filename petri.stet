@@ -13,7 +13,7 @@ import ./src/duality
 import ./src/elimination
 import ./src/karp_miller
 import ./src/ledger { Ledger }
-import ./src/marking as markings
+import ./src/marking as markings { is_overfilled }
 import ./src/numbered_net { Columns, NumberedNet, value_column }
 import ./src/pumping { Amount }
 import ./src/rays
@@ -21,6 +21,7 @@ import ./src/row { Row }
 import ./src/runs
 import ./src/settling
 import ./src/simplex { Limit }
+import ./src/slot_runs
 import ./src/slots { SlottedNet }
 import ./src/states { Rule, State, covers, fits, omega }
 import ./src/verdict

@@ -86,19 +86,17 @@ pub fn Net.analyze(self, start: Marking<Place>, budget: Int) -> Analysis<Place>
   if unknown_place(@place_set, start) is some(place) { fail :unknown_place(place) }
   var work = Budget { left: budget }
   slotted = @slotted(start)
-  rules = slotted.net.rules
-  first = slotted.net.start
-  states = karp_miller.explore(rules, first, edit work) catch e {
+  states = karp_miller.explore(slotted.net.rules, slotted.net.start, edit work) catch e {
     match e {
       OutOfBudget(_) => fail :out_of_budget(budget)
       karp_miller.Overflow(overflow) => {
-        proof overflow_is_real(self, start, rules, first, overflow.place)
+        proof overflow_is_real(self, start, slotted, overflow.place)
         fail :overflow(@place_set.key_at(overflow.place))
       }
     }
   }
 
-  proof search_describes_net(self, start, rules, first, states)
+  proof search_describes_net(self, start, slotted, states)
   analysis = Analysis { places: @place_set, states }
   prove every place: Place {
     @is_unbounded(start, place) == (analysis.peak(place) == omega)

@@ -17,7 +17,7 @@ spec fn has_tokens_of<Place: Key + Copy + Owned>(
   places: Set<Place>,
   target: Marking<Place>,
 ) -> Bool {
-  state.size == places.size
+  state.size >= places.size
     and every number in 0..places.size { state[number] >= target.tokens(places.key_at(number)) }
 }
 
@@ -118,14 +118,16 @@ proof fn bound_is_exact<Place: Key + Copy + Owned, Transition: Key + Copy + Owne
 proof fn overflow_is_real<Place: Key + Copy + Owned, Transition: Key + Copy + Owned>(
   net: Net<Place, Transition>,
   start: Marking<Place>,
-  rules: [Rule],
-  first: [u64],
+  slotted: SlottedNet,
   number: Int,
 ) {
-  require net.is_numbered_as(start, rules, first), pumping.overflows(rules, first, number)
+  require net.is_slotted_as(start, slotted),
+    pumping.overflows(slotted.net.rules, slotted.net.start, number)
   claim 0 <= number < net.place_set.size
     and net.can_hold(start, net.place_set.key_at(number), Int.max_value() + 1)
 
+  (rules, first) = (slotted.net.rules, slotted.net.start)
+  if slotted.is_limited(number) { slot_runs.limited_is_bounded(slotted, number) }
   prove every numbered: runs.Run {
     if runs.can_run(rules, first, numbered.steps)
         and first[number] + runs.effect(rules, numbered.steps, number) > Int.max_value() {
@@ -133,6 +135,6 @@ proof fn overflow_is_real<Place: Key + Copy + Owned, Transition: Key + Copy + Ow
     }
   } by {
     run = Run<Transition> { steps: run_of(net, numbered.steps) }
-    runs_alike(net, start, run.steps, rules, first, numbered.steps)
+    runs_alike(net, start, run.steps, slotted, numbered.steps)
   }
 }

@@ -230,7 +230,7 @@ proof fn limit_is_ceiling<Place: Key + Copy + Owned, Transition: Key + Copy + Ow
 
   if found is some(limit) {
     duality.total_limits_place(by_number, limit.reason.weighting(), number, limit.count.value() + 1)
-    holds_alike(net, start, by_number.rules, by_number.start, number, limit.count.value() + 1)
+    holds_by_arcs(net, start, by_number.rules, by_number.start, number, limit.count.value() + 1)
     prove every reason: Weighting<Place> {
       if has_weights_of(reason, places, limit.reason.weighting()) {
         net.has_reason(start, place, reason, limit.count.value())

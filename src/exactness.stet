@@ -25,12 +25,29 @@ spec fn Arcs.are_numbered_as(self, rule: Rule, places: Set<Place>) -> Bool {
   }
 }
 
-// Whether the search's input says the same as the net and its start.
-spec fn Net.is_numbered_as(self, start: Marking<Place>, rules: [Rule], first: [u64]) -> Bool {
+// Whether the first places of some rules and a state have the net's arcs and its start.
+spec fn Net.is_numbered_in(self, start: Marking<Place>, rules: [Rule], first: [u64]) -> Bool {
   is_within(start, @place_set)
-    and stands_for(first, @place_set, start)
+    and first.size >= @place_set.size
+    and (every number in 0..@place_set.size {
+      first[number] == start.tokens(@place_set.key_at(number))
+    })
     and rules.size == @arcs.size
     and every step, rule in rules { @arcs.value_at(step).are_numbered_as(rule, @place_set) }
+}
+
+// Whether they also have no other places.
+spec fn Net.is_numbered_as(self, start: Marking<Place>, rules: [Rule], first: [u64]) -> Bool {
+  first.size == @place_set.size and @is_numbered_in(start, rules, first)
+}
+
+// Whether the search's input says the same as the net, its capacities and its start.
+spec fn Net.is_slotted_as(self, start: Marking<Place>, slotted: SlottedNet) -> Bool {
+  slotted.width == @place_set.size
+    and @is_numbered_in(start, slotted.net.rules, slotted.net.start)
+    and every number in 0..@place_set.size {
+      slotted.capacities.get(number) == @capacity_of(@place_set.key_at(number))
+    }
 }
 
 // Whether the steps are the positions of a run's transitions.
@@ -59,7 +76,7 @@ spec fn Net.ends_alike(
   first: [u64],
   steps: [Int],
 ) -> Bool {
-  first.size == @place_set.size and every number in 0..@place_set.size {
+  first.size >= @place_set.size and every number in 0..@place_set.size {
     @tokens_after(start, run, @place_set.key_at(number))
       == first[number] + runs.effect(rules, steps, number)
   }
@@ -76,7 +93,8 @@ proof fn stays_empty<Place: Key + Copy + Owned, Transition: Key + Copy + Owned>(
   claim net.tokens_after(start, run, place) == 0
 }
 
-proof fn runs_alike<Place: Key + Copy + Owned, Transition: Key + Copy + Owned>(
+// The arcs move the same tokens, and a run that the net allows has all that they need.
+proof fn runs_by_arcs<Place: Key + Copy + Owned, Transition: Key + Copy + Owned>(
   net: Net<Place, Transition>,
   start: Marking<Place>,
   run: [Transition],
@@ -84,38 +102,63 @@ proof fn runs_alike<Place: Key + Copy + Owned, Transition: Key + Copy + Owned>(
   first: [u64],
   steps: [Int],
 ) {
-  require net.is_numbered_as(start, rules, first), net.are_steps_of(steps, run)
+  require net.is_numbered_in(start, rules, first), net.are_steps_of(steps, run)
   decreases steps.size
   claim net.ends_alike(start, run, rules, first, steps)
-  claim net.can_run(start, run) == runs.can_run(rules, first, steps)
+  claim if net.can_run(start, run) {
+    every number in 0..net.place_set.size { runs.need(rules, steps, number) <= first[number] }
+  }
 
   if steps.last() is some(step) {
     places = net.place_set
     last = run[run.size - 1]
-    earlier = run[..run.size - 1]
-    earlier_steps = steps[..steps.size - 1]
-    runs_alike(net, start, earlier, rules, first, earlier_steps)
+    runs_by_arcs(net, start, run[..run.size - 1], rules, first, steps[..steps.size - 1])
     prove net.has_transition(last) and identical(net.arcs[last], net.arcs.value_at(step))
     prove every number in 0..places.size {
       rules[step].takes(number) == net.consumes(last, places.key_at(number))
         and rules[step].change(number) == net.change(last, places.key_at(number))
     }
+  }
+}
 
-    prove net.ends_alike(start, run, rules, first, steps)
+// With slots, the steps can run exactly when the net allows it.
+proof fn runs_alike<Place: Key + Copy + Owned, Transition: Key + Copy + Owned>(
+  net: Net<Place, Transition>,
+  start: Marking<Place>,
+  run: [Transition],
+  slotted: SlottedNet,
+  steps: [Int],
+) {
+  require net.is_slotted_as(start, slotted), net.are_steps_of(steps, run)
+  decreases steps.size
+  claim net.ends_alike(start, run, slotted.net.rules, slotted.net.start, steps)
+  claim net.can_run(start, run) == runs.can_run(slotted.net.rules, slotted.net.start, steps)
+
+  (rules, first) = (slotted.net.rules, slotted.net.start)
+  runs_by_arcs(net, start, run, rules, first, steps)
+  if steps.last() is some(step) {
+    places = net.place_set
+    last = run[run.size - 1]
+    earlier = run[..run.size - 1]
+    earlier_steps = steps[..steps.size - 1]
+    runs_alike(net, start, earlier, slotted, earlier_steps)
+    slot_runs.slots_are_room(slotted, steps)
+    prove net.has_transition(last) and identical(net.arcs[last], net.arcs.value_at(step))
     prove every number in 0..places.size {
-      (runs.need(rules, steps, number) <= first[number])
-        == (runs.need(rules, earlier_steps, number) <= first[number]
-          and net.tokens_after(start, earlier, places.key_at(number))
-            >= net.consumes(last, places.key_at(number)))
+      slot_runs.allows(slotted, earlier_steps, rules[step], number) == net.allows(
+        last,
+        places.key_at(number),
+        net.tokens_after(start, earlier, places.key_at(number)),
+      )
     }
 
     if runs.can_run(rules, first, steps) {
-      prove runs.can_run(rules, first, earlier_steps)
       prove every place: Place {
-        net.tokens_after(start, earlier, place) >= net.consumes(last, place)
+        net.allows(last, place, net.tokens_after(start, earlier, place))
       } by {
         if places.position(place) is some(number) {
-          prove places.key_at(number) == place and runs.need(rules, steps, number) <= first[number]
+          prove places.key_at(number) == place
+            and slot_runs.allows(slotted, earlier_steps, rules[step], number)
         } else {
           stays_empty(net, start, earlier, place)
         }
@@ -138,7 +181,7 @@ proof fn has_every_transition<Place: Key + Copy + Owned, Transition: Key + Copy 
 
 // Whether a state has all that a run leaves.
 spec fn Net.ends_below(self, start: Marking<Place>, run: [Transition], state: [u64]) -> Bool {
-  state.size == @place_set.size and every number in 0..@place_set.size {
+  state.size >= @place_set.size and every number in 0..@place_set.size {
     state[number] == omega or @tokens_after(start, run, @place_set.key_at(number)) <= state[number]
   }
 }
@@ -151,7 +194,7 @@ spec fn Net.ends_above(
   state: [u64],
   many: Int,
 ) -> Bool {
-  state.size == @place_set.size and every number in 0..@place_set.size {
+  state.size >= @place_set.size and every number in 0..@place_set.size {
     if state[number] == omega {
       @tokens_after(start, run, @place_set.key_at(number)) >= many
     } else {
@@ -183,33 +226,36 @@ spec fn Net.can_attain(self, start: Marking<Place>, state: [u64], many: Int) -> 
 proof fn genuine_can_be_attained<Place: Key + Copy + Owned, Transition: Key + Copy + Owned>(
   net: Net<Place, Transition>,
   start: Marking<Place>,
-  rules: [Rule],
-  first: [u64],
+  slotted: SlottedNet,
   state: [u64],
   many: Int,
 ) {
-  require net.is_numbered_as(start, rules, first), pumping.is_genuine(rules, first, state)
+  require net.is_slotted_as(start, slotted),
+    pumping.is_genuine(slotted.net.rules, slotted.net.start, state)
   claim net.can_attain(start, state, many)
 
   prove every numbered: runs.Run {
-    if pumping.attains(rules, first, numbered.steps, state, many) {
+    if pumping.attains(slotted.net.rules, slotted.net.start, numbered.steps, state, many) {
       net.can_attain(start, state, many)
     }
   } by {
     run = Run<Transition> { steps: run_of(net, numbered.steps) }
-    runs_alike(net, start, run.steps, rules, first, numbered.steps)
+    runs_alike(net, start, run.steps, slotted, numbered.steps)
   }
 }
 
 proof fn search_describes_net<Place: Key + Copy + Owned, Transition: Key + Copy + Owned>(
   net: Net<Place, Transition>,
   start: Marking<Place>,
-  rules: [Rule],
-  first: [u64],
+  slotted: SlottedNet,
   states: [State],
 ) {
-  require net.is_numbered_as(start, rules, first), closure.misses_nothing(rules, first, states)
-  require every state in states { pumping.is_genuine(rules, first, state) }
+  require net.is_slotted_as(start, slotted),
+    closure.misses_nothing(slotted.net.rules, slotted.net.start, states)
+  require every state in states {
+    pumping.is_genuine(slotted.net.rules, slotted.net.start, state)
+  }
+
   claim net.is_described_by(start, states)
 
   prove every run: Run<Transition> {
@@ -222,12 +268,12 @@ proof fn search_describes_net<Place: Key + Copy + Owned, Transition: Key + Copy 
       steps: run.steps.map(transition => net.arcs.position(transition) else -1),
     }
 
-    runs_alike(net, start, run.steps, rules, first, numbered.steps)
+    runs_alike(net, start, run.steps, slotted, numbered.steps)
   }
 
   prove every state in states {
     every many: Amount { net.can_attain(start, state, many.value) }
   } by {
-    genuine_can_be_attained(net, start, rules, first, state, many.value)
+    genuine_can_be_attained(net, start, slotted, state, many.value)
   }
 }

@@ -111,11 +111,6 @@ fn Net.full_place(self, marking: Marking<Place>, arcs: Arcs<Place>) -> Place? {
 
 spec fn Arcs.change(self, place: Place) -> Int { @outputs.tokens(place) - @inputs.tokens(place) }
 
-// Whether a change raises a count to more than its capacity, if it has one.
-spec fn is_overfilled(count: Int, change: Int, capacity: Count?) -> Bool {
-  capacity is some(most) and change > 0 and count + change > most
-}
-
 // Whether one firing would raise a place that has this many tokens to more than its capacity.
 pub spec fn Net.overfills(self, transition: Transition, place: Place, count: Int) -> Bool {
   is_overfilled(count, @change(transition, place), @capacity_of(place))

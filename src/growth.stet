@@ -31,7 +31,7 @@ pub fn Net.growing_places(self, start: Marking<Place>, budget: Int) -> List<Plac
     match e {
       OutOfBudget(_) => fail :out_of_budget(budget)
       karp_miller.Overflow(overflow) => {
-        proof overflow_is_real(self, start, slotted.net.rules, slotted.net.start, overflow.place)
+        proof overflow_is_real(self, start, slotted, overflow.place)
         fail :overflow(@place_set.key_at(overflow.place))
       }
     }
@@ -48,7 +48,7 @@ pub fn Net.growing_places(self, start: Marking<Place>, budget: Int) -> List<Plac
   }
 
   prove every place: Place { growing.has(place) == @is_unbounded(start, place) } by {
-    grows_alike(self, start, slotted.net.rules, slotted.net.start, place)
+    grows_alike(self, start, slotted, place)
   }
 
   growing
@@ -57,20 +57,20 @@ pub fn Net.growing_places(self, start: Marking<Place>, budget: Int) -> List<Plac
 proof fn grows_alike<Place: Key + Copy + Owned, Transition: Key + Copy + Owned>(
   net: Net<Place, Transition>,
   start: Marking<Place>,
-  rules: [Rule],
-  first: [u64],
+  slotted: SlottedNet,
   place: Place,
 ) {
-  require net.is_numbered_as(start, rules, first)
+  require net.is_slotted_as(start, slotted)
   claim net.is_unbounded(start, place)
     == (net.place_set.position(place) is some(number)
-      and verdict.is_unbounded(rules, first, number))
+      and verdict.is_unbounded(slotted.net.rules, slotted.net.start, number))
 
+  (rules, first) = (slotted.net.rules, slotted.net.start)
   if net.place_set.position(place) is some(number) {
     prove every many: Amount {
       net.can_hold(start, place, many.value) == runs.can_hold(rules, first, number, many.value)
     } by {
-      holds_alike(net, start, rules, first, number, many.value)
+      holds_alike(net, start, slotted, number, many.value)
     }
   } else {
     prove every run: Run<Transition> { net.tokens_after(start, run.steps, place) == 0 }

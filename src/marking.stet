@@ -104,3 +104,8 @@ pub fn add_all<Place: Key + Copy + Owned>(edit marking: Marking<Place>, other: M
 pub spec fn listed<Place: Key + Copy + Owned>(tokens: [(Place, Count)], place: Place) -> Int {
   tokens.sum(pair => if pair.0 == place { pair.1 } else { 0 })
 }
+
+// Whether a change raises a count to more than its capacity, if it has one.
+pub spec fn is_overfilled(count: Int, change: Int, capacity: Count?) -> Bool {
+  capacity is some(most) and change > 0 and count + change > most
+}

@@ -12,8 +12,17 @@ fn Net.numbered(self, start: Marking<Place>) -> NumberedNet {
 
 // The same, with the capacities turned into places, for a search.
 fn Net.slotted(self, start: Marking<Place>) -> SlottedNet {
+  claim never panics
+  claim result.width == @place_set.size
+  claim if @has_places_of(start) { @is_slotted_as(start, result) }
+
   var capacities = Map<Int, Count>()
   for number in 0..@place_set.size {
+    invariant every each, _ in capacities { 0 <= each < number }
+    invariant every each in 0..number {
+      capacities.get(each) == @capacity_of(@place_set.key_at(each))
+    }
+
     if @capacities.get(@place_set.key_at(number)) is some(most) { capacities[number] = most }
   }
 
@@ -202,7 +211,8 @@ proof fn columns_agree<Place: Key + Copy + Owned, Transition: Key + Copy + Owned
   prove weighting.value_in(start) == by_number.measure(total, value_column)
 }
 
-proof fn holds_alike<Place: Key + Copy + Owned, Transition: Key + Copy + Owned>(
+// Capacities only rule firings out, so the arcs alone reach all that the net does.
+proof fn holds_by_arcs<Place: Key + Copy + Owned, Transition: Key + Copy + Owned>(
   net: Net<Place, Transition>,
   start: Marking<Place>,
   rules: [Rule],
@@ -211,8 +221,9 @@ proof fn holds_alike<Place: Key + Copy + Owned, Transition: Key + Copy + Owned>(
   count: Int,
 ) {
   require net.is_numbered_as(start, rules, first), 0 <= number < first.size
-  claim net.can_hold(start, net.place_set.key_at(number), count)
-    == runs.can_hold(rules, first, number, count)
+  claim if net.can_hold(start, net.place_set.key_at(number), count) {
+    runs.can_hold(rules, first, number, count)
+  }
 
   place = net.place_set.key_at(number)
   prove every run: Run<Transition> {
@@ -225,7 +236,34 @@ proof fn holds_alike<Place: Key + Copy + Owned, Transition: Key + Copy + Owned>(
       steps: run.steps.map(transition => net.arcs.position(transition) else -1),
     }
 
-    runs_alike(net, start, run.steps, rules, first, by_number.steps)
+    runs_by_arcs(net, start, run.steps, rules, first, by_number.steps)
+  }
+}
+
+proof fn holds_alike<Place: Key + Copy + Owned, Transition: Key + Copy + Owned>(
+  net: Net<Place, Transition>,
+  start: Marking<Place>,
+  slotted: SlottedNet,
+  number: Int,
+  count: Int,
+) {
+  require net.is_slotted_as(start, slotted), 0 <= number < slotted.width
+  claim net.can_hold(start, net.place_set.key_at(number), count)
+    == runs.can_hold(slotted.net.rules, slotted.net.start, number, count)
+
+  (rules, first) = (slotted.net.rules, slotted.net.start)
+  place = net.place_set.key_at(number)
+  prove every run: Run<Transition> {
+    if net.can_run(start, run.steps) and net.tokens_after(start, run.steps, place) >= count {
+      runs.can_hold(rules, first, number, count)
+    }
+  } by {
+    has_every_transition(net, start, run.steps)
+    by_number = runs.Run {
+      steps: run.steps.map(transition => net.arcs.position(transition) else -1),
+    }
+
+    runs_alike(net, start, run.steps, slotted, by_number.steps)
   }
 
   prove every by_number: runs.Run {
@@ -235,6 +273,6 @@ proof fn holds_alike<Place: Key + Copy + Owned, Transition: Key + Copy + Owned>(
     }
   } by {
     run = Run<Transition> { steps: run_of(net, by_number.steps) }
-    runs_alike(net, start, run.steps, rules, first, by_number.steps)
+    runs_alike(net, start, run.steps, slotted, by_number.steps)
   }
 }

@@ -6,6 +6,7 @@ import ./karp_miller { Overflow }
 import ./numbered_net { Columns, NumberedNet, value_column }
 import ./pumping { Amount, overflows }
 import ./simplex { Tableau }
+import ./slot_runs
 import ./slots { SlottedNet }
 import ./verdict { Verdict, are_right }
 
@@ -27,6 +28,12 @@ pub fn settle(slotted: SlottedNet, budget: Int) -> List<Verdict> fails OutOfBudg
   var verdicts = List.filled(net.start.size, Verdict.unsettled)
   for place, edit each in verdicts {
     if slotted.is_limited(place) { each = :bounded }
+  }
+
+  prove every place in 0..net.start.size {
+    if slotted.is_limited(place) { not verdict.is_unbounded(net.rules, net.start, place) }
+  } by {
+    slot_runs.limited_is_bounded(slotted, place)
   }
 
   // Each attempt gets 8 times as much as the one before, so that a way which leads nowhere can't
