@@ -58,11 +58,21 @@ fn pools<Name: Key + Copy + Owned>(net: Net<Name, Name>) -> List<Quantity<Name>>
   net.pools(budget: 1000)
 }
 
+fn step<Name: Key + Copy + Owned>(net: Net<Name, Name>, edit marking: Marking<Name>, name: Name) {
+  claim if net.capacity_of(name) is some(most) {
+    marking.tokens(name) <= max(most, (old marking).tokens(name))
+  }
+
+  net.fire(edit marking, name) catch _ {}
+}
+
 fn use_net<Name: Key + Copy + Owned>(net: Net<Name, Name>) {
   Console.print("{totals(net).size} {piles(net, Marking<Name>.new()).size}") catch _ {}
   Console.print("{totals(net).map(total => judge(net, total))}") catch _ {}
   Console.print("{pools(net).size} {growing(net, Marking<Name>.new()).size}") catch _ {}
+  var marking = Marking<Name>.new()
   for place in net.places() {
+    step(net, edit marking, place)
     Console.print("{room(net, Marking<Name>.new(), place) is none}") catch _ {}
   }
 }

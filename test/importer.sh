@@ -32,6 +32,8 @@ fn use_net<Name: Key + Copy + Owned>(names: [Name]) {
       net.add_place(name)
       net.add_transition(name, arcs, [])
       marking.set(name, net.consumes(name, name) + net.produces(name, name))
+      net.lift_capacity(name)
+      net.set_capacity(name, net.capacity(name) else 2)
     }
 
     for name in net.enabled(marking) { net.fire(edit marking, name) }

@@ -28,6 +28,8 @@ fn use_net<Name: Key + Copy + Owned>(
   net.add_place(name)
   net.add_transition(name, arcs, arcs)
   marking.set(name, max(net.consumes(name, name), net.produces(name, name)))
+  net.lift_capacity(name)
+  net.set_capacity(name, net.capacity(name) else 2)
   net.fire(edit marking, name)
   analysis = net.analyze(marking, budget)
   [
