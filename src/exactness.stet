@@ -113,7 +113,6 @@ proof fn runs_by_arcs<Place: Key + Copy + Owned, Transition: Key + Copy + Owned>
     places = net.place_set
     last = run[run.size - 1]
     runs_by_arcs(net, start, run[..run.size - 1], rules, first, steps[..steps.size - 1])
-    prove net.has_transition(last) and identical(net.arcs[last], net.arcs.value_at(step))
     prove every number in 0..places.size {
       rules[step].takes(number) == net.consumes(last, places.key_at(number))
         and rules[step].change(number) == net.change(last, places.key_at(number))
@@ -143,7 +142,6 @@ proof fn runs_alike<Place: Key + Copy + Owned, Transition: Key + Copy + Owned>(
     earlier_steps = steps[..steps.size - 1]
     runs_alike(net, start, earlier, slotted, earlier_steps)
     slot_runs.slots_are_room(slotted, steps)
-    prove net.has_transition(last) and identical(net.arcs[last], net.arcs.value_at(step))
     prove every number in 0..places.size {
       slot_runs.allows(slotted, earlier_steps, rules[step], number) == net.allows(
         last,
@@ -156,12 +154,7 @@ proof fn runs_alike<Place: Key + Copy + Owned, Transition: Key + Copy + Owned>(
       prove every place: Place {
         net.allows(last, place, net.tokens_after(start, earlier, place))
       } by {
-        if places.position(place) is some(number) {
-          prove places.key_at(number) == place
-            and slot_runs.allows(slotted, earlier_steps, rules[step], number)
-        } else {
-          stays_empty(net, start, earlier, place)
-        }
+        if places.position(place) is none { stays_empty(net, start, earlier, place) }
       }
     }
   }

@@ -57,24 +57,6 @@ pub spec fn greatest_need(rules: [Rule], steps: [Int], size: Int) -> Int {
   }
 }
 
-// A sequence can run if all but its last step can, and they leave what that takes.
-pub proof fn one_more(rules: [Rule], start: [u64], steps: [Int]) {
-  require steps.size > 0, are_rules(rules, steps)
-  claim can_run(rules, start, steps)
-    == (can_run(rules, start, steps[..steps.size - 1]) and every place, count in start {
-      count + effect(rules, steps[..steps.size - 1], place)
-        >= rules[steps[steps.size - 1]].takes(place)
-    })
-
-  earlier = steps[..steps.size - 1]
-  prove every place in 0..start.size {
-    need(rules, steps, place) == max(
-      need(rules, earlier, place),
-      rules[steps[steps.size - 1]].takes(place) - effect(rules, earlier, place),
-    )
-  }
-}
-
 pub proof fn joined(rules: [Rule], first: [Int], second: [Int], place: Int) {
   decreases second.size
   claim effect(rules, first + second, place)

@@ -2,7 +2,7 @@
 
 import ./marking { is_overfilled }
 import ./pumping { Amount, overflows }
-import ./runs { Run, are_rules, can_hold, can_run, effect, need }
+import ./runs { Run, are_rules, can_hold, can_run, effect }
 import ./slots { SlottedNet }
 import ./states { Rule }
 import ./verdict
@@ -31,11 +31,7 @@ proof fn slots_make_up_rest(slotted: SlottedNet, steps: [Int]) {
       == max(slotted.capacities.value_at(at), slotted.net.start[slotted.capacities.key_at(at)])
   }
 
-  if steps.last() is some(step) {
-    earlier = steps[..steps.size - 1]
-    runs.one_more(slotted.net.rules, slotted.net.start, steps)
-    slots_make_up_rest(slotted, earlier)
-  }
+  if steps.size > 0 { slots_make_up_rest(slotted, steps[..steps.size - 1]) }
 }
 
 // A rule has its slots exactly when it has room.
@@ -47,11 +43,8 @@ pub proof fn slots_are_room(slotted: SlottedNet, steps: [Int]) {
         allows(slotted, steps[..steps.size - 1], slotted.net.rules[steps[steps.size - 1]], place)
       })
 
-  (rules, start, capacities) = (slotted.net.rules, slotted.net.start, slotted.capacities)
   earlier = steps[..steps.size - 1]
-  rule = rules[steps[steps.size - 1]]
-  runs.one_more(rules, start, steps)
-  if can_run(rules, start, earlier) { slots_make_up_rest(slotted, earlier) }
+  if can_run(slotted.net.rules, slotted.net.start, earlier) { slots_make_up_rest(slotted, earlier) }
 }
 
 // A place that a capacity limits never has more tokens than an Int holds.
