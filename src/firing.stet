@@ -88,8 +88,9 @@ pub fn Net.fire(self, edit marking: Marking<Place>, transition: Transition) fail
   markings.add_all(edit marking, arcs.outputs)
 }
 
-// Returns a place that these arcs would raise to more than its capacity.
-fn Net.full_place(self, marking: Marking<Place>, arcs: Arcs<Place>) -> Place? {
+// Returns a place that these arcs would raise to more than its capacity. It's inline, so that
+// a net with no capacities doesn't pay for a call.
+inline fn Net.full_place(self, marking: Marking<Place>, arcs: Arcs<Place>) -> Place? {
   claim never panics
   claim if result is some(place) {
     is_overfilled(marking.tokens(place), arcs.change(place), @capacity_of(place))
