@@ -9,7 +9,7 @@ const plenty = 100_000_000
 
 fn bounds(transitions: [Text], capacities: Str, start: Str) -> List<Bound> {
   made = limited(transitions, capacities)
-  analysis = made.analyze(tokens(start), plenty)
+  analysis = made.analyze(tokens(start), budget: 100_000)
   made.places().map(place => analysis.bound(place))
 }
 
