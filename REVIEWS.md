@@ -73,3 +73,70 @@ The basis can also overflow where another would fit, but the owner has already a
   A billion units never took over 6 s or 600 MB.
 - README.md's example, run and released under `must only panic explicitly`. Importers whose places are
   Bools, Chars, lists, arrays and Durations are proved, and so is proved.stet with a variant for Text.
+
+## 2027-01-07, a second look
+I found no wrong count or list of places, and no panic. I found two more bugs, both about budgets. The
+code hasn't changed since the review above.
+
+### Bugs
+**1. `ceilings` and the growth check give no answer if the places were declared in an unlucky order.**
+
+The review above changed the order of the transitions. Here they keep their good order, and the only
+change is that `add_place` is called for every place first, as an editor that loads a file would do.
+
+- The parts list is `parts(width, [1, 2, 3, 4])` from above, with 100 of each raw material. Its places
+  are declared level by level, as `(level, 0)` to `(level, width - 1)`.
+- The philosophers are `philosophers(500)` from bench/main.stet, with its start. Their places are
+  declared as that net's `places()`, or that list `.sorted()` or `.reversed()`.
+
+| Call | Places in the usual order | In another order |
+|-|-|-|
+| Ceilings of the parts list, width 30 | Levels 0 to 4: 17 ms | Levels 4 to 0: `:out_of_budget` on a billion, and 114 s on `Int.max_value()` |
+| The same, width 20 | 11 ms | `:out_of_budget` on a billion, and 10 s on `Int.max_value()` |
+| Ceilings of the philosophers | 60 ms | Sorted: `:out_of_budget` on a billion, and 31 s on `Int.max_value()` |
+| Growth check of the philosophers | 18 ms | Sorted or reversed: `:out_of_budget` on five billion |
+
+The right answers are ceilings of 100, 50, 16 and 7 among the parts, a ceiling of 1 for each of the
+philosophers' places, and no place that grows. In the usual order, 100 million units are enough for
+each. They should come about as quickly in any order, since it's the same net, and the parts list has
+only 150 places. README.md's "ring of 1,000 places" also gets no ceilings on a billion, with places
+from "p0" to "p999" declared in alphabetical order. README.md only warns about the transitions' order.
+
+**2. The growth check can run out of a larger budget, after answering on a smaller one.**
+
+```stet
+var net = Net<Text, Text>.new()
+net.add_transition("react", [("a", 2)], [("c", 1), ("d", 1)])
+net.add_transition("recycle", [("c", 1)], [("a", 1)])
+start = Marking<Text>.of([("c", 100)])
+```
+
+`net.growing_places(start, 20_000)` returns `[]`, which is right. `net.growing_places(start, 30_000)`
+fails with "the analysis needs more work than its budget of 30000".
+
+It should return `[]` too. The message is untrue, since 20,000 were enough, and README.md says that the
+growth check completes when its budget is large enough. In steps of 100, it answered from 13,200 to
+28,000, failed from 28,100 to 33,100, and answered from there to 300,000. So a user who raises a budget
+that works can lose the answer. This happened on 76 of 43,000 small random nets, but I never saw it on
+a budget above 200,000.
+
+### Known gaps, for the owner to decide
+README.md names the cause of each. Neither gives a wrong answer without warning.
+- **Should one transition that can never fire stop the growth check?** `philosophers(30)` is answered on
+  a million units. Add key → key + log, with no key in the start and no other arc at either place, and
+  it runs out of a billion. Such a transition is an ordinary mistake in a workflow.
+- **Should a large capacity stop the growth check too?** Take one transition that adds a gram, and one
+  that turns a million grams into a tonne. From an empty start it says at once that both places grow.
+  With a capacity of a million for the grams, only the tonnes grow, but it runs out of a billion.
+
+### What I tried
+- Ten nets with their places in four orders, and seven of them from four other starts. The order of
+  the places made little difference to `analyze` or `pools`.
+- The growth check on rising budgets: 43,000 small random nets, 160 larger ones and eight shapes.
+- `conserved_quantities` on 15 nets of up to 6,000 places, with the transitions in three orders. None
+  took 3 s. A random net of 2,000 reactions overflowed in each order, which README.md allows.
+- An importer built for JavaScript and for Wasm, as a workflow editor's would be. On 3,000 random nets,
+  with capacities and numbers up to 2^62, both printed just what the native build did for the basis,
+  pools, ceilings, the growth check and the analysis's bounds.
+- Places that are recursive variants, Decimals, distinct Ints, u64s, i128s, `big.Integer`s and Frozen
+  texts, in an importer that's also proved. Four tasks analyzing one net. Both demos.
