@@ -1,6 +1,7 @@
 // Nets with named places, which several files of tests use.
 
 import petri { Count, Marking, Net, Quantity }
+import random
 
 // Reads places and their numbers, such as "CH4 + 2 O2".
 fn terms(text: Str) -> List<(Text, Count)> {
@@ -21,8 +22,9 @@ fn terms(text: Str) -> List<(Text, Count)> {
 pub fn tokens(text: Str) -> Marking<Text> { Marking<Text>.of(terms(text)) }
 
 // Each transition is written as in "2 a -> b + c", and is named by its position.
-pub fn net(transitions: [Text]) -> Net<Text, Int> {
+pub fn net(transitions: [Text], declared_first: [Text] = []) -> Net<Text, Int> {
   var made = Net<Text, Int>.new()
+  for place in declared_first { made.add_place(place) }
   for at, transition in transitions {
     (inputs, outputs) = transition.cut_text("->")
     made.add_transition(at, terms(inputs), terms(outputs else panic("a transition has an arrow")))
@@ -36,6 +38,34 @@ pub fn limited(transitions: [Text], capacities: Str) -> Net<Text, Int> {
   var made = net(transitions)
   for (place, capacity) in terms(capacities) { made.set_capacity(place, capacity) }
   made
+}
+
+pub type Order =
+  | as_written
+  | transitions_reversed
+  | transitions_shuffled
+  | places_reversed
+  | places_sorted
+  | places_shuffled
+  | both_shuffled
+
+// The same net, entered in another order. The seed chooses a shuffle.
+pub fn entered(transitions: [Text], order: Order, seed: u64) -> Net<Text, Int> {
+  var rng = random.new(seed), listed = copy transitions, places = net(transitions).places()
+  match order {
+    :transitions_reversed => listed.reverse()
+    :transitions_shuffled | :both_shuffled => rng.shuffle(edit listed)
+    else => {}
+  }
+
+  match order {
+    :places_reversed => places.reverse()
+    :places_sorted => places.sort()
+    :places_shuffled | :both_shuffled => rng.shuffle(edit places)
+    else => places.clear()
+  }
+
+  net(listed, places)
 }
 
 pub fn written(quantity: Quantity<Text>) -> Text {
@@ -99,4 +129,14 @@ pub fn ring_of_forks(forks: Size) -> List<Text> {
   }
 
   transitions
+}
+
+pub fn part(level: Int, i: Int) -> Text { "part {level} {i.zero_pad(2)}" }
+
+// Each part is made of three from the level below. Those of level 0 are the raw materials.
+pub fn parts(width: Size, levels: [Int] = [1, 2, 3, 4]) -> List<Text> {
+  levels.flat_map(level => List.filled_by(width, i => {
+    inputs = [0, 1, 3].map(step => part(level - 1, (i + step) % width))
+    "{inputs.join(" + ")} -> {part(level, i)}"
+  }))
 }
