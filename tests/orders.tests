@@ -1,6 +1,7 @@
 // An editor enters a net in whatever order it was drawn or saved. That mustn't cost it an answer.
 
 import petri { Net }
+import random
 import ./nets { Order, entered, net, part }
 
 const billion = 1_000_000_000
@@ -25,4 +26,47 @@ test "a parts list has a pool for each raw material, in every order" {
 test "it has them when it's entered from the finished products down" {
   width = each(20, 22)
   check_pools_of_parts(net(nets.parts(width, levels: [4, 3, 2, 1])), width)
+}
+
+// Draws the recipes of a parts list, in which each part is made of a few from the level below.
+fn draw_recipes(edit rng: random.Rng, width: Size) -> Map<Text, List<Text>> {
+  var recipes = Map<Text, List<Text>>()
+  for level in 1..=4 {
+    for i in 0..width {
+      recipes[part(level, i)] =
+        List.filled_by(2 + rng.below(3), _ => part(level - 1, rng.below(width)))
+    }
+  }
+
+  recipes
+}
+
+// How many of a raw material go into each part that has any.
+fn contents(recipes: Map<Text, List<Text>>, material: Text) -> Map<Text, Int> {
+  var found = Map.of_pairs([(material, 1)])
+  for made, inputs in recipes {
+    count = inputs.sum(input => found.get(input) else 0)
+    if count > 0 { found[made] = count }
+  }
+
+  found
+}
+
+test "any parts list's pools are cheap in any order, whether it's built up or taken apart" (
+  seed: u64,
+  order: Order,
+  is_taken_apart: Bool,
+) {
+  var rng = random.new(seed)
+  width = Size(20 + rng.below(20))
+  recipes = draw_recipes(edit rng, width)
+  transitions = recipes.map((made, inputs) => {
+    if is_taken_apart { "{made} -> {inputs.join(" + ")}" } else { "{inputs.join(" + ")} -> {made}" }
+  })
+
+  made = entered(transitions, order, seed)
+  materials = made.places().filter(place => not recipes.has(place))
+  pools = made.pools(3_000_000).map(pool => pool.weights)
+  expect pools.size == materials.size
+  for material in materials { expect pools.has(contents(recipes, material)) }
 }
