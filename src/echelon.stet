@@ -45,7 +45,7 @@ pub fn conserved(net: NumberedNet, edit budget: Budget) -> List<Ledger> fails Ou
 
     spec earlier = rows
     column = net.start.size + step
-    pivot = shortest_with(rows, column, edit budget) else continue
+    pivot = choose_pivot(rows, column, edit budget) else continue
     clear_column(edit rows, pivot, column, edit budget)
     proof removal_leaves_basis(net, step, rows, earlier, pivot)
     _ = rows.remove(pivot)
@@ -54,8 +54,10 @@ pub fn conserved(net: NumberedNet, edit budget: Budget) -> List<Ledger> fails Ou
   rows
 }
 
-// Returns the position of the shortest row that has this column.
-fn shortest_with(rows: [Ledger], column: Int, edit budget: Budget) -> Size? fails OutOfBudget {
+// Returns the position of a row that has this column. One that's alone in its sign there is only
+// added to the others, so it makes no negative weight, and those are what make pools costly to
+// find. Failing that, the shortest is the least work.
+fn choose_pivot(rows: [Ledger], column: Int, edit budget: Budget) -> Size? fails OutOfBudget {
   claim budget.remains_of(old budget)
   claim if succeeds {
     if result is some(at) {
@@ -66,14 +68,20 @@ fn shortest_with(rows: [Ledger], column: Int, edit budget: Budget) -> Size? fail
   }
 
   budget.spend_each(rows.size, lookup_cost)
-  var shortest: Size? = none
+  var positives = List<Size>(), negatives = List<Size>()
   for at, row in rows {
-    if row.sign(column) == 0 { continue }
-    if shortest is some(best) and rows[best].weights.size <= row.weights.size { continue }
-    shortest = at
+    sign = row.sign(column)
+    if sign > 0 { positives.push(at) } else if sign < 0 { negatives.push(at) }
   }
 
-  shortest
+  candidates = match (positives.size, negatives.size) {
+    (1, 1) => positives + negatives
+    (1, _) => positives
+    (_, 1) => negatives
+    else => positives + negatives
+  }
+
+  candidates.min_by(at => (rows[at].weights.size, at))
 }
 
 // Whether these are such rows, for the totals that the first `done` rules don't change.
