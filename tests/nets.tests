@@ -140,3 +140,28 @@ pub fn parts(width: Size, levels: [Int] = [1, 2, 3, 4]) -> List<Text> {
     "{inputs.join(" + ")} -> {part(level, i)}"
   }))
 }
+
+pub fn materials(width: Size, count: Count) -> Marking<Text> {
+  tokens(for_each(width, i => "{count} {part(0, i)}"))
+}
+
+pub fn philosophers(count: Size) -> List<Text> {
+  var transitions = List<Text>()
+  for k in 0..count {
+    (left, right) = ("fork {k}", "fork {(k + 1) % count}")
+    transitions.push("thinks {k} + {left} -> waits {k}")
+    transitions.push("waits {k} + {right} -> eats {k}")
+    transitions.push("eats {k} -> thinks {k} + {left} + {right}")
+  }
+
+  transitions
+}
+
+pub fn laid_table(count: Size) -> Marking<Text> {
+  tokens(for_each(count, k => "thinks {k} + fork {k}"))
+}
+
+// Joins the terms for each number below a count.
+pub fn for_each(count: Size, term: fn(Int) -> Text) -> Text {
+  List.filled_by(count, k => term(k)).join(" + ")
+}

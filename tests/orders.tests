@@ -70,3 +70,29 @@ test "any parts list's pools are cheap in any order, whether it's built up or ta
   expect pools.size == materials.size
   for material in materials { expect pools.has(contents(recipes, material)) }
 }
+
+test "each of the philosophers' ceilings is 1, in every order" {
+  set_time_limit(120s)
+  made = entered(nets.philosophers(500), each(Order.all), each(1, 2))
+  ceilings = made.ceilings(nets.laid_table(500), billion)
+  for place in made.places() { expect ceilings.ceiling(place)?.count == 1 }
+}
+
+fn check_limits_of_parts(made: Net<Text, Int>, width: Size) {
+  ceilings = made.ceilings(nets.materials(width, 100), billion)
+  for level, expected in [100, 100, 50, 16, 7] {
+    for i in 0..width { expect ceilings.ceiling(part(level, i))?.count == expected }
+  }
+}
+
+test "a parts list has the same limits in every order" {
+  set_time_limit(120s)
+  width = each(20, 30)
+  check_limits_of_parts(entered(nets.parts(width), each(Order.all), each(1, 2, 3)), width)
+}
+
+test "it has them when the finished products are declared first" {
+  width = each(20, 30)
+  places = [4, 3, 2, 1, 0].flat_map(level => List.filled_by(width, i => part(level, i)))
+  check_limits_of_parts(net(nets.parts(width), places), width)
+}
