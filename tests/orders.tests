@@ -1,8 +1,8 @@
 // An editor enters a net in whatever order it was drawn or saved. That mustn't cost it an answer.
 
-import petri { Net }
+import petri { Marking, Net }
 import random
-import ./nets { Order, entered, net, part }
+import ./nets { Order, entered, for_each, net, part, tokens }
 
 const billion = 1_000_000_000
 
@@ -95,4 +95,36 @@ test "it has them when the finished products are declared first" {
   width = each(20, 30)
   places = [4, 3, 2, 1, 0].flat_map(level => List.filled_by(width, i => part(level, i)))
   check_limits_of_parts(net(nets.parts(width), places), width)
+}
+
+type Shape = ring | forks | philosophers | parts | line
+
+// Draws a net of some shape and a start, in which every place has a ceiling.
+fn draw_limited(edit rng: random.Rng, shape: Shape) -> (List<Text>, Marking<Text>) {
+  size = Size(12 + rng.below(8))
+  match shape {
+    :ring => (
+      List.filled_by(8 * size, k => "p{k} -> p{(k + 1) % (8 * size)}"),
+      tokens(for_each(1 + rng.below(8 * size), k => "{rng.below(3)} p{k}")),
+    )
+    :forks => (nets.ring_of_forks(4 * size), tokens("7 p{rng.below(4 * size)}"))
+    :philosophers => (nets.philosophers(6 * size), nets.laid_table(6 * size))
+    :parts => (nets.parts(size), tokens(for_each(size, i => "{50 + rng.below(50)} {part(0, i)}")))
+    :line => (nets.line(4 * size, :kanban), nets.staff(4 * size, idle: 2, slots: 5))
+  }
+}
+
+test "a net's ceilings are the same, and cheap, in any order" (
+  seed: u64,
+  shape: Shape,
+  order: Order,
+) {
+  set_time_limit(120s)
+  var rng = random.new(seed)
+  (transitions, start) = draw_limited(edit rng, shape)
+  (usual, made) = (net(transitions), entered(transitions, order, seed))
+  (expected, found) = (usual.ceilings(start, 60_000_000), made.ceilings(start, 60_000_000))
+  for place in made.places() {
+    expect found.ceiling(place) is some(ceiling) and ceiling.count == expected.ceiling(place)?.count
+  }
 }
