@@ -84,7 +84,8 @@ fn settle_by_ceilings(net: NumberedNet, edit verdicts: List<Verdict>, edit budge
   claim are_right(net.rules, net.start, verdicts)
 
   var tableau = Tableau.new(net, edit budget)
-  for place in 0..net.start.size {
+  places = tableau.flow.places(net)
+  for place in places {
     invariant tableau.is_of(net) and are_right(net.rules, net.start, verdicts)
 
     if verdicts[place] != :unsettled { continue }

@@ -3,12 +3,16 @@
 // Suppose that rules could fire any fraction of a time, and in any order, so long as no count ends
 // up negative. The most that a place could then get is also the least limit that a total sets on
 // it. So this finds that total without listing the others, of which there may be enormously many.
+//
+// Which pivots it takes only changes the cost, but can do so a thousandfold. So it chooses them by
+// the net's flow, and not by the numbers that its places and rules happen to have.
 
 import big { Integer }
 import ./budget { Budget, OutOfBudget }
 import ./duality { never_rises, no_total_counts, no_total_is_below }
 import ./echelon { is_basis }
-import ./ledger { Ledger, lookup_cost, words }
+import ./flow { Flow }
+import ./ledger { Ledger, lookup_cost, number_cost, words }
 import ./numbered_net { NumberedNet, value_column }
 
 // A place's ceiling, and a total that gives it.
@@ -16,7 +20,13 @@ pub data Limit { count: Integer, reason: Ledger } where not count.negative
 
 // Every total is a blend of these rows. Each has a column, its home, that no other row has, and
 // none has a negative value.
-pub type Tableau { rows: List<Ledger> }
+pub type Tableau { rows: List<Ledger>, pub readonly flow: Flow }
+
+// How to choose a pivot from rows that are equally tight.
+// - `:shortest` keeps the rows short, but might go round in circles.
+// - `:first_home` never does, so long as the first negative column is taken too. That's Bland's
+//   rule.
+type TieBreak = shortest | first_home
 
 pub fn Tableau.new(net: NumberedNet, edit budget: Budget) -> Tableau fails OutOfBudget {
   claim budget.remains_of(old budget) and if succeeds { budget.left < old budget.left }
@@ -24,7 +34,8 @@ pub fn Tableau.new(net: NumberedNet, edit budget: Budget) -> Tableau fails OutOf
 
   rows = ledger.of_places(net, edit budget)
   proof echelon.places_are_basis(net, rows)
-  Tableau { rows }
+  budget.spend_each(net.start.size + net.rules.size, number_cost)
+  Tableau { rows, flow: Flow.new(net) }
 }
 
 // Returns each place's ceiling, if it has one.
@@ -36,9 +47,12 @@ pub fn limits(net: NumberedNet, edit budget: Budget) -> List<Limit?> fails OutOf
     result.size == net.start.size and every place, limit in result { is_ceiling(net, place, limit) }
   }
 
-  var tableau = Tableau.new(net, edit budget), found = List<Limit?>()
-  for place in 0..net.start.size {
-    invariant tableau.is_of(net) and found.size == place
+  var tableau = Tableau.new(net, edit budget)
+  var found = List<Limit?>.filled(net.start.size, none)
+  places = tableau.flow.places(net)
+  for done, place in places {
+    invariant tableau.is_of(net) and found.size == net.start.size
+    invariant every each in places[..done] { is_ceiling(net, each, found[each]) }
 
     var limit = tableau.limit(place, edit budget, proof_only(net))
 
@@ -49,7 +63,7 @@ pub fn limits(net: NumberedNet, edit budget: Budget) -> List<Limit?> fails OutOf
       limit = tableau.limit(place, edit budget, proof_only(net))
     }
 
-    found.push(limit)
+    found[place] = limit
   }
 
   found
@@ -75,18 +89,23 @@ pub fn Tableau.limit(
 
   // First make the place the home of the row at its own position.
   if @rows[place].home != place {
-    pivot = try @make_home(place, edit budget, net)
+    pivot = try @make_home(place, :shortest, edit budget, net)
     spec earlier = @rows
     @rows.swap(pivot, place)
     proof echelon.swap_leaves_basis(net, @rows, earlier, pivot, place)
   }
 
+  // After this many more pivots, it may be going round in circles.
+  var patience = @rows.size
+
   // A row with no negative number is a total with positive weights that no rule raises.
-  while first_negative(@rows[place], edit budget) is some(column) {
+  while first_negative(@rows[place], @flow, edit budget) is some(column) {
     decreases max(budget.left, 0)
     invariant @is_of(net) and @rows[place].home == place
 
-    _ = try @make_home(column, edit budget, net)
+    tie_break = if patience > 0 { TieBreak.shortest } else { :first_home }
+    if patience > 0 { patience -= 1 }
+    _ = try @make_home(column, tie_break, edit budget, net)
   }
 
   reason = ledger.copy_of(@rows[place], edit budget)
@@ -104,6 +123,7 @@ pub fn Tableau.limit(
 fn Tableau.make_home(
   edit self,
   column: Int,
+  tie_break: TieBreak,
   edit budget: Budget,
   net: ProofOnly<NumberedNet>,
 ) -> Size? fails OutOfBudget {
@@ -124,7 +144,7 @@ fn Tableau.make_home(
   }
 
   spec earlier = @rows
-  pivot = tightest_row(@rows, column, edit budget) else {
+  pivot = tightest_row(@rows, column, tie_break, @flow, edit budget) else {
     proof duality.column_rules_out(net, @rows, column)
     return none
   }
@@ -144,9 +164,8 @@ fn Tableau.make_home(
   pivot
 }
 
-// Taking the first such column, and the first home of those that tie, is Bland's rule. It keeps the
-// method from going round in circles.
-fn first_negative(row: Ledger, edit budget: Budget) -> Int? fails OutOfBudget {
+// Of the columns where a row is negative, returns the first in the flow.
+fn first_negative(row: Ledger, flow: Flow, edit budget: Budget) -> Int? fails OutOfBudget {
   claim budget.remains_of(old budget) and if succeeds { budget.left < old budget.left }
   claim if succeeds {
     if result is some(column) {
@@ -159,7 +178,7 @@ fn first_negative(row: Ledger, edit budget: Budget) -> Int? fails OutOfBudget {
   budget.spend(row.weights.size)
   var first: Int? = none
   for column, number in row.weights {
-    if number.negative { first = min(column, first else column) }
+    if number.negative and flow.rank(column) <= flow.rank(first else column) { first = column }
   }
 
   first
@@ -167,7 +186,13 @@ fn first_negative(row: Ledger, edit budget: Budget) -> Int? fails OutOfBudget {
 
 // Of the rows that are positive in a column, returns the one with the least value for its number
 // there. Any other pivot would leave that row with a negative value.
-fn tightest_row(rows: [Ledger], column: Int, edit budget: Budget) -> Size? fails OutOfBudget {
+fn tightest_row(
+  rows: [Ledger],
+  column: Int,
+  tie_break: TieBreak,
+  flow: Flow,
+  edit budget: Budget,
+) -> Size? fails OutOfBudget {
   claim budget.remains_of(old budget)
   claim if succeeds { is_tightest(rows, result, column, rows.size) }
 
@@ -178,7 +203,8 @@ fn tightest_row(rows: [Ledger], column: Int, edit budget: Budget) -> Size? fails
 
     if row.sign(column) <= 0 { continue }
     if tightest is some(best) {
-      if not is_tighter(row, rows[best], column, edit budget) { continue }
+      order = compare_tightness(row, rows[best], column, edit budget)
+      if order > 0 or (order == 0 and not tie_break.prefers(row, rows[best], flow)) { continue }
     }
 
     tightest = at
@@ -187,16 +213,27 @@ fn tightest_row(rows: [Ledger], column: Int, edit budget: Budget) -> Size? fails
   tightest
 }
 
-fn is_tighter(row: Ledger, other: Ledger, column: Int, edit budget: Budget) -> Bool
+// Returns a negative number if a row is tighter than another, and 0 if they tie.
+fn compare_tightness(row: Ledger, other: Ledger, column: Int, edit budget: Budget) -> Int
     fails OutOfBudget {
   claim budget.remains_of(old budget)
   claim if succeeds {
-    if result { is_as_tight(row, other, column) } else { is_as_tight(other, row, column) }
+    (result > 0 or is_as_tight(row, other, column))
+      and (result < 0 or is_as_tight(other, row, column))
   }
 
   own = product(row.get(value_column), other.get(column), edit budget)
-  order = own.compare(product(other.get(value_column), row.get(column), edit budget))
-  order < 0 or (order == 0 and row.home < other.home)
+  own.compare(product(other.get(value_column), row.get(column), edit budget))
+}
+
+// Of two rows that are equally short, the one that's later in the flow is taken. The earlier one
+// costs seven times as much for philosophers who were entered in reverse.
+fn TieBreak.prefers(self, row: Ledger, other: Ledger, flow: Flow) -> Bool {
+  (rank, other_rank) = (flow.rank(row.home), flow.rank(other.home))
+  match self {
+    :shortest => (row.weights.size, other_rank) < (other.weights.size, rank)
+    :first_home => rank < other_rank
+  }
 }
 
 fn product(first: Integer, second: Integer, edit budget: Budget) -> Integer fails OutOfBudget {

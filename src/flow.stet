@@ -1,0 +1,75 @@
+// Ranks a net's places and rules in the order that its tokens could get to them.
+//
+// That follows from the arcs and the start, so work that's done in this order depends little on how
+// the net was entered. Any order gives the same answers, so no proof needs to know which this is.
+
+import ./numbered_net { NumberedNet }
+
+// The rank of each place's column, and then of each rule's.
+pub type Flow { ranks: List<Size> }
+
+// A rule comes after all of its inputs, and a place after the first rule that feeds it. It follows
+// the tokens from one origin as far as it can before it takes up the next, in linear time.
+pub fn Flow.new(net: NumberedNet) -> Flow {
+  claim never panics
+  claim terminates
+
+  width = net.start.size
+  var onward = List.filled(width + net.rules.size, List<Int>())
+  var awaited = List.filled(onward.size, Size(1))
+  for step, rule in net.rules {
+    for place, _ in rule.inputs.counts { onward[place].push(width + step) }
+    onward[width + step] = rule.outputs.counts.keys()
+    awaited[width + step] = max(rule.inputs.counts.size, 1)
+  }
+
+  var arrivals = origins(net).reversed(), reached = List<Int>()
+  while arrivals.pop() is some(column) {
+    decreases arrivals.size + onward.sum(columns => columns.size)
+
+    if awaited[column] == 0 { continue }
+    awaited[column] -= 1
+    if awaited[column] == 0 {
+      reached.push(column)
+      arrivals.append(replace(edit onward[column], []))
+    }
+  }
+
+  var ranks = List.filled(onward.size, Size(0))
+  for rank, column in reached { ranks[column] = rank }
+  Flow { ranks }
+}
+
+// Returns the rules that need nothing and the places that start with tokens. Then come the other
+// places, in case no token can get to them.
+fn origins(net: NumberedNet) -> List<Int> {
+  claim every column in result { 0 <= column < net.start.size + net.rules.size }
+
+  var columns = List<Int>()
+  for step, rule in net.rules {
+    if rule.inputs.counts.is_empty() { columns.push(net.start.size + step) }
+  }
+
+  for place, count in net.start {
+    if count > 0 { columns.push(place) }
+  }
+
+  for place, count in net.start {
+    if count == 0 { columns.push(place) }
+  }
+
+  columns
+}
+
+// Returns a column's rank. One that's neither a place's nor a rule's keeps its own number.
+pub fn Flow.rank(self, column: Int) -> Int { @ranks.get(column) else column }
+
+// Returns the net's places, in this order.
+pub fn Flow.places(self, net: NumberedNet) -> List<Size> {
+  claim every place in result { place < net.start.size }
+  claim every place in 0..net.start.size { result.has(place) }
+
+  var places = List.filled_by(net.start.size, place => Size(place))
+  places.sort_by_int(place => @rank(place))
+  places
+}
