@@ -35,7 +35,10 @@ pub fn net(transitions: [Text], declared_first: [Text] = []) -> Net<Text, Int> {
 
 // The same, with capacities that are written as in "2 a + 0 b".
 pub fn limited(transitions: [Text], capacities: Str) -> Net<Text, Int> {
-  var made = net(transitions)
+  with_capacities(net(transitions), capacities)
+}
+
+pub fn with_capacities(take made: Net<Text, Int>, capacities: Str) -> Net<Text, Int> {
   for (place, capacity) in terms(capacities) { made.set_capacity(place, capacity) }
   made
 }
@@ -119,6 +122,23 @@ pub fn line(stages: Size, supply: Supply) -> List<Text> {
 pub fn staff(stages: Size, idle: Count, slots: Count = 0, jobs: Count = 0) -> Marking<Text> {
   each_stage = List.filled_by(stages, k => "{idle} idle {k} + {slots} slots {k}")
   tokens("{jobs} queue 0 + {each_stage.join(" + ")}")
+}
+
+// A job needs one of a stage's cards to enter it, and is counted when it's done.
+pub fn card_line(stages: Size) -> List<Text> {
+  var transitions: List<Text> = ["card 0 -> stage 0"]
+  for k in 0..stages - 1 {
+    transitions.push("stage {k} + card {k + 1} -> stage {k + 1} + card {k}")
+  }
+
+  transitions + ["stage {stages - 1} -> card {stages - 1} + done"]
+}
+
+pub fn cards(stages: Size) -> Marking<Text> { tokens(for_each(stages, k => "3 card {k}")) }
+
+// An open line whose finished jobs go to one more queue.
+pub fn delivering_line(stages: Size) -> List<Text> {
+  line(stages, :open)[..2 * stages] + ["busy {stages - 1} -> idle {stages - 1} + queue {stages}"]
 }
 
 pub fn ring_of_forks(forks: Size) -> List<Text> {

@@ -71,11 +71,12 @@ test "any parts list's pools are cheap in any order, whether it's built up or ta
   for material in materials { expect pools.has(contents(recipes, material)) }
 }
 
-test "each of the philosophers' ceilings is 1, in every order" {
+test "each of the philosophers' ceilings is 1, and nothing grows, in every order" {
   set_time_limit(120s)
   made = entered(nets.philosophers(500), each(Order.all), each(1, 2))
   ceilings = made.ceilings(nets.laid_table(500), billion)
   for place in made.places() { expect ceilings.ceiling(place)?.count == 1 }
+  expect made.growing_places(nets.laid_table(500), billion).is_empty()
 }
 
 fn check_limits_of_parts(made: Net<Text, Int>, width: Size) {
@@ -83,6 +84,8 @@ fn check_limits_of_parts(made: Net<Text, Int>, width: Size) {
   for level, expected in [100, 100, 50, 16, 7] {
     for i in 0..width { expect ceilings.ceiling(part(level, i))?.count == expected }
   }
+
+  expect made.growing_places(nets.materials(width, 100), billion).is_empty()
 }
 
 test "a parts list has the same limits in every order" {
@@ -127,4 +130,15 @@ test "a net's ceilings are the same, and cheap, in any order" (
   for place in made.places() {
     expect found.ceiling(place) is some(ceiling) and ceiling.count == expected.ceiling(place)?.count
   }
+}
+
+test "only a kanban line's finished jobs grow, in every order" {
+  made = entered(nets.card_line(100), each(Order.all), each(1, 2, 3))
+  expect made.growing_places(nets.cards(100), billion) == ["done"]
+}
+
+test "only the queue with no capacity grows on an open line, in every order" {
+  line = entered(nets.delivering_line(40), each(Order.all), each(1, 2, 3))
+  made = nets.with_capacities(line, for_each(40, k => "5 queue {k}"))
+  expect made.growing_places(nets.staff(40, idle: 1), billion) == ["queue 40"]
 }
