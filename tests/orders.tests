@@ -142,3 +142,40 @@ test "only the queue with no capacity grows on an open line, in every order" {
   made = nets.with_capacities(line, for_each(40, k => "5 queue {k}"))
   expect made.growing_places(nets.staff(40, idle: 1), billion) == ["queue 40"]
 }
+
+type Works = cards | cards_with_rework | capacities | laps
+
+// Draws a net with jobs anywhere in it, in which only "done" grows, and only by a long run.
+fn draw_works(edit rng: random.Rng, works: Works, order: Order) -> (Net<Text, Int>, Marking<Text>) {
+  size = Size(30 + rng.below(20))
+  last = size - 1
+  transitions = match works {
+    :cards => nets.card_line(size)
+    :cards_with_rework => nets.card_line(size)
+      + List.filled_by(last, k => "stage {k + 1} + card {k} -> stage {k} + card {k + 1}")
+    :capacities => nets.line(size, :open)[..2 * size] + ["busy {last} -> idle {last} + done"]
+    :laps => nets.ring_of_forks(size)[..2 * size - 1] + ["l{last} + r{last} -> p0 + done"]
+  }
+
+  jobs = List.filled_by(size, _ => rng.below(2) * rng.below(4))
+  start = for_each(size, k => match works {
+    :cards | :cards_with_rework => "{jobs[k]} stage {k} + {3 - jobs[k]} card {k}"
+    :capacities => "{jobs[k]} queue {k} + idle {k}"
+    :laps => "{if k == 0 { 1000 } else { jobs[k] }} p{k}"
+  })
+
+  capacities = if works == :capacities { for_each(size, k => "5 queue {k}") } else { "" }
+  made = entered(transitions, order, u64(rng.below(1000)))
+  (nets.with_capacities(made, capacities), tokens(start))
+}
+
+test "growth at the end of a long run is cheap to find, in any order and from any start" (
+  seed: u64,
+  works: Works,
+  order: Order,
+) {
+  set_time_limit(120s)
+  var rng = random.new(seed)
+  (made, start) = draw_works(edit rng, works, order)
+  expect made.growing_places(start, 100_000_000) == ["done"]
+}
