@@ -11,6 +11,7 @@ import ./pending { Order, Pending }
 import ./pumping { is_ancestor, is_genuine, overflows }
 import ./state_index { StateIndex }
 import ./states { Rule, State, covers, fits, is_at_least, omega, overflowing_place }
+import ./turns { Turns }
 import ./verdict { Verdict, are_right, has_omega, note_growth }
 
 // The place with this number can get more tokens than an Int holds.
@@ -68,7 +69,8 @@ pub fn explore(rules: [Rule], start: State, edit budget: Budget) -> List<State>
 }
 
 // Settles the places that are unsettled, and stops once all of those have been shown to grow. Until
-// then, with `:oldest_first`, it takes the same steps as `explore`, at the same cost.
+// then, with `:oldest_first`, it takes the same steps as `explore`, at the same cost. With
+// `:newest_first` it dives, which is to follow one run for as long as that finds new states.
 pub fn find_growth(
   rules: [Rule],
   start: State,
@@ -90,18 +92,24 @@ pub fn find_growth(
 
   if not verdicts.has(:unsettled) { return }
   budget.spend(start.size)
-  var search = Search.new(start, order)
+  var search = Search.new(start, order), turns = Turns.new(rules.size)
   proof pumping.start_is_genuine(rules, start)
   while not search.pending.is_empty() {
     decreases max(budget.left, 0)
     invariant search.start() == start and search.is_valid(rules) and search.has_lost_nothing(rules)
+    invariant turns.are_of(rules.size) and turns.are_within(search.found.states.size - 1)
     invariant are_right(rules, start, verdicts)
     invariant every place in 0..start.size {
       if has_omega(search.found.states, place) { verdicts[place] == :grows }
     }
 
     known = search.found.states.size
-    search.settle_next(rules, edit budget) catch e {
+    {
+      match order {
+        :oldest_first => search.settle_next(rules, edit budget)
+        :newest_first => search.dive_on(rules, edit turns, edit budget)
+      }
+    } catch e {
       // The states that it found before it failed may be enough.
       proof verdict.omegas_are_unbounded(rules, start, search.found.states[known..])
       note_growth(edit verdicts, search.found.states[known..])
@@ -162,6 +170,47 @@ fn Search.settle_next(edit self, rules: [Rule], edit budget: Budget) fails OutOf
   }
 }
 
+// Adds one new successor of the first pending state. That only stops pending once it has none.
+fn Search.dive_on(edit self, rules: [Rule], edit turns: Turns, edit budget: Budget)
+    fails OutOfBudget | Overflow {
+  proved require @is_valid(rules) and @has_lost_nothing(rules) and not @pending.is_empty()
+  proved require turns.are_of(rules.size) and turns.are_within(@found.states.size - 1)
+  claim never panics
+  claim terminates
+  claim budget.remains_of(old budget)
+    and reads((old self).start().size) <= budget.spent_since(old budget)
+  claim if succeeds { budget.left < old budget.left }
+  claim if succeeds { (old @found.states).is_prefix_of(@found.states) }
+  claim if succeeds {
+    @is_valid(rules) and @has_lost_nothing(rules) and @start() == (old self).start()
+  }
+
+  claim if succeeds {
+    turns.are_of(rules.size) and turns.are_within(@found.states.size - 1)
+  }
+
+  claim if fails { @is_genuine_since(old self, rules) }
+  claim if fails Overflow(overflow) { overflows(rules, (old self).start(), overflow.place) }
+
+  spec earlier = self
+  next = @pending.peek() else panic("a state is pending")
+  known = @found.states.size
+  budget.spend(@found.states[next].size)
+  state = copy @found.states[next]
+  if next + 1 == known or @found.find_cover(state, next + 1, edit budget) is none {
+    for at in 0..turns.queue.size {
+      @follow(rules, turns.queue[at].step, state, next, edit budget)
+      if @found.states.size > known {
+        budget.spend(rules.size)
+        turns.note(at, proof_only(known))
+        return
+      }
+    }
+  }
+
+  _ = @pending.pop()
+}
+
 // Visits each successor of the state at a position.
 fn Search.expand(edit self, rules: [Rule], at: Size, edit budget: Budget)
     fails OutOfBudget | Overflow {
@@ -184,18 +233,31 @@ fn Search.expand(edit self, rules: [Rule], at: Size, edit budget: Budget)
   claim if fails Overflow(overflow) { overflows(rules, (old self).start(), overflow.place) }
 
   state = copy @found.states[at]
-  for done, rule in rules {
+  for step in 0..rules.size {
     // Each rule's work is paid for, even if it isn't enabled.
     invariant budget.remains_of(old budget) and reads(state.size) <= budget.spent_since(old budget)
 
-    proof pigeonhole_in_range(rule.inputs.counts.keys(), place => place, 0, state.size)
-    budget.spend(rule.inputs.counts.size)
-    if rule.is_enabled(state) {
-      budget.spend(state.size)
-      successor = rule.successor(state)
-      proof pumping.successor_is_genuine(rules, @start(), done, state, successor)
-      @visit(successor, at, edit budget, proof_only(rules))
-    }
+    @follow(rules, step, state, at, edit budget)
+  }
+}
+
+// Visits one rule's successor of the state at a position, if the rule is enabled there.
+inline fn Search.follow(
+  edit self,
+  rules: [Rule],
+  step: Size,
+  state: State,
+  at: Size,
+  edit budget: Budget,
+) fails OutOfBudget | Overflow {
+  rule = rules[step]
+  proof pigeonhole_in_range(rule.inputs.counts.keys(), place => place, 0, state.size)
+  budget.spend(rule.inputs.counts.size)
+  if rule.is_enabled(state) {
+    budget.spend(state.size)
+    successor = rule.successor(state)
+    proof pumping.successor_is_genuine(rules, @start(), step, state, successor)
+    @visit(successor, at, edit budget, proof_only(rules))
   }
 }
 

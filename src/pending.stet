@@ -24,8 +24,20 @@ pub fn Pending.push(edit self, at: Size, omegas: Size) {
 
 pub fn Pending.is_empty(self) -> Bool { @by_omegas.all(queue => queue.is_empty()) }
 
+// Returns the position that's next.
+pub fn Pending.peek(self) -> Size? {
+  claim if result is some(at) { @has(at) } else { @is_empty() }
+
+  omegas = try @by_omegas.find_last_where(queue => not queue.is_empty())
+  match @order {
+    :oldest_first => @by_omegas[omegas].first()
+    :newest_first => @by_omegas[omegas].last()
+  }
+}
+
 // Removes and returns the position that's next.
 pub fn Pending.pop(edit self) -> Size? {
+  claim result == (old self).peek()
   claim (result is none) == (old self).is_empty()
   claim every each: Int { (old self).has(each) == (result == each or @has(each)) }
 

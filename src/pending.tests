@@ -15,6 +15,7 @@ test "the state with the most omegas is next, and the oldest or newest of those"
       :pop => {
         direction = if order == :oldest_first { 1 } else { -1 }
         next = waiting.find_min_by(((position, omegas)) => (-omegas, direction * position))
+        expect pending.peek() == next.map(found => waiting[found].0)
         expect pending.pop() == next.map(found => waiting.remove(found).0)
       }
     }
