@@ -64,12 +64,12 @@ fn origins(net: NumberedNet) -> List<Int> {
 // Returns a column's rank. One that's neither a place's nor a rule's keeps its own number.
 pub fn Flow.rank(self, column: Int) -> Int { @ranks.get(column) else column }
 
-// Returns the net's places, in this order.
-pub fn Flow.places(self, net: NumberedNet) -> List<Size> {
-  claim every place in result { place < net.start.size }
-  claim every place in 0..net.start.size { result.has(place) }
+// Puts some columns that are side by side in this order, and returns how far each is from `first`.
+pub fn Flow.sorted(self, first: Size, count: Size) -> List<Size> {
+  claim every offset in result { offset < count }
+  claim every offset in 0..count { result.has(offset) }
 
-  var places = List.filled_by(net.start.size, place => Size(place))
-  places.sort_by_int(place => @rank(place))
-  places
+  var offsets = List.filled_by(count, offset => Size(offset))
+  offsets.sort_by_int(offset => @rank(first + offset))
+  offsets
 }

@@ -14,15 +14,16 @@ test "a place comes after all that the rule which feeds it needs" {
     start: [0, 0, 1, 0],
   }
 
-  expect Flow.new(net).places(net) == [3, 2, 1, 0]
+  expect Flow.new(net).sorted(0, 4) == [3, 2, 1, 0]
+  expect Flow.new(net).sorted(4, 3) == [2, 1, 0]
 }
 
 test "a ring is followed all the way round, wherever its tokens are" {
   rules = [rule([1], [0]), rule([0], [2]), rule([3], [1]), rule([2], [3])]
   net = NumberedNet { rules, start: [each(0, 1), 0, 0, 0] }
-  expect Flow.new(net).places(net) == [0, 2, 3, 1]
+  expect Flow.new(net).sorted(0, 4) == [0, 2, 3, 1]
   full = NumberedNet { rules, start: [1, 1, 1, 1] }
-  expect Flow.new(full).places(full) == [0, 2, 3, 1]
+  expect Flow.new(full).sorted(0, 4) == [0, 2, 3, 1]
 }
 
 // Bland's rule depends on this.

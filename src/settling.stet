@@ -4,6 +4,7 @@ import ./budget { Budget, OutOfBudget }
 import ./duality
 import ./karp_miller { Overflow }
 import ./numbered_net { Columns, NumberedNet, value_column }
+import ./pruning
 import ./pumping { Amount, overflows }
 import ./simplex { Tableau }
 import ./slot_runs
@@ -24,7 +25,7 @@ pub fn settle(slotted: SlottedNet, budget: Int) -> List<Verdict> fails OutOfBudg
   }
 
   if budget <= 0 { fail OutOfBudget {} }
-  net = slotted.net
+  net = pruning.without_starved_rules(slotted.net)
   var verdicts = List.filled(net.start.size, Verdict.unsettled)
   for place, edit each in verdicts {
     if slotted.is_limited(place) { each = :bounded }
@@ -84,7 +85,7 @@ fn settle_by_ceilings(net: NumberedNet, edit verdicts: List<Verdict>, edit budge
   claim are_right(net.rules, net.start, verdicts)
 
   var tableau = Tableau.new(net, edit budget)
-  places = tableau.flow.places(net)
+  places = tableau.flow.sorted(0, net.start.size)
   for place in places {
     invariant tableau.is_of(net) and are_right(net.rules, net.start, verdicts)
 

@@ -49,7 +49,7 @@ pub fn limits(net: NumberedNet, edit budget: Budget) -> List<Limit?> fails OutOf
 
   var tableau = Tableau.new(net, edit budget)
   var found = List<Limit?>.filled(net.start.size, none)
-  places = tableau.flow.places(net)
+  places = tableau.flow.sorted(0, net.start.size)
   for done, place in places {
     invariant tableau.is_of(net) and found.size == net.start.size
     invariant every each in places[..done] { is_ceiling(net, each, found[each]) }

@@ -24,16 +24,23 @@ fn costly_net(shape: Shape) -> Net<Text, Int> {
 }
 
 test "each call keeps only a few bytes for each unit of its budget" {
-  (made, start) = (costly_net(each(Shape.all)), tokens("{1 << 62} p0"))
+  made = costly_net(each(Shape.all))
+  var start = tokens("{1 << 62} p0")
+
+  // The growth check leaves out a transition that no tokens can get to.
+  if each(false, true) {
+    for place in made.places() { start.set(place, max(start.tokens(place), 1)) }
+  }
+
   budget = 5_000_000
 
   // The extra is for reading the net, which is free.
   limits = tasks.Limits { memory: 5 * budget + 500 * made.transitions().size }
-  tasks.isolated(limits: limits, () => {
+  expect tasks.isolated(limits: limits, () => {
     _ = made.pools(budget) catch :out_of_budget(_) {}
     _ = made.ceilings(start, budget) catch :out_of_budget(_) {}
     _ = made.growing_places(start, budget) catch :out_of_budget(_) {}
-  })
+  }) succeeds
 }
 
 test "a small budget doesn't pay for any of those nets" {
@@ -55,8 +62,10 @@ test "every budget gives all of methane's pools and ceilings, or none" {
 
 test "a search of a net with many capacities keeps to its budget's bytes" {
   places = List.filled_by(5000, at => "p{at}")
-  made =
-    nets.limited(places.map(place => "idle -> {place}") + ["key -> key + q"], places.join(" + "))
+  made = nets.limited(
+    places.map(place => "idle -> {place}") + ["10 idle -> 10 idle + q"],
+    places.join(" + "),
+  )
   (start, budget) = (tokens("9 idle"), 5_000_000)
   limits = tasks.Limits { memory: 5 * budget + 1000 * made.transitions().size }
   tasks.isolated(limits: limits, () => {

@@ -55,7 +55,8 @@ test "it doesn't matter that there are too many pools to list" {
 test "a count that's too large only matters while some place is unsettled" {
   (flood, start) = ("a -> {1 << 62} b", tokens("a + {1 << 62} b"))
   expect net(["-> queue", flood]).growing_places(start, billion) == ["queue"]
-  expect net(["key -> key + queue", flood]).growing_places(start, billion) fails :overflow("b")
+  expect net(["key -> key + queue", flood]).growing_places(start, billion).is_empty()
+  expect net(["2 a -> 2 a + queue", flood]).growing_places(start, billion) fails :overflow("b")
 }
 
 fn check_against_analysis<Place: Key + Copy + Owned>(made: Net<Place, Int>, start: Marking<Place>) {
