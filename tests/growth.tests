@@ -141,3 +141,22 @@ test "it does so on busier nets with capacities" {
     check_against_analysis(made, start)
   }
 }
+
+test "a net of three places is answered on every budget from the first that's enough" {
+  (made, start) = each(
+    (net(["2 a -> c + d", "c -> a"]), tokens("100 c")),
+    (net(["b -> 2 a", "2 a + b -> c"], declared_first: ["a", "b"]), tokens("100 a + 100 b")),
+  )
+
+  expect made.growing_places(start, 300_000).is_empty()
+  var was_answered = false
+  for given in 100..=300_000 by 100 {
+    found = made.growing_places(start, given) catch e {
+      expect e == :out_of_budget(given) and not was_answered
+      continue
+    }
+
+    expect found.is_empty()
+    was_answered = true
+  }
+}
