@@ -3,13 +3,19 @@
 import ./budget { Budget, OutOfBudget }
 import ./duality
 import ./karp_miller { Overflow }
+import ./ledger { Ledger }
+import ./marking { Count }
 import ./numbered_net { Columns, NumberedNet, value_column }
+import ./pending { Order }
 import ./pruning
 import ./pumping { Amount, overflows }
 import ./simplex { Tableau }
 import ./slot_runs
 import ./slots { SlottedNet }
 import ./verdict { Verdict, are_right }
+
+// The work on ceilings so far, and the places that it hasn't got to, with the next one last.
+type Survey { tableau: Tableau, places: List<Size> }
 
 // Returns each place's verdict, none of which is `:unsettled`.
 pub fn settle(slotted: SlottedNet, budget: Int) -> List<Verdict> fails OutOfBudget | Overflow {
@@ -37,46 +43,24 @@ pub fn settle(slotted: SlottedNet, budget: Int) -> List<Verdict> fails OutOfBudg
     slot_runs.limited_is_bounded(slotted, place)
   }
 
-  // Each attempt gets 8 times as much as the one before, so that a way which leads nowhere can't
-  // use up a large budget while a quick one waits. They get 8/7 of it in all, and spend 5/6 of
-  // that.
-  for later in reverse 1..21 {
-    // What a failed attempt has settled is still right.
-    invariant are_right(net.rules, net.start, verdicts)
+  // What this has settled is still right if it runs out.
+  var work = Budget { left: budget - budget / 3 }
+  take_turns(net, edit verdicts, edit work) catch _ {}
 
-    attempt(net, edit verdicts, budget >> (3 * later)) catch _ { continue }
-    return verdicts
-  }
-
-  attempt(net, edit verdicts, budget)
+  // This is the analysis's own search, so it completes on a third of the budget if that would.
+  // What's settled already can only make it stop sooner.
+  work = Budget { left: budget / 3 }
+  karp_miller.find_growth(net.rules, net.start, :oldest_first, edit verdicts, edit work)
   verdicts
 }
 
-// Tries three ways in turn to settle the places that are left, on at most 5/6 of a budget.
-fn attempt(net: NumberedNet, edit verdicts: List<Verdict>, budget: Int)
-    fails OutOfBudget | Overflow {
-  proved require are_right(net.rules, net.start, verdicts)
-  claim never panics except ["deep recursion"]
-  claim terminates
-  claim are_right(net.rules, net.start, verdicts) and succeeds == not verdicts.has(:unsettled)
-  claim if fails Overflow(overflow) { overflows(net.rules, net.start, overflow.place) }
-
-  // If this runs out, the places that it has settled stay settled.
-  var work = Budget { left: budget / 3 }
-  settle_by_ceilings(net, edit verdicts, edit work) catch _ {}
-
-  // A dive follows one long run. So it finds growth at the end of a long line, where the next
-  // search would first try every way to fill the line.
-  work = Budget { left: budget / 6 }
-  karp_miller.find_growth(net.rules, net.start, :newest_first, edit verdicts, edit work) catch _ {}
-
-  // This is the analysis's own search, so it completes on a third of the budget if that would.
-  work = Budget { left: budget / 3 }
-  karp_miller.find_growth(net.rules, net.start, :oldest_first, edit verdicts, edit work)
-}
-
-// Settles each place that has a ceiling.
-fn settle_by_ceilings(net: NumberedNet, edit verdicts: List<Verdict>, edit budget: Budget)
+// Gives turns to the ceilings, a dive and a search in breadth, with twice as much in each round. So
+// a way that leads nowhere can't use up a large budget while a quick one waits.
+//
+// What a turn costs depends on what earlier ones have settled. So the budget must never decide a
+// turn's size, but only where the turns stop. Then a larger one starts with the same steps, and
+// can't settle less.
+fn take_turns(net: NumberedNet, edit verdicts: List<Verdict>, edit budget: Budget)
     fails OutOfBudget {
   proved require are_right(net.rules, net.start, verdicts)
   claim never panics except ["deep recursion"]
@@ -84,23 +68,105 @@ fn settle_by_ceilings(net: NumberedNet, edit verdicts: List<Verdict>, edit budge
   claim budget.remains_of(old budget)
   claim are_right(net.rules, net.start, verdicts)
 
-  var tableau = Tableau.new(net, edit budget)
-  places = tableau.flow.sorted(0, net.start.size)
-  for place in places {
-    invariant tableau.is_of(net) and are_right(net.rules, net.start, verdicts)
+  if not verdicts.has(:unsettled) { return }
+  at_first = budget.left
+  tableau = Tableau.new(net, edit budget)
+  var survey = Survey { places: tableau.flow.sorted(0, net.start.size).reversed(), tableau }
 
-    if verdicts[place] != :unsettled { continue }
-    limit = tableau.limit(place, edit budget, proof_only(net)) else continue
+  // A dive follows one long run. So it finds growth at the end of a long line, where the other
+  // search would first try every way to fill the line.
+  var searches: List<Order> = [:newest_first, :oldest_first]
+  for round in 0..61 {
+    invariant survey.is_of(net) and are_right(net.rules, net.start, verdicts)
 
-    // The reason limits every place that it counts.
-    for column, _ in limit.reason.weights {
+    // Counting the earlier rounds, that's four shares for the ceilings, and two for the searches.
+    share = 1 << round
+    survey.go_on(net, at_first - 6 * share, edit verdicts, edit budget)
+    for order in replace(edit searches, []) {
       invariant are_right(net.rules, net.start, verdicts)
 
-      if not net.is_place(column) { continue }
-      proof counted_is_bounded(net, limit.reason.weighting(), column)
-      verdicts[column] = :bounded
+      needs_more = search(net, order, share, edit verdicts, edit budget)
+      if needs_more { searches.push(order) }
     }
+
+    if not verdicts.has(:unsettled) { return }
   }
+}
+
+// Settles each place that has a ceiling, but pauses once the budget is down to `pause_at`.
+fn Survey.go_on(
+  edit self,
+  net: NumberedNet,
+  pause_at: Int,
+  edit verdicts: List<Verdict>,
+  edit budget: Budget,
+) fails OutOfBudget {
+  proved require @is_of(net) and are_right(net.rules, net.start, verdicts)
+  claim never panics except ["deep recursion"]
+  claim terminates
+  claim budget.remains_of(old budget)
+  claim are_right(net.rules, net.start, verdicts) and if succeeds { @is_of(net) }
+
+  while budget.left > pause_at and @places.last() is some(place) {
+    decreases max(budget.left, 0) + @places.size
+    invariant @is_of(net) and are_right(net.rules, net.start, verdicts)
+
+    if verdicts[place] == :unsettled {
+      match @tableau.step(place, edit budget, proof_only(net)) {
+        :pivoted => continue
+        :limited => settle_counted(net, @tableau.rows[place], edit verdicts)
+        :unlimited => {}
+      }
+    }
+
+    _ = @places.pop()
+  }
+}
+
+// A total that never rises limits every place that it counts.
+fn settle_counted(net: NumberedNet, total: Ledger, edit verdicts: List<Verdict>) {
+  proved require duality.never_rises(net, total.weighting())
+    and are_right(net.rules, net.start, verdicts)
+  claim never panics
+  claim are_right(net.rules, net.start, verdicts)
+
+  for column, _ in total.weights {
+    invariant are_right(net.rules, net.start, verdicts)
+
+    if not net.is_place(column) { continue }
+    proof counted_is_bounded(net, total.weighting(), column)
+    verdicts[column] = :bounded
+  }
+}
+
+// Searches from the start, on a share of the budget. Returns whether a larger share might settle
+// more. It fails if the budget ran out before the share did.
+fn search(
+  net: NumberedNet,
+  order: Order,
+  share: Count,
+  edit verdicts: List<Verdict>,
+  edit budget: Budget,
+) -> Bool fails OutOfBudget {
+  proved require are_right(net.rules, net.start, verdicts) and budget.left >= 0
+  claim never panics
+  claim terminates
+  claim budget.remains_of(old budget)
+  claim are_right(net.rules, net.start, verdicts)
+
+  given = min(share, budget.left)
+  var work = Budget { left: given }, ran_out = false
+  karp_miller.find_growth(net.rules, net.start, order, edit verdicts, edit work) catch e {
+    ran_out = e is OutOfBudget(_)
+  }
+
+  budget.left -= given - work.left
+  if ran_out and given < share { fail OutOfBudget {} }
+  ran_out
+}
+
+spec fn Survey.is_of(self, net: NumberedNet) -> Bool {
+  @tableau.is_of(net) and every place in @places { place < net.start.size }
 }
 
 proof fn counted_is_bounded(net: NumberedNet, total: Columns, place: Int) {

@@ -19,8 +19,12 @@ import ./numbered_net { NumberedNet, value_column }
 pub data Limit { count: Integer, reason: Ledger } where not count.negative
 
 // Every total is a blend of these rows. Each has a column, its home, that no other row has, and
-// none has a negative value.
-pub type Tableau { rows: List<Ledger>, pub readonly flow: Flow }
+// none has a negative value. `patience` is how many more pivots the current place may take before
+// they're suspected of going round in circles.
+pub type Tableau { pub readonly rows: List<Ledger>, pub readonly flow: Flow, patience: Size }
+
+// What a step toward a place's ceiling did, or else found: that the place has one, or has none.
+pub type Step = pivoted | limited | unlimited
 
 // How to choose a pivot from rows that are equally tight.
 // - `:shortest` keeps the rows short, but might go round in circles.
@@ -35,7 +39,7 @@ pub fn Tableau.new(net: NumberedNet, edit budget: Budget) -> Tableau fails OutOf
   rows = ledger.of_places(net, edit budget)
   proof echelon.places_are_basis(net, rows)
   budget.spend_each(net.start.size + net.rules.size, number_cost)
-  Tableau { rows, flow: Flow.new(net) }
+  Tableau { rows, flow: Flow.new(net), patience: net.start.size }
 }
 
 // Returns each place's ceiling, if it has one.
@@ -87,25 +91,15 @@ pub fn Tableau.limit(
   claim budget.remains_of(old budget)
   claim if succeeds { @is_of(net) and is_ceiling(net, place, result) }
 
-  // First make the place the home of the row at its own position.
-  if @rows[place].home != place {
-    pivot = try @make_home(place, :shortest, edit budget, net)
-    spec earlier = @rows
-    @rows.swap(pivot, place)
-    proof echelon.swap_leaves_basis(net, @rows, earlier, pivot, place)
-  }
-
-  // After this many more pivots, it may be going round in circles.
-  var patience = @rows.size
-
-  // A row with no negative number is a total with positive weights that no rule raises.
-  while first_negative(@rows[place], @flow, edit budget) is some(column) {
+  loop {
     decreases max(budget.left, 0)
-    invariant @is_of(net) and @rows[place].home == place
+    invariant @is_of(net)
 
-    tie_break = if patience > 0 { TieBreak.shortest } else { :first_home }
-    if patience > 0 { patience -= 1 }
-    _ = try @make_home(column, tie_break, edit budget, net)
+    match @step(place, edit budget, net) {
+      :pivoted => {}
+      :limited => break
+      :unlimited => return none
+    }
   }
 
   reason = ledger.copy_of(@rows[place], edit budget)
@@ -116,6 +110,41 @@ pub fn Tableau.limit(
   prove division.quotient.sign() >= 0
   proof duality.row_gives_least(net, @rows, place, division.quotient.value())
   Limit { count: division.quotient, reason }
+}
+
+// Takes one pivot toward a place's ceiling, unless there's none left to take.
+pub fn Tableau.step(
+  edit self,
+  place: Size,
+  edit budget: Budget,
+  net: ProofOnly<NumberedNet>,
+) -> Step fails OutOfBudget {
+  proved require @is_of(net) and place < net.start.size
+  claim never panics except ["deep recursion"]
+  claim terminates
+  claim budget.remains_of(old budget) and if succeeds { budget.left < old budget.left }
+  claim if succeeds { @is_of(net) }
+  claim if succeeds and result == :unlimited { no_total_counts(net, place) }
+  claim if succeeds and result == :limited {
+    @rows[place].home == place and every column: Int { @rows[place].weight(column) >= 0 }
+  }
+
+  patience = replace(edit @patience, @rows.size)
+  tie_break = if patience > 0 { TieBreak.shortest } else { :first_home }
+  if @rows[place].home != place {
+    // First make the place the home of the row at its own position.
+    pivot = @make_home(place, tie_break, edit budget, net) else return :unlimited
+    spec earlier = @rows
+    @rows.swap(pivot, place)
+    proof echelon.swap_leaves_basis(net, @rows, earlier, pivot, place)
+  } else {
+    // A row with no negative number is a total with positive weights that no rule raises.
+    column = first_negative(@rows[place], @flow, edit budget) else return :limited
+    _ = @make_home(column, tie_break, edit budget, net) else return :unlimited
+    @patience = max(patience - 1, 0)
+  }
+
+  :pivoted
 }
 
 // Makes a column some row's home, and returns that row's position. It can't if no row is positive
