@@ -18,7 +18,16 @@ pub fn Flow.new(net: NumberedNet) -> Flow {
   var onward = List.filled(width + net.rules.size, List<Int>())
   var awaited = List.filled(onward.size, Size(1))
   for step, rule in net.rules {
-    for place, _ in rule.inputs.counts { onward[place].push(width + step) }
+    invariant onward.size == awaited.size
+      and every columns in onward { are_below(columns, awaited.size) }
+
+    for place, _ in rule.inputs.counts {
+      invariant onward.size == awaited.size
+        and every columns in onward { are_below(columns, awaited.size) }
+
+      onward[place].push(width + step)
+    }
+
     onward[width + step] = rule.outputs.counts.keys()
     awaited[width + step] = max(rule.inputs.counts.size, 1)
   }
@@ -26,6 +35,9 @@ pub fn Flow.new(net: NumberedNet) -> Flow {
   var arrivals = origins(net).reversed(), reached = List<Int>()
   while arrivals.pop() is some(column) {
     decreases arrivals.size + onward.sum(columns => columns.size)
+    invariant onward.size == awaited.size
+      and every columns in onward { are_below(columns, awaited.size) }
+    invariant are_below(arrivals, awaited.size) and are_below(reached, awaited.size)
 
     if awaited[column] == 0 { continue }
     awaited[column] -= 1
@@ -43,7 +55,7 @@ pub fn Flow.new(net: NumberedNet) -> Flow {
 // Returns the rules that need nothing and the places that start with tokens. Then come the other
 // places, in case no token can get to them.
 fn origins(net: NumberedNet) -> List<Int> {
-  claim every column in result { 0 <= column < net.start.size + net.rules.size }
+  claim are_below(result, net.start.size + net.rules.size)
 
   var columns = List<Int>()
   for step, rule in net.rules {
@@ -72,4 +84,8 @@ pub fn Flow.sorted(self, first: Size, count: Size) -> List<Size> {
   var offsets = List.filled_by(count, offset => Size(offset))
   offsets.sort_by_int(offset => @rank(first + offset))
   offsets
+}
+
+spec fn are_below(columns: [Int], end: Int) -> Bool {
+  every column in columns { 0 <= column < end }
 }

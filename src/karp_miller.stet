@@ -160,14 +160,7 @@ fn Search.settle_next(edit self, rules: [Rule], edit budget: Budget) fails OutOf
   next = @pending.pop() else panic("a state is pending")
   state = copy @found.states[next]
   if @found.find_cover(state, next + 1, edit budget) is none { @expand(rules, next, edit budget) }
-
-  prove every at in 0..earlier.found.states.size {
-    if closure.is_settled(rules, earlier.found.states, at) {
-      closure.is_settled(rules, @found.states, at)
-    }
-  } by {
-    closure.stays_settled(rules, earlier.found.states, @found.states, at)
-  }
+  proof closure.all_stay_settled(rules, earlier.found.states, @found.states)
 }
 
 // Adds one new successor of the first pending state. That only stops pending once it has none.
@@ -199,15 +192,22 @@ fn Search.dive_on(edit self, rules: [Rule], edit turns: Turns, edit budget: Budg
   state = copy @found.states[next]
   if next + 1 == known or @found.find_cover(state, next + 1, edit budget) is none {
     for at in 0..turns.queue.size {
+      invariant identical(self, earlier) and identical(turns, old turns)
+      invariant every turn in turns.queue[..at] {
+        closure.is_handled(@found.states, rules[turn.step], state)
+      }
+
       @follow(rules, turns.queue[at].step, state, next, edit budget)
       if @found.states.size > known {
         budget.spend(rules.size)
         turns.note(at, proof_only(known))
+        proof closure.all_stay_settled(rules, earlier.found.states, @found.states)
         return
       }
     }
   }
 
+  prove closure.is_settled(rules, @found.states, next)
   _ = @pending.pop()
 }
 
@@ -242,14 +242,24 @@ fn Search.expand(edit self, rules: [Rule], at: Size, edit budget: Budget)
 }
 
 // Visits one rule's successor of the state at a position, if the rule is enabled there.
-inline fn Search.follow(
-  edit self,
-  rules: [Rule],
-  step: Size,
-  state: State,
-  at: Size,
-  edit budget: Budget,
-) fails OutOfBudget | Overflow {
+fn Search.follow(edit self, rules: [Rule], step: Size, state: State, at: Size, edit budget: Budget)
+    fails OutOfBudget | Overflow {
+  proved require @is_valid(rules) and step < rules.size
+  proved require at < @found.states.size and state == @found.states[at]
+  claim never panics
+  claim terminates
+  claim budget.remains_of(old budget) and reads(state.size) <= budget.spent_since(old budget)
+  claim if succeeds {
+    @held() - (old self).held() <= budget.spent_since(old budget)
+  }
+
+  claim if succeeds { @is_valid(rules) and @extends(old self) }
+  claim if succeeds and @found.states.size == old @found.states.size { identical(self, old self) }
+  claim if succeeds { closure.is_handled(@found.states, rules[step], state) }
+  claim if fails { @is_genuine_since(old self, rules) }
+  claim if fails OutOfBudget(_) { budget.is_used_up(state.size) }
+  claim if fails Overflow(overflow) { overflows(rules, (old self).start(), overflow.place) }
+
   rule = rules[step]
   proof pigeonhole_in_range(rule.inputs.counts.keys(), place => place, 0, state.size)
   budget.spend(rule.inputs.counts.size)
@@ -283,6 +293,7 @@ fn Search.visit(
   }
 
   claim if succeeds { @is_valid(rules) and @extends(old self) }
+  claim if succeeds and @found.states.size == old @found.states.size { identical(self, old self) }
   claim if succeeds {
     any cover in @found.states { is_at_least(cover, successor) }
   }

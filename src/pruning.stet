@@ -51,18 +51,23 @@ fn fed_places(net: NumberedNet) -> List<Bool> {
 
     earlier = copy is_fed
     for done, step in steps {
-      invariant is_fed.size == earlier.size
-        and every place, fed in earlier { is_fed[place] or not fed }
-      invariant is_fed != earlier
-        or every each in steps[..done] { feeds_no_more(net.rules[each], earlier) }
+      invariant includes(is_fed, earlier)
+      invariant every each in steps[..done] { feeds_only(net.rules[each], earlier, is_fed) }
 
       rule = net.rules[step]
-      if not has_fed_inputs(rule, is_fed) { continue }
-      for place, _ in rule.outputs.counts { is_fed[place] = true }
+      if has_fed_inputs(rule, is_fed) { feed_outputs(edit is_fed, rule) }
     }
 
     if is_fed == earlier { return is_fed }
   }
+}
+
+fn feed_outputs(edit is_fed: [Bool], rule: Rule) {
+  proved require rule.is_within(is_fed.size)
+  claim is_fed.size == old is_fed.size
+  claim every place, fed in is_fed { fed == ((old is_fed)[place] or rule.gives(place) > 0) }
+
+  for place, _ in rule.outputs.counts { is_fed[place] = true }
 }
 
 fn has_fed_inputs(rule: Rule, is_fed: [Bool]) -> Bool {
@@ -76,8 +81,13 @@ spec fn is_supplied(rule: Rule, is_fed: [Bool]) -> Bool {
   every place, fed in is_fed { fed or rule.takes(place) == 0 }
 }
 
-spec fn feeds_no_more(rule: Rule, is_fed: [Bool]) -> Bool {
-  not is_supplied(rule, is_fed) or every place, fed in is_fed { fed or rule.gives(place) == 0 }
+// Whether a rule only gives to the second set of places, if the first has all that it needs.
+spec fn feeds_only(rule: Rule, earlier: [Bool], is_fed: [Bool]) -> Bool {
+  not is_supplied(rule, earlier) or every place, fed in is_fed { fed or rule.gives(place) == 0 }
+}
+
+spec fn includes(is_fed: [Bool], earlier: [Bool]) -> Bool {
+  is_fed.size == earlier.size and every place, fed in earlier { is_fed[place] or not fed }
 }
 
 spec fn has_start(net: NumberedNet, is_fed: [Bool]) -> Bool {
@@ -86,7 +96,7 @@ spec fn has_start(net: NumberedNet, is_fed: [Bool]) -> Bool {
 
 // Whether the other places start empty, and only rules that need one of those give to any.
 spec fn is_closed(net: NumberedNet, is_fed: [Bool]) -> Bool {
-  has_start(net, is_fed) and every rule in net.rules { feeds_no_more(rule, is_fed) }
+  has_start(net, is_fed) and every rule in net.rules { feeds_only(rule, is_fed, is_fed) }
 }
 
 spec fn is_among(rule: Rule, rules: [Rule]) -> Bool {
