@@ -5,11 +5,11 @@
 
 import ./numbered_net { NumberedNet }
 
-// The rank of each place's column, and then of each rule's.
+// The rank of each column. As with their numbers, every place's is below every rule's.
 pub type Flow { ranks: List<Size> }
 
-// A rule comes after all of its inputs, and a place after the first rule that feeds it. It follows
-// the tokens from one origin as far as it can before it takes up the next, in linear time.
+// A rule is reached once all of its inputs are, and a place once any rule that feeds it is. This
+// follows the tokens from one origin as far as it can before it takes up the next, in linear time.
 pub fn Flow.new(net: NumberedNet) -> Flow {
   claim never panics
   claim terminates
@@ -48,7 +48,8 @@ pub fn Flow.new(net: NumberedNet) -> Flow {
   }
 
   var ranks = List.filled(onward.size, Size(0))
-  for rank, column in reached { ranks[column] = rank }
+  columns = reached.filter(column => column < width) + reached.filter(column => column >= width)
+  for rank, column in columns { ranks[column] = rank }
   Flow { ranks }
 }
 

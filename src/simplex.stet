@@ -27,10 +27,10 @@ pub type Tableau { pub readonly rows: List<Ledger>, pub readonly flow: Flow, pat
 pub type Step = pivoted | limited | unlimited
 
 // How to choose a pivot from rows that are equally tight.
-// - `:shortest` keeps the rows short, but might go round in circles.
+// - `:short_first` keeps the rows short, but might go round in circles.
 // - `:first_home` never does, so long as the first negative column is taken too. That's Bland's
 //   rule.
-type TieBreak = shortest | first_home
+type TieBreak = short_first | first_home
 
 pub fn Tableau.new(net: NumberedNet, edit budget: Budget) -> Tableau fails OutOfBudget {
   claim budget.remains_of(old budget) and if succeeds { budget.left < old budget.left }
@@ -130,7 +130,7 @@ pub fn Tableau.step(
   }
 
   patience = replace(edit @patience, @rows.size)
-  tie_break = if patience > 0 { TieBreak.shortest } else { :first_home }
+  tie_break = if patience > 0 { TieBreak.short_first } else { :first_home }
   if @rows[place].home != place {
     // First make the place the home of the row at its own position.
     pivot = @make_home(place, tie_break, edit budget, net) else return :unlimited
@@ -233,7 +233,8 @@ fn tightest_row(
     if row.sign(column) <= 0 { continue }
     if tightest is some(best) {
       order = compare_tightness(row, rows[best], column, edit budget)
-      if order > 0 or (order == 0 and not tie_break.prefers(row, rows[best], flow)) { continue }
+      if order > 0 { continue }
+      if order == 0 and tie_break.key(row, flow) > tie_break.key(rows[best], flow) { continue }
     }
 
     tightest = at
@@ -255,14 +256,15 @@ fn compare_tightness(row: Ledger, other: Ledger, column: Int, edit budget: Budge
   own.compare(product(other.get(value_column), row.get(column), edit budget))
 }
 
-// Of two rows that are equally short, the one that's later in the flow is taken. The earlier one
-// costs seven times as much for philosophers who were entered in reverse.
-fn TieBreak.prefers(self, row: Ledger, other: Ledger, flow: Flow) -> Bool {
-  (rank, other_rank) = (flow.rank(row.home), flow.rank(other.home))
-  match self {
-    :shortest => (row.weights.size, other_rank) < (other.weights.size, rank)
-    :first_home => rank < other_rank
+// The row with the least key is taken. Only the number of bits in its length counts, since Bland's
+// rule takes far fewer pivots in a tangled net, whose rows are all about as long.
+fn TieBreak.key(self, row: Ledger, flow: Flow) -> (Int, Int) {
+  length_bits = match self {
+    :short_first => 64 - u64(row.weights.size).leading_zeros()
+    :first_home => 0
   }
+
+  (length_bits, flow.rank(row.home))
 }
 
 fn product(first: Integer, second: Integer, edit budget: Budget) -> Integer fails OutOfBudget {

@@ -1,5 +1,5 @@
 import big { Integer }
-import petri { Marking, Net }
+import petri { Count, Marking, Net }
 import random
 import ./basis { Matrix, Sample }
 import ./cones { dot }
@@ -66,6 +66,17 @@ test "a net with too many pools to list still has ceilings" {
   forks = net(nets.ring_of_forks(40))
   ceilings = forks.ceilings(tokens("7 p0"), 10_000_000)
   for place in forks.places() { expect ceilings.ceiling(place)?.count == 7 }
+}
+
+test "a tangle with no tokens, where every choice of pivot is a tie, still has ceilings" {
+  set_time_limit(120s)
+  var rng = random.new(1), made = Net<Int, Int>.new()
+  for at in 0..50 {
+    arcs = List.filled_by(6, _ => (Int(rng.below(50)), Count(1 + rng.below(3))))
+    made.add_transition(at, arcs[..3], arcs[3..])
+  }
+
+  expect made.ceilings(Marking<Int>.new(), billion) succeeds
 }
 
 test "a ceiling or a reason that's too large leaves the other places their answers" {
