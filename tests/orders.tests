@@ -3,6 +3,7 @@
 import petri { Marking, Net }
 import random
 import ./nets { Order, entered, for_each, net, part, tokens }
+import ./samples { Actions, Capacities, Tokens }
 
 const billion = 1_000_000_000
 
@@ -178,4 +179,48 @@ test "growth at the end of a long run is cheap to find, in any order and from an
   var rng = random.new(seed)
   (made, start) = draw_works(edit rng, works, order)
   expect made.growing_places(start, 100_000_000) == ["done"]
+}
+
+test "a billion units are enough for README.md's lines, in every order" {
+  set_time_limit(120s)
+  order = each(Order.all)
+  expect entered(nets.card_line(300), order, 1).growing_places(nets.cards(300), billion) == ["done"]
+  open = entered(nets.line(40, :open), order, 1)
+  expect open.growing_places(nets.staff(40, idle: 3), billion)
+    == open.places().filter(place => place.starts_with("queue"))
+}
+
+test "they're enough for its ring's ceilings, with the places sorted by name" {
+  set_time_limit(120s)
+  ring = entered(List.filled_by(1000, k => "p{k} -> p{(k + 1) % 1000}"), :places_sorted, 1)
+  ceilings = ring.ceilings(tokens("7 p0"), billion)
+  for place in ring.places() { expect ceilings.ceiling(place)?.count == 7 }
+}
+
+test "two orders of any net give the same pools, ceilings and growing places" (
+  actions: Actions,
+  capacities: Capacities,
+  counts: Tokens,
+  seed: u64,
+) {
+  var rng = random.new(seed), shuffled = Net<Int, Int>.new()
+  var places = samples.net_of([]).places(), transitions = actions.map(action => action.transition())
+  rng.shuffle(edit places)
+  rng.shuffle(edit transitions)
+  for place in places { shuffled.add_place(place) }
+  for at, each in transitions { shuffled.add_transition(at, each.inputs, each.outputs) }
+
+  (limits, start) = (samples.limits_of(capacities), samples.marking_of(samples.state_of(counts)))
+  (usual, other) =
+    (samples.limited(samples.net_of(actions), limits), samples.limited(shuffled, limits))
+  (pools, other_pools) = (usual.pools(billion), other.pools(billion))
+  expect other_pools.size == pools.size and pools.all(pool => other_pools.has(pool))
+
+  (ceilings, other_ceilings) = (usual.ceilings(start, billion), other.ceilings(start, billion))
+  for place in places {
+    expect other_ceilings.ceiling(place)?.count == ceilings.ceiling(place)?.count
+  }
+
+  growing = usual.growing_places(start, billion)
+  expect other.growing_places(start, billion) == places.filter(place => growing.has(place))
 }
