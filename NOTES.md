@@ -37,6 +37,13 @@ None.
 22. A transition that's listed as enabled is never refused as full.
 23. The analysis and the growth check are about the firings that capacities allow. So rules 4, 5, 17
     and 18 hold of a net with capacities too, even from a start that already holds too many.
+24. An analysis, pools, ceilings or a growth check that answers on some budget answers on every larger
+    one.
+25. Two orders of one net that are both answered give the same pools, ceiling counts and growing
+    places.
+26. If a transition needs a token from a place that starts empty and that no transition raises, the
+    growth check answers about as readily as if it weren't there. Pools and ceilings still take
+    account of it.
 
 ## Other rules
 - Listing a place twice, in a marking or on one side of a transition, adds the counts.

@@ -129,6 +129,7 @@ pub fn Tableau.step(
     @rows[place].home == place and every column: Int { @rows[place].weight(column) >= 0 }
   }
 
+  // A step that starts or finishes a place leaves this renewed.
   patience = replace(edit @patience, @rows.size)
   tie_break = if patience > 0 { TieBreak.short_first } else { :first_home }
   if @rows[place].home != place {
