@@ -47,17 +47,10 @@ pub spec fn misses_nothing(rules: [Rule], start: [u64], found: [State]) -> Bool 
   }
 }
 
-proof fn stays_settled(rules: [Rule], found: [State], more: [State], at: Int) {
-  require found.is_prefix_of(more), 0 <= at < found.size, is_settled(rules, found, at)
-  claim is_settled(rules, more, at)
-}
-
 pub proof fn all_stay_settled(rules: [Rule], found: [State], more: [State]) {
   require found.is_prefix_of(more)
   claim every at in 0..found.size {
     if is_settled(rules, found, at) { is_settled(rules, more, at) }
-  } by {
-    stays_settled(rules, found, more, at)
   }
 }
 

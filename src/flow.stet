@@ -18,16 +18,7 @@ pub fn Flow.new(net: NumberedNet) -> Flow {
   var onward = List.filled(width + net.rules.size, List<Int>())
   var awaited = List.filled(onward.size, Size(1))
   for step, rule in net.rules {
-    invariant onward.size == awaited.size
-      and every columns in onward { are_below(columns, awaited.size) }
-
-    for place, _ in rule.inputs.counts {
-      invariant onward.size == awaited.size
-        and every columns in onward { are_below(columns, awaited.size) }
-
-      onward[place].push(width + step)
-    }
-
+    for place, _ in rule.inputs.counts { onward[place].push(width + step) }
     onward[width + step] = rule.outputs.counts.keys()
     awaited[width + step] = max(rule.inputs.counts.size, 1)
   }

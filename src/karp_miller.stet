@@ -97,7 +97,6 @@ pub fn find_growth(
   while not search.pending.is_empty() {
     decreases max(budget.left, 0)
     invariant search.start() == start and search.is_valid(rules) and search.has_lost_nothing(rules)
-    invariant turns.are_of(rules.size) and turns.are_within(search.found.states.size - 1)
     invariant are_right(rules, start, verdicts)
     invariant every place in 0..start.size {
       if has_omega(search.found.states, place) { verdicts[place] == :grows }

@@ -167,6 +167,7 @@ proof fn grows_alike(net: NumberedNet, is_fed: [Bool], kept: [Rule], place: Int)
   claim is_unbounded(kept, net.start, place) == is_unbounded(net.rules, net.start, place)
   claim overflows(kept, net.start, place) == overflows(net.rules, net.start, place)
 
+  // An overflow is one count that a place can hold, and growth is all of them.
   holds_alike(net, is_fed, kept, place, Int.max_value() + 1)
   prove every many: Amount {
     can_hold(kept, net.start, place, many.value)

@@ -77,14 +77,10 @@ fn take_turns(net: NumberedNet, edit verdicts: List<Verdict>, edit budget: Budge
   // search would first try every way to fill the line.
   var searches: List<Order> = [:newest_first, :oldest_first]
   for round in 0..61 {
-    invariant survey.is_of(net) and are_right(net.rules, net.start, verdicts)
-
     // Counting the earlier rounds, that's four shares for the ceilings, and two for the searches.
     share = 1 << round
     survey.go_on(net, at_first - 6 * share, edit verdicts, edit budget)
     for order in replace(edit searches, []) {
-      invariant are_right(net.rules, net.start, verdicts)
-
       needs_more = search(net, order, share, edit verdicts, edit budget)
       if needs_more { searches.push(order) }
     }
@@ -131,8 +127,6 @@ fn settle_counted(net: NumberedNet, total: Ledger, edit verdicts: List<Verdict>)
   claim are_right(net.rules, net.start, verdicts)
 
   for column, _ in total.weights {
-    invariant are_right(net.rules, net.start, verdicts)
-
     if not net.is_place(column) { continue }
     proof counted_is_bounded(net, total.weighting(), column)
     verdicts[column] = :bounded

@@ -55,7 +55,6 @@ pub fn limits(net: NumberedNet, edit budget: Budget) -> List<Limit?> fails OutOf
   var found = List<Limit?>.filled(net.start.size, none)
   places = tableau.flow.sorted(0, net.start.size)
   for done, place in places {
-    invariant tableau.is_of(net) and found.size == net.start.size
     invariant every each in places[..done] { is_ceiling(net, each, found[each]) }
 
     var limit = tableau.limit(place, edit budget, proof_only(net))
@@ -93,7 +92,6 @@ pub fn Tableau.limit(
 
   loop {
     decreases max(budget.left, 0)
-    invariant @is_of(net)
 
     match @step(place, edit budget, net) {
       :pivoted => {}
