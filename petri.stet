@@ -10,6 +10,7 @@ import ./src/budget { Budget, OutOfBudget }
 import ./src/closure
 import ./src/cone
 import ./src/duality
+import ./src/echelon { Equations, is_basis, is_echelon }
 import ./src/elimination
 import ./src/karp_miller
 import ./src/ledger { Ledger }

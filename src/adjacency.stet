@@ -1,6 +1,7 @@
 // Why the blends of adjacent rays are just the new rays that fixing a place calls for. None of this
 // is compiled.
 
+import ./echelon
 import ./ledger { Ledger, has_sign_of }
 import ./numbered_net { Columns, NumberedNet, is_column }
 import ./rays {
@@ -116,7 +117,7 @@ pub proof fn blend_is_child(
   claim is_member(net, is_fixed, blend)
     and is_child(blend.weighting(), first, second, is_fixed, place)
 
-  ledger.blend_is_admitted(net, net.rules.size, blend, first, second, place)
+  echelon.cleared_is_admitted(net, net.rules.size, blend, first, second, :weight_at(place))
   prove every other, fixed in is_fixed {
     if fixed {
       has_sign_of(blend.weight(other), first.weight(other) + second.weight(other))
@@ -156,7 +157,7 @@ spec fn child_of(
 
   (positive, negative) = if first.weight(place) > 0 { (first, second) } else { (second, first) }
   child = negative.weighting().cleared_by(positive.weighting(), place)
-  proof numbered_net.admits_cleared_by(
+  proof echelon.admits_cleared_by(
     net,
     net.rules.size,
     negative.weighting(),

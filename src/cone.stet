@@ -7,7 +7,7 @@
 
 import ./adjacency { Pair, are_adjacent, are_all_pairs, are_children, are_pairs, has_pair }
 import ./budget { Budget, OutOfBudget }
-import ./echelon
+import ./ledger_elimination
 import ./ledger { Ledger, lookup_cost }
 import ./numbered_net { NumberedNet }
 import ./rays { are_rays, is_between }
@@ -26,7 +26,7 @@ pub fn pools(net: NumberedNet, edit budget: Budget) -> List<Ledger> fails OutOfB
   claim budget.remains_of(old budget) and if succeeds { budget.left < old budget.left }
   claim if succeeds { are_rays(net, rays.all_fixed(net), result) }
 
-  var rows = echelon.conserved(net, edit budget)
+  var rows = ledger_elimination.conserved(net, edit budget)
   var is_fixed = List.filled(net.start.size, false)
   for done, row in rows {
     invariant is_fixed.size == net.start.size

@@ -131,16 +131,18 @@ pub fn Net.conserved_quantities(self) -> List<Quantity<Place>> fails Overflow<Pl
 
 // Returns the basis, in numbers of any size.
 fn Net.eliminate(self) -> List<Row<Place>> {
-  claim @is_solved_by(result, @arcs.size)
+  claim is_basis(self, result, @arcs.size)
 
   var rows = @places().map(place => Row.of_place(place))
   for step in 0..@arcs.size {
-    invariant @is_solved_by(rows, step)
+    invariant is_basis(self, rows, step)
 
     spec earlier = rows
     arcs = @arcs.value_at(step)
-    elimination.balance(edit rows, arcs.inputs, arcs.outputs)
-    proof stays_solved(self, step, rows, earlier)
+    pivot = elimination.clear_imbalances(edit rows, arcs.inputs, arcs.outputs) else continue
+    spec gauge = echelon.Gauge.imbalance(arcs.inputs, arcs.outputs)
+    proof echelon.removal_leaves_basis(self, step, rows, earlier, pivot, gauge)
+    _ = rows.remove(pivot)
   }
 
   rows

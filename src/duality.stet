@@ -97,7 +97,7 @@ proof fn shares_sign(net: NumberedNet, rows: [Ledger], total: Columns, column: I
   if count > 0 {
     row = rows[count - 1]
     rest = total.cleared_by(row.weighting(), row.home)
-    numbered_net.admits_cleared_by(net, 0, total, row.weighting(), row.home)
+    echelon.admits_cleared_by(net, 0, total, row.weighting(), row.home)
     shares_sign(net, rows, rest, column, count - 1)
   }
 }
@@ -113,7 +113,7 @@ pub proof fn row_gives_least(net: NumberedNet, rows: [Ledger], at: Int, count: I
   prove every total: Columns {
     if never_rises(net, total) { count * total.weight(row.home) <= total.weight(value_column) }
   } by {
-    numbered_net.admits_cleared_by(net, 0, total, row.weighting(), row.home)
+    echelon.admits_cleared_by(net, 0, total, row.weighting(), row.home)
     shares_sign(net, rows, total.cleared_by(row.weighting(), row.home), value_column, rows.size)
     prove total.weight(row.home) * row.weight(value_column)
       <= row.weight(row.home) * total.weight(value_column)
@@ -142,7 +142,7 @@ pub proof fn column_rules_out(net: NumberedNet, rows: [Ledger], column: Int) {
     prove every total: Columns {
       if never_rises(net, total) { total.weight(row.home) == 0 }
     } by {
-      numbered_net.admits_cleared_by(net, 0, total, row.weighting(), row.home)
+      echelon.admits_cleared_by(net, 0, total, row.weighting(), row.home)
       shares_sign(net, rows, total.cleared_by(row.weighting(), row.home), column, rows.size)
     }
   }

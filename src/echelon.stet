@@ -1,293 +1,303 @@
-// Ledgers that every total is a blend of. Each has a column, its home, that no other one has.
+// What makes some rows a basis, and why they stay one through a pivot. None of this is compiled.
+//
+// Two eliminations share these proofs. elimination.stet finds the conserved quantities, and
+// ledger_elimination.stet starts the pools and the ceilings. They can't share their code:
+// - A ledger has a column for each rule. The simplex method needs those, but they're more numbers
+//   to blend, and would slow the conserved quantities down.
+// - Only a ledger's arithmetic is paid for from a budget.
+// - They choose different pivots. The first's decide which basis a user gets, and the second's
+//   decide how much budget the pools need.
 
-import ./budget { Budget, OutOfBudget }
-import ./elimination { is_echelon }
-import ./ledger { Ledger, has_sign_of, lookup_cost }
-import ./numbered_net { Columns, NumberedNet, is_column }
+import ./marking { Marking }
+import ./row { Row }
+import ./weighting { Recipe, Weighting }
 
-// Blends the pivot into each other row that has this column, so that only the pivot has it.
-pub fn clear_column(edit rows: List<Ledger>, pivot: Size, column: Int, edit budget: Budget)
-    fails OutOfBudget {
-  require pivot < rows.size and rows[pivot].sign(column) != 0
-  claim never panics except ["deep recursion"]
-  claim terminates
-  claim budget.remains_of(old budget)
-  claim if succeeds and is_echelon(old rows) { are_cleared(rows, old rows, pivot, column) }
+// A net, as the equations that its conserved totals meet.
+pub trait Equations<Column: Key + Copy + Owned> {
+  // Whether this is one of the net's totals, and its first `done` transitions don't change it.
+  spec admits(self, total: Weighting<Column>, done: Int) -> Bool
 
-  spec earlier = rows
-  budget.spend_each(rows.size, lookup_cost)
-  for at in 0..rows.size {
-    invariant every each in at..rows.size { identical(rows[each], earlier[each]) }
+  // The equations are linear. A trait can't have a lemma, so this is always true, and its claim is
+  // what counts.
+  spec admits_blend(
+    self,
+    done: Int,
+    blend: Weighting<Column>,
+    recipe: Recipe,
+    first: Weighting<Column>,
+    second: Weighting<Column>,
+  ) -> Bool
+    require @admits(first, done), @admits(second, done)
+    require blend.is_made_by(recipe, first, second), recipe.scale > 0
+    claim result and @admits(blend, done)
+}
 
-    if at == pivot or rows[at].sign(column) == 0 { continue }
-    rows.edit_two(
-      at,
-      pivot,
-      (edit row, edit pivot_row) => ledger.clear(edit row, pivot_row, column, edit budget),
-    )
+// A number that can be read off any total. A pivot clears one from the other rows.
+pub spec type Gauge<Column: Key + Copy + Owned> =
+  | weight_at(Column)
+  | imbalance(Marking<Column>, Marking<Column>)
+
+pub spec fn Gauge.of(self, total: Weighting<Column>) -> Int {
+  match self {
+    :weight_at(column) => total.weight(column)
+    :imbalance(inputs, outputs) => total.imbalance(inputs, outputs)
   }
 }
 
-// Returns such rows for just the totals that no rule changes.
-pub fn conserved(net: NumberedNet, edit budget: Budget) -> List<Ledger> fails OutOfBudget {
-  claim never panics except ["deep recursion"]
-  claim terminates
-  claim budget.remains_of(old budget) and if succeeds { budget.left < old budget.left }
-  claim if succeeds {
-    is_basis(net, result, net.rules.size) and every row in result { net.is_place(row.home) }
+// Whether each row has a column, its home, that it counts and no other row does.
+pub spec fn is_echelon<Column: Key + Copy + Owned>(rows: [Row<Column>]) -> Bool {
+  every at, row in rows {
+    row.weight(row.home) > 0
+      and every other in 0..rows.size { other == at or rows[other].weight(row.home) == 0 }
   }
-
-  var rows = ledger.of_places(net, edit budget)
-  proof places_are_basis(net, rows)
-  for step in 0..net.rules.size {
-    // The rows are a basis of the totals that the rules so far don't change.
-    invariant is_basis(net, rows, step) and every row in rows { net.is_place(row.home) }
-
-    spec earlier = rows
-    column = net.start.size + step
-    pivot = choose_pivot(rows, column, edit budget) else continue
-    clear_column(edit rows, pivot, column, edit budget)
-    proof removal_leaves_basis(net, step, rows, earlier, pivot)
-    _ = rows.remove(pivot)
-  }
-
-  rows
 }
 
-// Returns the position of a row that has this column. One that's alone in its sign there is only
-// added to the others, so it makes no negative weight, and those are what make pools costly to
-// find. Failing that, the shortest is the least work.
-fn choose_pivot(rows: [Ledger], column: Int, edit budget: Budget) -> Size? fails OutOfBudget {
-  claim budget.remains_of(old budget)
-  claim if succeeds {
-    if result is some(at) {
-      at < rows.size and rows[at].weight(column) != 0
-    } else {
-      every row in rows { row.weight(column) == 0 }
-    }
-  }
-
-  budget.spend_each(rows.size, lookup_cost)
-  var positives = List<Size>(), negatives = List<Size>()
-  for at, row in rows {
-    sign = row.sign(column)
-    if sign > 0 { positives.push(at) } else if sign < 0 { negatives.push(at) }
-  }
-
-  candidates = match (positives.size, negatives.size) {
-    (1, 1) => positives + negatives
-    (1, _) => positives
-    (_, 1) => negatives
-    else => positives + negatives
-  }
-
-  candidates.min_by(at => (rows[at].weights.size, at))
-}
-
-// Whether these are such rows, for the totals that the first `done` rules don't change.
-pub spec fn is_basis(net: NumberedNet, rows: [Ledger], done: Int) -> Bool {
+// Whether the rows are a basis of the totals that the first `done` transitions don't change.
+pub spec fn is_basis<Column: Key + Copy + Owned, Net: Equations<Column>>(
+  net: Net,
+  rows: [Row<Column>],
+  done: Int,
+) -> Bool {
   is_echelon(rows) and is_pinned_by(net, rows, done) and every row in rows {
     net.admits(row.weighting(), done) and row.weighting().is_in_lowest_terms()
   }
 }
 
-// Whether no such total can avoid all of the rows' homes, so that no row is missing.
-pub spec fn is_pinned_by(net: NumberedNet, rows: [Ledger], done: Int) -> Bool {
+// Whether no such total can avoid all of the rows' homes. So the weights there decide all the
+// others, and no row is missing.
+pub spec fn is_pinned_by<Column: Key + Copy + Owned, Net: Equations<Column>>(
+  net: Net,
+  rows: [Row<Column>],
+  done: Int,
+) -> Bool {
   opaque
 
-  every total: Columns {
+  every total: Weighting<Column> {
     if net.admits(total, done) and avoids_homes(total, rows) { total.is_zero() }
   }
 }
 
-pub spec fn avoids_homes(total: Columns, rows: [Ledger]) -> Bool {
+pub spec fn avoids_homes<Column: Key + Copy + Owned>(
+  total: Weighting<Column>,
+  rows: [Row<Column>],
+) -> Bool {
   every row in rows { total.weight(row.home) == 0 }
 }
 
-pub spec fn is_cleared(row: Ledger, earlier: Ledger, pivot: Ledger, column: Int) -> Bool {
-  if earlier.weight(column) == 0 {
+// Whether a row is an earlier one, with as much of the pivot blended in as clears the gauge.
+pub spec fn is_cleared<Column: Key + Copy + Owned>(
+  row: Row<Column>,
+  earlier: Row<Column>,
+  pivot: Row<Column>,
+  gauge: Gauge<Column>,
+) -> Bool {
+  amount = gauge.of(earlier.weighting())
+  if amount == 0 {
     identical(row, earlier)
   } else {
-    ledger.is_blend(row, earlier, pivot, column)
+    row.weighting().is_in_lowest_terms()
+      and row.cancels(earlier, amount, pivot, gauge.of(pivot.weighting()))
   }
 }
 
-pub spec fn are_cleared(rows: [Ledger], earlier: [Ledger], pivot: Int, column: Int) -> Bool {
+// Whether the row at `pivot` is as it was, and has cleared the gauge from all the others.
+pub spec fn are_cleared<Column: Key + Copy + Owned>(
+  rows: [Row<Column>],
+  earlier: [Row<Column>],
+  pivot: Int,
+  gauge: Gauge<Column>,
+) -> Bool {
   0 <= pivot < rows.size
     and rows.size == earlier.size
     and identical(rows[pivot], earlier[pivot])
-    and earlier[pivot].weight(column) != 0
+    and gauge.of(earlier[pivot].weighting()) != 0
     and every at, row in rows {
-      at == pivot or is_cleared(row, earlier[at], earlier[pivot], column)
+      at == pivot or is_cleared(row, earlier[at], earlier[pivot], gauge)
     }
 }
 
-pub proof fn places_are_basis(net: NumberedNet, rows: [Ledger]) {
-  require rows.size == net.start.size
-  require every place, row in rows { ledger.is_of_place(net, row, place, net.rules.size) }
-  claim is_basis(net, rows, 0)
+proof fn gauge_is_linear<Column: Key + Copy + Owned>(
+  gauge: Gauge<Column>,
+  blend: Weighting<Column>,
+  recipe: Recipe,
+  first: Weighting<Column>,
+  second: Weighting<Column>,
+) {
+  require blend.is_made_by(recipe, first, second)
+  claim recipe.scale * gauge.of(blend)
+    == recipe.own * gauge.of(first) + recipe.other * gauge.of(second)
 
-  prove every place, row in rows {
-    net.is_consistent(row.weighting()) and row.weighting().is_in_lowest_terms()
-  } by {
-    prove row.weighting().weight(place) == 1
-    prove every column: Int {
-      net.measure(row.weighting(), column) == net.entry(place, column)
-    }
-  }
-
-  prove every total: Columns {
-    if net.admits(total, 0) and avoids_homes(total, rows) { total.is_zero() }
-  } by {
-    prove every place in 0..net.start.size {
-      rows[place].home == place and total.weight(place) == 0
-    }
+  if gauge is :imbalance(inputs, outputs) {
+    weighting.imbalance_is_linear(blend, recipe, first, second, inputs, outputs)
   }
 }
 
-// Whether a row keeps its home after a column is cleared, and avoids the other rows'.
-spec fn stands_apart(
-  net: NumberedNet,
+pub proof fn admits_cleared_by<Column: Key + Copy + Owned, Net: Equations<Column>>(
+  net: Net,
   done: Int,
-  row: Ledger,
-  earlier: [Ledger],
+  total: Weighting<Column>,
+  other: Weighting<Column>,
+  column: Column,
+) {
+  require net.admits(total, done), net.admits(other, done)
+  claim net.admits(total.cleared_by(other, column), done)
+
+  recipe = Recipe { scale: 1, own: other.weight(column), other: -total.weight(column) }
+  prove net.admits_blend(done, total.cleared_by(other, column), recipe, total, other)
+}
+
+pub proof fn cleared_is_admitted<Column: Key + Copy + Owned, Net: Equations<Column>>(
+  net: Net,
+  done: Int,
+  row: Row<Column>,
+  earlier: Row<Column>,
+  pivot: Row<Column>,
+  gauge: Gauge<Column>,
+) {
+  require is_cleared(row, earlier, pivot, gauge)
+  require net.admits(earlier.weighting(), done), net.admits(pivot.weighting(), done)
+  claim net.admits(row.weighting(), done) and gauge.of(row.weighting()) == 0
+  claim row.home == earlier.home
+
+  (blend, first, second) = (row.weighting(), earlier.weighting(), pivot.weighting())
+  prove every recipe: Recipe {
+    if recipe.scale > 0
+        and recipe.own * gauge.of(first) + recipe.other * gauge.of(second) == 0
+        and blend.is_made_by(recipe, first, second) {
+      net.admits(blend, done) and gauge.of(blend) == 0
+    }
+  } by {
+    prove net.admits_blend(done, blend, recipe, first, second)
+    gauge_is_linear(gauge, blend, recipe, first, second)
+  }
+}
+
+// Where the pivot has no weight, a row's weight keeps its sign.
+proof fn keeps_signs<Column: Key + Copy + Owned>(
+  row: Row<Column>,
+  earlier: Row<Column>,
+  pivot: Row<Column>,
+  gauge: Gauge<Column>,
+) {
+  require is_cleared(row, earlier, pivot, gauge)
+  claim every column: Column {
+    if pivot.weight(column) == 0 {
+      (row.weight(column) == 0) == (earlier.weight(column) == 0)
+        and (row.weight(column) > 0) == (earlier.weight(column) > 0)
+    }
+  }
+}
+
+// Whether a row still has the home of the earlier one at its position, and avoids the other homes,
+// apart from the pivot's.
+spec fn stands_apart<Column: Key + Copy + Owned>(
+  row: Row<Column>,
+  earlier: [Row<Column>],
   at: Int,
   pivot: Int,
 ) -> Bool {
-  net.admits(row.weighting(), done)
-    and row.weighting().is_in_lowest_terms()
-    and every other, each in earlier {
-      if other == at {
-        row.home == each.home and row.weight(each.home) > 0
-      } else {
-        other == pivot or row.weight(each.home) == 0
-      }
-    }
-}
-
-// A cleared column can stand in for the pivot's home.
-proof fn column_replaces_home(
-  net: NumberedNet,
-  done: Int,
-  rows: [Ledger],
-  earlier: [Ledger],
-  pivot: Int,
-  column: Int,
-) {
-  require is_column(column)
-  require is_basis(net, earlier, done), are_cleared(rows, earlier, pivot, column)
-  claim every at, row in rows {
-    if at != pivot {
-      row.home == earlier[at].home
-        and row.weight(column) == 0
-        and stands_apart(net, done, row, earlier, at, pivot)
-    }
-  } by {
-    if earlier[at].weight(column) != 0 {
-      ledger.blend_is_admitted(net, done, row, earlier[at], earlier[pivot], column)
-      prove every other, each in earlier {
-        if other != pivot {
-          has_sign_of(row.weight(each.home), earlier[at].weight(each.home))
-        }
-      } by {
-        ledger.sign_of_blend(row, earlier[at], earlier[pivot], column, each.home)
-        prove earlier[pivot].weight(each.home) == 0
-      }
+  every other, each in earlier {
+    if other == at {
+      row.home == each.home and row.weight(each.home) > 0
+    } else {
+      other == pivot or row.weight(each.home) == 0
     }
   }
 }
 
-// A total that avoids the other homes is a multiple of the pivot, so it has all of its columns.
-proof fn column_pins(
-  net: NumberedNet,
+// A gauge that's been cleared can stand in for the pivot's home.
+pub proof fn gauge_replaces_home<Column: Key + Copy + Owned, Net: Equations<Column>>(
+  net: Net,
   done: Int,
-  rows: [Ledger],
+  rows: [Row<Column>],
+  earlier: [Row<Column>],
   pivot: Int,
-  column: Int,
-  total: Columns,
+  gauge: Gauge<Column>,
 ) {
-  require is_column(column)
-  require is_basis(net, rows, done), 0 <= pivot < rows.size, rows[pivot].weight(column) != 0
-  require net.admits(total, done), total.weight(column) == 0
+  require is_basis(net, earlier, done), are_cleared(rows, earlier, pivot, gauge)
+  claim every at, row in rows {
+    if at != pivot {
+      row.home == earlier[at].home
+        and gauge.of(row.weighting()) == 0
+        and net.admits(row.weighting(), done)
+        and row.weighting().is_in_lowest_terms()
+        and stands_apart(row, earlier, at, pivot)
+    }
+  } by {
+    if at != pivot {
+      cleared_is_admitted(net, done, row, earlier[at], earlier[pivot], gauge)
+
+      // The pivot has no weight at another row's home.
+      keeps_signs(row, earlier[at], earlier[pivot], gauge)
+    }
+  }
+}
+
+// A total that avoids every home but one row's is in proportion to that row.
+pub proof fn is_in_proportion<Column: Key + Copy + Owned, Net: Equations<Column>>(
+  net: Net,
+  done: Int,
+  rows: [Row<Column>],
+  at: Int,
+  total: Weighting<Column>,
+) {
+  require is_basis(net, rows, done), net.admits(total, done), 0 <= at < rows.size
+  require every other in 0..rows.size { other == at or total.weight(rows[other].home) == 0 }
+  claim every column: Column {
+    rows[at].weight(rows[at].home) * total.weight(column)
+      == total.weight(rows[at].home) * rows[at].weight(column)
+  }
+
+  rest = total.cleared_by(rows[at].weighting(), rows[at].home)
+  admits_cleared_by(net, done, total, rows[at].weighting(), rows[at].home)
+  prove avoids_homes(rest, rows)
+  prove rest.is_zero()
+}
+
+// So if a gauge reads 0 for such a total, and not for that row, the total is 0.
+pub proof fn gauge_pins<Column: Key + Copy + Owned, Net: Equations<Column>>(
+  net: Net,
+  done: Int,
+  rows: [Row<Column>],
+  pivot: Int,
+  gauge: Gauge<Column>,
+  total: Weighting<Column>,
+) {
+  require is_basis(net, rows, done), 0 <= pivot < rows.size
+  require net.admits(total, done), gauge.of(total) == 0, gauge.of(rows[pivot].weighting()) != 0
   require every at, row in rows { at == pivot or total.weight(row.home) == 0 }
   claim total.is_zero()
 
   row = rows[pivot]
-  rest = total.cleared_by(row.weighting(), row.home)
-  numbered_net.admits_cleared_by(net, done, total, row.weighting(), row.home)
-  prove avoids_homes(rest, rows)
-  prove rest.is_zero()
+  is_in_proportion(net, done, rows, pivot, total)
+  recipe = Recipe { scale: row.weight(row.home), own: total.weight(row.home), other: 0 }
+  gauge_is_linear(gauge, total, recipe, row.weighting(), row.weighting())
   prove total.weight(row.home) == 0
 }
 
-proof fn removal_leaves_basis(
-  net: NumberedNet,
+// One step of an elimination. Its gauge is what the next transition does to a total.
+pub proof fn removal_leaves_basis<Column: Key + Copy + Owned, Net: Equations<Column>>(
+  net: Net,
   step: Int,
-  rows: [Ledger],
-  earlier: [Ledger],
+  rows: [Row<Column>],
+  earlier: [Row<Column>],
   pivot: Int,
+  gauge: Gauge<Column>,
 ) {
-  require 0 <= step < net.rules.size, is_basis(net, earlier, step)
-  require are_cleared(rows, earlier, pivot, net.start.size + step)
+  require is_basis(net, earlier, step), are_cleared(rows, earlier, pivot, gauge)
+  require every total: Weighting<Column> {
+    net.admits(total, step + 1) == (net.admits(total, step) and gauge.of(total) == 0)
+  }
+
   claim is_basis(net, rows.without(pivot), step + 1)
   claim every at, row in rows { row.home == earlier[at].home }
 
   left = rows.without(pivot)
-  column_replaces_home(net, step, rows, earlier, pivot, net.start.size + step)
+  gauge_replaces_home(net, step, rows, earlier, pivot, gauge)
 
-  prove every total: Columns {
+  prove every total: Weighting<Column> {
     if net.admits(total, step + 1) and avoids_homes(total, left) { total.is_zero() }
   } by {
-    column_pins(net, step, earlier, pivot, net.start.size + step, total)
-  }
-}
-
-pub proof fn move_leaves_basis(
-  net: NumberedNet,
-  rows: [Ledger],
-  earlier: [Ledger],
-  pivot: Int,
-  moved: Ledger,
-) {
-  require is_basis(net, earlier, 0), are_cleared(rows, earlier, pivot, moved.home)
-  require identical(moved.weighting(), rows[pivot].weighting()),
-    identical(moved.weights, rows[pivot].weights)
-  require moved.weight(moved.home) > 0
-  claim is_basis(net, rows.with_item_at(pivot, moved), 0)
-  claim every at, row in rows { row.home == earlier[at].home }
-
-  later = rows.with_item_at(pivot, moved)
-  column_replaces_home(net, 0, rows, earlier, pivot, moved.home)
-
-  prove every total: Columns {
-    if net.admits(total, 0) and avoids_homes(total, later) { total.is_zero() }
-  } by {
-    column_pins(net, 0, earlier, pivot, moved.home, total)
-  }
-}
-
-pub proof fn swap_leaves_basis(
-  net: NumberedNet,
-  rows: [Ledger],
-  earlier: [Ledger],
-  a: Int,
-  b: Int,
-) {
-  require is_basis(net, earlier, 0),
-    rows.size == earlier.size,
-    0 <= a < rows.size,
-    0 <= b < rows.size
-  require every at, row in rows {
-    identical(row, earlier[if at == a { b } else if at == b { a } else { at }])
-  }
-
-  claim is_basis(net, rows, 0)
-
-  prove every at, row in earlier {
-    row.home == rows[if at == a { b } else if at == b { a } else { at }].home
-  }
-
-  prove every total: Columns {
-    if avoids_homes(total, rows) { avoids_homes(total, earlier) }
+    gauge_pins(net, step, earlier, pivot, gauge, total)
   }
 }

@@ -158,36 +158,6 @@ pub spec fn is_blend(row: Ledger, earlier: Ledger, pivot: Ledger, column: Int) -
     and row.cancels(earlier, earlier.weight(column), pivot, pivot.weight(column))
 }
 
-pub proof fn blend_is_admitted(
-  net: NumberedNet,
-  done: Int,
-  row: Ledger,
-  earlier: Ledger,
-  pivot: Ledger,
-  column: Int,
-) {
-  require is_column(column)
-  require is_blend(row, earlier, pivot, column)
-  require net.admits(earlier.weighting(), done), net.admits(pivot.weighting(), done)
-  claim net.admits(row.weighting(), done) and row.weight(column) == 0 and row.home == earlier.home
-
-  prove every recipe: Recipe {
-    if recipe.scale > 0
-        and row.weighting().is_made_by(recipe, earlier.weighting(), pivot.weighting()) {
-      net.admits(row.weighting(), done)
-    }
-  } by {
-    numbered_net.admits_blend(
-      net,
-      done,
-      row.weighting(),
-      recipe,
-      earlier.weighting(),
-      pivot.weighting(),
-    )
-  }
-}
-
 // Each number of a blend has the sign that it had before it was put in lowest terms.
 pub proof fn sign_of_blend(row: Ledger, earlier: Ledger, pivot: Ledger, column: Int, other: Int) {
   spec cross =

@@ -1,5 +1,6 @@
 // A net and its start, with the places numbered, and what its rules do to weighted totals.
 
+import ./echelon { Equations }
 import ./states { Rule, State }
 import ./weighting { Recipe, Weighting }
 
@@ -37,10 +38,33 @@ pub spec fn NumberedNet.measure(self, total: Columns, column: Int) -> Int {
   range_list(0, @start.size).sum(place => total.weight(place) * @entry(place, column))
 }
 
-// Whether the other columns agree with the weights, and the first `done` rules change nothing.
-pub spec fn NumberedNet.admits(self, total: Columns, done: Int) -> Bool {
-  @is_consistent(total) and every column: Int {
-    if @start.size <= column < @start.size + done { total.weight(column) == 0 }
+pub NumberedNet is Equations<Int> {
+  // Whether the other columns agree with the weights, and the first `done` rules change nothing.
+  spec fn admits(self, total: Columns, done: Int) -> Bool {
+    @is_consistent(total) and every column: Int {
+      if @start.size <= column < @start.size + done { total.weight(column) == 0 }
+    }
+  }
+
+  spec fn admits_blend(
+    self,
+    done: Int,
+    blend: Columns,
+    recipe: Recipe,
+    first: Columns,
+    second: Columns,
+  ) -> Bool {
+    require @admits(first, done), @admits(second, done)
+    require blend.is_made_by(recipe, first, second), recipe.scale > 0
+    claim result and @admits(blend, done)
+
+    prove every column: Int {
+      if not @is_place(column) { blend.weight(column) == @measure(blend, column) }
+    } by {
+      measure_is_linear(self, column, blend, recipe, first, second)
+    }
+
+    true
   }
 }
 
@@ -85,40 +109,6 @@ spec fn NumberedNet.filled_in(self, weights: Columns, end: Int) -> Columns {
 
 spec fn NumberedNet.number_for(self, weights: Columns, column: Int) -> Int {
   if 0 <= column < @start.size { weights.weight(column) } else { @measure(weights, column) }
-}
-
-pub proof fn admits_blend(
-  net: NumberedNet,
-  done: Int,
-  blend: Columns,
-  recipe: Recipe,
-  first: Columns,
-  second: Columns,
-) {
-  require net.admits(first, done), net.admits(second, done)
-  require blend.is_made_by(recipe, first, second), recipe.scale > 0
-  claim net.admits(blend, done)
-
-  prove every column: Int {
-    if not net.is_place(column) { blend.weight(column) == net.measure(blend, column) }
-  } by {
-    measure_is_linear(net, column, blend, recipe, first, second)
-  }
-}
-
-pub proof fn admits_cleared_by(
-  net: NumberedNet,
-  done: Int,
-  total: Columns,
-  other: Columns,
-  column: Int,
-) {
-  require is_column(column)
-  require net.admits(total, done), net.admits(other, done)
-  claim net.admits(total.cleared_by(other, column), done)
-
-  recipe = Recipe { scale: 1, own: other.weight(column), other: -total.weight(column) }
-  admits_blend(net, done, total.cleared_by(other, column), recipe, total, other)
 }
 
 // From an empty start, a conserved total has nothing in its other columns.

@@ -3,10 +3,10 @@
 // The conserved totals with no negative weight in a fixed place make a cone. Its rays are those
 // that count as few fixed places as they can.
 
-import ./echelon
 import ./ledger { Ledger, has_sign_of }
 import ./numbered_net { Columns, NumberedNet, is_column }
 import ./ratios
+import ./echelon
 
 pub spec fn is_in_cone(net: NumberedNet, is_fixed: [Bool], total: Columns) -> Bool {
   is_fixed.size == net.start.size
@@ -188,7 +188,7 @@ pub spec fn peel(
   }
 
   place = scarcest(total, part, anchor, is_fixed)
-  proof numbered_net.admits_cleared_by(net, net.rules.size, total, part, place)
+  proof echelon.admits_cleared_by(net, net.rules.size, total, part, place)
   prove total.cleared_by(part, place).weight(place) == 0 and is_fixed[place]
   Peeling {
     rest: total.cleared_by(part, place),

@@ -14,6 +14,7 @@ import ./echelon { is_basis }
 import ./flow { Flow }
 import ./ledger { Ledger, lookup_cost, number_cost, words }
 import ./numbered_net { NumberedNet, value_column }
+import ./ledger_elimination
 
 // A place's ceiling, and a total that gives it.
 pub data Limit { count: Integer, reason: Ledger } where not count.negative
@@ -37,7 +38,7 @@ pub fn Tableau.new(net: NumberedNet, edit budget: Budget) -> Tableau fails OutOf
   claim if succeeds { result.is_of(net) }
 
   rows = ledger.of_places(net, edit budget)
-  proof echelon.places_are_basis(net, rows)
+  proof ledger_elimination.places_are_basis(net, rows)
   budget.spend_each(net.start.size + net.rules.size, number_cost)
   Tableau { rows, flow: Flow.new(net), patience: net.start.size }
 }
@@ -135,7 +136,7 @@ pub fn Tableau.step(
     pivot = @make_home(place, tie_break, edit budget, net) else return :unlimited
     spec earlier = @rows
     @rows.swap(pivot, place)
-    proof echelon.swap_leaves_basis(net, @rows, earlier, pivot, place)
+    proof ledger_elimination.swap_leaves_basis(net, @rows, earlier, pivot, place)
   } else {
     // A row with no negative number is a total with positive weights that no rule raises.
     column = first_negative(@rows[place], @flow, edit budget) else return :limited
@@ -177,7 +178,7 @@ fn Tableau.make_home(
     return none
   }
 
-  echelon.clear_column(edit @rows, pivot, column, edit budget)
+  ledger_elimination.clear_column(edit @rows, pivot, column, edit budget)
 
   // No row was tighter than the pivot, so none is left with a negative value.
   prove every at, row in @rows { row.weight(value_column) >= 0 } by {
@@ -188,7 +189,7 @@ fn Tableau.make_home(
 
   spec cleared = @rows
   @rows[pivot].set_home(column)
-  proof echelon.move_leaves_basis(net, cleared, earlier, pivot, @rows[pivot])
+  proof ledger_elimination.move_leaves_basis(net, cleared, earlier, pivot, @rows[pivot])
   pivot
 }
 
