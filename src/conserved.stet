@@ -155,21 +155,44 @@ fn Net.quantity_of(self, row: Row<Place>) -> Quantity<Place> fails Overflow<Plac
     not (Int.min_value() <= row.weight(overflow.place) <= Int.max_value())
   }
 
-  var weights = Map<Place, Int>()
-  places = row.weights.keys().sorted_by(each => @number_of(each))
-  for done, place in places {
-    invariant every each: Place {
-      (weights.get(each) else 0) == if places[..done].has(each) { row.weight(each) } else { 0 }
-    }
-
-    weights[place] = row.weights[place].to_int() else fail Overflow { place }
-  }
-
-  Quantity { weights }
+  numbers = row.weights.keys().map(place => @number_of(place))
+  ordered_quantity(
+    @place_set,
+    numbers,
+    number => row.weights.get(@place_set.key_at(number))?.to_int(),
+  )
 }
 
 fn Net.number_of(self, place: Place) -> Int {
   @place_set.position(place) else panic("a row only has the net's places")
+}
+
+// Returns the quantity that counts the places with these numbers, in the order of the places. Any
+// other number is left out. `weight_of` returns none for a weight that doesn't fit in an Int.
+fn ordered_quantity<Place: Key + Copy + Owned>(
+  places: Set<Place>,
+  numbers: [Int],
+  weight_of: pure fn(Int) -> Int?,
+) -> Quantity<Place> fails Overflow<Place> {
+  var weights = Map<Place, Int>()
+  sorted = numbers.sorted()
+  for done, number in sorted {
+    invariant every place, _ in weights { places.has(place) }
+    invariant every each in 0..places.size {
+      if sorted[..done].has(each) {
+        weight_of(each) is some(weight) and weights.get(places.key_at(each)) == weight
+      } else {
+        not weights.has(places.key_at(each))
+      }
+    }
+
+    if 0 <= number < places.size {
+      place = places.key_at(number)
+      weights[place] = weight_of(number) else fail Overflow { place }
+    }
+  }
+
+  Quantity { weights }
 }
 
 // The sum of each weight times its place's tokens.

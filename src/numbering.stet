@@ -43,22 +43,7 @@ fn unnumbered<Place: Key + Copy + Owned>(places: Set<Place>, row: Ledger) -> Qua
       and not (Int.min_value() <= row.weight(number) <= Int.max_value())
   }
 
-  var weights = Map<Place, Int>()
-  numbers = row.weights.keys().sorted()
-  for done, number in numbers {
-    invariant every place, weight in weights { places.has(place) and weight != 0 }
-    invariant every each in 0..places.size {
-      (weights.get(places.key_at(each)) else 0)
-        == if numbers[..done].has(each) { row.weight(each) } else { 0 }
-    }
-
-    if 0 <= number < places.size {
-      place = places.key_at(number)
-      weights[place] = row.weights[number].to_int() else fail Overflow { place }
-    }
-  }
-
-  Quantity { weights }
+  ordered_quantity(places, row.weights.keys(), number => row.weights.get(number)?.to_int())
 }
 
 // Whether a weighting has a total's weights, in the order of the places, and no others.
