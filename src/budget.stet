@@ -23,6 +23,24 @@ pub fn Budget.spend_each(edit self, count: Size, cost: Size) fails OutOfBudget {
   @left -= units + 1
 }
 
+// Takes a share out for work that mustn't spend more, or all that's left if that's less.
+pub fn Budget.split_off(edit self, share: Int) -> Budget {
+  proved require share >= 0 and @left >= 0
+  claim result.left == min(share, old @left) and @left == old @left - result.left
+
+  part = Budget { left: min(share, @left) }
+  @left -= part.left
+  part
+}
+
+// Puts back what's left of such a share.
+pub fn Budget.put_back(edit self, rest: Budget) {
+  proved require rest.left >= 0 and @left + rest.left <= Int.max_value()
+  claim @left == old @left + rest.left
+
+  @left += rest.left
+}
+
 // How much has been paid since an earlier time.
 pub spec fn Budget.spent_since(self, earlier: Budget) -> Int { earlier.left - @left }
 

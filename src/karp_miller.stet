@@ -11,7 +11,7 @@ import ./pending { Order, Pending }
 import ./pumping { is_ancestor, is_genuine, overflows }
 import ./state_index { StateIndex }
 import ./states { Rule, State, covers, fits, is_at_least, omega, overflowing_place }
-import ./turns { Turns }
+import ./rule_queue { RuleQueue }
 import ./verdict { Verdict, are_right, has_omega, note_growth }
 
 // The place with this number can get more tokens than an Int holds.
@@ -92,7 +92,7 @@ pub fn find_growth(
 
   if not verdicts.has(:unsettled) { return }
   budget.spend(start.size)
-  var search = Search.new(start, order), turns = Turns.new(rules.size)
+  var search = Search.new(start, order), queue = RuleQueue.new(rules.size)
   proof pumping.start_is_genuine(rules, start)
   while not search.pending.is_empty() {
     decreases max(budget.left, 0)
@@ -106,7 +106,7 @@ pub fn find_growth(
     {
       match order {
         :oldest_first => search.settle_next(rules, edit budget)
-        :newest_first => search.dive_on(rules, edit turns, edit budget)
+        :newest_first => search.dive_on(rules, edit queue, edit budget)
       }
     } catch e {
       // The states that it found before it failed may be enough.
@@ -163,10 +163,10 @@ fn Search.settle_next(edit self, rules: [Rule], edit budget: Budget) fails OutOf
 }
 
 // Adds one new successor of the first pending state. That only stops pending once it has none.
-fn Search.dive_on(edit self, rules: [Rule], edit turns: Turns, edit budget: Budget)
+fn Search.dive_on(edit self, rules: [Rule], edit queue: RuleQueue, edit budget: Budget)
     fails OutOfBudget | Overflow {
   proved require @is_valid(rules) and @has_lost_nothing(rules) and not @pending.is_empty()
-  proved require turns.are_of(rules.size) and turns.are_within(@found.states.size - 1)
+  proved require queue.has_rules(rules.size) and queue.has_followed_at_most(@found.states.size - 1)
   claim never panics
   claim terminates
   claim budget.remains_of(old budget)
@@ -178,7 +178,7 @@ fn Search.dive_on(edit self, rules: [Rule], edit turns: Turns, edit budget: Budg
   }
 
   claim if succeeds {
-    turns.are_of(rules.size) and turns.are_within(@found.states.size - 1)
+    queue.has_rules(rules.size) and queue.has_followed_at_most(@found.states.size - 1)
   }
 
   claim if fails { @is_genuine_since(old self, rules) }
@@ -190,16 +190,16 @@ fn Search.dive_on(edit self, rules: [Rule], edit turns: Turns, edit budget: Budg
   budget.spend(@found.states[next].size)
   state = copy @found.states[next]
   if next + 1 == known or @found.find_cover(state, next + 1, edit budget) is none {
-    for at in 0..turns.queue.size {
-      invariant identical(self, earlier) and identical(turns, old turns)
-      invariant every turn in turns.queue[..at] {
-        closure.is_handled(@found.states, rules[turn.step], state)
+    for at in 0..queue.entries.size {
+      invariant identical(self, earlier) and identical(queue, old queue)
+      invariant every entry in queue.entries[..at] {
+        closure.is_handled(@found.states, rules[entry.step], state)
       }
 
-      @follow(rules, turns.queue[at].step, state, next, edit budget)
+      @follow(rules, queue.entries[at].step, state, next, edit budget)
       if @found.states.size > known {
         budget.spend(rules.size)
-        turns.note(at, proof_only(known))
+        queue.note_followed(at, proof_only(known))
         proof closure.all_stay_settled(rules, earlier.found.states, @found.states)
         return
       }

@@ -14,6 +14,14 @@ import ./slot_runs
 import ./slots { SlottedNet }
 import ./verdict { Verdict, are_right }
 
+// The share doubles in each round. By the last of these, the six shares that a round allows are
+// more than the turns can be given, and in one more they wouldn't fit in an Int.
+const round_count = 61
+
+// How a search's turn ended. It's `:done` if a larger share couldn't settle more, because no place
+// is unsettled or because the search overflowed.
+type Ending = done | out_of_share | out_of_budget
+
 // The work on ceilings so far, and the places that it hasn't got to, with the next one last.
 type Survey { tableau: Tableau, places: List<Size> }
 
@@ -76,13 +84,16 @@ fn take_turns(net: NumberedNet, edit verdicts: List<Verdict>, edit budget: Budge
   // A dive follows one long run. So it finds growth at the end of a long line, where the other
   // search would first try every way to fill the line.
   var searches: List<Order> = [:newest_first, :oldest_first]
-  for round in 0..61 {
+  for round in 0..round_count {
     // Counting the earlier rounds, that's four shares for the ceilings, and two for the searches.
     share = 1 << round
     survey.go_on(net, at_first - 6 * share, edit verdicts, edit budget)
     for order in replace(edit searches, []) {
-      needs_more = search(net, order, share, edit verdicts, edit budget)
-      if needs_more { searches.push(order) }
+      match search(net, order, share, edit verdicts, edit budget) {
+        :done => {}
+        :out_of_share => searches.push(order)
+        :out_of_budget => fail OutOfBudget {}
+      }
     }
 
     if not verdicts.has(:unsettled) { return }
@@ -133,30 +144,30 @@ fn settle_counted(net: NumberedNet, total: Ledger, edit verdicts: List<Verdict>)
   }
 }
 
-// Searches from the start, on a share of the budget. Returns whether a larger share might settle
-// more. It fails if the budget ran out before the share did.
+// Searches from the start, on a share of the budget.
 fn search(
   net: NumberedNet,
   order: Order,
   share: Count,
   edit verdicts: List<Verdict>,
   edit budget: Budget,
-) -> Bool fails OutOfBudget {
+) -> Ending {
   proved require are_right(net.rules, net.start, verdicts) and budget.left >= 0
   claim never panics
   claim terminates
   claim budget.remains_of(old budget)
   claim are_right(net.rules, net.start, verdicts)
 
-  given = min(share, budget.left)
-  var work = Budget { left: given }, ran_out = false
+  has_whole_share = budget.left >= share
+  var work = budget.split_off(share), ending = Ending.done
   karp_miller.find_growth(net.rules, net.start, order, edit verdicts, edit work) catch e {
-    ran_out = e is OutOfBudget(_)
+    if e is OutOfBudget(_) {
+      ending = if has_whole_share { :out_of_share } else { :out_of_budget }
+    }
   }
 
-  budget.left -= given - work.left
-  if ran_out and given < share { fail OutOfBudget {} }
-  ran_out
+  budget.put_back(work)
+  ending
 }
 
 spec fn Survey.is_of(self, net: NumberedNet) -> Bool {
