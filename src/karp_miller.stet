@@ -3,19 +3,28 @@
 // It drops a new state if one that it has found covers it, and doesn't expand a state that a later
 // one covers. It never deletes a state or its descendants, since pruning of that kind is known to
 // lose reachable markings.
+//
+// The analysis and the growth check share one loop, `run`. The analysis searches in breadth to the
+// end. The growth check also dives, and stops either search once it has a verdict on every place.
 
 import ./ancestry { Ancestry }
 import ./budget { Budget, OutOfBudget }
 import ./closure
-import ./pending { Order, Pending }
+import ./pending { Pending }
 import ./pumping { is_ancestor, is_genuine, overflows }
 import ./state_index { StateIndex }
 import ./states { Rule, State, covers, fits, is_at_least, omega, overflowing_place }
 import ./rule_queue { RuleQueue }
-import ./verdict { Verdict, are_right, has_omega, note_growth }
+import ./verdict { Verdict, are_noted, are_right, note_growth }
 
 // The place with this number can get more tokens than an Int holds.
 pub data Overflow { place: Int }
+
+// How a search goes on from one step to the next.
+// - `:breadth` adds all the successors of the oldest pending state.
+// - `:dive` adds one successor of the newest, and so follows one run for as long as that finds new
+//   states.
+pub type Strategy = breadth | dive
 
 type Search { found: StateIndex, ancestry: Ancestry, pending: Pending }
 
@@ -52,29 +61,16 @@ pub fn explore(rules: [Rule], start: State, edit budget: Budget) -> List<State>
 
   claim if fails Overflow(overflow) { overflows(rules, start, overflow.place) }
 
-  budget.spend(start.size)
-  var search = Search.new(start, :oldest_first)
-  proof pumping.start_is_genuine(rules, start)
-  while not search.pending.is_empty() {
-    decreases max(budget.left, 0)
-
-    // Every state is genuine, and is either pending or settled. So at the end, all are settled.
-    invariant search.start() == start and search.is_valid(rules) and search.has_lost_nothing(rules)
-
-    search.settle_next(rules, edit budget)
-  }
-
-  proof closure.settled_misses_nothing(rules, start, search.found.states)
-  search.found.states
+  var no_verdicts = List<Verdict>()
+  run(rules, start, :breadth, edit no_verdicts, edit budget)
 }
 
 // Settles the places that are unsettled, and stops once all of those have been shown to grow. Until
-// then, with `:oldest_first`, it takes the same steps as `explore`, at the same cost. With
-// `:newest_first` it dives, which is to follow one run for as long as that finds new states.
+// then, in breadth, it takes the same steps as `explore`, at the same cost.
 pub fn find_growth(
   rules: [Rule],
   start: State,
-  order: Order,
+  strategy: Strategy,
   edit verdicts: List<Verdict>,
   edit budget: Budget,
 ) fails OutOfBudget | Overflow {
@@ -91,45 +87,90 @@ pub fn find_growth(
   claim if fails Overflow(overflow) { overflows(rules, start, overflow.place) }
 
   if not verdicts.has(:unsettled) { return }
-  budget.spend(start.size)
-  var search = Search.new(start, order), queue = RuleQueue.new(rules.size)
-  proof pumping.start_is_genuine(rules, start)
-  while not search.pending.is_empty() {
-    decreases max(budget.left, 0)
-    invariant search.start() == start and search.is_valid(rules) and search.has_lost_nothing(rules)
-    invariant are_right(rules, start, verdicts)
-    invariant every place in 0..start.size {
-      if has_omega(search.found.states, place) { verdicts[place] == :grows }
-    }
-
-    known = search.found.states.size
-    {
-      match order {
-        :oldest_first => search.settle_next(rules, edit budget)
-        :newest_first => search.dive_on(rules, edit queue, edit budget)
-      }
-    } catch e {
-      // The states that it found before it failed may be enough.
-      proof verdict.omegas_are_unbounded(rules, start, search.found.states[known..])
-      note_growth(edit verdicts, search.found.states[known..])
-      if verdicts.has(:unsettled) { fail e }
-      return
-    }
-
-    proof verdict.omegas_are_unbounded(rules, start, search.found.states[known..])
-    note_growth(edit verdicts, search.found.states[known..])
-    if not verdicts.has(:unsettled) { return }
-  }
-
-  proof closure.settled_misses_nothing(rules, start, search.found.states)
-  proof verdict.others_are_bounded(rules, start, search.found.states)
+  found = run(rules, start, strategy, edit verdicts, edit budget)
+  proof if verdicts.has(:unsettled) { verdict.others_are_bounded(rules, start, found) }
   for edit each in verdicts {
     if each == :unsettled { each = :bounded }
   }
 }
 
-fn Search.new(start: State, order: Order) -> Search {
-  var pending = Pending.new(order)
+// Takes steps until no state is pending, and returns the states. It notes the growth that it finds
+// in the verdicts, if there are any, and stops early if that settles the last of them.
+fn run(
+  rules: [Rule],
+  start: State,
+  strategy: Strategy,
+  edit verdicts: List<Verdict>,
+  edit budget: Budget,
+) -> List<State> fails OutOfBudget | Overflow {
+  proved require (every count in start { count <= Int.max_value() })
+    and every rule in rules { rule.is_within(start.size) }
+  proved require verdicts.is_empty()
+    or (are_right(rules, start, verdicts) and verdicts.has(:unsettled))
+  claim never panics
+  claim terminates
+  claim budget.remains_of(old budget) and reads(start.size) <= budget.spent_since(old budget)
+  claim verdicts.size == old verdicts.size
+    and (verdicts.is_empty() or are_right(rules, start, verdicts))
+  claim if succeeds and (verdicts.is_empty() or verdicts.has(:unsettled)) {
+    closure.misses_nothing(rules, start, result)
+      and are_noted(verdicts, result)
+      and result.size > 0
+      and every state in result {
+        state.size == start.size and fits(state) and is_genuine(rules, start, state)
+      }
+  }
+
+  claim if fails { verdicts.is_empty() or verdicts.has(:unsettled) }
+  claim if fails Overflow(overflow) { overflows(rules, start, overflow.place) }
+
+  // Only the analysis needs these two.
+  claim if succeeds and strategy == :breadth and verdicts.is_empty() {
+    result.size * (start.size + 1) <= budget.spent_since(old budget)
+  }
+
+  claim if fails OutOfBudget(_) and strategy == :breadth { budget.is_used_up(start.size) }
+
+  budget.spend(start.size)
+  var search = Search.new(start, strategy)
+
+  // Only a dive uses this, so a search in breadth doesn't spend memory on it.
+  var queue = RuleQueue.new(if strategy == :dive { rules.size } else { 0 })
+  proof pumping.start_is_genuine(rules, start)
+  while not search.pending.is_empty() {
+    decreases max(budget.left, 0)
+
+    // Every state is genuine, and is either pending or settled. So at the end, all are settled.
+    invariant search.start() == start and search.is_valid(rules) and search.has_lost_nothing(rules)
+    invariant verdicts.size == old verdicts.size and are_noted(verdicts, search.found.states)
+    invariant verdicts.is_empty()
+      or (are_right(rules, start, verdicts) and verdicts.has(:unsettled))
+
+    known = search.found.states.size
+    {
+      match strategy {
+        :breadth => search.settle_next(rules, edit budget)
+        :dive => search.dive_on(rules, edit queue, edit budget)
+      }
+    } catch e {
+      // The states that it found before it failed may be enough.
+      if note_growth(edit verdicts, search.found.states[known..]) { return search.found.states }
+      fail e
+    }
+
+    if note_growth(edit verdicts, search.found.states[known..]) { return search.found.states }
+  }
+
+  proof closure.settled_misses_nothing(rules, start, search.found.states)
+  search.found.states
+}
+
+fn Search.new(start: State, strategy: Strategy) -> Search {
+  var pending = Pending.new(match strategy {
+    :breadth => :oldest_first
+    :dive => :newest_first
+  })
+
   pending.push(0, omegas: 0)
   Search { found: StateIndex.new(start), ancestry: Ancestry.new(start), pending }
 }

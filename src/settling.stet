@@ -2,11 +2,10 @@
 
 import ./budget { Budget, OutOfBudget }
 import ./duality
-import ./karp_miller { Overflow }
+import ./karp_miller { Overflow, Strategy }
 import ./ledger { Ledger }
 import ./marking { Count }
 import ./numbered_net { Columns, NumberedNet, value_column }
-import ./pending { Order }
 import ./pruning
 import ./pumping { Amount, overflows }
 import ./simplex { Tableau }
@@ -58,7 +57,7 @@ pub fn settle(slotted: SlottedNet, budget: Int) -> List<Verdict> fails OutOfBudg
   // This is the analysis's own search, so it completes on a third of the budget if that would.
   // What's settled already can only make it stop sooner.
   work = Budget { left: budget / 3 }
-  karp_miller.find_growth(net.rules, net.start, :oldest_first, edit verdicts, edit work)
+  karp_miller.find_growth(net.rules, net.start, :breadth, edit verdicts, edit work)
   verdicts
 }
 
@@ -83,15 +82,15 @@ fn take_turns(net: NumberedNet, edit verdicts: List<Verdict>, edit budget: Budge
 
   // A dive follows one long run. So it finds growth at the end of a long line, where the other
   // search would first try every way to fill the line.
-  var searches: List<Order> = [:newest_first, :oldest_first]
+  var searches: List<Strategy> = [:dive, :breadth]
   for round in 0..round_count {
     // Counting the earlier rounds, that's four shares for the ceilings, and two for the searches.
     share = 1 << round
     survey.go_on(net, at_first - 6 * share, edit verdicts, edit budget)
-    for order in replace(edit searches, []) {
-      match search(net, order, share, edit verdicts, edit budget) {
+    for strategy in replace(edit searches, []) {
+      match search(net, strategy, share, edit verdicts, edit budget) {
         :done => {}
-        :out_of_share => searches.push(order)
+        :out_of_share => searches.push(strategy)
         :out_of_budget => fail OutOfBudget {}
       }
     }
@@ -147,7 +146,7 @@ fn settle_counted(net: NumberedNet, total: Ledger, edit verdicts: List<Verdict>)
 // Searches from the start, on a share of the budget.
 fn search(
   net: NumberedNet,
-  order: Order,
+  strategy: Strategy,
   share: Count,
   edit verdicts: List<Verdict>,
   edit budget: Budget,
@@ -160,7 +159,7 @@ fn search(
 
   has_whole_share = budget.left >= share
   var work = budget.split_off(share), ending = Ending.done
-  karp_miller.find_growth(net.rules, net.start, order, edit verdicts, edit work) catch e {
+  karp_miller.find_growth(net.rules, net.start, strategy, edit verdicts, edit work) catch e {
     if e is OutOfBudget(_) {
       ending = if has_whole_share { :out_of_share } else { :out_of_budget }
     }

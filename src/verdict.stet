@@ -7,22 +7,35 @@ import ./states { Rule, State, fits, omega }
 
 pub type Verdict = unsettled | bounded | grows
 
-// Settles each place that has omega in one of these states.
-pub fn note_growth(edit verdicts: List<Verdict>, found: [State]) {
-  proved require every state in found { state.size == verdicts.size }
+// Settles each place that has omega in one of these states. Returns whether that settled the last
+// place that was unsettled.
+pub fn note_growth(edit verdicts: List<Verdict>, found: [State]) -> Bool {
+  proved require every state in found { state.size >= verdicts.size }
   claim never panics
   claim verdicts.size == old verdicts.size
   claim every place, verdict in verdicts {
     if has_omega(found, place) { verdict == :grows } else { verdict == (old verdicts)[place] }
   }
 
+  claim result == ((old verdicts).has(:unsettled) and not verdicts.has(:unsettled))
+
+  was_unsettled = verdicts.has(:unsettled)
   for place, edit verdict in verdicts {
     if found.any(state => state[place] == omega) { verdict = :grows }
   }
+
+  was_unsettled and not verdicts.has(:unsettled)
 }
 
 pub spec fn has_omega(found: [State], place: Int) -> Bool {
   any state in found { state.get(place) == omega }
+}
+
+// Whether each place that has omega in one of these states is known to grow.
+pub spec fn are_noted(verdicts: [Verdict], found: [State]) -> Bool {
+  every place, verdict in verdicts {
+    if has_omega(found, place) { verdict == :grows }
+  }
 }
 
 // Whether a place can get any number of tokens.
@@ -39,11 +52,12 @@ pub spec fn are_right(rules: [Rule], start: [u64], verdicts: [Verdict]) -> Bool 
   }
 }
 
-pub proof fn omegas_are_unbounded(rules: [Rule], start: [u64], found: [State]) {
-  require every state in found { is_genuine(rules, start, state) }
-  claim every place in 0..start.size {
-    if has_omega(found, place) { is_unbounded(rules, start, place) }
-  }
+pub proof fn omega_is_unbounded(rules: [Rule], start: [u64], found: [State], place: Int) {
+  about is_unbounded(rules, start, place), has_omega(found, place)
+
+  require 0 <= place < start.size, every state in found { is_genuine(rules, start, state) }
+
+  claim if has_omega(found, place) { is_unbounded(rules, start, place) }
 }
 
 // After a whole search, a place with no omega can't even pass an Int.
