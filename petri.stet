@@ -2,8 +2,9 @@
 
 pub module
 
-part src/capacities, src/firing, src/conserved, src/basis, src/analysis, src/exactness, src/answers
-part src/pools, src/ceilings, src/growth, src/numbering, src/pools_are_rays
+part src/capacities, src/firing, src/conserved, src/analysis, src/pools, src/ceilings, src/growth
+part src/unknown_places, src/numbering
+part src/basis, src/exactness, src/answers, src/pools_are_rays, src/same_runs, src/same_totals
 
 import big
 import ./src/budget { Budget, OutOfBudget }

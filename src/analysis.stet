@@ -18,18 +18,6 @@ AnalysisError<Place: Owned + Shown> is Shown {
   }
 }
 
-// A question about a place that the net doesn't have is refused, so that a misspelled name can't
-// pass for a place that's always empty.
-pub type QueryError<Place: Owned> = | unknown_place(Place)
-
-QueryError<Place: Owned + Shown> is Shown {
-  fn text(self) -> Text {
-    match self {
-      :unknown_place(place) => "the net doesn't have the place {place}"
-    }
-  }
-}
-
 // The most tokens that a place can hold. Some reachable marking has exactly an `:at_most`'s count.
 pub type Bound = at_most(Count) | unbounded
 
@@ -188,90 +176,4 @@ pub spec fn Net.holds_at_most(self, start: Marking<Place>, place: Place, most: I
 // Whether a place can get any number of tokens, even one that's beyond an Int.
 pub spec fn Net.is_unbounded(self, start: Marking<Place>, place: Place) -> Bool {
   every many: Amount { @can_hold(start, place, many.value) }
-}
-
-// Whether all of a marking's tokens are in the net's places.
-pub spec fn Net.has_places_of(self, marking: Marking<Place>) -> Bool {
-  is_within(marking, @place_set)
-}
-
-// Returns a place that has tokens, but isn't one of these.
-fn unknown_place<Place: Key + Copy + Owned>(places: Set<Place>, marking: Marking<Place>) -> Place? {
-  claim if result is some(place) {
-    not places.has(place) and marking.tokens(place) > 0
-  } else {
-    is_within(marking, places)
-  }
-
-  for place, _ in marking.counts {
-    if not places.has(place) { return place }
-  }
-
-  none
-}
-
-fn state_of<Place: Key + Copy + Owned>(places: Set<Place>, marking: Marking<Place>) -> State {
-  claim stands_for(result, places, marking)
-
-  List.filled_by(places.size, number => u64(marking.tokens(places.key_at(number))))
-}
-
-fn Net.rules(self) -> List<Rule> {
-  claim never panics
-  claim result.size == @arcs.size and every rule in result { rule.is_within(@place_set.size) }
-  claim every step, rule in result { @arcs.value_at(step).are_numbered_as(rule, @place_set) }
-
-  var rules = List<Rule>()
-  for step in 0..@arcs.size {
-    invariant rules.size == step and every rule in rules { rule.is_within(@place_set.size) }
-    invariant every done, rule in rules { @arcs.value_at(done).are_numbered_as(rule, @place_set) }
-
-    arcs = @arcs.value_at(step)
-
-    // An importer needs these written out, to prove that `numbered` never panics.
-    proof {
-      prove every place, _ in arcs.inputs.counts {
-        arcs.inputs.tokens(place) > 0 and @place_set.has(place)
-      }
-
-      prove every place, _ in arcs.outputs.counts {
-        arcs.outputs.tokens(place) > 0 and @place_set.has(place)
-      }
-    }
-
-    rules.push(Rule {
-      inputs: numbered(@place_set, arcs.inputs),
-      outputs: numbered(@place_set, arcs.outputs),
-    })
-  }
-
-  rules
-}
-
-// Returns the same tokens, with each place replaced by its position.
-fn numbered<Place: Key + Copy + Owned>(
-  places: Set<Place>,
-  marking: Marking<Place>,
-) -> Marking<Int> {
-  require marking.counts.all((place, _) => places.has(place))
-  claim never panics
-  claim every number, _ in result.counts { 0 <= number < places.size }
-  claim every number in 0..places.size {
-    result.tokens(number) == marking.tokens(places.key_at(number))
-  }
-
-  var by_number = Marking<Int>.new()
-  for place, count in marking.counts {
-    invariant every number in 0..places.size {
-      by_number.tokens(number)
-        == if _rest.has(places.key_at(number)) { 0 } else { marking.tokens(places.key_at(number)) }
-    }
-
-    by_number.set(
-      places.position(place) else panic("every arc leads to one of the net's places"),
-      count,
-    )
-  }
-
-  by_number
 }

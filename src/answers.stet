@@ -114,27 +114,3 @@ proof fn bound_is_exact<Place: Key + Copy + Owned, Transition: Key + Copy + Owne
     peak_is_exact(net, start, analysis, place, Amount { value: peak + 1 }.value)
   }
 }
-
-proof fn overflow_is_real<Place: Key + Copy + Owned, Transition: Key + Copy + Owned>(
-  net: Net<Place, Transition>,
-  start: Marking<Place>,
-  slotted: SlottedNet,
-  number: Int,
-) {
-  require net.is_slotted_as(start, slotted),
-    pumping.overflows(slotted.net.rules, slotted.net.start, number)
-  claim 0 <= number < net.place_set.size
-    and net.can_hold(start, net.place_set.key_at(number), Int.max_value() + 1)
-
-  (rules, first) = (slotted.net.rules, slotted.net.start)
-  if slotted.is_limited(number) { slot_runs.limited_is_bounded(slotted, number) }
-  prove every numbered: runs.Run {
-    if runs.can_run(rules, first, numbered.steps)
-        and first[number] + runs.effect(rules, numbered.steps, number) > Int.max_value() {
-      net.can_hold(start, net.place_set.key_at(number), Int.max_value() + 1)
-    }
-  } by {
-    run = Run<Transition> { steps: run_of(net, numbered.steps) }
-    runs_alike(net, start, run.steps, slotted, numbered.steps)
-  }
-}

@@ -53,28 +53,3 @@ pub fn Net.growing_places(self, start: Marking<Place>, budget: Int) -> List<Plac
 
   growing
 }
-
-proof fn grows_alike<Place: Key + Copy + Owned, Transition: Key + Copy + Owned>(
-  net: Net<Place, Transition>,
-  start: Marking<Place>,
-  slotted: SlottedNet,
-  place: Place,
-) {
-  require net.is_slotted_as(start, slotted)
-  claim net.is_unbounded(start, place)
-    == (net.place_set.position(place) is some(number)
-      and verdict.is_unbounded(slotted.net.rules, slotted.net.start, number))
-
-  (rules, first) = (slotted.net.rules, slotted.net.start)
-  if net.place_set.position(place) is some(number) {
-    prove every many: Amount {
-      net.can_hold(start, place, many.value) == runs.can_hold(rules, first, number, many.value)
-    } by {
-      holds_alike(net, start, slotted, number, many.value)
-    }
-  } else {
-    prove every run: Run<Transition> { net.tokens_after(start, run.steps, place) == 0 }
-
-    prove not net.can_hold(start, place, Amount { value: 1 }.value)
-  }
-}
