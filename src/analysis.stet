@@ -36,7 +36,7 @@ pub fn Net.analyze(self, start: Marking<Place>, budget: Int) -> Analysis<Place>
 
   // It searches once, on the budget that it was given, and `explore` is proved to keep to that.
   claim karp_miller.explore.calls.size <= 1
-  claim before karp_miller.explore(_, _, work) { work.left == budget }
+  claim before karp_miller.explore(_, work) { work.left == budget }
   claim if fails :out_of_budget(given) {
     given == budget and karp_miller.explore failed OutOfBudget
   }
@@ -74,16 +74,8 @@ pub fn Net.analyze(self, start: Marking<Place>, budget: Int) -> Analysis<Place>
   if unknown_place(@place_set, start) is some(place) { fail :unknown_place(place) }
   var work = Budget { left: budget }
   slotted = @slotted(start)
-  states = karp_miller.explore(slotted.net.rules, slotted.net.start, edit work) catch e {
-    match e {
-      OutOfBudget(_) => fail :out_of_budget(budget)
-      karp_miller.Overflow(overflow) => {
-        proof overflow_is_real(self, start, slotted, overflow.place)
-        fail :overflow(@place_set.key_at(overflow.place))
-      }
-    }
-  }
-
+  proof overflows_are_real(self, start, slotted)
+  states = searched(@place_set, budget, () => karp_miller.explore(slotted.net, edit work))
   proof search_describes_net(self, start, slotted, states)
   analysis = Analysis { places: @place_set, states }
   prove every place: Place {
@@ -100,6 +92,20 @@ pub fn Net.analyze(self, start: Marking<Place>, budget: Int) -> Analysis<Place>
   }
 
   analysis
+}
+
+// Makes a search of a numbered net, and reports its failures by the user's own places.
+fn searched<Place: Key + Copy + Owned, Found>(
+  places: Set<Place>,
+  budget: Int,
+  search: fn() -> Found fails OutOfBudget | karp_miller.Overflow,
+) -> Found fails AnalysisError<Place> {
+  search() catch e {
+    match e {
+      OutOfBudget(_) => fail :out_of_budget(budget)
+      karp_miller.Overflow(overflow) => fail :overflow(places.key_at(overflow.place))
+    }
+  }
 }
 
 // Returns whether some reachable marking has at least the target's tokens, all at the same time.

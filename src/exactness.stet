@@ -87,12 +87,7 @@ proof fn search_describes_net<Place: Key + Copy + Owned, Transition: Key + Copy 
       any state in states { net.ends_below(start, run.steps, state) }
     }
   } by {
-    has_every_transition(net, start, run.steps)
-    numbered = runs.Run {
-      steps: run.steps.map(transition => net.arcs.position(transition) else -1),
-    }
-
-    runs_alike(net, start, run.steps, slotted, numbered.steps)
+    runs_alike(net, start, run.steps, slotted, steps_of(net, start, run).steps)
   }
 
   prove every state in states {

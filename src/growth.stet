@@ -27,16 +27,8 @@ pub fn Net.growing_places(self, start: Marking<Place>, budget: Int) -> List<Plac
 
   if unknown_place(@place_set, start) is some(place) { fail :unknown_place(place) }
   slotted = @slotted(start)
-  verdicts = settling.settle(slotted, budget) catch e {
-    match e {
-      OutOfBudget(_) => fail :out_of_budget(budget)
-      karp_miller.Overflow(overflow) => {
-        proof overflow_is_real(self, start, slotted, overflow.place)
-        fail :overflow(@place_set.key_at(overflow.place))
-      }
-    }
-  }
-
+  proof overflows_are_real(self, start, slotted)
+  verdicts = searched(@place_set, budget, () => settling.settle(slotted, budget))
   var growing = List<Place>()
   for number in 0..@place_set.size {
     invariant every place: Place {

@@ -10,6 +10,7 @@
 import ./ancestry { Ancestry }
 import ./budget { Budget, OutOfBudget }
 import ./closure
+import ./numbered_net { NumberedNet }
 import ./pending { Pending }
 import ./pumping { is_ancestor, is_genuine, overflows }
 import ./state_index { StateIndex }
@@ -30,65 +31,58 @@ type Search { found: StateIndex, ancestry: Ancestry, pending: Pending }
 
 // Returns states that cover every reachable marking, and that cover nothing which a reachable
 // marking doesn't.
-pub fn explore(rules: [Rule], start: State, edit budget: Budget) -> List<State>
-    fails OutOfBudget | Overflow {
-  require start.all(count => count <= u64(Int.max_value()))
-  require rules.all(rule => rule.has_places_below(start.size))
+pub fn explore(net: NumberedNet, edit budget: Budget) -> List<State> fails OutOfBudget | Overflow {
   claim never panics
-
   claim terminates
 
   // However the search ends, its budget has paid for each count and arc that it compared, and for
   // each state that it made. The calls are counted from the code, and not by `spend`.
-  claim budget.remains_of(old budget) and reads(start.size) <= budget.spent_since(old budget)
+  claim budget.remains_of(old budget) and reads(net.start.size) <= budget.spent_since(old budget)
   claim before Rule.is_enabled(rule, _) {
     last Budget.spend(_, size) returned _ and size == rule.inputs.counts.size
   }
 
   claim if succeeds {
-    result.size * (start.size + 1) <= budget.spent_since(old budget)
+    result.size * (net.start.size + 1) <= budget.spent_since(old budget)
   }
 
   // It doesn't give up early.
-  claim if fails OutOfBudget(_) { budget.is_used_up(start.size) }
+  claim if fails OutOfBudget(_) { budget.is_used_up(net.start.size) }
 
-  claim if succeeds { closure.misses_nothing(rules, start, result) }
+  claim if succeeds { closure.misses_nothing(net.rules, net.start, result) }
   claim if succeeds {
     result.size > 0 and every state in result {
-      state.size == start.size and fits(state) and is_genuine(rules, start, state)
+      state.size == net.start.size and fits(state) and is_genuine(net.rules, net.start, state)
     }
   }
 
-  claim if fails Overflow(overflow) { overflows(rules, start, overflow.place) }
+  claim if fails Overflow(overflow) { overflows(net.rules, net.start, overflow.place) }
 
   var no_verdicts = List<Verdict>()
-  run(rules, start, :breadth, edit no_verdicts, edit budget)
+  run(net, :breadth, edit no_verdicts, edit budget)
 }
 
 // Settles the places that are unsettled, and stops once all of those have been shown to grow. Until
 // then, in breadth, it takes the same steps as `explore`, at the same cost.
 pub fn find_growth(
-  rules: [Rule],
-  start: State,
+  net: NumberedNet,
   strategy: Strategy,
   edit verdicts: List<Verdict>,
   edit budget: Budget,
 ) fails OutOfBudget | Overflow {
-  require start.all(count => count <= u64(Int.max_value()))
-  require rules.all(rule => rule.has_places_below(start.size))
-  proved require are_right(rules, start, verdicts)
+  proved require are_right(net.rules, net.start, verdicts)
   claim never panics
   claim terminates
-  claim budget.remains_of(old budget) and reads(start.size) <= budget.spent_since(old budget)
-  claim are_right(rules, start, verdicts) and if succeeds { not verdicts.has(:unsettled) }
+  claim budget.remains_of(old budget) and reads(net.start.size) <= budget.spent_since(old budget)
+  claim are_right(net.rules, net.start, verdicts) and if succeeds { not verdicts.has(:unsettled) }
 
   // It only fails while some place is unsettled.
   claim if fails { verdicts.has(:unsettled) }
-  claim if fails Overflow(overflow) { overflows(rules, start, overflow.place) }
+  claim if fails Overflow(overflow) { overflows(net.rules, net.start, overflow.place) }
 
   if not verdicts.has(:unsettled) { return }
-  found = run(rules, start, strategy, edit verdicts, edit budget)
-  proof if verdicts.has(:unsettled) { verdict.others_are_bounded(rules, start, found) }
+  found = run(net, strategy, edit verdicts, edit budget)
+  proof if verdicts.has(:unsettled) { verdict.others_are_bounded(net.rules, net.start, found) }
   for edit each in verdicts {
     if each == :unsettled { each = :bounded }
   }
@@ -97,60 +91,59 @@ pub fn find_growth(
 // Takes steps until no state is pending, and returns the states. It notes the growth that it finds
 // in the verdicts, if there are any, and stops early if that settles the last of them.
 fn run(
-  rules: [Rule],
-  start: State,
+  net: NumberedNet,
   strategy: Strategy,
   edit verdicts: List<Verdict>,
   edit budget: Budget,
 ) -> List<State> fails OutOfBudget | Overflow {
-  proved require (every count in start { count <= Int.max_value() })
-    and every rule in rules { rule.is_within(start.size) }
   proved require verdicts.is_empty()
-    or (are_right(rules, start, verdicts) and verdicts.has(:unsettled))
+    or (are_right(net.rules, net.start, verdicts) and verdicts.has(:unsettled))
   claim never panics
   claim terminates
-  claim budget.remains_of(old budget) and reads(start.size) <= budget.spent_since(old budget)
+  claim budget.remains_of(old budget) and reads(net.start.size) <= budget.spent_since(old budget)
   claim verdicts.size == old verdicts.size
-    and (verdicts.is_empty() or are_right(rules, start, verdicts))
+    and (verdicts.is_empty() or are_right(net.rules, net.start, verdicts))
   claim if succeeds and (verdicts.is_empty() or verdicts.has(:unsettled)) {
-    closure.misses_nothing(rules, start, result)
+    closure.misses_nothing(net.rules, net.start, result)
       and are_noted(verdicts, result)
       and result.size > 0
       and every state in result {
-        state.size == start.size and fits(state) and is_genuine(rules, start, state)
+        state.size == net.start.size and fits(state) and is_genuine(net.rules, net.start, state)
       }
   }
 
   claim if fails { verdicts.is_empty() or verdicts.has(:unsettled) }
-  claim if fails Overflow(overflow) { overflows(rules, start, overflow.place) }
+  claim if fails Overflow(overflow) { overflows(net.rules, net.start, overflow.place) }
 
   // Only the analysis needs these two.
   claim if succeeds and strategy == :breadth and verdicts.is_empty() {
-    result.size * (start.size + 1) <= budget.spent_since(old budget)
+    result.size * (net.start.size + 1) <= budget.spent_since(old budget)
   }
 
-  claim if fails OutOfBudget(_) and strategy == :breadth { budget.is_used_up(start.size) }
+  claim if fails OutOfBudget(_) and strategy == :breadth { budget.is_used_up(net.start.size) }
 
-  budget.spend(start.size)
-  var search = Search.new(start, strategy)
+  budget.spend(net.start.size)
+  var search = Search.new(net.start, strategy)
 
   // Only a dive uses this, so a search in breadth doesn't spend memory on it.
-  var queue = RuleQueue.new(if strategy == :dive { rules.size } else { 0 })
-  proof pumping.start_is_genuine(rules, start)
+  var queue = RuleQueue.new(if strategy == :dive { net.rules.size } else { 0 })
+  proof pumping.start_is_genuine(net.rules, net.start)
   while not search.pending.is_empty() {
     decreases max(budget.left, 0)
 
     // Every state is genuine, and is either pending or settled. So at the end, all are settled.
-    invariant search.start() == start and search.is_valid(rules) and search.has_lost_nothing(rules)
+    invariant search.start() == net.start
+      and search.is_valid(net.rules)
+      and search.has_lost_nothing(net.rules)
     invariant verdicts.size == old verdicts.size and are_noted(verdicts, search.found.states)
     invariant verdicts.is_empty()
-      or (are_right(rules, start, verdicts) and verdicts.has(:unsettled))
+      or (are_right(net.rules, net.start, verdicts) and verdicts.has(:unsettled))
 
     known = search.found.states.size
     {
       match strategy {
-        :breadth => search.settle_next(rules, edit budget)
-        :dive => search.dive_on(rules, edit queue, edit budget)
+        :breadth => search.settle_next(net.rules, edit budget)
+        :dive => search.dive_on(net.rules, edit queue, edit budget)
       }
     } catch e {
       // The states that it found before it failed may be enough.
@@ -161,7 +154,7 @@ fn run(
     if note_growth(edit verdicts, search.found.states[known..]) { return search.found.states }
   }
 
-  proof closure.settled_misses_nothing(rules, start, search.found.states)
+  proof closure.settled_misses_nothing(net.rules, net.start, search.found.states)
   search.found.states
 }
 

@@ -1,8 +1,7 @@
 // Numbers a net's places and transitions for the searches, and turns their totals back.
 //
-// A place's number is its position in the net, and so is a transition's, which is then called a
-// rule. same_runs.stet and same_totals.stet carry the searches' proofs back to the user's own
-// types.
+// A place's number is its position in the net. So is a transition's, and it's then called a rule.
+// The proofs are carried back to the user's own types by same_runs.stet and same_totals.stet.
 
 part of petri
 

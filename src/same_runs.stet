@@ -9,6 +9,21 @@ spec fn Net.are_steps_of(self, steps: [Int], run: [Transition]) -> Bool {
     and every at, step in steps { 0 <= step < @arcs.size and @arcs.key_at(step) == run[at] }
 }
 
+// The same run, by the numbers of its transitions.
+spec fn steps_of<Place: Key + Copy + Owned, Transition: Key + Copy + Owned>(
+  net: Net<Place, Transition>,
+  start: Marking<Place>,
+  run: Run<Transition>,
+) -> runs.Run {
+  require net.can_run(start, run.steps)
+  claim net.are_steps_of(result.steps, run.steps)
+
+  proof has_every_transition(net, start, run.steps)
+
+  runs.Run { steps: run.steps.map(transition => net.arcs.position(transition) else -1) }
+}
+
+// The transitions that have these numbers.
 spec fn run_of<Place: Key + Copy + Owned, Transition: Key + Copy + Owned>(
   net: Net<Place, Transition>,
   steps: [Int],
@@ -145,12 +160,7 @@ proof fn holds_by_arcs<Place: Key + Copy + Owned, Transition: Key + Copy + Owned
       runs.can_hold(rules, first, number, count)
     }
   } by {
-    has_every_transition(net, start, run.steps)
-    by_number = runs.Run {
-      steps: run.steps.map(transition => net.arcs.position(transition) else -1),
-    }
-
-    runs_by_arcs(net, start, run.steps, rules, first, by_number.steps)
+    runs_by_arcs(net, start, run.steps, rules, first, steps_of(net, start, run).steps)
   }
 }
 
@@ -172,12 +182,7 @@ proof fn holds_alike<Place: Key + Copy + Owned, Transition: Key + Copy + Owned>(
       runs.can_hold(rules, first, number, count)
     }
   } by {
-    has_every_transition(net, start, run.steps)
-    by_number = runs.Run {
-      steps: run.steps.map(transition => net.arcs.position(transition) else -1),
-    }
-
-    runs_alike(net, start, run.steps, slotted, by_number.steps)
+    runs_alike(net, start, run.steps, slotted, steps_of(net, start, run).steps)
   }
 
   prove every by_number: runs.Run {
@@ -216,26 +221,20 @@ proof fn grows_alike<Place: Key + Copy + Owned, Transition: Key + Copy + Owned>(
   }
 }
 
-proof fn overflow_is_real<Place: Key + Copy + Owned, Transition: Key + Copy + Owned>(
+// A search only overflows at one of the net's own places, and one that really can.
+proof fn overflows_are_real<Place: Key + Copy + Owned, Transition: Key + Copy + Owned>(
   net: Net<Place, Transition>,
   start: Marking<Place>,
   slotted: SlottedNet,
-  number: Int,
 ) {
-  require net.is_slotted_as(start, slotted),
-    pumping.overflows(slotted.net.rules, slotted.net.start, number)
-  claim 0 <= number < net.place_set.size
-    and net.can_hold(start, net.place_set.key_at(number), Int.max_value() + 1)
-
-  (rules, first) = (slotted.net.rules, slotted.net.start)
-  if slotted.is_limited(number) { slot_runs.limited_is_bounded(slotted, number) }
-  prove every numbered: runs.Run {
-    if runs.can_run(rules, first, numbered.steps)
-        and first[number] + runs.effect(rules, numbered.steps, number) > Int.max_value() {
-      net.can_hold(start, net.place_set.key_at(number), Int.max_value() + 1)
+  require net.is_slotted_as(start, slotted)
+  claim every number: Int {
+    if pumping.overflows(slotted.net.rules, slotted.net.start, number) {
+      0 <= number < net.place_set.size
+        and net.can_hold(start, net.place_set.key_at(number), Int.max_value() + 1)
     }
   } by {
-    run = Run<Transition> { steps: run_of(net, numbered.steps) }
-    runs_alike(net, start, run.steps, slotted, numbered.steps)
+    if slotted.is_limited(number) { slot_runs.limited_is_bounded(slotted, number) }
+    holds_alike(net, start, slotted, number, Int.max_value() + 1)
   }
 }

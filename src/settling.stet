@@ -57,7 +57,7 @@ pub fn settle(slotted: SlottedNet, budget: Int) -> List<Verdict> fails OutOfBudg
   // This is the analysis's own search, so it completes on a third of the budget if that would.
   // What's settled already can only make it stop sooner.
   work = Budget { left: budget / 3 }
-  karp_miller.find_growth(net.rules, net.start, :breadth, edit verdicts, edit work)
+  karp_miller.find_growth(net, :breadth, edit verdicts, edit work)
   verdicts
 }
 
@@ -159,7 +159,7 @@ fn search(
 
   has_whole_share = budget.left >= share
   var work = budget.split_off(share), ending = Ending.done
-  karp_miller.find_growth(net.rules, net.start, strategy, edit verdicts, edit work) catch e {
+  karp_miller.find_growth(net, strategy, edit verdicts, edit work) catch e {
     if e is OutOfBudget(_) {
       ending = if has_whole_share { :out_of_share } else { :out_of_budget }
     }
