@@ -22,7 +22,7 @@ import ./src/rays
 import ./src/row { Row }
 import ./src/runs
 import ./src/settling
-import ./src/simplex { Limit }
+import ./src/simplex { ExactCeiling }
 import ./src/slot_runs
 import ./src/slots { SlottedNet }
 import ./src/states { Rule, State, covers, fits, omega }

@@ -112,7 +112,7 @@ fn searched<Place: Key + Copy + Owned, Found>(
 pub fn Analysis.can_cover(self, target: Marking<Place>) -> Bool fails QueryError<Place> {
   claim never panics
   claim terminates
-  claim succeeds == is_within(target, @places)
+  claim succeeds == has_tokens_only_in(target, @places)
   claim if succeeds { result == @has_cover(target) }
 
   if unknown_place(@places, target) is some(place) { fail :unknown_place(place) }

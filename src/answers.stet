@@ -8,7 +8,7 @@ spec fn Analysis.is_of<Place: Key + Copy + Owned, Transition: Key + Copy + Owned
   start: Marking<Place>,
 ) -> Bool {
   identical(@places, net.place_set)
-    and is_within(start, @places)
+    and has_tokens_only_in(start, @places)
     and net.is_described_by(start, @states)
 }
 
@@ -45,7 +45,7 @@ proof fn cover_is_exact<Place: Key + Copy + Owned, Transition: Key + Copy + Owne
   analysis: Analysis<Place>,
   target: Marking<Place>,
 ) {
-  require analysis.is_of(net, start), is_within(target, analysis.places)
+  require analysis.is_of(net, start), has_tokens_only_in(target, analysis.places)
   claim analysis.has_cover(target) == net.is_coverable(start, target)
 
   places = net.place_set

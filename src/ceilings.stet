@@ -23,8 +23,8 @@ CeilingError<Place: Owned + Shown> is Shown {
 pub data Ceiling<Place: Key + Copy + Owned> { count: Count, reason: Quantity<Place> }
 
 // The ceilings of a net's places, from one starting marking.
-pub type Ceilings<Place: Key + Copy + Owned> { places: Set<Place>, limits: List<Limit?> }
-  where limits.size == places.size
+pub type Ceilings<Place: Key + Copy + Owned> { places: Set<Place>, exact: List<ExactCeiling?> }
+  where exact.size == places.size
 
 // Works out each place's ceiling, which is the least limit on it from any total with positive
 // weights that no transition raises. The budget is in the same units as `analyze`'s.
@@ -34,8 +34,8 @@ pub fn Net.ceilings(self, start: Marking<Place>, budget: Int) -> Ceilings<Place>
   claim terminates
 
   // It works on the budget that it was given.
-  claim simplex.limits.calls.size <= 1
-  claim before simplex.limits(_, work) { work.left == budget }
+  claim simplex.ceilings.calls.size <= 1
+  claim before simplex.ceilings(_, work) { work.left == budget }
   claim if budget <= 0 { fails :out_of_budget(_) or fails :unknown_place(_) }
 
   // An unknown place is refused before anything else, and only then.
@@ -72,12 +72,12 @@ pub fn Net.ceilings(self, start: Marking<Place>, budget: Int) -> Ceilings<Place>
   if unknown_place(@place_set, start) is some(place) { fail :unknown_place(place) }
   var work = Budget { left: budget }
   by_number = @numbered(start)
-  limits = simplex.limits(by_number, edit work) catch _ { fail :out_of_budget(budget) }
-  prove every number, limit in limits { @is_told_by(start, @place_set.key_at(number), limit) } by {
-    limit_is_ceiling(self, start, by_number, number, limit)
+  exact = simplex.ceilings(by_number, edit work) catch _ { fail :out_of_budget(budget) }
+  prove every number, found in exact { @is_told_by(start, @place_set.key_at(number), found) } by {
+    ceiling_is_told(self, start, by_number, number, found)
   }
 
-  Ceilings { places: @place_set, limits }
+  Ceilings { places: @place_set, exact }
 }
 
 // Returns a place's ceiling. A place that has none may be bounded all the same.
@@ -85,10 +85,10 @@ pub fn Ceilings.ceiling(self, place: Place) -> Ceiling<Place>? fails CeilingErro
   claim never panics
   claim (fails :unknown_place(_)) == not @places.has(place)
   claim if succeeds and @places.position(place) is some(number) {
-    if @limits[number] is some(limit) {
+    if @exact[number] is some(exact) {
       result is some(ceiling)
-        and ceiling.count == limit.count.value()
-        and has_weights_of(ceiling.reason.weighting(), @places, limit.reason.weighting())
+        and ceiling.count == exact.count.value()
+        and has_weights_of(ceiling.reason.weighting(), @places, exact.reason.weighting())
     } else {
       result is none
     }
@@ -97,17 +97,17 @@ pub fn Ceilings.ceiling(self, place: Place) -> Ceiling<Place>? fails CeilingErro
   claim if fails :overflow(named) {
     named == place
       and @places.position(place) is some(number)
-      and @limits[number] is some(limit)
+      and @exact[number] is some(exact)
       and is_oversized(
-        weighting_of(@places, limit.reason.weighting(), @places.size),
-        limit.count.value(),
+        weighting_of(@places, exact.reason.weighting(), @places.size),
+        exact.count.value(),
       )
   }
 
   number = @places.position(place) else fail :unknown_place(place)
-  limit = try @limits[number]
-  count = limit.count.to_int() else fail :overflow(place)
-  reason = unnumbered(@places, limit.reason) catch _ { fail :overflow(place) }
+  exact = try @exact[number]
+  count = exact.count.to_int() else fail :overflow(place)
+  reason = unnumbered(@places, exact.reason) catch _ { fail :overflow(place) }
   Ceiling { count, reason }
 }
 
@@ -174,12 +174,12 @@ spec fn is_oversized<Place: Key + Copy + Owned>(reason: Weighting<Place>, count:
   }
 }
 
-// Whether all that a limit says of a place is true.
-spec fn Net.is_told_by(self, start: Marking<Place>, place: Place, found: Limit?) -> Bool {
-  limit = found else return @never_limits(place)
-  not @can_hold(start, place, limit.count.value() + 1) and every reason: Weighting<Place> {
-    if has_weights_of(reason, @place_set, limit.reason.weighting()) {
-      @has_reason(start, place, reason, limit.count.value())
+// Whether all that an exact ceiling says of a place is true.
+spec fn Net.is_told_by(self, start: Marking<Place>, place: Place, found: ExactCeiling?) -> Bool {
+  exact = found else return @never_limits(place)
+  not @can_hold(start, place, exact.count.value() + 1) and every reason: Weighting<Place> {
+    if has_weights_of(reason, @place_set, exact.reason.weighting()) {
+      @has_reason(start, place, reason, exact.count.value())
     }
   }
 }
@@ -206,12 +206,12 @@ proof fn rises_alike<Place: Key + Copy + Owned, Transition: Key + Copy + Owned>(
   }
 }
 
-proof fn limit_is_ceiling<Place: Key + Copy + Owned, Transition: Key + Copy + Owned>(
+proof fn ceiling_is_told<Place: Key + Copy + Owned, Transition: Key + Copy + Owned>(
   net: Net<Place, Transition>,
   start: Marking<Place>,
   by_number: NumberedNet,
   number: Int,
-  found: Limit?,
+  found: ExactCeiling?,
 ) {
   require net.is_numbered_as(start, by_number.rules, by_number.start)
   require 0 <= number < net.place_set.size, simplex.is_ceiling(by_number, number, found)
@@ -221,23 +221,23 @@ proof fn limit_is_ceiling<Place: Key + Copy + Owned, Transition: Key + Copy + Ow
   place = places.key_at(number)
   prove every other: Weighting<Place> {
     if net.never_raises(other) and other.weight(place) > 0 {
-      found is some(limit) and limit.count.value() <= other.value_in(start) / other.weight(place)
+      found is some(exact) and exact.count.value() <= other.value_in(start) / other.weight(place)
     }
   } by {
     total = by_number.completed(columns_of(places, other, places.size))
     rises_alike(net, start, by_number, other, total)
   }
 
-  if found is some(limit) {
-    duality.total_limits_place(by_number, limit.reason.weighting(), number, limit.count.value() + 1)
-    holds_by_arcs(net, start, by_number.rules, by_number.start, number, limit.count.value() + 1)
+  if found is some(exact) {
+    duality.total_limits_place(by_number, exact.reason.weighting(), number, exact.count.value() + 1)
+    holds_by_arcs(net, start, by_number.rules, by_number.start, number, exact.count.value() + 1)
     prove every reason: Weighting<Place> {
-      if has_weights_of(reason, places, limit.reason.weighting()) {
-        net.has_reason(start, place, reason, limit.count.value())
+      if has_weights_of(reason, places, exact.reason.weighting()) {
+        net.has_reason(start, place, reason, exact.count.value())
       }
     } by {
-      rises_alike(net, start, by_number, reason, limit.reason.weighting())
-      prove reason.weight(place) == limit.reason.weight(number)
+      rises_alike(net, start, by_number, reason, exact.reason.weighting())
+      prove reason.weight(place) == exact.reason.weight(number)
     }
   }
 }

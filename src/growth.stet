@@ -40,7 +40,7 @@ pub fn Net.growing_places(self, start: Marking<Place>, budget: Int) -> List<Plac
   }
 
   prove every place: Place { growing.has(place) == @is_unbounded(start, place) } by {
-    grows_alike(self, start, slotted, place)
+    grows_by_slots(self, start, slotted, place)
   }
 
   growing

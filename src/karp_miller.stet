@@ -364,7 +364,7 @@ spec fn Search.is_valid(self, rules: [Rule]) -> Bool {
     and @found.is_valid(@start().size)
     and @ancestry.describes(rules, @found.states)
     and @ancestry.is_well_formed(@start().size)
-    and (every rule in rules { rule.is_within(@start().size) })
+    and (every rule in rules { rule.is_for_width(@start().size) })
     and (every at: Int {
       if @pending.has(at) { at < @found.states.size }
     })

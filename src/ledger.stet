@@ -50,7 +50,7 @@ pub fn of_places(net: NumberedNet, edit budget: Budget) -> List<Ledger> fails Ou
 
 // Records what a rule takes from each place, in a column that has nothing yet.
 fn fill_column(edit rows: List<Ledger>, column: Int, rule: Rule) {
-  proved require rule.is_within(rows.size) and every row in rows { row.weight(column) == 0 }
+  proved require rule.is_for_width(rows.size) and every row in rows { row.weight(column) == 0 }
   claim never panics
   claim rows.size == old rows.size
   claim every place, row in rows {

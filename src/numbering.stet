@@ -36,12 +36,12 @@ fn Net.slotted(self, start: Marking<Place>) -> SlottedNet {
 // Returns each transition's arcs, by the numbers of their places.
 fn Net.rules(self) -> List<Rule> {
   claim never panics
-  claim result.size == @arcs.size and every rule in result { rule.is_within(@place_set.size) }
+  claim result.size == @arcs.size and every rule in result { rule.is_for_width(@place_set.size) }
   claim every step, rule in result { @arcs.value_at(step).are_numbered_as(rule, @place_set) }
 
   var rules = List<Rule>()
   for step in 0..@arcs.size {
-    invariant rules.size == step and every rule in rules { rule.is_within(@place_set.size) }
+    invariant rules.size == step and every rule in rules { rule.is_for_width(@place_set.size) }
     invariant every done, rule in rules { @arcs.value_at(done).are_numbered_as(rule, @place_set) }
 
     arcs = @arcs.value_at(step)
@@ -138,7 +138,7 @@ spec fn Arcs.are_numbered_as(self, rule: Rule, places: Set<Place>) -> Bool {
 
 // Whether the first places of some rules and a state have the net's arcs and its start.
 spec fn Net.is_numbered_in(self, start: Marking<Place>, rules: [Rule], first: [u64]) -> Bool {
-  is_within(start, @place_set)
+  has_tokens_only_in(start, @place_set)
     and first.size >= @place_set.size
     and (every number in 0..@place_set.size {
       first[number] == start.tokens(@place_set.key_at(number))

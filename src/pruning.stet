@@ -30,7 +30,7 @@ pub fn without_starved_rules(net: NumberedNet) -> NumberedNet {
     is_unbounded(rules, net.start, place) == is_unbounded(net.rules, net.start, place)
       and overflows(rules, net.start, place) == overflows(net.rules, net.start, place)
   } by {
-    grows_alike(net, is_fed, rules, place)
+    pruning_keeps_growth(net, is_fed, rules, place)
   }
 
   NumberedNet { rules, start: net.start }
@@ -63,7 +63,7 @@ fn fed_places(net: NumberedNet) -> List<Bool> {
 }
 
 fn feed_outputs(edit is_fed: [Bool], rule: Rule) {
-  proved require rule.is_within(is_fed.size)
+  proved require rule.is_for_width(is_fed.size)
   claim is_fed.size == old is_fed.size
   claim every place, fed in is_fed { fed == ((old is_fed)[place] or rule.gives(place) > 0) }
 
@@ -71,7 +71,7 @@ fn feed_outputs(edit is_fed: [Bool], rule: Rule) {
 }
 
 fn has_fed_inputs(rule: Rule, is_fed: [Bool]) -> Bool {
-  proved require rule.is_within(is_fed.size)
+  proved require rule.is_for_width(is_fed.size)
   claim result == is_supplied(rule, is_fed)
 
   rule.inputs.counts.all((place, _) => is_fed[place])
@@ -132,7 +132,13 @@ spec fn renumbered(steps: [Int], rules: [Rule], others: [Rule]) -> [Int] {
   renumbered(steps[..steps.size - 1], rules, others) + [step]
 }
 
-proof fn holds_alike(net: NumberedNet, is_fed: [Bool], kept: [Rule], place: Int, count: Int) {
+proof fn pruning_keeps_counts(
+  net: NumberedNet,
+  is_fed: [Bool],
+  kept: [Rule],
+  place: Int,
+  count: Int,
+) {
   require is_closed(net, is_fed), every rule in kept { is_among(rule, net.rules) }
   require every rule in net.rules { is_among(rule, kept) or not is_supplied(rule, is_fed) }
   claim can_hold(kept, net.start, place, count) == can_hold(net.rules, net.start, place, count)
@@ -161,18 +167,18 @@ proof fn holds_alike(net: NumberedNet, is_fed: [Bool], kept: [Rule], place: Int,
   }
 }
 
-proof fn grows_alike(net: NumberedNet, is_fed: [Bool], kept: [Rule], place: Int) {
+proof fn pruning_keeps_growth(net: NumberedNet, is_fed: [Bool], kept: [Rule], place: Int) {
   require is_closed(net, is_fed), every rule in kept { is_among(rule, net.rules) }
   require every rule in net.rules { is_among(rule, kept) or not is_supplied(rule, is_fed) }
   claim is_unbounded(kept, net.start, place) == is_unbounded(net.rules, net.start, place)
   claim overflows(kept, net.start, place) == overflows(net.rules, net.start, place)
 
   // An overflow is one count that a place can hold, and growth is all of them.
-  holds_alike(net, is_fed, kept, place, Int.max_value() + 1)
+  pruning_keeps_counts(net, is_fed, kept, place, Int.max_value() + 1)
   prove every many: Amount {
     can_hold(kept, net.start, place, many.value)
       == can_hold(net.rules, net.start, place, many.value)
   } by {
-    holds_alike(net, is_fed, kept, place, many.value)
+    pruning_keeps_counts(net, is_fed, kept, place, many.value)
   }
 }

@@ -1,4 +1,7 @@
-// One row of the elimination: a weight for each place, with no limit on its size.
+// One row of an elimination: a weight for each column, with no limit on its size.
+//
+// For the conserved quantities, the columns are the user's places. A Ledger's are the places'
+// numbers, and then others for the rules and for its value at the start.
 
 import big { Integer, Nat }
 import ./divisors { Factor, divided, divides, gcd }
@@ -8,16 +11,17 @@ import ./weighting { Recipe, Term, Weighting }
 // Zeros are left out of a row.
 type Weight = Integer where not it.is_zero()
 
-// The row began by counting only the tokens in `home`.
-pub type Row<Place: Key + Copy + Owned> {
-  pub readonly weights: Map<Place, Weight>,
-  pub readonly home: Place,
+// A row's `home` is a column where its weight is positive, and in a basis no other row has that
+// column. It starts as the one place that the row counts, and the simplex method moves it.
+pub type Row<Column: Key + Copy + Owned> {
+  pub readonly weights: Map<Column, Weight>,
+  pub readonly home: Column,
 }
 
 // Makes the row that counts just one place's tokens.
-pub fn Row.of_place(place: Place) -> Row<Place> {
+pub fn Row.of_place(place: Column) -> Row<Column> {
   claim result.home == place and result.weighting().is_in_lowest_terms()
-  claim every each: Place {
+  claim every each: Column {
     result.weight(each) == if each == place { 1 } else { 0 }
   }
 
@@ -26,10 +30,10 @@ pub fn Row.of_place(place: Place) -> Row<Place> {
 
 // Returns a copy that takes only the room that it needs. A plain copy of a Map keeps an index for
 // as many entries as it ever had.
-pub fn Row.compact_copy(self) -> Row<Place> {
+pub fn Row.compact_copy(self) -> Row<Column> {
   claim result.is_copy_of(self)
 
-  var weights = Map<Place, Weight>()
+  var weights = Map<Column, Weight>()
   for at in 0..@weights.size {
     invariant identical(weights.entry_list(), @weights.entry_list()[..at])
 
@@ -39,45 +43,49 @@ pub fn Row.compact_copy(self) -> Row<Place> {
   Row { weights, home: @home }
 }
 
-// Replaces one place's weight.
-pub fn Row.set(edit self, place: Place, weight: Int) {
+// Replaces one column's weight.
+pub fn Row.set(edit self, column: Column, weight: Int) {
   claim @home == old @home
-  claim every each: Place {
-    @weight(each) == if each == place { weight } else { (old self).weight(each) }
+  claim every each: Column {
+    @weight(each) == if each == column { weight } else { (old self).weight(each) }
   }
 
-  if weight == 0 { @weights.swap_remove(place) } else { @weights[place] = Integer.from_int(weight) }
+  if weight == 0 {
+    @weights.swap_remove(column)
+  } else {
+    @weights[column] = Integer.from_int(weight)
+  }
 }
 
-pub fn Row.set_home(edit self, place: Place) {
-  claim @home == place and identical(@weights, old @weights)
+pub fn Row.set_home(edit self, column: Column) {
+  claim @home == column and identical(@weights, old @weights)
   claim identical(@weighting(), (old self).weighting())
 
-  @home = place
+  @home = column
 }
 
-// Returns one place's weight.
-pub fn Row.get(self, place: Place) -> Integer {
-  claim result.value() == @weight(place)
+// Returns one column's weight.
+pub fn Row.get(self, column: Column) -> Integer {
+  claim result.value() == @weight(column)
 
-  if @weights.get(place) is some(weight) { weight } else { Integer.from_int(0) }
+  if @weights.get(column) is some(weight) { weight } else { Integer.from_int(0) }
 }
 
-// Returns -1, 0 or 1, as a place's weight is negative, 0 or positive.
-pub fn Row.sign(self, place: Place) -> Int {
-  claim (result > 0) == (@weight(place) > 0) and (result < 0) == (@weight(place) < 0)
+// Returns -1, 0 or 1, as a column's weight is negative, 0 or positive.
+pub fn Row.sign(self, column: Column) -> Int {
+  claim (result > 0) == (@weight(column) > 0) and (result < 0) == (@weight(column) < 0)
 
-  if @weights.get(place) is some(weight) { weight.sign() } else { 0 }
+  if @weights.get(column) is some(weight) { weight.sign() } else { 0 }
 }
 
 // Returns how much a transition changes the row's total.
-pub fn Row.imbalance(self, inputs: Marking<Place>, outputs: Marking<Place>) -> Integer {
+pub fn Row.imbalance(self, inputs: Marking<Column>, outputs: Marking<Column>) -> Integer {
   claim result.value() == @weighting().imbalance(inputs, outputs)
 
   @total(outputs).sub(@total(inputs))
 }
 
-fn Row.total(self, marking: Marking<Place>) -> Integer {
+fn Row.total(self, marking: Marking<Column>) -> Integer {
   claim result.value() == @weighting().value_in(marking)
 
   var total = Integer.from_int(0)
@@ -94,7 +102,7 @@ fn Row.total(self, marking: Marking<Place>) -> Integer {
 }
 
 // Combines this row with the pivot so that their imbalances, which aren't 0, cancel out.
-pub fn Row.cancel(edit self, imbalance: Integer, pivot: Row<Place>, pivot_imbalance: Integer) {
+pub fn Row.cancel(edit self, imbalance: Integer, pivot: Row<Column>, pivot_imbalance: Integer) {
   require not pivot_imbalance.is_zero()
   claim if (old self).weight(old @home) > 0
       and (pivot.weight(old @home) == 0
@@ -134,27 +142,29 @@ pub fn Row.cancel(edit self, imbalance: Integer, pivot: Row<Place>, pivot_imbala
 fn Row.multiply(edit self, factor: Integer) {
   require not factor.is_zero()
   claim @home == old @home
-  claim every place: Place { @weight(place) == factor.value() * (old self).weight(place) }
+  claim every column: Column {
+    @weight(column) == factor.value() * (old self).weight(column)
+  }
 
   for _, edit weight in @weights { weight = weight.mul(factor) }
 }
 
-fn Row.add_multiple(edit self, other: Row<Place>, factor: Integer) {
+fn Row.add_multiple(edit self, other: Row<Column>, factor: Integer) {
   claim @home == old @home
-  claim every place: Place {
-    @weight(place) == (old self).weight(place) + factor.value() * other.weight(place)
+  claim every column: Column {
+    @weight(column) == (old self).weight(column) + factor.value() * other.weight(column)
   }
 
-  for place, weight in other.weights {
-    invariant every each: Place {
+  for column, weight in other.weights {
+    invariant every each: Column {
       @weight(each)
         == (old self).weight(each)
           + if _rest.has(each) { 0 } else { factor.value() * other.weight(each) }
     }
 
     term = weight.mul(factor)
-    sum = if @weights.get(place) is some(own) { own.add(term) } else { term }
-    if sum.is_zero() { @weights.swap_remove(place) } else { @weights[place] = sum }
+    sum = if @weights.get(column) is some(own) { own.add(term) } else { term }
+    if sum.is_zero() { @weights.swap_remove(column) } else { @weights[column] = sum }
   }
 }
 
@@ -191,7 +201,10 @@ fn Row.common_factor(self) -> Nat {
 // Divides the weights by their greatest common divisor, and returns that.
 fn Row.reduce(edit self) -> Nat {
   claim @home == old @home
-  claim every place: Place { result.value() * @weight(place) == (old self).weight(place) }
+  claim every column: Column {
+    result.value() * @weight(column) == (old self).weight(column)
+  }
+
   claim if result.value() > 0 { @weighting().is_in_lowest_terms() }
 
   spec earlier = self
@@ -204,14 +217,14 @@ fn Row.reduce(edit self) -> Nat {
   factor
 }
 
-pub spec fn Row.weight(self, place: Place) -> Int {
-  if @weights.get(place) is some(weight) { weight.value() } else { 0 }
+pub spec fn Row.weight(self, column: Column) -> Int {
+  if @weights.get(column) is some(weight) { weight.value() } else { 0 }
 }
 
-pub spec fn Row.weighting(self) -> Weighting<Place> {
+pub spec fn Row.weighting(self) -> Weighting<Column> {
   opaque
 
-  claim every place: Place { result.weight(place) == @weight(place) }
+  claim every column: Column { result.weight(column) == @weight(column) }
 
   Weighting {
     terms: @weights.entry_list()
@@ -219,10 +232,10 @@ pub spec fn Row.weighting(self) -> Weighting<Place> {
   }
 }
 
-pub spec fn Row.is_copy_of(self, other: Row<Place>) -> Bool {
+pub spec fn Row.is_copy_of(self, other: Row<Column>) -> Bool {
   @home == other.home
     and identical(@weighting(), other.weighting())
-    and every place: Place { @weight(place) == other.weight(place) }
+    and every column: Column { @weight(column) == other.weight(column) }
 }
 
 spec fn Row.is_divisible_by(self, factor: Int) -> Bool {
@@ -232,9 +245,9 @@ spec fn Row.is_divisible_by(self, factor: Int) -> Bool {
 // Whether this is a blend of an earlier row and a pivot, in which these two amounts cancel out.
 pub spec fn Row.cancels(
   self,
-  earlier: Row<Place>,
+  earlier: Row<Column>,
   amount: Int,
-  pivot: Row<Place>,
+  pivot: Row<Column>,
   pivot_amount: Int,
 ) -> Bool {
   opaque
@@ -248,12 +261,13 @@ pub spec fn Row.cancels(
 }
 
 // If a factor were left, it would make a common divisor that's greater than the greatest.
-proof fn leaves_lowest_terms<Place: Key + Copy + Owned>(
-  row: Row<Place>,
-  earlier: Row<Place>,
+proof fn leaves_lowest_terms<Column: Key + Copy + Owned>(
+  row: Row<Column>,
+  earlier: Row<Column>,
   greatest: Int,
 ) {
-  require greatest > 0, every place: Place { greatest * row.weight(place) == earlier.weight(place) }
+  require greatest > 0,
+    every column: Column { greatest * row.weight(column) == earlier.weight(column) }
   require every factor: Factor {
     if earlier.is_divisible_by(factor.value) { divides(factor.value, greatest) }
   }
@@ -262,7 +276,7 @@ proof fn leaves_lowest_terms<Place: Key + Copy + Owned>(
 
   prove every factor: Factor {
     if factor.value > 1 {
-      any place: Place { not divides(factor.value, row.weighting().weight(place)) }
+      any column: Column { not divides(factor.value, row.weighting().weight(column)) }
     }
   } by {
     greater = Factor { value: factor.value * greatest }
@@ -270,12 +284,17 @@ proof fn leaves_lowest_terms<Place: Key + Copy + Owned>(
     // That's too large to divide the greatest, so there's some weight that it doesn't divide.
     divisors.multiple_is_no_factor(factor.value, greatest)
     prove not earlier.is_divisible_by(greater.value)
-    prove every place, weight in earlier.weights {
+    prove every column, weight in earlier.weights {
       if not divides(greater.value, weight.value()) {
-        not divides(factor.value, row.weighting().weight(place))
+        not divides(factor.value, row.weighting().weight(column))
       }
     } by {
-      divisors.divides_scaled(factor.value, row.weighting().weight(place), greatest, weight.value())
+      divisors.divides_scaled(
+        factor.value,
+        row.weighting().weight(column),
+        greatest,
+        weight.value(),
+      )
     }
   }
 }

@@ -57,7 +57,7 @@ proof fn stays_empty<Place: Key + Copy + Owned, Transition: Key + Copy + Owned>(
   run: [Transition],
   place: Place,
 ) {
-  require is_within(start, net.place_set), not net.has_place(place)
+  require has_tokens_only_in(start, net.place_set), not net.has_place(place)
   claim net.tokens_after(start, run, place) == 0
 }
 
@@ -164,7 +164,7 @@ proof fn holds_by_arcs<Place: Key + Copy + Owned, Transition: Key + Copy + Owned
   }
 }
 
-proof fn holds_alike<Place: Key + Copy + Owned, Transition: Key + Copy + Owned>(
+proof fn holds_by_slots<Place: Key + Copy + Owned, Transition: Key + Copy + Owned>(
   net: Net<Place, Transition>,
   start: Marking<Place>,
   slotted: SlottedNet,
@@ -196,7 +196,7 @@ proof fn holds_alike<Place: Key + Copy + Owned, Transition: Key + Copy + Owned>(
   }
 }
 
-proof fn grows_alike<Place: Key + Copy + Owned, Transition: Key + Copy + Owned>(
+proof fn grows_by_slots<Place: Key + Copy + Owned, Transition: Key + Copy + Owned>(
   net: Net<Place, Transition>,
   start: Marking<Place>,
   slotted: SlottedNet,
@@ -212,7 +212,7 @@ proof fn grows_alike<Place: Key + Copy + Owned, Transition: Key + Copy + Owned>(
     prove every many: Amount {
       net.can_hold(start, place, many.value) == runs.can_hold(rules, first, number, many.value)
     } by {
-      holds_alike(net, start, slotted, number, many.value)
+      holds_by_slots(net, start, slotted, number, many.value)
     }
   } else {
     prove every run: Run<Transition> { net.tokens_after(start, run.steps, place) == 0 }
@@ -234,7 +234,7 @@ proof fn overflows_are_real<Place: Key + Copy + Owned, Transition: Key + Copy + 
         and net.can_hold(start, net.place_set.key_at(number), Int.max_value() + 1)
     }
   } by {
-    if slotted.is_limited(number) { slot_runs.limited_is_bounded(slotted, number) }
-    holds_alike(net, start, slotted, number, Int.max_value() + 1)
+    if slotted.is_capped(number) { slot_runs.capped_is_bounded(slotted, number) }
+    holds_by_slots(net, start, slotted, number, Int.max_value() + 1)
   }
 }

@@ -41,13 +41,13 @@ pub fn settle(slotted: SlottedNet, budget: Int) -> List<Verdict> fails OutOfBudg
   net = pruning.without_starved_rules(slotted.net)
   var verdicts = List.filled(net.start.size, Verdict.unsettled)
   for place, edit each in verdicts {
-    if slotted.is_limited(place) { each = :bounded }
+    if slotted.is_capped(place) { each = :bounded }
   }
 
   prove every place in 0..net.start.size {
-    if slotted.is_limited(place) { not verdict.is_unbounded(net.rules, net.start, place) }
+    if slotted.is_capped(place) { not verdict.is_unbounded(net.rules, net.start, place) }
   } by {
-    slot_runs.limited_is_bounded(slotted, place)
+    slot_runs.capped_is_bounded(slotted, place)
   }
 
   // What this has settled is still right if it runs out.
@@ -120,8 +120,8 @@ fn Survey.go_on(
     if verdicts[place] == :unsettled {
       match @tableau.step(place, edit budget, proof_only(net)) {
         :pivoted => continue
-        :limited => settle_counted(net, @tableau.rows[place], edit verdicts)
-        :unlimited => {}
+        :has_ceiling => settle_counted(net, @tableau.rows[place], edit verdicts)
+        :has_no_ceiling => {}
       }
     }
 

@@ -16,8 +16,8 @@ import ./ledger { Ledger, lookup_cost, number_cost, words }
 import ./numbered_net { NumberedNet, value_column }
 import ./ledger_elimination
 
-// A place's ceiling, and a total that gives it.
-pub data Limit { count: Integer, reason: Ledger } where not count.negative
+// A place's ceiling, and a total that gives it, in numbers that needn't fit in an Int.
+pub data ExactCeiling { count: Integer, reason: Ledger } where not count.negative
 
 // Every total is a blend of these rows. Each has a column, its home, that no other row has, and
 // none has a negative value. `patience` is how many more pivots the current place may take before
@@ -25,7 +25,7 @@ pub data Limit { count: Integer, reason: Ledger } where not count.negative
 pub type Tableau { pub readonly rows: List<Ledger>, pub readonly flow: Flow, patience: Size }
 
 // What a step toward a place's ceiling did, or else found: that the place has one, or has none.
-pub type Step = pivoted | limited | unlimited
+pub type Step = pivoted | has_ceiling | has_no_ceiling
 
 // How to choose a pivot from rows that are equally tight.
 // - `:short_first` keeps the rows short, but might go round in circles.
@@ -44,47 +44,48 @@ pub fn Tableau.new(net: NumberedNet, edit budget: Budget) -> Tableau fails OutOf
 }
 
 // Returns each place's ceiling, if it has one.
-pub fn limits(net: NumberedNet, edit budget: Budget) -> List<Limit?> fails OutOfBudget {
+pub fn ceilings(net: NumberedNet, edit budget: Budget) -> List<ExactCeiling?> fails OutOfBudget {
   claim never panics except ["deep recursion"]
   claim terminates
   claim budget.remains_of(old budget) and if succeeds { budget.left < old budget.left }
   claim if succeeds {
-    result.size == net.start.size and every place, limit in result { is_ceiling(net, place, limit) }
+    result.size == net.start.size
+      and every place, ceiling in result { is_ceiling(net, place, ceiling) }
   }
 
   var tableau = Tableau.new(net, edit budget)
-  var found = List<Limit?>.filled(net.start.size, none)
+  var found = List<ExactCeiling?>.filled(net.start.size, none)
   places = tableau.flow.sorted(0, net.start.size)
   for done, place in places {
     invariant every each in places[..done] { is_ceiling(net, each, found[each]) }
 
-    var limit = tableau.limit(place, edit budget, proof_only(net))
+    var ceiling = tableau.ceiling(place, edit budget, proof_only(net))
 
     // Going on from the last place saves most of the work, but the reason may count places that it
     // needn't, and so have larger weights.
-    if limit is some(first_try) and first_try.fits_but_for_reason(net) {
+    if ceiling is some(first_try) and first_try.fits_but_for_reason(net) {
       tableau = Tableau.new(net, edit budget)
-      limit = tableau.limit(place, edit budget, proof_only(net))
+      ceiling = tableau.ceiling(place, edit budget, proof_only(net))
     }
 
-    found[place] = limit
+    found[place] = ceiling
   }
 
   found
 }
 
-fn Limit.fits_but_for_reason(self, net: NumberedNet) -> Bool {
+fn ExactCeiling.fits_but_for_reason(self, net: NumberedNet) -> Bool {
   @count.to_int() is not none
     and @reason.weights.any((column, number) => net.is_place(column) and number.to_int() is none)
 }
 
 // Returns a place's ceiling, if it has one.
-pub fn Tableau.limit(
+pub fn Tableau.ceiling(
   edit self,
   place: Size,
   edit budget: Budget,
   net: ProofOnly<NumberedNet>,
-) -> Limit? fails OutOfBudget {
+) -> ExactCeiling? fails OutOfBudget {
   proved require @is_of(net) and place < net.start.size
   claim never panics except ["deep recursion"]
   claim terminates
@@ -96,8 +97,8 @@ pub fn Tableau.limit(
 
     match @step(place, edit budget, net) {
       :pivoted => {}
-      :limited => break
-      :unlimited => return none
+      :has_ceiling => break
+      :has_no_ceiling => return none
     }
   }
 
@@ -108,7 +109,7 @@ pub fn Tableau.limit(
   prove value.value() >= 0 and weight.value() > 0
   prove division.quotient.sign() >= 0
   proof duality.row_gives_least(net, @rows, place, division.quotient.value())
-  Limit { count: division.quotient, reason }
+  ExactCeiling { count: division.quotient, reason }
 }
 
 // Takes one pivot toward a place's ceiling, unless there's none left to take.
@@ -123,8 +124,8 @@ pub fn Tableau.step(
   claim terminates
   claim budget.remains_of(old budget) and if succeeds { budget.left < old budget.left }
   claim if succeeds { @is_of(net) }
-  claim if succeeds and result == :unlimited { no_total_counts(net, place) }
-  claim if succeeds and result == :limited {
+  claim if succeeds and result == :has_no_ceiling { no_total_counts(net, place) }
+  claim if succeeds and result == :has_ceiling {
     @rows[place].home == place and every column: Int { @rows[place].weight(column) >= 0 }
   }
 
@@ -133,14 +134,14 @@ pub fn Tableau.step(
   tie_break = if patience > 0 { TieBreak.short_first } else { :first_home }
   if @rows[place].home != place {
     // First make the place the home of the row at its own position.
-    pivot = @make_home(place, tie_break, edit budget, net) else return :unlimited
+    pivot = @make_home(place, tie_break, edit budget, net) else return :has_no_ceiling
     spec earlier = @rows
     @rows.swap(pivot, place)
     proof ledger_elimination.swap_leaves_basis(net, @rows, earlier, pivot, place)
   } else {
     // A row with no negative number is a total with positive weights that no rule raises.
-    column = first_negative(@rows[place], @flow, edit budget) else return :limited
-    _ = @make_home(column, tie_break, edit budget, net) else return :unlimited
+    column = first_negative(@rows[place], @flow, edit budget) else return :has_ceiling
+    _ = @make_home(column, tie_break, edit budget, net) else return :has_no_ceiling
     @patience = max(patience - 1, 0)
   }
 
@@ -279,12 +280,12 @@ pub spec fn Tableau.is_of(self, net: NumberedNet) -> Bool {
 }
 
 // Whether this is the least limit that any total gives a place, or none if no total counts it.
-pub spec fn is_ceiling(net: NumberedNet, place: Int, found: Limit?) -> Bool {
-  limit = found else return no_total_counts(net, place)
-  never_rises(net, limit.reason.weighting())
-    and limit.reason.weight(place) > 0
-    and limit.count.value() == limit.reason.weight(value_column) / limit.reason.weight(place)
-    and no_total_is_below(net, place, limit.count.value())
+pub spec fn is_ceiling(net: NumberedNet, place: Int, found: ExactCeiling?) -> Bool {
+  ceiling = found else return no_total_counts(net, place)
+  never_rises(net, ceiling.reason.weighting())
+    and ceiling.reason.weight(place) > 0
+    and ceiling.count.value() == ceiling.reason.weight(value_column) / ceiling.reason.weight(place)
+    and no_total_is_below(net, place, ceiling.count.value())
 }
 
 spec fn is_as_tight(row: Ledger, other: Ledger, column: Int) -> Bool {

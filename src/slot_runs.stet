@@ -47,9 +47,9 @@ pub proof fn slots_are_room(slotted: SlottedNet, steps: [Int]) {
   if can_run(slotted.net.rules, slotted.net.start, earlier) { slots_make_up_rest(slotted, earlier) }
 }
 
-// A place that a capacity limits never has more tokens than an Int holds.
-pub proof fn limited_is_bounded(slotted: SlottedNet, place: Int) {
-  require slotted.is_limited(place)
+// A place that's capped never has more tokens than an Int holds.
+pub proof fn capped_is_bounded(slotted: SlottedNet, place: Int) {
+  require slotted.is_capped(place)
   claim not overflows(slotted.net.rules, slotted.net.start, place)
   claim not verdict.is_unbounded(slotted.net.rules, slotted.net.start, place)
 

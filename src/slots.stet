@@ -40,22 +40,22 @@ pub fn SlottedNet.new(take net: NumberedNet, take capacities: Map<Int, Count>) -
   SlottedNet { net: NumberedNet { rules, start }, width, capacities }
 }
 
-// Returns whether a capacity limits this place, as it does its own slots.
-pub fn SlottedNet.is_limited(self, place: Int) -> Bool { place >= @width or @capacities.has(place) }
+// Returns whether this place has a capacity, or is one of those that were added for the capacities.
+pub fn SlottedNet.is_capped(self, place: Int) -> Bool { place >= @width or @capacities.has(place) }
 
 // Returns a rule that also frees a slot for each token that a place loses, and fills one for each
 // that it gains.
 fn with_slots(rule: Rule, start: [u64], capacities: Map<Int, Count>) -> Rule {
-  proved require rule.is_within(start.size) and every count in start { count <= Int.max_value() }
+  proved require rule.is_for_width(start.size) and every count in start { count <= Int.max_value() }
   proved require every place, _ in capacities { 0 <= place < start.size }
   claim never panics
-  claim result.is_within(start.size + capacities.size + 1)
+  claim result.is_for_width(start.size + capacities.size + 1)
   claim has_arcs_of(result, rule, start.size) and has_slots(result, start, capacities)
 
   empty = start.size + capacities.size
   var slotted = copy rule
   for place, weight in rule.inputs.counts {
-    invariant identical(slotted.inputs, rule.inputs) and slotted.is_within(empty)
+    invariant identical(slotted.inputs, rule.inputs) and slotted.is_for_width(empty)
     invariant has_arcs_of(slotted, rule, start.size)
     invariant every each in 0..capacities.size {
       slotted.gives(start.size + each)
@@ -72,7 +72,7 @@ fn with_slots(rule: Rule, start: [u64], capacities: Map<Int, Count>) -> Rule {
   }
 
   for place, weight in rule.outputs.counts {
-    invariant slotted.is_within(empty + 1) and slotted.gives(empty) == 0
+    invariant slotted.is_for_width(empty + 1) and slotted.gives(empty) == 0
     invariant has_arcs_of(slotted, rule, start.size)
     invariant (slotted.takes(empty) > 0) == any each in 0..capacities.size {
       not _rest.has(capacities.key_at(each))

@@ -13,8 +13,8 @@ type Split { bit: Int, place: Size }
 type Link = leaf(Size) | fork(Size)
 
 // The states beneath a fork agree on every bit that comes before its split. That only makes lookups
-// quick. Their answers rest on the ceilings, and on `beneath`, which has those states' positions.
-type Fork { split: Split, sides: [Link; 2], ceiling: State, beneath: ProofOnly<List<Int>> }
+// quick. Their answers rest on the maxima, and on `beneath`, which has those states' positions.
+type Fork { split: Split, sides: [Link; 2], maxima: State, beneath: ProofOnly<List<Int>> }
 
 pub type StateIndex { pub readonly states: List<State>, forks: List<Fork>, root: Link }
 
@@ -62,7 +62,7 @@ pub fn StateIndex.find_cover(self, target: [u64], first: Size, edit budget: Budg
     budget.spend(target.size)
     match link {
       :leaf(at) => if at >= first and covers(@states[at], target) { return at }
-      :fork(at) => if covers(@forks[at].ceiling, target) { links.extend(@forks[at].sides) }
+      :fork(at) => if covers(@forks[at].maxima, target) { links.extend(@forks[at].sides) }
     }
   }
 
@@ -92,7 +92,7 @@ pub fn StateIndex.add(edit self, take state: State, edit budget: Budget) fails O
 
     budget.spend(state.size)
     edit fork = @forks[at]
-    raise(edit fork.ceiling, state)
+    raise(edit fork.maxima, state)
     fork.beneath = proof_only(fork.beneath + [@states.size])
     (parent, link) = (at, fork.sides[fork.split.side_of(state)])
   }
@@ -101,12 +101,12 @@ pub fn StateIndex.add(edit self, take state: State, edit budget: Budget) fails O
   var fork = Fork {
     split,
     sides: [link, link],
-    ceiling: @ceiling_of(link),
+    maxima: @maxima_of(link),
     beneath: proof_only(@states_under(link) + [@states.size]),
   }
 
   fork.sides[split.side_of(state)] = :leaf(@states.size)
-  raise(edit fork.ceiling, state)
+  raise(edit fork.maxima, state)
   if parent is some(at) {
     @forks[at].sides[@forks[at].split.side_of(state)] = :fork(@forks.size)
   } else {
@@ -139,18 +139,18 @@ fn StateIndex.nearest(self, target: [u64], edit budget: Budget) -> Size fails Ou
   }
 }
 
-fn StateIndex.ceiling_of(self, link: Link) -> State {
+fn StateIndex.maxima_of(self, link: Link) -> State {
   match link {
     :leaf(at) => @states[at]
-    :fork(at) => @forks[at].ceiling
+    :fork(at) => @forks[at].maxima
   }
 }
 
-fn raise(edit ceiling: [u64], state: [u64]) {
-  proved require ceiling.size == state.size
-  claim is_at_least(ceiling, old ceiling) and is_at_least(ceiling, state)
+fn raise(edit maxima: [u64], state: [u64]) {
+  proved require maxima.size == state.size
+  claim is_at_least(maxima, old maxima) and is_at_least(maxima, state)
 
-  for place, count in state { ceiling[place] = max(ceiling[place], count) }
+  for place, count in state { maxima[place] = max(maxima[place], count) }
 }
 
 fn Split.side_of(self, state: [u64]) -> Int { Int((state[@place] >> @bit) & 1) }
@@ -162,7 +162,7 @@ fn Split.comes_before(self, other: Split) -> Bool {
 
 fn first_difference(a: [u64], b: [u64]) -> Split? {
   proved require a.size == b.size
-  claim if result is some(split) { split.is_within(a.size) } else { a == b }
+  claim if result is some(split) { split.is_for_width(a.size) } else { a == b }
 
   var first = Split { bit: -1, place: 0 }
   for place, count in a {
@@ -181,7 +181,7 @@ pub spec fn StateIndex.is_valid(self, width: Int) -> Bool {
     and (every at in 0..@states.size { @states_under(@root).has(at) })
     and every fork in @forks {
       every at in fork.beneath {
-        0 <= at < @states.size and is_at_least(fork.ceiling, @states[at]) and @passes_down(fork, at)
+        0 <= at < @states.size and is_at_least(fork.maxima, @states[at]) and @passes_down(fork, at)
       }
     }
 }
@@ -189,8 +189,8 @@ pub spec fn StateIndex.is_valid(self, width: Int) -> Bool {
 // Whether every link and split leads somewhere, and every list of counts has this many.
 spec fn StateIndex.is_well_formed(self, width: Int) -> Bool {
   @has_link(@root) and (every state in @states { state.size == width }) and every fork in @forks {
-    fork.ceiling.size == width
-      and fork.split.is_within(width)
+    fork.maxima.size == width
+      and fork.split.is_for_width(width)
       and @has_link(fork.sides[0])
       and @has_link(fork.sides[1])
   }
@@ -212,7 +212,7 @@ spec fn StateIndex.is_making_room(self, state: [u64], parent: Size?, link: Link)
     and every number, fork in @forks {
       every at in fork.beneath {
         0 <= at <= new
-          and is_at_least(fork.ceiling, if at == new { state } else { @states[at] })
+          and is_at_least(fork.maxima, if at == new { state } else { @states[at] })
           and (@passes_down(fork, at) or (at == new and parent == number))
       }
     }
@@ -237,4 +237,4 @@ spec fn StateIndex.passes_down(self, fork: Fork, at: Int) -> Bool {
   @states_under(fork.sides[0]).has(at) or @states_under(fork.sides[1]).has(at)
 }
 
-spec fn Split.is_within(self, width: Int) -> Bool { 0 <= @bit < 64 and @place < width }
+spec fn Split.is_for_width(self, width: Int) -> Bool { 0 <= @bit < 64 and @place < width }

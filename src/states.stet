@@ -26,14 +26,14 @@ pub fn covers(state: [u64], other: [u64]) -> Bool {
 
 // Returns whether each of the rule's arcs is at one of this many places.
 pub fn Rule.has_places_below(self, width: Int) -> Bool {
-  claim result == @is_within(width)
+  claim result == @is_for_width(width)
 
   @inputs.counts.all((place, _) => 0 <= place < width)
     and @outputs.counts.all((place, _) => 0 <= place < width)
 }
 
 pub fn Rule.is_enabled(self, state: [u64]) -> Bool {
-  proved require @is_within(state.size)
+  proved require @is_for_width(state.size)
   claim result == @can_fire(state)
 
   @inputs.counts.all((place, weight) => state[place] >= u64(weight))
@@ -41,7 +41,7 @@ pub fn Rule.is_enabled(self, state: [u64]) -> Bool {
 
 // Returns the state after an enabled rule fires. An omega stays as it is.
 pub fn Rule.successor(self, state: [u64]) -> State {
-  proved require fits(state) and @is_within(state.size) and @can_fire(state)
+  proved require fits(state) and @is_for_width(state.size) and @can_fire(state)
   claim never panics
   claim @leads_to(state, result)
 
@@ -107,7 +107,7 @@ pub spec fn fits(state: [u64]) -> Bool {
 }
 
 // Whether each of a rule's arcs is at one of this many places.
-pub spec fn Rule.is_within(self, width: Int) -> Bool {
+pub spec fn Rule.is_for_width(self, width: Int) -> Bool {
   (every place, _ in @inputs.counts { 0 <= place < width })
     and every place, _ in @outputs.counts { 0 <= place < width }
 }

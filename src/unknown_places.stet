@@ -16,7 +16,7 @@ QueryError<Place: Owned + Shown> is Shown {
 
 // Whether all of a marking's tokens are in the net's places.
 pub spec fn Net.has_places_of(self, marking: Marking<Place>) -> Bool {
-  is_within(marking, @place_set)
+  has_tokens_only_in(marking, @place_set)
 }
 
 // Returns a place that has tokens, but isn't one of these.
@@ -24,7 +24,7 @@ fn unknown_place<Place: Key + Copy + Owned>(places: Set<Place>, marking: Marking
   claim if result is some(place) {
     not places.has(place) and marking.tokens(place) > 0
   } else {
-    is_within(marking, places)
+    has_tokens_only_in(marking, places)
   }
 
   for place, _ in marking.counts {
@@ -35,6 +35,9 @@ fn unknown_place<Place: Key + Copy + Owned>(places: Set<Place>, marking: Marking
 }
 
 // Whether all of a marking's tokens are in these places.
-spec fn is_within<Place: Key + Copy + Owned>(marking: Marking<Place>, places: Set<Place>) -> Bool {
+spec fn has_tokens_only_in<Place: Key + Copy + Owned>(
+  marking: Marking<Place>,
+  places: Set<Place>,
+) -> Bool {
   every place: Place { places.has(place) or marking.tokens(place) == 0 }
 }

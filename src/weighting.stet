@@ -5,7 +5,7 @@ import ./marking { Marking }
 
 pub spec data Term<Place: Key + Copy + Owned> { place: Place, weight: Int }
 
-// A whole weight for each place. Terms for the same place add up.
+// A whole weight for each place, or for each of a ledger's columns. Terms for the same one add up.
 pub spec data Weighting<Place: Key + Copy + Owned> { terms: List<Term<Place>> }
 
 pub spec fn Weighting.weight(self, place: Place) -> Int {
