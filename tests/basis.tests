@@ -1,13 +1,9 @@
 // The conserved quantities of larger and heavier nets, checked by exact linear algebra.
 
 import big { Integer }
-import petri { Count, Net, Quantity }
+import petri { Count, Net }
 import random
-
-pub type Matrix = List<List<Integer>>
-
-// A net, and what each of its transitions adds to each place.
-pub data Sample { net: Net<Int, Int>, changes: Matrix }
+import ./helpers/matrices { Matrix, Sample, lowest_terms, rank, weights_of }
 
 fn draw_weight(edit rng: random.Rng, bits: Int) -> Count {
   if rng.below(3) == 0 { return 0 }
@@ -38,27 +34,6 @@ fn draw(edit rng: random.Rng, places: Size, transitions: Size, bits: Int) -> Sam
   Sample { net, changes }
 }
 
-fn rank(take rows: Matrix, width: Size) -> Int {
-  var found = 0
-  for column in 0..width {
-    pivot = rows.remove(rows.find_where(row => not row[column].is_zero()) else continue)
-    rows = rows.map(
-      row => lowest_terms(
-        List.filled_by(width, at => row[at].mul(pivot[column]).sub(pivot[at].mul(row[column])))
-      )
-    )
-    found += 1
-  }
-
-  found
-}
-
-pub fn lowest_terms(numbers: [Integer]) -> List<Integer> {
-  var common = big.Nat.zero()
-  for number in numbers { common = common.gcd(number.magnitude) }
-  numbers.map(number => number.div_rem_floor(common.to_integer())?.quotient else number)
-}
-
 // Expands along the first row.
 fn determinant(rows: [List<Integer>]) -> Integer {
   first = rows.first() else return Integer.from_int(1)
@@ -74,10 +49,6 @@ fn signed_minors(rows: [List<Integer>], width: Size) -> List<Integer> {
     minor = determinant(rows.map(row => row[..column] + row[column + 1..]))
     if column % 2 == 0 { minor } else { minor.neg() }
   })
-}
-
-pub fn weights_of(quantity: Quantity<Int>, places: Size) -> List<Integer> {
-  List.filled_by(places, place => Integer.from_int(quantity.weight(place)))
 }
 
 fn is_balanced(weights: [Integer], change: [Integer]) -> Bool {

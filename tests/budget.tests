@@ -2,37 +2,10 @@
 
 import petri { Count, Marking, Net }
 import tasks
-import ./samples { Actions, Tokens }
+import ./helpers/budgets { completes, least_budget }
+import ./helpers/samples { Actions, Tokens }
 
 const plenty = 1_000_000_000
-
-fn completes<Place: Key + Copy + Owned>(
-  net: Net<Place, Int>,
-  start: Marking<Place>,
-  budget: Int,
-) -> Bool {
-  _ = net.analyze(start, budget) catch e {
-    expect e == :out_of_budget(budget)
-    return false
-  }
-
-  true
-}
-
-pub fn least_budget<Place: Key + Copy + Owned>(net: Net<Place, Int>, start: Marking<Place>) -> Int {
-  var too_small = 0, enough = 1
-  while not completes(net, start, enough) {
-    expect enough < plenty
-    (too_small, enough) = (enough, 2 * enough)
-  }
-
-  while enough - too_small > 1 {
-    middle = (too_small + enough) / 2
-    if completes(net, start, middle) { enough = middle } else { too_small = middle }
-  }
-
-  enough
-}
 
 // It moves tokens one at a time, so there's one more state than there are tokens.
 fn conveyor() -> Net<Int, Int> {

@@ -1,6 +1,6 @@
 import petri { FireError, Marking, Net }
-import ./nets { limited, net, tokens }
-import ./samples { Actions, Capacities, Tokens }
+import ./helpers/nets { limited, net, tokens }
+import ./helpers/samples { Actions, Capacities, Tokens }
 
 const most = Int.max_value()
 

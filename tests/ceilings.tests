@@ -1,10 +1,10 @@
 import big { Integer }
 import petri { Count, Marking, Net }
 import random
-import ./basis { Matrix, Sample }
-import ./cones { dot }
-import ./nets { net, staff, tokens, written }
-import ./samples { Actions, Tokens }
+import ./helpers/matrices { Matrix, Sample }
+import ./helpers/cones { dot }
+import ./helpers/nets { net, staff, tokens, written }
+import ./helpers/samples { Actions, Tokens }
 
 const billion = 1_000_000_000
 
@@ -131,7 +131,7 @@ fn check_random(edit rng: random.Rng, is_heavy: Bool) -> List<Outcome> {
     }
 
     ceiling = found else panic("a total counts the place")
-    reason = basis.weights_of(ceiling.reason, places)
+    reason = matrices.weights_of(ceiling.reason, places)
     expect least.to_int() == ceiling.count and limit_from(reason, start, place) == least
     expect sample.changes.all(change => dot(reason, change).sign() <= 0)
     expect ceiling.reason.weights.keys().is_sorted()

@@ -1,5 +1,5 @@
 import petri { Marking, Net, Overflow, Quantity, QueryError, TotalOverflow }
-import ./samples { Actions, Tokens }
+import ./helpers/samples { Actions, Tokens }
 
 fn quantity(weights: [(Text, Int)]) -> Quantity<Text> {
   Quantity { weights: Map.of_pairs(weights) }

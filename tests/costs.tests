@@ -2,7 +2,7 @@
 
 import petri { Count, Marking, Net }
 import tasks
-import ./nets { net, tokens }
+import ./helpers/nets { net, tokens }
 
 fn numbered(name: Str, count: Size) -> Text {
   List.filled_by(count, at => "{name}{at}").join(" + ")

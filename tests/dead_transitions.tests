@@ -1,7 +1,7 @@
 // A transition that can never fire is an ordinary mistake, and mustn't stop the growth check.
 
 import random
-import ./nets { Order, entered, net }
+import ./helpers/nets { Order, entered, net }
 
 const billion = 1_000_000_000
 const logging: List<Text> = ["key -> key + log"]

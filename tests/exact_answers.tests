@@ -1,6 +1,6 @@
 // Answers that an importer can see, down to which basis, which reason and which words it gets.
 
-import ./nets { limited, net, tokens, written }
+import ./helpers/nets { limited, net, tokens, written }
 
 const billion = 1_000_000_000
 

@@ -1,5 +1,5 @@
 import petri { Marking, Net }
-import ./samples { Actions, Tokens }
+import ./helpers/samples { Actions, Tokens }
 
 fn water() -> Net<Text, Text> {
   var net = Net<Text, Text>.new()

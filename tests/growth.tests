@@ -1,8 +1,8 @@
 import petri { Marking, Net }
 import random
-import ./budget { least_budget }
-import ./nets { limited, net, staff, tokens }
-import ./samples { Actions, Capacities, Tokens }
+import ./helpers/budgets { least_budget }
+import ./helpers/nets { limited, net, staff, tokens }
+import ./helpers/samples { Actions, Capacities, Tokens }
 
 const billion = 1_000_000_000
 

@@ -1,8 +1,8 @@
 // What the package says about a whole net, once some of its places have capacities.
 
 import petri { Bound }
-import ./budget { least_budget }
-import ./nets { limited, net, tokens }
+import ./helpers/budgets { least_budget }
+import ./helpers/nets { limited, net, tokens }
 
 const most = Int.max_value()
 const plenty = 100_000_000

@@ -2,8 +2,8 @@
 
 import petri { Marking, Net }
 import random
-import ./nets { Order, entered, for_each, net, part, tokens }
-import ./samples { Actions, Capacities, Tokens }
+import ./helpers/nets { Order, entered, for_each, net, part, tokens }
+import ./helpers/samples { Actions, Capacities, Tokens }
 
 const billion = 1_000_000_000
 

@@ -2,8 +2,8 @@
 
 import petri { Count, Marking, Net }
 import random
-import ./models
-import ./samples { Action, Place, place_count }
+import ./helpers/models
+import ./helpers/samples { Action, Place, place_count }
 
 const most = Int.max_value()
 const plenty = 1_000_000_000

@@ -1,7 +1,7 @@
 import random
-import ./basis
-import ./cones
-import ./nets { net, ring_of_forks, written }
+import ./helpers/matrices
+import ./helpers/cones
+import ./helpers/nets { net, ring_of_forks, written }
 
 const billion = 1_000_000_000
 
@@ -84,7 +84,7 @@ fn check_random(edit rng: random.Rng, is_heavy: Bool) -> Int? {
     return none
   }
 
-  expect found.map(pool => basis.weights_of(pool, places)) == expected
+  expect found.map(pool => matrices.weights_of(pool, places)) == expected
   for pool in found {
     expect pool.weights.keys().is_sorted() and not pool.weights.values().has(0)
     expect sample.net.conserves(pool)

@@ -1,7 +1,7 @@
 // No question about a net's behavior gets an answer if it counts a place that the net doesn't have.
 
 import petri { Quantity }
-import ./samples { Actions, Few, place_count }
+import ./helpers/samples { Actions, Few, place_count }
 
 const plenty = 1_000_000_000
 

@@ -3,7 +3,7 @@
 
 import petri { Count, Marking, Net }
 import random
-import ./samples { Few, Place, place_count }
+import ./helpers/samples { Few, Place, place_count }
 
 const plenty = 1_000_000_000
 

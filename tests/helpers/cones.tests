@@ -3,7 +3,7 @@
 import big { Integer }
 import petri { Count, Net }
 import random
-import ./basis { Matrix, Sample, lowest_terms }
+import ./matrices { Matrix, Sample, lowest_terms }
 
 fn draw_arcs(edit rng: random.Rng, places: Size, is_heavy: Bool) -> List<(Int, Count)> {
   List.filled_by(if rng.below(12) == 0 { 0 } else { 1 + rng.below(3) }, _ => {
