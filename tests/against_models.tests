@@ -2,14 +2,12 @@
 
 import petri { Bound, Count }
 import random
+import ./helpers/budgets { billion }
 import ./helpers/models { is_at_least, many, most_unpruned, textbook_states }
 import ./helpers/samples { Action, Actions, Capacities, Tokens, Transition, place_count }
 
-// A budget that no sample comes near.
-const plenty = 1_000_000_000
-
 fn check(actions: [Action], start: [Int], target: [Int]) {
-  analysis = samples.net_of(actions).analyze(samples.marking_of(start), plenty)
+  analysis = samples.net_of(actions).analyze(samples.marking_of(start), billion)
   expect analysis.can_cover(samples.marking_of(target))
     == models.covers_backward(actions, start, target)
 
@@ -51,7 +49,7 @@ fn checked_bounds(transitions: [Transition], start: [Int], state_count: Int) -> 
   states = textbook_states(transitions, start, prune_after: none)
   expect states.size == state_count
 
-  analysis = samples.net_with(transitions).analyze(samples.marking_of(start), plenty)
+  analysis = samples.net_with(transitions).analyze(samples.marking_of(start), billion)
   check_bounds(analysis, states)
   List.filled_by(place_count, place => analysis.bound(place))
 }
@@ -112,7 +110,7 @@ test "a small budget gives the same answer or none" (actions: Actions, tokens: T
     return
   }
 
-  full = net.analyze(start, plenty)
+  full = net.analyze(start, billion)
   for place in 0..place_count { expect hurried.bound(place) == full.bound(place) }
 }
 
@@ -127,7 +125,7 @@ test "the analysis agrees with both models on busier nets" {
 
 fn check_limited(actions: [Action], capacities: [Int?], start: [Int], target: [Int]) {
   net = samples.limited(samples.net_of(actions), capacities)
-  analysis = net.analyze(samples.marking_of(start), plenty)
+  analysis = net.analyze(samples.marking_of(start), billion)
   transitions = actions.map(action => action.transition())
   states = textbook_states(transitions, start, most_unpruned, capacities)
   check_bounds(analysis, states)

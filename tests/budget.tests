@@ -2,10 +2,8 @@
 
 import petri { Count, Marking, Net }
 import tasks
-import ./helpers/budgets { completes, least_budget }
+import ./helpers/budgets { billion, completes, least_budget }
 import ./helpers/samples { Actions, Tokens }
-
-const plenty = 1_000_000_000
 
 // It moves tokens one at a time, so there's one more state than there are tokens.
 fn conveyor() -> Net<Int, Int> {
@@ -59,6 +57,6 @@ test "more budget never loses an answer, and less never gains one" (
   expect completes(net, start, least + difference)
   expect not completes(net, start, least - 1 - difference % least)
 
-  (hurried, full) = (net.analyze(start, least), net.analyze(start, plenty))
+  (hurried, full) = (net.analyze(start, least), net.analyze(start, billion))
   for place in 0..samples.place_count { expect hurried.bound(place) == full.bound(place) }
 }

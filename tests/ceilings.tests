@@ -1,12 +1,11 @@
 import big { Integer }
 import petri { Count, Marking, Net }
 import random
+import ./helpers/budgets { billion }
 import ./helpers/matrices { Matrix, Sample }
 import ./helpers/cones { dot }
 import ./helpers/nets { net, staff, tokens, written }
 import ./helpers/samples { Actions, Tokens }
-
-const billion = 1_000_000_000
 
 // Each place and its ceiling, in the net's order.
 fn ceilings_of(transitions: [Text], start: Marking<Text>) -> Text {

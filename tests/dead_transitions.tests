@@ -1,9 +1,9 @@
 // A transition that can never fire is an ordinary mistake, and mustn't stop the growth check.
 
 import random
+import ./helpers/budgets { billion }
 import ./helpers/nets { Order, entered, net }
 
-const billion = 1_000_000_000
 const logging: List<Text> = ["key -> key + log"]
 
 test "the philosophers' log only grows if there's a key" {

@@ -1,8 +1,7 @@
 // Answers that an importer can see, down to which basis, which reason and which words it gets.
 
+import ./helpers/budgets { billion }
 import ./helpers/nets { limited, net, tokens, written }
-
-const billion = 1_000_000_000
 
 test "methane has this basis, in this order" {
   expect net(nets.methane).conserved_quantities().map(written)

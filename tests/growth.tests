@@ -1,10 +1,8 @@
 import petri { Marking, Net }
 import random
-import ./helpers/budgets { least_budget }
+import ./helpers/budgets { billion, least_budget }
 import ./helpers/nets { limited, net, staff, tokens }
 import ./helpers/samples { Actions, Capacities, Tokens }
-
-const billion = 1_000_000_000
 
 fn queues(count: Size) -> List<Text> { List.filled_by(count, k => "queue {k}") }
 

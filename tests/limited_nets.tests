@@ -1,11 +1,10 @@
 // What the package says about a whole net, once some of its places have capacities.
 
 import petri { Bound }
-import ./helpers/budgets { least_budget }
+import ./helpers/budgets { hundred_million, least_budget }
 import ./helpers/nets { limited, net, tokens }
 
 const most = Int.max_value()
-const plenty = 100_000_000
 
 fn bounds(transitions: [Text], capacities: Str, start: Str) -> List<Bound> {
   made = limited(transitions, capacities)
@@ -16,26 +15,26 @@ fn bounds(transitions: [Text], capacities: Str, start: Str) -> List<Bound> {
 test "a capacity that's never reached changes no answer about the print shop" {
   (shop, start) = (limited(nets.print_shop, "5 busy"), tokens("2 idle"))
   expect shop.conserved_quantities().map(nets.written) == ["idle + busy"]
-  expect shop.pools(plenty).map(nets.written) == ["idle + busy"]
-  expect shop.ceilings(start, plenty).ceiling("busy") is some(ceiling)
+  expect shop.pools(hundred_million).map(nets.written) == ["idle + busy"]
+  expect shop.ceilings(start, hundred_million).ceiling("busy") is some(ceiling)
     and ceiling.count == 2
     and nets.written(ceiling.reason) == "idle + busy"
 
-  analysis = shop.analyze(start, plenty)
+  analysis = shop.analyze(start, hundred_million)
   expect analysis.unbounded_places() == ["queue"] and not analysis.can_cover(tokens("3 busy"))
-  expect shop.growing_places(start, plenty) == ["queue"]
+  expect shop.growing_places(start, hundred_million) == ["queue"]
 }
 
 test "quantities, pools and ceilings only come from the arcs" {
   (shop, start) = (limited(nets.print_shop, "2 queue + 1 busy"), tokens("2 idle"))
   expect shop.conserved_quantities().map(nets.written) == ["idle + busy"]
-  expect shop.pools(plenty).map(nets.written) == ["idle + busy"]
-  ceilings = shop.ceilings(start, plenty)
+  expect shop.pools(hundred_million).map(nets.written) == ["idle + busy"]
+  ceilings = shop.ceilings(start, hundred_million)
   expect ceilings.ceiling("queue") is none and ceilings.ceiling("busy")?.count == 2
 }
 
 test "a queue with a capacity doesn't pile up" {
-  analysis = limited(nets.print_shop, "2 queue").analyze(tokens("2 idle"), plenty)
+  analysis = limited(nets.print_shop, "2 queue").analyze(tokens("2 idle"), hundred_million)
   expect analysis.unbounded_places().is_empty() and analysis.bound("queue") == :at_most(2)
   expect analysis.can_cover(tokens("2 queue + 2 busy"))
   expect not analysis.can_cover(tokens("3 queue"))
@@ -72,7 +71,7 @@ test "capacities are exact at the largest Int" {
 test "only a firing that has room can overflow" {
   expect bounds(["key -> c + d"], "0 d", "key + {most} c")[1] == :at_most(most)
   roomy = limited(["key -> c + d"], "1 d")
-  expect roomy.analyze(tokens("key + {most} c"), plenty) fails :overflow("c")
+  expect roomy.analyze(tokens("key + {most} c"), hundred_million) fails :overflow("c")
 }
 
 test "a large capacity can use up the budget" {
@@ -82,10 +81,10 @@ test "a large capacity can use up the budget" {
 
 test "an analysis is of the net as it was, and a lifted capacity costs nothing" {
   var shop = limited(nets.print_shop, "2 queue")
-  analysis = shop.analyze(tokens("2 idle"), plenty)
+  analysis = shop.analyze(tokens("2 idle"), hundred_million)
   shop.lift_capacity("queue")
   expect analysis.bound("queue") == :at_most(2)
-  expect shop.analyze(tokens("2 idle"), plenty).bound("queue") == :unbounded
+  expect shop.analyze(tokens("2 idle"), hundred_million).bound("queue") == :unbounded
   expect least_budget(shop, tokens("2 idle"))
     == least_budget(net(nets.print_shop), tokens("2 idle"))
 }

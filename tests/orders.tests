@@ -2,10 +2,9 @@
 
 import petri { Marking, Net }
 import random
+import ./helpers/budgets { billion }
 import ./helpers/nets { Order, entered, for_each, net, part, tokens }
 import ./helpers/samples { Actions, Capacities, Tokens }
-
-const billion = 1_000_000_000
 
 fn check_pools_of_parts(made: Net<Text, Int>, width: Size) {
   pools = made.pools(billion)

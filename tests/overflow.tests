@@ -2,11 +2,11 @@
 
 import petri { Count, Marking, Net }
 import random
+import ./helpers/budgets { billion }
 import ./helpers/models
 import ./helpers/samples { Action, Place, place_count }
 
 const most = Int.max_value()
-const plenty = 1_000_000_000
 
 // How an analysis ended. `:full` means that it completed, and some bound is the largest Int.
 type Outcome = completed | full | overflowed | undecided
@@ -49,9 +49,9 @@ fn check_scaled(edit rng: random.Rng) -> Outcome {
     net.add_transition(at, scaled_arcs(action.inputs, scales), scaled_arcs(action.outputs, scales))
   }
 
-  small = samples.net_of(actions).analyze(samples.marking_of(start), plenty)
+  small = samples.net_of(actions).analyze(samples.marking_of(start), billion)
   peaks = List.filled_by(place_count, place => scales[place].of_bound(small.bound(place)))
-  analysis = net.analyze(scaled_marking(start, scales), plenty) catch e {
+  analysis = net.analyze(scaled_marking(start, scales), billion) catch e {
     expect e is :overflow(place)
       and (peaks[place] is none or peaks[place] is some(peak) and peak > most)
     return :overflowed
@@ -129,7 +129,7 @@ fn check_extreme(edit rng: random.Rng, capacities: [Int?] = []) -> Outcome {
   peaks = List.filled_by(place_count, place => states.map(state => state[place]).max() else 0)
   analysis = net.analyze(
     samples.marking_of(start),
-    if is_whole { plenty } else { 20_000 },
+    if is_whole { billion } else { 20_000 },
   ) catch e {
     if not is_whole { return :undecided }
     expect e is :overflow(place) and peaks[place] > most

@@ -1,9 +1,8 @@
 import random
+import ./helpers/budgets { billion }
 import ./helpers/matrices
 import ./helpers/cones
 import ./helpers/nets { net, ring_of_forks, written }
-
-const billion = 1_000_000_000
 
 fn pools_of(transitions: [Text]) -> List<Text> {
   net(transitions).pools(billion).map(pool => written(pool))

@@ -1,9 +1,8 @@
 // No question about a net's behavior gets an answer if it counts a place that the net doesn't have.
 
 import petri { Quantity }
+import ./helpers/budgets { billion }
 import ./helpers/samples { Actions, Few, place_count }
-
-const plenty = 1_000_000_000
 
 // A sample net has all but the last two of these places.
 const name_count = place_count + 2
@@ -32,12 +31,12 @@ test "a total is refused for its first unknown place, or else judged by the arcs
 
 test "every question refuses the same places" (actions: Actions, place: Name) {
   net = samples.net_of(actions)
-  analysis = net.analyze(samples.marking_of([]), plenty)
+  analysis = net.analyze(samples.marking_of([]), billion)
   token = petri.Marking<Int>.of([(place, 1)])
   total = Quantity { weights: Map.of_pairs([(Int(place), 1)]) }
   replies = [
     ("{net.conserves(total)}") catch e { "{e}" },
-    ("{net.analyze(token, plenty).unbounded_places()}") catch e { "{e}" },
+    ("{net.analyze(token, billion).unbounded_places()}") catch e { "{e}" },
     ("{analysis.bound(place)}") catch e { "{e}" },
     ("{analysis.can_cover(token)}") catch e { "{e}" },
   ]

@@ -3,9 +3,8 @@
 
 import petri { Count, Marking, Net }
 import random
+import ./helpers/budgets { billion }
 import ./helpers/samples { Few, Place, place_count }
-
-const plenty = 1_000_000_000
 
 // The arcs of one branch's transition, which also needs that branch to have been chosen.
 fn branch_arcs(branch: Int, arcs: [(Place, Few)]) -> List<(Text, Count)> {
@@ -27,11 +26,11 @@ test "each branch of a choice between small nets has that net's bounds" (seed: u
     }
 
     tokens = samples.marking_of(start.map(((_, count)) => Int(count)))
-    alone = samples.net_of(actions).analyze(tokens, plenty)
+    alone = samples.net_of(actions).analyze(tokens, billion)
     for place in 0..place_count { expected["{branch}.{place}"] = alone.bound(place) }
   }
 
-  analysis = net.analyze(Marking<Text>.of([("undecided", 1)]), plenty)
+  analysis = net.analyze(Marking<Text>.of([("undecided", 1)]), billion)
   for place, bound in expected { expect analysis.bound(place) == bound }
 }
 
@@ -47,6 +46,6 @@ test "growth is found however long its loop is, and however many queues it fills
     net.add_transition("pass {at}", [("queue {at}", 1)], [("queue {at + 1}", 1)])
   }
 
-  analysis = net.analyze(Marking<Text>.of([("step 1", 1)]), plenty)
+  analysis = net.analyze(Marking<Text>.of([("step 1", 1)]), billion)
   expect analysis.unbounded_places() == List.filled_by(queues, at => "queue {at + 1}")
 }

@@ -2,6 +2,10 @@
 
 import petri { Marking, Net }
 
+pub const million = 1_000_000
+pub const hundred_million = 100_000_000
+
+// This is the one to give if a test isn't about cost.
 pub const billion = 1_000_000_000
 
 pub fn completes<Place: Key + Copy + Owned>(
