@@ -1,9 +1,9 @@
 // The conserved quantities of larger and heavier nets, checked by exact linear algebra.
 
 import big { Integer }
-import petri { Count, Net }
+import petri { Count }
 import random
-import ./helpers/matrices { Matrix, Sample, lowest_terms, rank, weights_of }
+import ./helpers/matrices { Sample, dot, lowest_terms, rank, weights_of }
 
 fn draw_weight(edit rng: random.Rng, bits: Int) -> Count {
   if rng.below(3) == 0 { return 0 }
@@ -14,9 +14,8 @@ fn draw_weight(edit rng: random.Rng, bits: Int) -> Count {
 // Each weight has up to this many bits. Some transitions undo the one before, so that not all of
 // them are independent.
 fn draw(edit rng: random.Rng, places: Size, transitions: Size, bits: Int) -> Sample {
-  var net = Net<Int, Int>.new(), changes = Matrix()
+  var sample = Sample.new(places)
   var inputs = List<(Int, Count)>(), outputs = List<(Int, Count)>()
-  for place in 0..places { net.add_place(place) }
   for at in 0..transitions {
     if at > 0 and rng.below(6) == 0 {
       swap(edit inputs, edit outputs)
@@ -25,13 +24,10 @@ fn draw(edit rng: random.Rng, places: Size, transitions: Size, bits: Int) -> Sam
       outputs = List.filled_by(places, place => (Int(place), draw_weight(edit rng, bits)))
     }
 
-    net.add_transition(at, inputs, outputs)
-    changes.push(
-      List.filled_by(places, place => Integer.from_int(outputs[place].1 - inputs[place].1))
-    )
+    sample.add(inputs, outputs)
   }
 
-  Sample { net, changes }
+  sample
 }
 
 // Expands along the first row.
@@ -51,12 +47,6 @@ fn signed_minors(rows: [List<Integer>], width: Size) -> List<Integer> {
   })
 }
 
-fn is_balanced(weights: [Integer], change: [Integer]) -> Bool {
-  var sum = Integer.from_int(0)
-  for place, weight in weights { sum = sum.add(weight.mul(change[place])) }
-  sum.is_zero()
-}
-
 // By Hadamard's bound, no minor of these nets is beyond an Int, so none of them may overflow.
 test "a larger net's quantities are a basis, in lowest terms and in order" (seed: u64) {
   var rng = random.new(seed)
@@ -66,7 +56,7 @@ test "a larger net's quantities are a basis, in lowest terms and in order" (seed
   rows = found.map(quantity => weights_of(quantity, places))
   expect rank(rows, places) == found.size and found.size == places - rank(sample.changes, places)
   for row in rows {
-    expect row == lowest_terms(row) and sample.changes.all(change => is_balanced(row, change))
+    expect row == lowest_terms(row) and sample.changes.all(change => dot(row, change).is_zero())
   }
 
   for quantity in found {

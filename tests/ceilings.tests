@@ -2,8 +2,8 @@ import big { Integer }
 import petri { Count, Marking, Net }
 import random
 import ./helpers/budgets { billion }
-import ./helpers/matrices { Matrix, Sample }
-import ./helpers/cones { dot }
+import ./helpers/matrices { Matrix, Sample, dot }
+import ./helpers/cones
 import ./helpers/nets { net, staff, tokens, written }
 import ./helpers/samples { Actions, Tokens }
 
@@ -99,7 +99,7 @@ fn simplest_totals(sample: Sample, places: Size) -> Matrix {
 }
 
 fn limit_from(total: [Integer], start: [Int], place: Int) -> Integer? {
-  dot(total, start.map(count => Integer.from_int(count))).div_rem_floor(total[place])?.quotient
+  dot(total, matrices.exact(start)).div_rem_floor(total[place])?.quotient
 }
 
 type Outcome = limited | unlimited | overflowed

@@ -1,15 +1,13 @@
 import petri { Marking, Net, Overflow, Quantity, QueryError, TotalOverflow }
+import ./helpers/matrices { exact, rank }
+import ./helpers/nets { print_shop }
 import ./helpers/samples { Actions, Tokens }
 
 fn quantity(weights: [(Text, Int)]) -> Quantity<Text> {
   Quantity { weights: Map.of_pairs(weights) }
 }
 
-fn burning() -> Net<Text, Text> {
-  var net = Net<Text, Text>.new()
-  net.add_transition("burn", [("H2", 2), ("O2", 1)], [("H2O", 2)])
-  net
-}
+fn burning() -> Net<Text, Int> { nets.net(["2 H2 + O2 -> 2 H2O"]) }
 
 test "burning hydrogen conserves atoms, but not molecules" {
   hydrogen = quantity([("H2", 2), ("H2O", 2)])
@@ -19,7 +17,7 @@ test "burning hydrogen conserves atoms, but not molecules" {
 }
 
 // This only compiles if a total is refused with the same type of failure as `bound` gives.
-fn conserves(net: Net<Text, Text>, weights: [(Text, Int)]) -> Bool fails QueryError<Text> {
+fn conserves(net: Net<Text, Int>, weights: [(Text, Int)]) -> Bool fails QueryError<Text> {
   net.conserves(quantity(weights))
 }
 
@@ -27,53 +25,48 @@ test "a total of places that the net doesn't have is refused" {
   expect conserves(burning(), [("Ar", 1)]) fails :unknown_place("Ar")
 }
 
-fn print_shop() -> Net<Text, Text> {
-  var net = Net<Text, Text>.new()
-  net.add_transition("submit", [], [("queue", 1)])
-  net.add_transition("start", [("queue", 1), ("idle", 1)], [("busy", 1)])
-  net.add_transition("finish", [("busy", 1)], [("idle", 1)])
-  net
-}
-
 test "a misspelled queue can't pass for one that never piles up" {
-  shop = print_shop()
+  shop = nets.net(print_shop)
   expect conserves(shop, [("idle", 1), ("busy", 1), ("queu", 1)]) fails :unknown_place("queu")
   expect not conserves(shop, [("idle", 1), ("busy", 1), ("queue", 1)])
   expect conserves(shop, [("idle", 1), ("busy", 1)])
 }
 
 test "a refused total's message names the place" {
-  answer = ("{conserves(print_shop(), [("idle", 1), ("busy", 1), ("queu", 1)])}") catch e { "{e}" }
+  answer = ("{conserves(nets.net(print_shop), [("idle", 1), ("busy", 1), ("queu", 1)])}") catch e {
+    "{e}"
+  }
+
   expect answer == "the net doesn't have the place queu"
 }
 
 test "an unknown place is refused even if the rest of the total isn't conserved" {
-  expect conserves(print_shop(), [("idle", 1), ("bussy", 1)]) fails :unknown_place("bussy")
+  expect conserves(nets.net(print_shop), [("idle", 1), ("bussy", 1)]) fails :unknown_place("bussy")
 }
 
 test "a refusal names the first unknown place that has a weight" {
-  shop = print_shop()
+  shop = nets.net(print_shop)
   expect conserves(shop, [("idle", 1), ("zed", -1), ("abe", 2)]) fails :unknown_place("zed")
   expect conserves(shop, [("idle", 1), ("zed", 0), ("abe", 2)]) fails :unknown_place("abe")
 }
 
 test "a weight of 0 is no weight" {
-  expect conserves(print_shop(), [("idle", 1), ("busy", 1), ("queu", 0)])
-  expect conserves(print_shop(), [])
+  expect conserves(nets.net(print_shop), [("idle", 1), ("busy", 1), ("queu", 0)])
+  expect conserves(nets.net(print_shop), [])
 }
 
 test "a place with no arcs is accepted once the net has it" {
-  expect conserves(print_shop(), [("spare", 1)]) fails :unknown_place("spare")
+  expect conserves(nets.net(print_shop), [("spare", 1)]) fails :unknown_place("spare")
 
-  var by_name = print_shop(), by_arc = print_shop()
+  var by_name = nets.net(print_shop), by_arc = nets.net(print_shop)
   by_name.add_place("spare")
-  by_arc.add_transition("glance", [("spare", 0)], [])
+  by_arc.add_transition(3, [("spare", 0)], [])
   expect conserves(by_name, [("spare", 1)]) and conserves(by_arc, [("spare", 1)])
 }
 
 test "a total that a net refuses still has a value in a marking" {
   misspelled: List<(Text, Int)> = [("idle", 1), ("queu", 5)]
-  expect conserves(print_shop(), misspelled) fails :unknown_place("queu")
+  expect conserves(nets.net(print_shop), misspelled) fails :unknown_place("queu")
   expect quantity(misspelled).total(Marking<Text>.of([("idle", 2), ("queu", 3)])) == 17
 }
 
@@ -156,28 +149,14 @@ test "large numbers on the way to a small answer aren't an overflow" {
   expect net.conserved_quantities() == [Quantity { weights: Map.of_pairs([(-1, 1), (-2, 1)]) }]
 }
 
-// The number of independent rows. The samples are small enough that nothing here overflows.
-fn rank(take rows: List<List<Int>>) -> Int {
-  var found = 0
-  for column in 0..samples.place_count {
-    pivot = rows.remove(rows.find_where(row => row[column] != 0) else continue)
-    rows = rows.map(
-      row => List.filled_by(row.size, at => row[at] * pivot[column] - pivot[at] * row[column])
-    )
-    found += 1
-  }
-
-  found
-}
-
 test "the quantities are independent, and none is missing" (actions: Actions) {
-  plenty = List.filled(samples.place_count, 10)
+  width = samples.place_count
   changes = actions
-    .filter_map(action => samples.after(plenty, action))
-    .map(state => state.map(count => count - 10))
+    .filter_map(action => samples.after(List.filled(width, 10), action))
+    .map(state => exact(state.map(count => count - 10)))
   found = samples.net_of(actions).conserved_quantities()
-  rows = found.map(each => List.filled_by(samples.place_count, place => each.weight(place)))
-  expect rank(rows) == found.size and found.size == samples.place_count - rank(changes)
+  rows = found.map(each => List.filled_by(width, place => each.weight(place)))
+  expect rank(rows.map(exact), width) == found.size and found.size == width - rank(changes, width)
   for row in rows { expect row[0].gcd(row[1]).gcd(row[2]).gcd(row[3]) == 1 }
 }
 

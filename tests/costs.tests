@@ -17,7 +17,7 @@ fn costly_net(shape: Shape) -> Net<Text, Int> {
     :many_places => ["{numbered("0 p", 20_000)} ->"]
     :long_numbers =>
       List.filled_by(500, at => "{(1 << 62) - at} p{at} -> {(1 << 61) + at} p{at + 1}")
-    :long_ring => List.filled_by(1000, at => "p{at} -> p{(at + 1) % 1000}")
+    :long_ring => nets.ring(1000)
     // A row that once had 5,000 numbers is copied for each of 300 places.
     :shrinking_row => List.filled(5000, Text("p0 -> p1")) + ["p1 -> {numbered("q", 300)}"]
   })

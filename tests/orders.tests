@@ -106,10 +106,8 @@ type Shape = ring | forks | philosophers | parts | line
 fn draw_limited(edit rng: random.Rng, shape: Shape) -> (List<Text>, Marking<Text>) {
   size = Size(12 + rng.below(8))
   match shape {
-    :ring => (
-      List.filled_by(8 * size, k => "p{k} -> p{(k + 1) % (8 * size)}"),
-      tokens(for_each(1 + rng.below(8 * size), k => "{rng.below(3)} p{k}")),
-    )
+    :ring =>
+      (nets.ring(8 * size), tokens(for_each(1 + rng.below(8 * size), k => "{rng.below(3)} p{k}")))
     :forks => (nets.ring_of_forks(4 * size), tokens("7 p{rng.below(4 * size)}"))
     :philosophers => (nets.philosophers(6 * size), nets.laid_table(6 * size))
     :parts => (nets.parts(size), tokens(for_each(size, i => "{50 + rng.below(50)} {part(0, i)}")))
@@ -191,7 +189,7 @@ test "a billion units are enough for README.md's lines, in every order" {
 
 test "they're enough for its ring's ceilings, with the places sorted by name" {
   set_time_limit(120s)
-  ring = entered(List.filled_by(1000, k => "p{k} -> p{(k + 1) % 1000}"), :places_sorted, 1)
+  ring = entered(nets.ring(1000), :places_sorted, 1)
   ceilings = ring.ceilings(tokens("7 p0"), billion)
   for place in ring.places() { expect ceilings.ceiling(place)?.count == 7 }
 }

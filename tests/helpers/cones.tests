@@ -1,9 +1,9 @@
 // Random nets, and a plain model of their pools that tries every set of places.
 
 import big { Integer }
-import petri { Count, Net }
+import petri { Count }
 import random
-import ./matrices { Matrix, Sample, lowest_terms }
+import ./matrices { Matrix, Sample, dot, lowest_terms }
 
 fn draw_arcs(edit rng: random.Rng, places: Size, is_heavy: Bool) -> List<(Int, Count)> {
   List.filled_by(if rng.below(12) == 0 { 0 } else { 1 + rng.below(3) }, _ => {
@@ -22,29 +22,12 @@ fn draw_arcs(edit rng: random.Rng, places: Size, is_heavy: Bool) -> List<(Int, C
 // A transition has few arcs, since a net with many seldom has a pool. Heavy ones have up to 62
 // bits.
 pub fn draw(edit rng: random.Rng, places: Size, transitions: Size, is_heavy: Bool) -> Sample {
-  var net = Net<Int, Int>.new(), changes = Matrix()
-  for place in 0..places { net.add_place(place) }
-  for at in 0..transitions {
-    net.add_transition(
-      at,
-      draw_arcs(edit rng, places, is_heavy),
-      draw_arcs(edit rng, places, is_heavy),
-    )
-    changes.push(
-      List.filled_by(
-        places,
-        place => Integer.from_int(net.produces(at, place) - net.consumes(at, place)),
-      )
-    )
+  var sample = Sample.new(places)
+  for _ in 0..transitions {
+    sample.add(draw_arcs(edit rng, places, is_heavy), draw_arcs(edit rng, places, is_heavy))
   }
 
-  Sample { net, changes }
-}
-
-pub fn dot(weights: [Integer], amounts: [Integer]) -> Integer {
-  var sum = Integer.from_int(0)
-  for at, amount in amounts { sum = sum.add(amount.mul(weights[at])) }
-  sum
+  sample
 }
 
 pub fn unit(size: Size, one: Int) -> List<Integer> {

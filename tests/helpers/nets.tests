@@ -141,6 +141,10 @@ pub fn delivering_line(stages: Size) -> List<Text> {
   line(stages, :open)[..2 * stages] + ["busy {stages - 1} -> idle {stages - 1} + queue {stages}"]
 }
 
+pub fn ring(places: Size) -> List<Text> {
+  List.filled_by(places, k => "p{k} -> p{(k + 1) % places}")
+}
+
 pub fn ring_of_forks(forks: Size) -> List<Text> {
   var transitions = List<Text>()
   for k in 0..forks {
