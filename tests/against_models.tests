@@ -102,18 +102,6 @@ test "it agrees with an unpruned graph on bounded places beside a queue that gro
     == [:unbounded, :at_most(20), :at_most(20), :at_most(6)]
 }
 
-test "a small budget gives the same answer or none" (actions: Actions, tokens: Tokens, budget: u8) {
-  net = samples.net_of(actions)
-  start = samples.marking_of(samples.state_of(tokens))
-  hurried = net.analyze(start, budget) catch e {
-    expect e == :out_of_budget(budget)
-    return
-  }
-
-  full = net.analyze(start, billion)
-  for place in 0..place_count { expect hurried.bound(place) == full.bound(place) }
-}
-
 test "the analysis agrees with both models on busier nets" {
   var rng = random.new(1)
   for _ in 0..500 {

@@ -2,8 +2,7 @@
 
 import petri { Count, Marking, Net }
 import tasks
-import ./helpers/budgets { billion, completes, least_budget }
-import ./helpers/samples { Actions, Tokens }
+import ./helpers/budgets { completes }
 
 // It moves tokens one at a time, so there's one more state than there are tokens.
 fn conveyor() -> Net<Int, Int> {
@@ -44,19 +43,4 @@ test "a search keeps only a few bytes for each unit of its budget" {
 test "even a net with nothing in it needs some budget" {
   expect not completes(Net<Int, Int>.new(), Marking<Int>.new(), each(Int.min_value(), -1, 0))
   expect completes(Net<Int, Int>.new(), Marking<Int>.new(), each(10, Int.max_value()))
-}
-
-test "more budget never loses an answer, and less never gains one" (
-  actions: Actions,
-  tokens: Tokens,
-  difference: u16,
-) {
-  net = samples.net_of(actions)
-  start = samples.marking_of(samples.state_of(tokens))
-  least = least_budget(net, start)
-  expect completes(net, start, least + difference)
-  expect not completes(net, start, least - 1 - difference % least)
-
-  (hurried, full) = (net.analyze(start, least), net.analyze(start, billion))
-  for place in 0..samples.place_count { expect hurried.bound(place) == full.bound(place) }
 }

@@ -50,16 +50,6 @@ test "a small budget doesn't pay for any of those nets" {
   expect made.growing_places(start, 1000) fails :out_of_budget(1000)
 }
 
-test "every budget gives all of methane's pools and ceilings, or none" {
-  (made, start) = (net(nets.methane), tokens("3 CH4 + 5 O2"))
-  (pools, ceilings) = (made.pools(300_000), made.ceilings(start, 300_000))
-  for budget in 1..300_000 by 997 {
-    expect (made.pools(budget) catch :out_of_budget(_) { pools }) == pools
-    hurried = made.ceilings(start, budget) catch :out_of_budget(_) { continue }
-    for place in made.places() { expect hurried.ceiling(place) == ceilings.ceiling(place) }
-  }
-}
-
 test "a search of a net with many capacities keeps to its budget's bytes" {
   places = List.filled_by(5000, at => "p{at}")
   made = nets.limited(

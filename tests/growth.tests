@@ -57,22 +57,16 @@ test "a count that's too large only matters while some place is unsettled" {
   expect net(["2 a -> 2 a + queue", flood]).growing_places(start, billion) fails :overflow("b")
 }
 
-fn check_against_analysis<Place: Key + Copy + Owned>(made: Net<Place, Int>, start: Marking<Place>) {
+fn check_against_analysis<Place: Key + Copy + Owned + Shown>(
+  made: Net<Place, Int>,
+  start: Marking<Place>,
+) {
   least = least_budget(made, start)
-  expected = made.analyze(start, least).unbounded_places()
-  for given in [3 * least, 3 * least + 1, Int.max_value()] {
-    expect made.growing_places(start, given) == expected
-  }
+  expect made.growing_places(start, 3 * least) == made.analyze(start, least).unbounded_places()
 
-  // Any smaller budget gives the same answer, or none.
-  for given in 1..3 * least by 1 + least / 4 {
-    found = made.growing_places(start, given) catch e {
-      expect e == :out_of_budget(given)
-      continue
-    }
-
-    expect found == expected
-  }
+  // Any other budget gives the same answer, unless it's too small to give one.
+  smaller = budgets.budgets_up_to(3 * least, first: 1, step: 1 + least / 4)
+  _ = budgets.check_rising(:growth, made, start, smaller + [3 * least + 1, Int.max_value()])
 }
 
 test "it gives the analysis's answer, on three times its budget" (
@@ -137,24 +131,5 @@ test "it does so on busier nets with capacities" {
     made = samples.limited(samples.net_of(actions), samples.random_limits(edit rng))
     start = samples.marking_of(List.filled_by(samples.place_count, _ => Int(rng.below(6))))
     check_against_analysis(made, start)
-  }
-}
-
-test "a net of three places is answered on every budget from the first that's enough" {
-  (made, start) = each(
-    (net(["2 a -> c + d", "c -> a"]), tokens("100 c")),
-    (net(["b -> 2 a", "2 a + b -> c"], declared_first: ["a", "b"]), tokens("100 a + 100 b")),
-  )
-
-  expect made.growing_places(start, 300_000).is_empty()
-  var was_answered = false
-  for given in 100..=300_000 by 100 {
-    found = made.growing_places(start, given) catch e {
-      expect e == :out_of_budget(given) and not was_answered
-      continue
-    }
-
-    expect found.is_empty()
-    was_answered = true
   }
 }

@@ -2,32 +2,11 @@
 
 import petri { Count, Marking, Net }
 import random
+import ./helpers/budgets { Call, answer, billion, budgets_up_to, check_rising, least_budget }
+import ./helpers/nets { tokens }
+import ./helpers/samples { Actions, Tokens }
 
 const place_count = 8
-
-type Call = analysis | pools | ceilings | growth
-
-// Returns what a call says, or none if it runs out of budget.
-fn answer(call: Call, net: Net<Int, Int>, start: Marking<Int>, budget: Int) -> Text? {
-  match call {
-    :analysis => {
-      analysis = net.analyze(start, budget) catch :out_of_budget(_) { return none }
-      "{net.places().map(place => analysis.bound(place))}"
-    }
-    :pools => {
-      pools = net.pools(budget) catch :out_of_budget(_) { return none }
-      "{pools.map(pool => pool.weights)}"
-    }
-    :ceilings => {
-      ceilings = net.ceilings(start, budget) catch :out_of_budget(_) { return none }
-      "{net.places().map(place => ceilings.ceiling(place)?.count else -1)}"
-    }
-    :growth => {
-      growing = net.growing_places(start, budget) catch :out_of_budget(_) { return none }
-      "{growing}"
-    }
-  }
-}
 
 // Most of these nets have too many states to search, so the growth check needs each of its ways.
 fn draw(edit rng: random.Rng) -> (Net<Int, Int>, Marking<Int>) {
@@ -48,29 +27,57 @@ fn draw(edit rng: random.Rng) -> (Net<Int, Int>, Marking<Int>) {
 }
 
 // Raises the budget in small steps, to four times the first that's enough. Returns whether any was.
-fn check_rising(call: Call, seed: u64) -> Bool {
-  var rng = random.new(seed)
+fn check_drawn(call: Call, seed: u64) -> Bool {
+  var rng = random.new(seed), steps = List<Int>(), next = 1
   (net, start) = draw(edit rng)
-  var first: Text? = none, budget = 1, last = 300_000
-  while budget <= last {
-    found = answer(call, net, start, budget)
-    if first is not none {
-      expect found == first
-    } else if found is not none {
-      (first, last) = (found, 4 * budget)
-    }
-
-    budget += 1 + budget / 12
+  while next <= 4 * 300_000 {
+    steps.push(next)
+    next += 1 + next / 12
   }
 
-  first is not none
+  first = steps.first_where(
+    budget => budget <= 300_000 and answer(call, net, start, budget) is not none
+  ) else return false
+  check_rising(call, net, start, steps.filter(budget => first <= budget <= 4 * first)) is not none
 }
 
 test "more budget never loses or changes an answer" (call: Call, seed: u64) {
-  _ = check_rising(call, seed)
+  _ = check_drawn(call, seed)
 }
 
 test "that holds of many growth checks, most of which are answered" {
   set_time_limit(120s)
-  expect List.filled_by(500, seed => check_rising(:growth, u64(seed))).count(was => was) >= 400
+  expect List.filled_by(500, seed => check_drawn(:growth, u64(seed))).count(was => was) >= 400
+}
+
+test "more budget never loses an answer, and less never gains one" (
+  actions: Actions,
+  counts: Tokens,
+  difference: u16,
+) {
+  (net, start) = (samples.net_of(actions), samples.marking_of(samples.state_of(counts)))
+  least = least_budget(net, start)
+  around = [least - 1 - difference % least, least, least + difference, billion]
+  expect check_rising(:analysis, net, start, around) == least
+}
+
+test "a small budget gives the same answer or none" (actions: Actions, counts: Tokens, budget: u8) {
+  (net, start) = (samples.net_of(actions), samples.marking_of(samples.state_of(counts)))
+  expect check_rising(:analysis, net, start, [budget, billion]) is not none
+}
+
+test "every budget gives all of methane's pools and ceilings, or none" {
+  (net, start) = (nets.net(nets.methane), tokens("3 CH4 + 5 O2"))
+  steps = budgets_up_to(300_000, first: 1, step: 997)
+  expect check_rising(each(Call.pools, :ceilings), net, start, steps) is not none
+}
+
+test "a net of three places is answered on every budget from the first that's enough" {
+  (net, start) = each(
+    (nets.net(["2 a -> c + d", "c -> a"]), tokens("100 c")),
+    (nets.net(["b -> 2 a", "2 a + b -> c"], declared_first: ["a", "b"]), tokens("100 a + 100 b")),
+  )
+
+  expect net.growing_places(start, 300_000).is_empty()
+  _ = check_rising(:growth, net, start, budgets_up_to(300_000, first: 100, step: 100))
 }
