@@ -72,12 +72,10 @@ pub fn Net.analyze(self, start: Marking<Place>, budget: Int) -> Analysis<Place>
   claim if fails :overflow(place) { @can_hold(start, place, Int.max_value() + 1) }
 
   if unknown_place(@place_set, start) is some(place) { fail :unknown_place(place) }
-  var work = Budget { left: budget }
   slotted = @slotted(start)
   proof overflows_are_real(self, start, slotted)
-  states = searched(@place_set, budget, () => karp_miller.explore(slotted.net, edit work))
-  proof search_describes_net(self, start, slotted, states)
-  analysis = Analysis { places: @place_set, states }
+  analysis = analysis_of(@place_set, slotted, budget)
+  proof search_describes_net(self, start, slotted, analysis.states)
   prove every place: Place {
     @is_unbounded(start, place) == (analysis.peak(place) == omega)
       and (analysis.peak(place) == omega or @holds_at_most(start, place, analysis.peak(place)))
@@ -92,6 +90,20 @@ pub fn Net.analyze(self, start: Marking<Place>, budget: Int) -> Analysis<Place>
   }
 
   analysis
+}
+
+// An importer proves Analysis's claim again, in the function that makes one. In `analyze` they
+// could need its lemmas too, which don't go through for every type of place.
+fn analysis_of<Place: Key + Copy + Owned>(
+  places: Set<Place>,
+  slotted: SlottedNet,
+  budget: Int,
+) -> Analysis<Place> fails AnalysisError<Place> {
+  require slotted.width == places.size
+
+  var work = Budget { left: budget }
+  states = searched(places, budget, () => karp_miller.explore(slotted.net, edit work))
+  Analysis { places, states }
 }
 
 // Makes a search of a numbered net, and reports its failures by the user's own places.
