@@ -122,27 +122,21 @@ fn idle(count: Int) -> Case {
   Case { name: "{count} idle places", net, start }
 }
 
-fn time_analysis(case: Case, budget: Int) {
-  began = Clock.monotonic()
-  outcome = {
-    "{case.net.analyze(case.start, budget).unbounded_places().size} unbounded"
-  } catch e {
-    "{e}"
-  }
-
-  Console.print("{case.name}: {outcome} ({Clock.monotonic() - began})")
-}
-
-fn time_quantities(case: Case) {
-  began = Clock.monotonic()
-  outcome = { "{case.net.conserved_quantities().size} conserved" } catch e { "{e}" }
-  Console.print("{case.name}: {outcome} ({Clock.monotonic() - began})")
-}
-
 fn time_call<Failure: Shown>(name: Str, call: fn() -> Text fails Failure) {
   began = Clock.monotonic()
   outcome = call() catch e { "{e}" }
   Console.print("{name}: {outcome} ({Clock.monotonic() - began})")
+}
+
+fn time_analysis(case: Case, budget: Int) {
+  time_call(
+    case.name,
+    () => "{case.net.analyze(case.start, budget).unbounded_places().size} unbounded",
+  )
+}
+
+fn time_quantities(case: Case) {
+  time_call(case.name, () => "{case.net.conserved_quantities().size} conserved")
 }
 
 fn time_totals(case: Case) {

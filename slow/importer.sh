@@ -6,12 +6,7 @@ set -eu
 test/importer.sh Lone
 
 # A program whose own claims rest on the package's has to prove those again, for its own types.
-package=$PWD
-program=$(mktemp -d)
-trap 'rm -rf "$program"' EXIT
-cd "$program"
-stet new . tool empty >/dev/null
-stet add "$package" nets/petri >/dev/null
+. test/helpers/new_importer.sh
 
 cat >src/main.stet <<'END'
 import nets/petri { Marking, Net, Quantity, are_independent }

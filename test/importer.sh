@@ -8,12 +8,7 @@ set -eu
 
 [ $# -gt 0 ] || set -- u8 Seat Stage
 
-package=$PWD
-program=$(mktemp -d)
-trap 'rm -rf "$program"' EXIT
-cd "$program"
-stet new . tool empty >/dev/null
-stet add "$package" nets/petri >/dev/null
+. test/helpers/new_importer.sh
 
 cat >src/main.stet <<'END'
 import nets/petri { Count, Marking, Net }

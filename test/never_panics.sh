@@ -3,12 +3,7 @@
 # prove so from the package's source, with less help than the package's own proofs have.
 set -eu
 
-package=$PWD
-program=$(mktemp -d)
-trap 'rm -rf "$program"' EXIT
-cd "$program"
-stet new . tool empty >/dev/null
-stet add "$package" nets/petri >/dev/null
+. test/helpers/new_importer.sh
 
 cat >src/main.stet <<'END'
 import nets/petri { Count, Marking, Net, Quantity }
