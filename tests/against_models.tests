@@ -111,8 +111,8 @@ test "the analysis agrees with both models on busier nets" {
   }
 }
 
-fn check_limited(actions: [Action], capacities: [Int?], start: [Int], target: [Int]) {
-  net = samples.limited(samples.net_of(actions), capacities)
+fn check_capped(actions: [Action], capacities: [Int?], start: [Int], target: [Int]) {
+  net = samples.capped(samples.net_of(actions), capacities)
   analysis = net.analyze(samples.marking_of(start), billion)
   transitions = actions.map(action => action.transition())
   states = textbook_states(transitions, start, most_unpruned, capacities)
@@ -127,15 +127,15 @@ test "with capacities, the analysis agrees with the textbook model" (
   start: Tokens,
   target: Tokens,
 ) {
-  limits = samples.limits_of(capacities)
-  check_limited(actions, limits, samples.state_of(start), samples.state_of(target))
+  caps = samples.caps_of(capacities)
+  check_capped(actions, caps, samples.state_of(start), samples.state_of(target))
 }
 
 test "it does so on busier nets, which often start with too many tokens" {
   var rng = random.new(1)
   for _ in 0..500 {
-    (actions, limits) = (samples.busy_actions(edit rng), samples.random_limits(edit rng))
+    (actions, caps) = (samples.busy_actions(edit rng), samples.random_caps(edit rng))
     start = List.filled_by(place_count, _ => Int(rng.below(6)))
-    check_limited(actions, limits, start, List.filled_by(place_count, _ => Int(rng.below(5))))
+    check_capped(actions, caps, start, List.filled_by(place_count, _ => Int(rng.below(5))))
   }
 }

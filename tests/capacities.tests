@@ -1,5 +1,5 @@
 import petri { FireError, Marking, Net }
-import ./helpers/nets { limited, net, tokens }
+import ./helpers/nets { capped, net, tokens }
 import ./helpers/samples { Actions, Capacities, Tokens }
 
 const most = Int.max_value()
@@ -54,7 +54,7 @@ fn fired(made: Net<Text, Int>, from: Str, transition: Int = 0) -> Marking<Text> 
 }
 
 test "a full queue takes no more jobs until one starts, or its capacity is lifted" {
-  var shop = limited(nets.print_shop, "2 queue"), marking = tokens("2 idle")
+  var shop = capped(nets.print_shop, "2 queue"), marking = tokens("2 idle")
   for _ in 0..2 { shop.fire(edit marking, submit) }
   expect shop.enabled(marking) == [start]
   expect shop.fire(edit marking, submit) fails :full("queue")
@@ -67,40 +67,40 @@ test "a full queue takes no more jobs until one starts, or its capacity is lifte
 }
 
 test "a delivery has to fit whole" {
-  store = limited(["-> 3 stock"], "7 stock")
+  store = capped(["-> 3 stock"], "7 stock")
   expect fired(store, "4 stock") == tokens("7 stock")
   expect fired(store, "5 stock") fails :full("stock")
-  expect fired(limited(["-> 3 stock"], "0 stock"), "") fails :full("stock")
+  expect fired(capped(["-> 3 stock"], "0 stock"), "") fails :full("stock")
 }
 
 test "what counts is a place's tokens after the whole firing" {
-  expect fired(limited(["E + S -> E + P"], "1 E"), "E + S") == tokens("E + P")
-  dish = limited(["cell -> 2 cell"], "3 cell")
+  expect fired(capped(["E + S -> E + P"], "1 E"), "E + S") == tokens("E + P")
+  dish = capped(["cell -> 2 cell"], "3 cell")
   expect fired(dish, "2 cell") == tokens("3 cell")
   expect fired(dish, "3 cell") fails :full("cell")
 }
 
 test "a place that holds too many can be lowered or left, but not raised" {
-  made = limited(["2 x -> x", "x -> x", "x -> 2 x"], "2 x")
+  made = capped(["2 x -> x", "x -> x", "x -> 2 x"], "2 x")
   expect made.enabled(tokens("5 x")) == [0, 1]
   expect fired(made, "5 x", 0) == tokens("4 x") and fired(made, "5 x", 1) == tokens("5 x")
   expect fired(made, "5 x", 2) fails :full("x")
 }
 
 test "missing tokens are reported before a full place" {
-  expect fired(limited(["a -> b"], "1 b"), "b") fails :not_enough_tokens("a")
+  expect fired(capped(["a -> b"], "1 b"), "b") fails :not_enough_tokens("a")
 }
 
 test "a full place is reported before an overflow" {
   expect net(["-> c"]).is_enabled(tokens("{most} c"), 0)
   expect fired(net(["-> c"]), "{most} c") fails :overflow("c")
 
-  made = limited(["-> c"], "{most} c")
+  made = capped(["-> c"], "{most} c")
   expect not made.is_enabled(tokens("{most} c"), 0)
   expect fired(made, "{most} c") fails :full("c")
 
   // That's so even if another place would overflow, wherever it's listed.
-  expect fired(limited([each("-> c + d", "-> d + c")], "0 d"), "{most} c") fails :full("d")
+  expect fired(capped([each("-> c + d", "-> d + c")], "0 d"), "{most} c") fails :full("d")
 }
 
 test "firing agrees with the plain model, as capacities come and go" (
@@ -112,17 +112,17 @@ test "firing agrees with the plain model, as capacities come and go" (
   var made = samples.net_of(actions), state = samples.state_of(counts)
   var marking = samples.marking_of(state)
   for (capacities, pick) in turns {
-    limits = samples.limits_of(capacities)
+    caps = samples.caps_of(capacities)
     for place in made.places() { made.lift_capacity(place) }
-    made = samples.limited(made, limits)
+    made = samples.capped(made, caps)
     expect made.enabled(marking) == made.transitions().filter(
       at => samples.after(state, actions[at]) is some(next)
-        and samples.overfilled(state, next, limits).is_empty()
+        and samples.overfilled(state, next, caps).is_empty()
     )
 
     transition = Int(pick) % actions.size
     if samples.after(state, actions[transition]) is some(next) {
-      full = samples.overfilled(state, next, limits)
+      full = samples.overfilled(state, next, caps)
       made.fire(edit marking, transition) catch e { expect e is :full(place) and full.has(place) }
       if full.is_empty() { state = next }
     } else {

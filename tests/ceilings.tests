@@ -102,7 +102,7 @@ fn limit_from(total: [Integer], start: [Int], place: Int) -> Integer? {
   dot(total, matrices.exact(start)).div_rem_floor(total[place])?.quotient
 }
 
-type Outcome = limited | unlimited | overflowed
+type Outcome = has_ceiling | has_none | overflowed
 
 fn check_random(edit rng: random.Rng, is_heavy: Bool) -> List<Outcome> {
   places = Size(1 + rng.below(5))
@@ -118,7 +118,7 @@ fn check_random(edit rng: random.Rng, is_heavy: Bool) -> List<Outcome> {
     limits.sort_with((a, b) => a.compare(b) < 0)
     least = limits.first() else {
       expect ceilings.ceiling(place) is none
-      return Outcome.unlimited
+      return Outcome.has_none
     }
 
     found = ceilings.ceiling(place) catch e {
@@ -135,7 +135,7 @@ fn check_random(edit rng: random.Rng, is_heavy: Bool) -> List<Outcome> {
     expect sample.changes.all(change => dot(reason, change).sign() <= 0)
     expect ceiling.reason.weights.keys().is_sorted()
     expect ceiling.reason.weights.all((_, weight) => weight > 0)
-    Outcome.limited
+    Outcome.has_ceiling
   })
 }
 

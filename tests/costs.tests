@@ -52,7 +52,7 @@ test "a small budget doesn't pay for any of those nets" {
 
 test "a search of a net with many capacities keeps to its budget's bytes" {
   places = List.filled_by(5000, at => "p{at}")
-  made = nets.limited(
+  made = nets.capped(
     places.map(place => "idle -> {place}") + ["10 idle -> 10 idle + q"],
     places.join(" + "),
   )

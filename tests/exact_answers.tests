@@ -1,7 +1,7 @@
 // Answers that an importer can see, down to which basis, which reason and which words it gets.
 
 import ./helpers/budgets { billion }
-import ./helpers/nets { limited, net, tokens, written }
+import ./helpers/nets { capped, net, tokens, written }
 
 test "methane has this basis, in this order" {
   expect net(nets.methane).conserved_quantities().map(written)
@@ -58,7 +58,7 @@ test "a log behind a gate only grows if there's a key" {
 }
 
 test "what grows from a start that holds too many depends on how far it can come down" {
-  var made = limited(["4 x ->", "-> x + y"], "2 x")
+  var made = capped(["4 x ->", "-> x + y"], "2 x")
   start = tokens("5 x")
   expect made.growing_places(start, billion).is_empty()
   made.add_transition(2, [("x", 1)], [])
@@ -73,7 +73,7 @@ fn refusal<Failure: Shown>(call: fn() fails Failure) -> Text? {
 }
 
 test "the print shop's refusals have these words" {
-  var shop = limited(nets.print_shop, "0 queue"), marking = tokens("2 idle")
+  var shop = capped(nets.print_shop, "0 queue"), marking = tokens("2 idle")
   expect refusal(() => { _ = shop.pools(5) })
     == "listing the pools needs more work than its budget of 5"
   expect refusal(() => { _ = shop.ceilings(marking, 5) })

@@ -1,7 +1,7 @@
 import petri { Marking, Net }
 import random
 import ./helpers/budgets { billion, least_budget }
-import ./helpers/nets { limited, net, staff, tokens }
+import ./helpers/nets { capped, net, staff, tokens }
 import ./helpers/samples { Actions, Capacities, Tokens }
 
 fn queues(count: Size) -> List<Text> { List.filled_by(count, k => "queue {k}") }
@@ -98,20 +98,20 @@ test "a large budget isn't spent on a dive that leads nowhere" {
 
 test "a place with a capacity doesn't grow, however large that is" {
   capacity = "{each(2, Int.max_value())} queue"
-  expect limited(nets.print_shop, capacity).growing_places(tokens("2 idle"), billion).is_empty()
-  counting = limited(nets.print_shop + ["busy -> idle + done"], capacity)
+  expect capped(nets.print_shop, capacity).growing_places(tokens("2 idle"), billion).is_empty()
+  counting = capped(nets.print_shop + ["busy -> idle + done"], capacity)
   expect counting.growing_places(tokens("2 idle"), billion) == ["done"]
 }
 
 test "nor does a place that a capacity holds back" {
   capacity = "{each(0, 7, Int.max_value())} stock"
-  made = limited(["-> 3 stock + bill"], capacity)
+  made = capped(["-> 3 stock + bill"], capacity)
   expect made.growing_places(tokens(each("", "9 stock")), billion).is_empty()
 }
 
 test "a capacity settles its place with no search" {
   shelves = List.filled_by(5000, k => "shelf {k}")
-  made = limited(shelves.map(shelf => "-> {shelf}"), shelves.join(" + "))
+  made = capped(shelves.map(shelf => "-> {shelf}"), shelves.join(" + "))
   expect made.growing_places(tokens(""), 1).is_empty()
 }
 
@@ -120,7 +120,7 @@ test "with capacities, it gives the analysis's answer on three times its budget"
   capacities: Capacities,
   counts: Tokens,
 ) {
-  made = samples.limited(samples.net_of(actions), samples.limits_of(capacities))
+  made = samples.capped(samples.net_of(actions), samples.caps_of(capacities))
   check_against_analysis(made, samples.marking_of(samples.state_of(counts)))
 }
 
@@ -128,7 +128,7 @@ test "it does so on busier nets with capacities" {
   var rng = random.new(1)
   for _ in 0..200 {
     actions = samples.busy_actions(edit rng)
-    made = samples.limited(samples.net_of(actions), samples.random_limits(edit rng))
+    made = samples.capped(samples.net_of(actions), samples.random_caps(edit rng))
     start = samples.marking_of(List.filled_by(samples.place_count, _ => Int(rng.below(6))))
     check_against_analysis(made, start)
   }

@@ -79,7 +79,7 @@ test "each of the philosophers' ceilings is 1, and nothing grows, in every order
   expect made.growing_places(nets.laid_table(500), billion).is_empty()
 }
 
-fn check_limits_of_parts(made: Net<Text, Int>, width: Size) {
+fn check_ceilings_of_parts(made: Net<Text, Int>, width: Size) {
   ceilings = made.ceilings(nets.materials(width, 100), billion)
   for level, expected in [100, 100, 50, 16, 7] {
     for i in 0..width { expect ceilings.ceiling(part(level, i))?.count == expected }
@@ -91,19 +91,19 @@ fn check_limits_of_parts(made: Net<Text, Int>, width: Size) {
 test "a parts list has the same limits in every order" {
   set_time_limit(120s)
   width = each(20, 30)
-  check_limits_of_parts(entered(nets.parts(width), each(Order.all), each(1, 2, 3)), width)
+  check_ceilings_of_parts(entered(nets.parts(width), each(Order.all), each(1, 2, 3)), width)
 }
 
 test "it has them when the finished products are declared first" {
   width = each(20, 30)
   places = [4, 3, 2, 1, 0].flat_map(level => List.filled_by(width, i => part(level, i)))
-  check_limits_of_parts(net(nets.parts(width), places), width)
+  check_ceilings_of_parts(net(nets.parts(width), places), width)
 }
 
 type Shape = ring | forks | philosophers | parts | line
 
 // Draws a net of some shape and a start, in which every place has a ceiling.
-fn draw_limited(edit rng: random.Rng, shape: Shape) -> (List<Text>, Marking<Text>) {
+fn draw_with_ceilings(edit rng: random.Rng, shape: Shape) -> (List<Text>, Marking<Text>) {
   size = Size(12 + rng.below(8))
   match shape {
     :ring =>
@@ -122,7 +122,7 @@ test "a net's ceilings are the same, and cheap, in any order" (
 ) {
   set_time_limit(120s)
   var rng = random.new(seed)
-  (transitions, start) = draw_limited(edit rng, shape)
+  (transitions, start) = draw_with_ceilings(edit rng, shape)
   (usual, made) = (net(transitions), entered(transitions, order, seed))
   (expected, found) = (usual.ceilings(start, 60_000_000), made.ceilings(start, 60_000_000))
   for place in made.places() {
@@ -207,9 +207,8 @@ test "two orders of any net give the same pools, ceilings and growing places" (
   for place in places { shuffled.add_place(place) }
   for at, each in transitions { shuffled.add_transition(at, each.inputs, each.outputs) }
 
-  (limits, start) = (samples.limits_of(capacities), samples.marking_of(samples.state_of(counts)))
-  (usual, other) =
-    (samples.limited(samples.net_of(actions), limits), samples.limited(shuffled, limits))
+  (caps, start) = (samples.caps_of(capacities), samples.marking_of(samples.state_of(counts)))
+  (usual, other) = (samples.capped(samples.net_of(actions), caps), samples.capped(shuffled, caps))
   (pools, other_pools) = (usual.pools(billion), other.pools(billion))
   expect other_pools.size == pools.size and pools.all(pool => other_pools.has(pool))
 

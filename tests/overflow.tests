@@ -117,7 +117,7 @@ fn reachable(moves: [Move], start: [Int], capacities: [Int?]) -> List<List<i128>
 // These counts have no common scale, so the model is the reachable markings themselves. If there
 // are too many to list, it can only say that no bound is too low.
 fn check_extreme(edit rng: random.Rng, capacities: [Int?] = []) -> Outcome {
-  var moves = List<Move>(), net = samples.limited(samples.net_of([]), capacities)
+  var moves = List<Move>(), net = samples.capped(samples.net_of([]), capacities)
   for at in 0..1 + rng.below(4) {
     moves.push(Move { inputs: extreme_counts(edit rng), outputs: extreme_counts(edit rng) })
     net.add_transition(at, arcs_of(moves[at].inputs), arcs_of(moves[at].outputs))

@@ -34,7 +34,7 @@ pub fn net(transitions: [Text], declared_first: [Text] = []) -> Net<Text, Int> {
 }
 
 // The same, with capacities that are written as in "2 a + 0 b".
-pub fn limited(transitions: [Text], capacities: Str) -> Net<Text, Int> {
+pub fn capped(transitions: [Text], capacities: Str) -> Net<Text, Int> {
   with_capacities(net(transitions), capacities)
 }
 

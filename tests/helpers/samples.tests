@@ -37,7 +37,7 @@ pub fn net_of(actions: [Action]) -> Net<Int, Int> {
   net_with(actions.map(action => action.transition()))
 }
 
-pub fn limited(take net: Net<Int, Int>, capacities: [Int?]) -> Net<Int, Int> {
+pub fn capped(take net: Net<Int, Int>, capacities: [Int?]) -> Net<Int, Int> {
   for place, capacity in capacities {
     if capacity is some(most) { net.set_capacity(place, most) }
   }
@@ -45,7 +45,7 @@ pub fn limited(take net: Net<Int, Int>, capacities: [Int?]) -> Net<Int, Int> {
   net
 }
 
-pub fn limits_of(capacities: Capacities) -> List<Int?> {
+pub fn caps_of(capacities: Capacities) -> List<Int?> {
   capacities[..].map(capacity => capacity.map(most => Int(most)))
 }
 
@@ -90,7 +90,7 @@ pub fn busy_actions(edit rng: random.Rng) -> List<Action> {
   actions
 }
 
-pub fn random_limits(edit rng: random.Rng) -> List<Int?> {
+pub fn random_caps(edit rng: random.Rng) -> List<Int?> {
   List.filled_by(place_count, _ => if rng.below(2) == 0 { none } else { Int(rng.below(6)) })
 }
 

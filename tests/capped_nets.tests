@@ -2,18 +2,18 @@
 
 import petri { Bound }
 import ./helpers/budgets { hundred_million, least_budget }
-import ./helpers/nets { limited, net, tokens }
+import ./helpers/nets { capped, net, tokens }
 
 const most = Int.max_value()
 
 fn bounds(transitions: [Text], capacities: Str, start: Str) -> List<Bound> {
-  made = limited(transitions, capacities)
+  made = capped(transitions, capacities)
   analysis = made.analyze(tokens(start), budget: 100_000)
   made.places().map(place => analysis.bound(place))
 }
 
 test "a capacity that's never reached changes no answer about the print shop" {
-  (shop, start) = (limited(nets.print_shop, "5 busy"), tokens("2 idle"))
+  (shop, start) = (capped(nets.print_shop, "5 busy"), tokens("2 idle"))
   expect shop.conserved_quantities().map(nets.written) == ["idle + busy"]
   expect shop.pools(hundred_million).map(nets.written) == ["idle + busy"]
   expect shop.ceilings(start, hundred_million).ceiling("busy") is some(ceiling)
@@ -26,7 +26,7 @@ test "a capacity that's never reached changes no answer about the print shop" {
 }
 
 test "quantities, pools and ceilings only come from the arcs" {
-  (shop, start) = (limited(nets.print_shop, "2 queue + 1 busy"), tokens("2 idle"))
+  (shop, start) = (capped(nets.print_shop, "2 queue + 1 busy"), tokens("2 idle"))
   expect shop.conserved_quantities().map(nets.written) == ["idle + busy"]
   expect shop.pools(hundred_million).map(nets.written) == ["idle + busy"]
   ceilings = shop.ceilings(start, hundred_million)
@@ -34,7 +34,7 @@ test "quantities, pools and ceilings only come from the arcs" {
 }
 
 test "a queue with a capacity doesn't pile up" {
-  analysis = limited(nets.print_shop, "2 queue").analyze(tokens("2 idle"), hundred_million)
+  analysis = capped(nets.print_shop, "2 queue").analyze(tokens("2 idle"), hundred_million)
   expect analysis.unbounded_places().is_empty() and analysis.bound("queue") == :at_most(2)
   expect analysis.can_cover(tokens("2 queue + 2 busy"))
   expect not analysis.can_cover(tokens("3 queue"))
@@ -70,17 +70,17 @@ test "capacities are exact at the largest Int" {
 
 test "only a firing that has room can overflow" {
   expect bounds(["key -> c + d"], "0 d", "key + {most} c")[1] == :at_most(most)
-  roomy = limited(["key -> c + d"], "1 d")
+  roomy = capped(["key -> c + d"], "1 d")
   expect roomy.analyze(tokens("key + {most} c"), hundred_million) fails :overflow("c")
 }
 
 test "a large capacity can use up the budget" {
-  shop = limited(nets.print_shop, "{most} queue")
+  shop = capped(nets.print_shop, "{most} queue")
   expect shop.analyze(tokens("2 idle"), 100_000) fails :out_of_budget(100_000)
 }
 
 test "an analysis is of the net as it was, and a lifted capacity costs nothing" {
-  var shop = limited(nets.print_shop, "2 queue")
+  var shop = capped(nets.print_shop, "2 queue")
   analysis = shop.analyze(tokens("2 idle"), hundred_million)
   shop.lift_capacity("queue")
   expect analysis.bound("queue") == :at_most(2)
