@@ -250,7 +250,6 @@ pub proof fn is_in_proportion<Column: Key + Copy + Owned, Net: Equations<Column>
 
   rest = total.cleared_by(rows[at].weighting(), rows[at].home)
   admits_cleared_by(net, done, total, rows[at].weighting(), rows[at].home)
-  prove avoids_homes(rest, rows)
   prove rest.is_zero()
 }
 
