@@ -19,12 +19,14 @@ pub fn note_growth(edit verdicts: List<Verdict>, found: [State]) -> Bool {
 
   claim result == ((old verdicts).has(:unsettled) and not verdicts.has(:unsettled))
 
-  was_unsettled = verdicts.has(:unsettled)
+  var has_settled_any = false
   for place, edit verdict in verdicts {
-    if found.any(state => state[place] == omega) { verdict = :grows }
+    if not found.any(state => state[place] == omega) { continue }
+    if verdict == :unsettled { has_settled_any = true }
+    verdict = :grows
   }
 
-  was_unsettled and not verdicts.has(:unsettled)
+  has_settled_any and not verdicts.has(:unsettled)
 }
 
 pub spec fn has_omega(found: [State], place: Int) -> Bool {
